@@ -1,0 +1,44 @@
+// What a mold finds underfoot, and how long it takes to cross.
+import ./grid { Direction, Patch, direction_count, patch_count }
+import ./strains { Strain }
+
+pub type Ground = air | sound | bruised | salted
+
+pub fn Ground.is_fertile(self) -> Bool { self is :sound | :bruised }
+
+// The effort of one step between neighbors. It's 100 straight across flat, ordinary skin.
+pub type Effort = u16 where 10 <= it <= 2000
+
+pub data Skin {
+  ground: List<Ground> where it.size == patch_count,
+  // Each patch has an effort for each direction in which it can be entered.
+  efforts: List<Effort> where it.size == patch_count * direction_count,
+}
+
+// Sound skin that fills the grid, on which every step is as easy as any other.
+pub fn Skin.flat() -> Skin {
+  Skin {
+    ground: List.filled(patch_count, Ground.sound),
+    efforts: List.filled(patch_count * direction_count, Effort(100)),
+  }
+}
+
+// How many minutes a strain takes to step onto a patch, when it's heading in this direction.
+pub fn Skin.step_time(self, strain: Strain, onto: Patch, direction: Direction) -> u16 {
+  claim result >= 1
+
+  crossing_time(strain, @efforts[onto * direction_count + direction], @ground[onto])
+}
+
+fn crossing_time(strain: Strain, effort: Effort, ground: Ground) -> u16 {
+  minutes = strain.pace * effort / 100
+  u16(if ground == :bruised { minutes / 2 } else { minutes })
+}
+
+pub proof fn bruises_are_twice_as_fast(strain: Strain, effort: Effort) {
+  claim 0 < 2 * crossing_time(strain, effort, :bruised) <= crossing_time(strain, effort, :sound)
+}
+
+expect crossing_time(:verdigris, 100, :sound) == 190
+expect crossing_time(:verdigris, 100, :bruised) == 95
+expect crossing_time(:ink, 150, :sound) == 405
