@@ -1,0 +1,68 @@
+fn at(x: Int, y: Int) -> Patch { y * side + x }
+
+// Flat skin in the grid's top left corner, with air all around.
+fn island(width: Int, height: Int) -> Skin {
+  var land = Skin.flat()
+  land.ground.fill(:air)
+  for y in 0..height {
+    for x in 0..width { land.ground[at(x, y)] = :sound }
+  }
+
+  land
+}
+
+fn sow(stroke: Size, strain: Strain, x: Int, y: Int) -> Spore {
+  Spore { patch: at(x, y), colony: Colony { stroke, strain } }
+}
+
+// The top row, with the number of the stroke that holds each patch, or a dot if it's bare.
+fn top_row(growth: Growth, width: Int, now: Minute = last_minute) -> Text {
+  List
+    .filled_by(width, x => growth.owner(x, now).map(colony => "{colony.stroke}") else ".")
+    .join("")
+}
+
+test "a colony spreads at its strain's pace" {
+  growth = grow(island(9, 1), [sow(0, :verdigris, 4, 0)])
+  expect top_row(growth, 9, now: 0) == "....0...."
+  expect top_row(growth, 9, now: 379) == "...000..."
+  expect top_row(growth, 9, now: 380) == "..00000.."
+}
+
+test "it speeds up over a bruise" {
+  var land = island(9, 1)
+  for x in 5..9 { land.ground[x] = :bruised }
+  expect top_row(grow(land, [sow(0, :verdigris, 4, 0)]), 9, now: 380) == "..0000000"
+}
+
+test "it stops when the two weeks are up" {
+  // 20,160 minutes at 270 a patch is 74 patches and a bit.
+  expect top_row(grow(island(77, 1), [sow(0, :ink, 0, 0)]), 77) == "0".repeat(75) + ".."
+}
+
+test "friends touch, and the faster one gets more" {
+  growth = grow(island(12, 1), [sow(0, :veil, 0, 0), sow(1, :bishop, 11, 0)])
+  expect top_row(growth, 12) == "000000011111"
+}
+
+test "rivals leave a seam" {
+  growth = grow(island(13, 1), [sow(0, :veil, 0, 0), sow(1, :ink, 12, 0)])
+  expect top_row(growth, 13) == "0000000..1111"
+}
+
+test "the earlier stroke wins a tie on day 0" {
+  expect top_row(grow(island(3, 1), [sow(0, :bishop, 1, 0), sow(1, :veil, 1, 0)]), 3) == "000"
+  expect top_row(grow(island(3, 1), [sow(0, :ink, 0, 0), sow(1, :veil, 2, 0)]), 3) == "000"
+}
+
+test "salt stops a colony, and kills a spore that lands on it" {
+  var land = island(7, 1)
+  land.ground[3] = :salted
+  expect top_row(grow(land, [sow(0, :veil, 0, 0), sow(1, :veil, 3, 0)]), 7) == "000...."
+}
+
+test "a colony goes around the end of a wall of salt" {
+  var land = island(3, 4)
+  for y in 0..3 { land.ground[at(1, y)] = :salted }
+  expect grow(land, [sow(0, :veil, 0, 0)]).arrivals[at(2, 0)]?.minute == 6 * 135
+}

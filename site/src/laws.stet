@@ -1,0 +1,102 @@
+// The rules of growth, written as plainly as they can be. The spec functions never run. `grow` is
+// proved to keep them, on any skin and from any spores.
+import ./calendar { Minute }
+import ./grid { Direction, Patch, column, direction_count, neighbor, patch_count, row }
+import ./skin { Skin }
+import ./strains { Strain, are_rivals }
+
+// Rivals leave at least this many bare patches between them.
+pub const seam_width = 2
+
+// All that grows from one stroke is one colony. `stroke` is that stroke's place in the painting.
+pub data Colony { stroke: Size, strain: Strain }
+
+// A colony's chance at a patch, whether it fell from the brush or crept over from a neighbor.
+pub data Spore { patch: Patch, colony: Colony }
+
+pub data Arrival { colony: Colony, minute: Minute }
+
+// A patch has room for one arrival, so it can never belong to two colonies.
+pub type Arrivals = List<Arrival?> where it.size == patch_count
+
+pub spec fn only_fertile_ground_grows(skin: Skin, arrivals: Arrivals) -> Bool {
+  every patch: Patch {
+    if skin.ground[patch] is :salted | :air { arrivals[patch] is none }
+  }
+}
+
+pub spec fn rivals_keep_apart(arrivals: Arrivals) -> Bool {
+  every a: Patch {
+    every b: Patch {
+      if arrivals[a] is some(one) and arrivals[b] is some(other) and are_near(a, b) {
+        not are_rivals(one.colony.strain, other.colony.strain)
+      }
+    }
+  }
+}
+
+// Mold never appears from nowhere, or sooner than its pace allows.
+pub spec fn every_patch_was_reached(skin: Skin, sown: [Spore], arrivals: Arrivals) -> Bool {
+  every patch: Patch {
+    if arrivals[patch] is some(arrival) {
+      reaches(skin, sown, arrivals, Spore { patch, colony: arrival.colony }, arrival.minute)
+    }
+  }
+}
+
+// When a colony reaches a patch it takes it at once, unless another has by then, or the ground is
+// barren, or a rival is too near. So nothing else leaves a gap, and friends grow until they touch.
+pub spec fn first_to_reach_wins(skin: Skin, sown: [Spore], arrivals: Arrivals) -> Bool {
+  every minute: Minute {
+    every spore: Spore {
+      if reaches(skin, sown, arrivals, spore, minute) { is_closed(skin, arrivals, spore, minute) }
+    }
+  }
+}
+
+// A colony reaches a patch by being sown there, or by a step from a patch that it holds.
+pub spec fn reaches(
+  skin: Skin,
+  sown: [Spore],
+  arrivals: Arrivals,
+  spore: Spore,
+  minute: Int,
+) -> Bool {
+  (minute == 0 and sown.has(spore)) or any patch: Patch {
+    arrivals[patch] is some(start) and any direction in 0..direction_count {
+      is_step(skin, Spore { patch, colony: start.colony }, direction, spore, minute - start.minute)
+    }
+  }
+}
+
+pub spec fn is_step(
+  skin: Skin,
+  from: Spore,
+  direction: Direction,
+  to: Spore,
+  minutes: Int,
+) -> Bool {
+  to.colony == from.colony
+    and neighbor(from.patch, direction) == to.patch
+    and minutes == skin.step_time(from.colony.strain, to.patch, direction)
+}
+
+// Whether, by the end of this minute, the patch is taken or else is barred to the spore's colony.
+pub spec fn is_closed(skin: Skin, arrivals: Arrivals, spore: Spore, minute: Int) -> Bool {
+  (arrivals[spore.patch] is some(winner) and winner.minute <= minute)
+    or skin.ground[spore.patch] is :salted | :air
+    or is_beside_rival(arrivals, spore.patch, spore.colony.strain, minute)
+}
+
+pub spec fn is_beside_rival(arrivals: Arrivals, patch: Patch, strain: Strain, minute: Int) -> Bool {
+  any other: Patch {
+    arrivals[other] is some(rival)
+      and are_near(patch, other)
+      and rival.minute <= minute
+      and are_rivals(rival.colony.strain, strain)
+  }
+}
+
+pub spec fn are_near(a: Patch, b: Patch) -> Bool {
+  (column(a) - column(b)).abs() <= seam_width and (row(a) - row(b)).abs() <= seam_width
+}
