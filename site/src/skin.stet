@@ -3,6 +3,7 @@ import ./grid { Direction, Patch, direction_count, patch_count }
 import ./strains { Strain }
 
 pub type Ground = air | sound | bruised | salted
+pub type Grounds = List<Ground> where it.size == patch_count
 
 pub fn Ground.is_fertile(self) -> Bool { self is :sound | :bruised }
 
@@ -10,7 +11,7 @@ pub fn Ground.is_fertile(self) -> Bool { self is :sound | :bruised }
 pub type Effort = u16 where 10 <= it <= 2000
 
 pub data Skin {
-  ground: List<Ground> where it.size == patch_count,
+  ground: Grounds,
   // Each patch has an effort for each direction in which it can be entered.
   efforts: List<Effort> where it.size == patch_count * direction_count,
 }

@@ -1,4 +1,5 @@
 // The five molds, and how they get along.
+import json { Json }
 
 // How many minutes a mold takes to cross one patch of ordinary skin.
 pub type Pace = Int where 100 <= it <= 400
@@ -10,6 +11,8 @@ pub table Strain | title: Str       | pace: Pace {
   ink            | "Midnight Felt"  | 270
   sulfur         | "Sulfur Moth"    | 165
 }
+
+Strain is Json
 
 // The strains stand in a circle, in the order above. Each is a friend of the two beside it, and a
 // rival of the two across from it.

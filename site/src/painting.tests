@@ -1,0 +1,40 @@
+import ./grid { side }
+import ./calendar { last_minute }
+
+fn tap(brush: Brush, x: Int, y: Int, radius: Radius = 5) -> Stroke {
+  Stroke { brush, radius, path: [Point { x, y }] }
+}
+
+fn grown(strokes: List<Stroke>) -> Growth {
+  var skin = Skin.flat()
+  Painting { strokes }.grow(edit skin)
+}
+
+test "each stroke of mold is a colony of its own" {
+  painting = Painting {
+    strokes: [tap(:mold(:ink), 1, 0), tap(:salt, 50, 50), tap(:mold(:ink), 9, 0)],
+  }
+
+  expect painting.spores().map(spore => (spore.patch, spore.colony.stroke)) == [(1, 0), (9, 2)]
+}
+
+test "a dab marks a disc, and a later bruise doesn't wipe salt off" {
+  var skin = Skin.flat()
+  Painting { strokes: [tap(:salt, 50, 50, radius: 2), tap(:bruise, 50, 50)] }.mark(edit skin.ground)
+  expect skin.ground.count(ground => ground == :salted) == 13
+  expect skin.ground.count(ground => ground == :bruised) == 81 - 13
+}
+
+test "salt kills a spore, whichever came first" {
+  salt = tap(:salt, 50, 50)
+  mold = tap(:mold(:veil), 52, 50)
+  expect grown([salt, mold]).arrivals.all(arrival => arrival is none)
+  expect grown([mold, salt]).arrivals.all(arrival => arrival is none)
+}
+
+test "the thinnest, most hurried loop of salt keeps mold out" {
+  path = [(100, 70), (130, 100), (100, 130), (70, 100), (100, 70)].map(((x, y)) => Point { x, y })
+  growth = grown([Stroke { brush: :salt, radius: 2, path }, tap(:mold(:veil), 60, 100)])
+  expect growth.owner(100 * side + 140, last_minute) is not none
+  expect growth.owner(100 * side + 100, last_minute) is none
+}

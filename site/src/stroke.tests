@@ -1,0 +1,32 @@
+fn level_line(radius: Radius, from: Coordinate, to: Coordinate) -> Stroke {
+  Stroke { brush: :salt, radius, path: [Point { x: from, y: 10 }, Point { x: to, y: 10 }] }
+}
+
+test "dabs fill the gap between two points, a third of the radius apart" {
+  expect level_line(9, 100, 112).dabs().map(dab => dab.x) == [100, 103, 106, 109, 112]
+}
+
+test "a tap drops one spore, right where it lands" {
+  expect Stroke { brush: :mold(:ink), radius: 20, path: [Point { x: 7, y: 2 }] }.spores() == [967]
+}
+
+test "a longer stroke drops more spores, and none off the grid" {
+  expect level_line(9, 100, 190).spores().size == 11
+  expect level_line(9, -200, -100).spores() == []
+}
+
+test "dabs pass through every point, and always overlap" (stroke: Stroke) {
+  dabs = stroke.dabs()
+  expect stroke.path.all(point => dabs.has(point))
+  for i in 1..dabs.size { expect dabs[i].distance_to(dabs[i - 1]) < F64(stroke.radius) }
+}
+
+test "spores fall under the brush" (stroke: Stroke) {
+  dabs = stroke.dabs()
+  expect stroke.spores().all(patch => dabs.any(dab => dab.is_within(stroke.radius, patch)))
+}
+
+test "spores stay where they fell as the stroke goes on" (stroke: Stroke, next: Point) {
+  before = stroke.spores()
+  expect Stroke { ..stroke, path: stroke.path + [next] }.spores()[..before.size] == before
+}
