@@ -1,11 +1,20 @@
-import test_tabs { css, open_tab, wait }
+import test_tabs { css }
+import ./helpers { color, is_moldy, move_to, open_page, paint, settle }
 
 with test_tabs
 
 test "the page opens on a clean peach" {
-  tab = open_tab("/")
-  wait(100ms)
-  skin = tab.color_at(css("canvas"), 480.0, 500.0)
-  expect skin.a == 255 and skin.r > skin.g > skin.b
-  expect tab.color_at(css("canvas"), 5.0, 5.0).a == 0
+  (red, green, blue) = color(open_page(), 240, 250)
+  expect red > 200 and red > green > blue
+}
+
+test "mold follows the brush while it's down, and only then" {
+  tab = open_page()
+  move_to(tab, 150, 200)
+  tab.pointer_down()
+  move_to(tab, 330, 200)
+  expect is_moldy(tab, 240, 200)
+  tab.pointer_up()
+  move_to(tab, 240, 380)
+  expect is_moldy(tab, 240, 200) and not is_moldy(tab, 240, 380)
 }

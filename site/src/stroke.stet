@@ -66,6 +66,12 @@ spec fn Point.is_in_square(self, radius: Radius, patch: Patch) -> Bool {
   (column(patch) - @x).abs() <= radius and (row(patch) - @y).abs() <= radius
 }
 
+// A trembling hand adds no points, so a tap stays a tap.
+pub fn Stroke.extend(edit self, point: Point) {
+  if @path.last() is some(last) and last.distance_to(point) < 2.0 { return }
+  @path.push(point)
+}
+
 // Where the brush touches down. The dabs overlap, so even a hurried line of salt has no gaps.
 pub fn Stroke.dabs(self) -> List<Point> {
   var dabs = List<Point>()

@@ -1,0 +1,39 @@
+// Steps that the page tests share. Places are given in patches, whatever size the canvas is.
+import test_tabs { BrowserTab, css, open_tab, wait }
+
+pub fn open_page() -> BrowserTab {
+  tab = open_tab("/")
+  settle()
+  tab
+}
+
+// Waits for the worker to catch up.
+pub fn settle() { wait(100ms) }
+
+fn on_screen(tab: BrowserTab, patches: Int) -> F64 {
+  (F64(patches) + 0.5) * tab.bounding_box(css("canvas")).width / 480.0
+}
+
+pub fn move_to(tab: BrowserTab, x: Int, y: Int) {
+  tab.point_at(css("canvas"), on_screen(tab, x), on_screen(tab, y))
+  settle()
+}
+
+pub fn paint(tab: BrowserTab, path: [(Int, Int)]) {
+  move_to(tab, path[0].0, path[0].1)
+  tab.pointer_down()
+  for (x, y) in path[1..] { move_to(tab, x, y) }
+  tab.pointer_up()
+  settle()
+}
+
+pub fn color(tab: BrowserTab, x: Int, y: Int) -> (Int, Int, Int) {
+  found = tab.color_at(css("canvas"), on_screen(tab, x), on_screen(tab, y))
+  (found.r, found.g, found.b)
+}
+
+// Peach skin is always redder than it's green or blue. Verdigris and Midnight Felt never are.
+pub fn is_moldy(tab: BrowserTab, x: Int, y: Int) -> Bool {
+  (red, green, blue) = color(tab, x, y)
+  red < max(green, blue)
+}

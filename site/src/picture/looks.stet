@@ -1,0 +1,39 @@
+// What each mold looks like.
+import shading { Rgb, abs, smoothstep }
+import ../calendar { Minute, day_of, dusk, minutes_a_day }
+import ../strains { Strain }
+import ./pixels { hex }
+
+// By day a mold grows in a color that goes from `heart` to `skirt` over the two weeks. By night it
+// takes the colors of `rings` in turn.
+pub data Look { heart: u32, skirt: u32, rings: [u32; 3] }
+
+pub table look_of(strain: Strain) -> Look {
+  :verdigris => Look { heart: 0x1c5f58, skirt: 0x4fa892, rings: [0xb9ead3, 0x86d0c0, 0xe9f3d6] }
+  :veil      => Look { heart: 0xd9d3dc, skirt: 0xf6f1ea, rings: [0x8d83a3, 0xb7a5c4, 0x625c78] }
+  :bishop    => Look { heart: 0x551650, skirt: 0x9c3580, rings: [0xf09ac4, 0xc77fd6, 0xfbd3e2] }
+  :ink       => Look { heart: 0x11142b, skirt: 0x242f63, rings: [0x5a7fdc, 0x3f55b0, 0xa5c4f5] }
+  :sulfur    => Look { heart: 0xc2b52c, skirt: 0xe9e467, rings: [0x5d7020, 0x788a22, 0x46501c] }
+}
+
+// The color of the mold that grew at this minute.
+pub fn Look.color(self, minute: Minute) -> Rgb {
+  by_day = hex(@heart).mix(hex(@skirt), smoothstep(0, 8, F32(minute) / F32(minutes_a_day)))
+  by_day.mix(hex(@rings[day_of(minute) % 3]), darkness(minute))
+}
+
+// This is 0 all day, and rises to 1 in the depth of the night.
+pub fn darkness(minute: Minute) -> F32 {
+  half_night = (minutes_a_day - dusk) / 2
+  from_midnight = abs(F32(minute % minutes_a_day - dusk - half_night))
+  smoothstep(F32(half_night), F32(half_night) * 0.35, from_midnight)
+}
+
+test "every night lays down one ring, which stands out from the day's growth" {
+  look = look_of(Strain.all[each(0..5)])
+  dawn = each(0..14) * 1440
+  expect darkness(dawn) == 0 and darkness(dawn + 480) == 0 and darkness(dawn + 960) == 0
+  expect darkness(dawn + 1200) == 1
+  change = look.color(dawn + 1200) - look.color(dawn + 480)
+  expect abs(change.r) + abs(change.g) + abs(change.b) > 0.4
+}
