@@ -37,3 +37,8 @@ pub fn is_moldy(tab: BrowserTab, x: Int, y: Int) -> Bool {
   (red, green, blue) = color(tab, x, y)
   red < max(green, blue)
 }
+
+pub fn slide_to(tab: BrowserTab, day: Int) {
+  tab.type("Day", "{day * 1440}")
+  settle()
+}

@@ -7,6 +7,7 @@ import ./picture/pixels
 import ./still_life
 import ./stroke { Point }
 import ./studio
+import ./timeline
 
 pub view Stage() {
   <div class="stage">
@@ -36,7 +37,8 @@ fn keep_drawing(canvas: HTMLCanvasElement) {
   var easel = await worker.keep(() => Easel()) else return
   loop {
     painting = copy studio.painting
-    still_life.draw(pen, await easel.run((edit it) => it.picture(painting, 5 * 1440)))
-    await until studio.painting != painting
+    now = timeline.now
+    still_life.draw(pen, await easel.run((edit it) => it.picture(painting, now)))
+    await until studio.painting != painting or timeline.now != now
   }
 }

@@ -1,0 +1,73 @@
+// The day slider, and the button that plays through the two weeks.
+import icons { Icon }
+import ./calendar { Minute, last_day, last_minute, minutes_a_day }
+
+// The slider moves by this many minutes, which is fine enough for growth to look smooth.
+const notch = 30
+const seconds_a_day = 1.0
+
+// The page opens a few days in, so that the very first stroke blooms under the brush.
+pub var now: Minute = 5 * minutes_a_day
+var is_playing = false
+
+pub fn go_to(minute: Int) {
+  @is_playing = false
+  @now = minute.clamp(0, last_minute)
+}
+
+pub fn play_or_pause() {
+  if @now == last_minute { @now = 0 }
+  @is_playing = not @is_playing
+}
+
+task play {
+  run while @is_playing
+
+  var last_frame = await Window.next_frame()
+  while @now < last_minute {
+    frame = await Window.next_frame()
+
+    // A hidden tab gets no frames, and shouldn't come back to find the show over.
+    seconds = min(frame - last_frame, 250.0) / 1000.0
+    last_frame = frame
+    minutes = seconds / seconds_a_day * F64(minutes_a_day)
+    @now = (F64(@now) + minutes).round().to_int_clamped(0, last_minute)
+  }
+
+  @is_playing = false
+}
+
+pub view Timeline() {
+  <section class="timeline" aria-label="Two weeks of growth">
+    <button class="primary" on.click={play_or_pause()}>
+      if @is_playing {
+        <Icon name={icons.pause}/>
+        "Pause"
+      } else if @now == last_minute {
+        <Icon name={icons.rotate_ccw}/>
+        "Replay"
+      } else {
+        <Icon name={icons.play}/>
+        "Grow"
+      }
+    </button>
+    <div class="days">
+      <input
+        type="range"
+        aria-label="Day"
+        aria-valuetext={calendar.describe(@now)}
+        min="0"
+        max={last_minute}
+        step={notch}
+        value={@now}
+        on.input={go_to(value)}
+      />
+      <div class="numbers" aria-hidden="true">
+        for day in 0..=last_day {
+          <span class.today={day == calendar.day_of(@now)}>"{day}"</span>
+        }
+      </div>
+    </div>
+    <p class="date">{calendar.describe(@now)}</p>
+  </section>
+}
