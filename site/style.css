@@ -2,6 +2,51 @@
 
 @palette { color: #f2a065; gray: warm }
 
-:root { color-scheme: dark }
+/* The page is always dark, like the ground of an old still life. */
+:root {
+  --background: #17120f;
+  --foreground: #f4e9dc;
+  --muted-foreground: #b3a393;
+  --font-heading: "Iowan Old Style", "Palatino Linotype", Palatino, Georgia, "Liberation Serif", serif;
+}
 
-body { background: #17120f }
+main {
+  display: grid;
+  grid-template:
+    "header  stage    notebook" auto
+    "brushes stage    notebook" 1fr
+    "brushes timeline notebook" auto
+    / 17rem minmax(0, 1fr) 16rem;
+  gap: 1rem 1.5rem;
+  max-width: 105rem;
+  min-height: 100dvh;
+  margin-inline: auto;
+  padding: 1.25rem 1.75rem;
+}
+
+header { grid-area: header }
+
+h1 {
+  margin: 0 0 0.5rem;
+  font: 400 2.1rem / 1.05 var(--font-heading);
+}
+
+h1 em { color: #86d0c0 }
+
+header p {
+  margin: 0;
+  color: var(--muted-foreground);
+  font-size: 0.875rem;
+}
+
+@media (max-width: 66rem) {
+  main {
+    grid-template: "header" "stage" "timeline" "brushes" "notebook" / minmax(0, 1fr);
+    align-content: start;
+    gap: 0.75rem;
+    max-width: 46rem;
+    padding: 1rem;
+  }
+
+  h1 { font-size: 1.7rem }
+}

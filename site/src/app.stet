@@ -1,11 +1,19 @@
 import site
+import ./brushes { Brushes }
 import ./stage { Stage }
 import ./timeline { Timeline }
 
 const config = site.Config { base: "./", wasm: ["site/src/easel"] }
 
 view Page() {
-  <main>
+  <main class="dark">
+    <header>
+      <h1>"Painting a Peach " <em>"with Mold"</em></h1>
+      <p>
+        "Your strokes are spores, and each night leaves a ring. Friends merge. Rivals leave a bare seam."
+      </p>
+    </header>
+    <Brushes/>
     <Stage/>
     <Timeline/>
   </main>

@@ -4,36 +4,36 @@ import ./calendar { Minute }
 import ./painting { Painting }
 import ./peach
 import ./picture/coat { Coat }
+import ./picture/marks
+import ./picture/pixels { Layer }
 import ./picture/portrait { Portrait }
 import ./skin { Skin }
 
-pub unique type Easel {
-  fresh_skin: Skin,
-  portrait: Portrait,
-  // The latest painting, and what has been worked out from it.
-  painting: Painting,
-  coat: Coat,
+// A painting, and all that has been worked out from it. None of this depends on the day.
+type Scene { painting: Painting, marked_skin: Layer, coat: Coat }
+
+fn Scene.new(painting: Painting, take skin: Skin, portrait: Portrait) -> Scene {
+  growth = painting.grow(edit skin)
+  Scene {
+    painting,
+    marked_skin: marks.marked(portrait, skin.ground, growth),
+    coat: Coat.of(growth, portrait.light),
+  }
 }
 
+pub unique type Easel { fresh_skin: Skin, portrait: Portrait, scene: Scene }
+
 export fn Easel.new() -> Easel {
-  Easel {
-    fresh_skin: peach.fresh_skin(),
-    portrait: Portrait(),
-    painting: Painting {},
-    coat: Coat.bare(),
-  }
+  fresh_skin = peach.fresh_skin()
+  portrait = Portrait()
+  scene = Scene(Painting {}, fresh_skin, portrait)
+  Easel { fresh_skin, portrait, scene }
 }
 
 // Four bytes for each pixel, as a canvas takes them.
 export fn Easel.picture(edit self, painting: Painting, now: Minute) -> List<u8> {
-  if painting != @painting { @regrow(painting) }
+  if painting != @scene.painting { @scene = Scene(painting, @fresh_skin, @portrait) }
   var bytes = List<u8>()
-  for color in @coat.over(@portrait.colors, @portrait.light, now) { bytes.put_le32(color) }
+  for color in @scene.coat.over(@scene.marked_skin, @portrait.light, now) { bytes.put_le32(color) }
   bytes
-}
-
-fn Easel.regrow(edit self, painting: Painting) {
-  var skin = copy @fresh_skin
-  @coat = Coat.of(painting.grow(edit skin), @portrait.light)
-  @painting = painting
 }

@@ -42,3 +42,5 @@ pub fn slide_to(tab: BrowserTab, day: Int) {
   tab.type("Day", "{day * 1440}")
   settle()
 }
+
+pub fn pick(tab: BrowserTab, brush: Str) { tab.click(css(".brush .title", text: brush)) }

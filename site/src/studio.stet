@@ -1,11 +1,18 @@
 // The painting, the brush, and the stroke that's under way.
 import ./painting { Painting }
-import ./stroke { Brush, Point, Stroke }
+import ./stroke { Brush, Point, Radius, Stroke }
+
+pub table Width | title: Str | radius: Radius {
+  fine          | "Fine"     | 3
+  medium        | "Medium"   | 10
+  broad         | "Broad"    | 24
+}
 
 // `pointer` is the browser's id for the mouse, pen or finger that's making the stroke.
 data Draft { pointer: Int, stroke: Stroke }
 
 pub var brush = Brush.mold(:verdigris)
+pub var width = Width.medium
 var finished = Painting {}
 var draft: Draft? = none
 
@@ -16,11 +23,12 @@ pub live painting = match @draft {
 }
 
 pub fn pick_brush(picked: Brush) { @brush = picked }
+pub fn pick_width(picked: Width) { @width = picked }
 
 // A second finger is ignored while the first is painting.
 pub fn begin_stroke(pointer: Int, point: Point) {
   if @draft is not none { return }
-  @draft = Draft { pointer, stroke: Stroke { brush: @brush, radius: 9, path: [point] } }
+  @draft = Draft { pointer, stroke: Stroke { brush: @brush, radius: @width.radius, path: [point] } }
 }
 
 pub fn extend_stroke(pointer: Int, point: Point) {

@@ -1,0 +1,67 @@
+// What lies on the skin from day 0: bruises, salt and specks of spores.
+import shading { Rgba, noise, random, rgb, smoothstep, vec2 }
+import ../growth { Growth }
+import ../peach { middle_of }
+import ../skin { Ground }
+import ./field { Field }
+import ./looks { look_of }
+import ./pixels { Layer, dot, hex, patch_under, pixel_at, place_of, tinted }
+import ./portrait { Portrait }
+
+// A bruise lets through this much of the skin's color.
+const bruise = rgb(0.6, 0.5, 0.56)
+const salt = hex(0xfdfdff)
+const grain_shadow = hex(0x5a3a3a)
+
+pub fn marked(portrait: Portrait, ground: [Ground], growth: Growth) -> Layer {
+  var layer = copy portrait.colors
+  add_bruises(edit layer, ground)
+  add_salt(edit layer, ground, portrait.light)
+  add_specks(edit layer, growth)
+  layer
+}
+
+// This is 1 well inside ground of this kind, and falls to about a half at its edge.
+fn depth_in(ground: [Ground], kind: Ground, softness: F32) -> Field {
+  field = Field.of(patch => if ground[patch] == kind { 1 } else { 0 })
+  field.blurred(ground.map(under => under != :air), softness)
+}
+
+fn add_bruises(edit layer: Layer, ground: [Ground]) {
+  depth = depth_in(ground, :bruised, softness: 0.75)
+  for pixel in 0..layer.size {
+    if depth.values[patch_under(pixel)] < 0.1 { continue }
+    place = place_of(pixel)
+    share = smoothstep(0.2, 0.95, depth.at(place)) * (0.75 + 0.25 * noise(place / 6))
+    layer[pixel] = tinted(layer[pixel], Rgba.from_bytes(layer[pixel]).rgb() * bruise, share)
+  }
+}
+
+// Salt is a thin crust, with whole grains scattered over it.
+fn add_salt(edit layer: Layer, ground: [Ground], light: [F32]) {
+  depth = depth_in(ground, :salted, softness: 0.4)
+  for pixel in 0..layer.size {
+    if ground[patch_under(pixel)] != :salted { continue }
+    share = smoothstep(0.4, 0.9, depth.at(place_of(pixel))) * (0.14 + 0.26 * random(pixel))
+    layer[pixel] = tinted(layer[pixel], salt * light[pixel], share)
+  }
+
+  for patch, under in ground {
+    if under != :salted or random(4 * patch) > 0.15 { continue }
+    place = middle_of(patch) + vec2(random(4 * patch + 1), random(4 * patch + 2)) - 0.5
+    size = 0.25 + 0.6 * random(4 * patch + 3).powi(3)
+    dot(edit layer, place + 0.4, size, grain_shadow.with_alpha(0.35))
+    dot(edit layer, place, size, (salt * (0.35 + 0.65 * light[pixel_at(place)])).opaque())
+  }
+}
+
+// Only the spores that took are shown.
+fn add_specks(edit layer: Layer, growth: Growth) {
+  for patch, found in growth.arrivals {
+    if found is some(arrival) and arrival.minute == 0 {
+      look = look_of(arrival.colony.strain)
+      dot(edit layer, middle_of(patch), 1.7, hex(look.rings[0]).with_alpha(0.8))
+      dot(edit layer, middle_of(patch), 1.1, hex(look.heart).opaque())
+    }
+  }
+}
