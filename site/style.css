@@ -4,9 +4,8 @@
 
 /* The page is always dark, like the ground of an old still life. */
 :root {
-  --background: #17120f;
-  --foreground: #f4e9dc;
-  --muted-foreground: #b3a393;
+  color-scheme: dark;
+  --background: light-dark(white, #17120f);
   --font-heading: "Iowan Old Style", "Palatino Linotype", Palatino, Georgia, "Liberation Serif", serif;
 }
 

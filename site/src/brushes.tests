@@ -1,5 +1,5 @@
 import test_tabs { BrowserTab, css }
-import ./helpers { color, is_moldy, open_page, paint, pick, slide_to }
+import ./helpers { color, colors, is_moldy, open_page, paint, pick, slide_to }
 
 with test_tabs
 
@@ -14,12 +14,13 @@ test "the palette says who the picked mold's friends and rivals are" {
 
 // Counts the patches between Verdigris and another mold that end up looking like clean skin.
 fn bare_patches_between(tab: BrowserTab, other: Str) -> Int {
-  clean = List.filled_by(30, i => color(tab, 225 + i, 250))
+  clean = colors(tab, 225, 250, count: 30)
   paint(tab, [(220, 250)])
   pick(tab, other)
   paint(tab, [(260, 250)])
   slide_to(tab, day: 14)
-  List.filled_by(30, i => color(tab, 225 + i, 250) == clean[i]).count(is_bare => is_bare)
+  grown = colors(tab, 225, 250, count: 30)
+  List.filled_by(30, i => grown[i] == clean[i]).count(is_bare => is_bare)
 }
 
 test "rivals are drawn with a bare seam between them" {

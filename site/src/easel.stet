@@ -17,7 +17,7 @@ fn Scene.new(painting: Painting, take skin: Skin, portrait: Portrait) -> Scene {
   Scene {
     painting,
     marked_skin: marks.marked(portrait, skin.ground, growth),
-    coat: Coat.of(growth, portrait.light),
+    coat: Coat.of(growth, skin.ground, portrait.light),
   }
 }
 

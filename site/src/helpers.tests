@@ -10,12 +10,11 @@ pub fn open_page() -> BrowserTab {
 // Waits for the worker to catch up.
 pub fn settle() { wait(100ms) }
 
-fn on_screen(tab: BrowserTab, patches: Int) -> F64 {
-  (F64(patches) + 0.5) * tab.bounding_box(css("canvas")).width / 480.0
-}
+fn patch_size(tab: BrowserTab) -> F64 { tab.bounding_box(css("canvas")).width / 480.0 }
 
 pub fn move_to(tab: BrowserTab, x: Int, y: Int) {
-  tab.point_at(css("canvas"), on_screen(tab, x), on_screen(tab, y))
+  size = patch_size(tab)
+  tab.point_at(css("canvas"), (F64(x) + 0.5) * size, (F64(y) + 0.5) * size)
   settle()
 }
 
@@ -27,10 +26,16 @@ pub fn paint(tab: BrowserTab, path: [(Int, Int)]) {
   settle()
 }
 
-pub fn color(tab: BrowserTab, x: Int, y: Int) -> (Int, Int, Int) {
-  found = tab.color_at(css("canvas"), on_screen(tab, x), on_screen(tab, y))
-  (found.r, found.g, found.b)
+// The colors of `count` patches in a row, from this one rightward.
+pub fn colors(tab: BrowserTab, x: Int, y: Int, count: Size) -> List<(Int, Int, Int)> {
+  size = patch_size(tab)
+  List.filled_by(count, i => {
+    found = tab.color_at(css("canvas"), (F64(x + i) + 0.5) * size, (F64(y) + 0.5) * size)
+    (found.r, found.g, found.b)
+  })
 }
+
+pub fn color(tab: BrowserTab, x: Int, y: Int) -> (Int, Int, Int) { colors(tab, x, y, count: 1)[0] }
 
 // Peach skin is always redder than it's green or blue. Verdigris and Midnight Felt never are.
 pub fn is_moldy(tab: BrowserTab, x: Int, y: Int) -> Bool {

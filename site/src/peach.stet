@@ -43,7 +43,7 @@ pub fn fresh_skin() -> Skin {
 
 fn ground_at(place: Vec2) -> Ground {
   if inset(place) < 0 { return :air }
-  wobble = 0.75 + 0.5 * noise(place / 16)
+  wobble = 0.85 + 0.3 * noise(place / 13)
   if knocks.any(((at, size)) => (place - at).length() < size * wobble) { :bruised } else { :sound }
 }
 
@@ -68,7 +68,7 @@ fn efforts() -> List<Effort> {
 // octagons.
 fn toughness_of(patch: Patch) -> F32 {
   place = middle_of(patch)
-  broad = 0.62 + 0.4 * noise(place / 31) + 0.36 * noise(place / 9)
+  broad = 0.52 + 0.3 * noise(place / 31) + 0.24 * noise(place / 9)
   broad * (0.4 + 1.9 * random(patch))
 }
 

@@ -33,6 +33,8 @@ input::-webkit-slider-runnable-track { background: none }
 
 input::-webkit-slider-thumb {
   appearance: none;
+  border: 0;
+  border-image: none;
   width: var(--thumb);
   height: var(--thumb);
   border-radius: 50%;

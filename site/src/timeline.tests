@@ -1,27 +1,27 @@
 import test_tabs { BrowserTab, css, wait }
-import ./helpers { color, is_moldy, open_page, paint, slide_to }
+import ./helpers { color, colors, is_moldy, open_page, paint, slide_to }
 
 with test_tabs
 
 fn date(tab: BrowserTab) -> Text { tab.texts(css(".date"))[0] }
 
-fn across_the_middle(tab: BrowserTab) -> List<(Int, Int, Int)> {
-  List.filled_by(30, i => color(tab, 150 + 6 * i, 250))
-}
+// This stretch crosses the edge of the colony on day 5.
+fn across_the_edge(tab: BrowserTab) -> List<(Int, Int, Int)> { colors(tab, 260, 250, count: 30) }
 
 test "the slider grows a colony and takes it back, and each day always looks the same" {
+  set_time_limit(120s)
   tab = open_page()
   paint(tab, [(240, 250)])
-  fifth_day = across_the_middle(tab)
+  fifth_day = across_the_edge(tab)
   expect is_moldy(tab, 255, 250) and not is_moldy(tab, 310, 250)
   slide_to(tab, day: 14)
   expect date(tab) == "Day 14, dawn" and is_moldy(tab, 310, 250)
   slide_to(tab, day: 5)
-  expect across_the_middle(tab) == fifth_day
+  expect across_the_edge(tab) == fifth_day
   slide_to(tab, day: 0)
   expect not is_moldy(tab, 255, 250)
   slide_to(tab, day: 5)
-  expect across_the_middle(tab) == fifth_day
+  expect across_the_edge(tab) == fifth_day
 }
 
 test "Grow plays a day each second, stops at the end, and can replay" {

@@ -1,41 +1,77 @@
 // The mold as it will look when it's fully grown, with the minute at which each pixel of it
 // sprouts. That's the slow part of drawing, and doesn't depend on the day, so the slider stays
 // quick.
-import shading { Rgb, Rgba, smoothstep }
-import ../calendar { Minute, last_minute }
+import shading { Rgba, black, direction, noise, random, saturate, smoothstep, white }
+import ../calendar { Minute }
+import ../grid { Patch, side }
 import ../growth { Growth }
-import ./field { Field }
-import ./looks { look_of }
-import ./pixels { Layer, hex, patch_under, pixel_count, place_of }
+import ../laws { Arrival }
+import ../peach { middle_of }
+import ../skin { Ground }
+import ./looks { Beads, look_of }
+import ./pile { Pile }
+import ./pixels { Layer, dot, hex, patch_under, pixel_at, pixel_count, pixels_a_patch }
 
-const rot = hex(0x7a4522)
 const fluff = hex(0xfffaf0)
 
 // How many minutes new growth takes to reach its full color.
-const ripening = 1100
+const ripening = 1500
 
 pub data Coat { colors: Layer, sprouts_at: List<u16> }
 
-pub fn Coat.bare() -> Coat {
-  Coat {
+pub fn Coat.of(growth: Growth, ground: [Ground], light: [F32]) -> Coat {
+  pile = Pile(growth)
+  var coat = Coat {
     colors: List.filled(pixel_count, u32(0)),
     sprouts_at: List.filled(pixel_count, u16.max_value()),
   }
-}
 
-pub fn Coat.of(growth: Growth, light: [F32]) -> Coat {
-  is_grown = growth.arrivals.map(arrival => arrival is not none)
-  minutes = Field.of(patch => F32(growth.arrivals[patch]?.minute else 0)).blurred(is_grown, 0.4)
-  var coat = Coat.bare()
   for pixel in 0..pixel_count {
     arrival = growth.arrivals[patch_under(pixel)] else continue
-    minute = minutes.at(place_of(pixel)).to_int_clamped(0, last_minute)
-    coat.colors[pixel] =
-      (look_of(arrival.colony.strain).color(minute) * light[pixel]).opaque().to_bytes()
-    coat.sprouts_at[pixel] = u16(arrival.minute)
+    coat.colors[pixel] = pile.color(pixel, light[pixel]).to_bytes()
+    coat.sprouts_at[pixel] = pile.sprouting_time(pixel, reached: arrival.minute)
+  }
+
+  for patch, found in growth.arrivals {
+    arrival = found else continue
+    coat.add_bead(patch, look_of(arrival.colony.strain).beads, light)
+    if is_on_outline(ground, patch) { coat.add_whiskers(patch, arrival, ground) }
   }
 
   coat
+}
+
+// Beads come in drifts. Each has a shadow and a glint.
+fn Coat.add_bead(edit self, patch: Patch, beads: Beads, light: [F32]) {
+  place = middle_of(patch)
+  if random(3 * patch) > beads.chance or noise(place / 17) < 0.45 { return }
+  radius = beads.radius * (0.45 + 0.55 * random(3 * patch + 1))
+  dot(edit @colors, place + radius * 0.35, radius, black.with_alpha(0.4))
+  dot(edit @colors, place, radius, (hex(beads.color) * light[pixel_at(place)]).with_alpha(0.9))
+  if radius > 0.8 {
+    dot(edit @colors, place - radius * 0.35, radius * 0.25, white.with_alpha(0.9))
+  }
+}
+
+fn is_on_outline(ground: [Ground], patch: Patch) -> Bool {
+  [patch - 1, patch + 1, patch - side, patch + side].any(next => ground[next] == :air)
+}
+
+// Where mold reaches the peach's outline, its hairs stand out against the dark.
+fn Coat.add_whiskers(edit self, patch: Patch, arrival: Arrival, ground: [Ground]) {
+  look = look_of(arrival.colony.strain)
+  color = look.color(arrival.minute).mix(fluff, 0.35) * 0.75
+  outward = (middle_of(patch) - peach.center).normalize_or_zero()
+  for seed in 8 * patch..8 * patch + 4 {
+    heading = outward.rotate(direction(1.3 * (random(seed) - 0.5)))
+    length = ((look.hair_length + 7) * random(seed + 4)).to_int_clamped(3, 40)
+    for step in 0..length {
+      pixel = pixel_at(middle_of(patch) + heading * (F32(step) / F32(pixels_a_patch)))
+      if ground[patch_under(pixel)] != :air { continue }
+      @colors[pixel] = color.with_alpha(0.9 * (1 - F32(step) / F32(length))).to_bytes()
+      @sprouts_at[pixel] = u16(arrival.minute + 60 * step)
+    }
+  }
 }
 
 // The skin, with as much of the coat on it as has grown by now.
@@ -49,10 +85,10 @@ pub fn Coat.over(self, take skin: Layer, light: [F32], now: Minute) -> Layer {
   skin
 }
 
-// First the skin browns, then white fluff covers it, and then that takes on its color.
+// New growth is thin white fluff, which thickens and then takes on its color.
 inline fn at_age(ripe: Rgba, minutes: Int, light: F32) -> Rgba {
   if minutes >= ripening { return ripe }
   age = F32(minutes) / F32(ripening)
-  young = rot.mix(fluff, smoothstep(0.06, 0.26, age)) * light
-  young.mix(ripe.rgb(), smoothstep(0.38, 1, age)).with_alpha(ripe.a * smoothstep(0, 0.26, age))
+  young = fluff * (0.4 + 0.6 * light)
+  young.mix(ripe.rgb(), smoothstep(0.2, 1, age)).with_alpha(ripe.a * saturate(age / 0.4))
 }

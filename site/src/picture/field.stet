@@ -16,6 +16,11 @@ pub fn Field.at(self, place: Vec2) -> F32 {
   mix(above, below, fract(y))
 }
 
+// How fast the value rises to the right and downward. The patch mustn't be on the grid's edge.
+pub fn Field.slope(self, patch: Patch) -> Vec2 {
+  vec2(@values[patch + 1] - @values[patch - 1], @values[patch + side] - @values[patch - side]) / 2
+}
+
 // Blurs the patches that are `inside`, by letting each take a share of the one before it, in all
 // four directions. Nothing crosses the other patches, so a colony can't tint one across a seam.
 pub fn Field.blurred(take self, inside: [Bool], share: F32) -> Field {

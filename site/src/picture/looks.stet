@@ -4,16 +4,72 @@ import ../calendar { Minute, day_of, dusk, minutes_a_day }
 import ../strains { Strain }
 import ./pixels { hex }
 
-// By day a mold grows in a color that goes from `heart` to `skirt` over the two weeks. By night it
-// takes the colors of `rings` in turn.
-pub data Look { heart: u32, skirt: u32, rings: [u32; 3] }
+pub data Look {
+  // By day it grows in a color that goes from `heart` to `skirt` as the days pass. By night it
+  // takes the colors of `rings` in turn.
+  heart: u32,
+  skirt: u32,
+  rings: [u32; 3],
+  // A hair's usual length in pixels, and how far it may stray in radians.
+  hair_length: F32,
+  tousle: F32,
+  beads: Beads,
+}
+
+// Drops of dew or heads of spores. `chance` is for each patch.
+pub data Beads { color: u32, radius: F32, chance: F32 }
+
+const verdigris = Look {
+  heart: 0x1c5f58,
+  skirt: 0x4fa892,
+  rings: [0xb9ead3, 0x86d0c0, 0xe9f3d6],
+  hair_length: 6,
+  tousle: 0.9,
+  beads: Beads { color: 0xf0a824, radius: 2.1, chance: 0.004 },
+}
+
+const veil = Look {
+  heart: 0xd9d3dc,
+  skirt: 0xf6f1ea,
+  rings: [0x8d83a3, 0xb7a5c4, 0x625c78],
+  hair_length: 16,
+  tousle: 1.1,
+  beads: Beads { color: 0x1d1826, radius: 0.7, chance: 0.035 },
+}
+
+const bishop = Look {
+  heart: 0x551650,
+  skirt: 0x9c3580,
+  rings: [0xf09ac4, 0xc77fd6, 0xfbd3e2],
+  hair_length: 10,
+  tousle: 0.4,
+  beads: Beads { color: 0xc4123a, radius: 1.6, chance: 0.002 },
+}
+
+const ink = Look {
+  heart: 0x11142b,
+  skirt: 0x242f63,
+  rings: [0x5a7fdc, 0x3f55b0, 0xa5c4f5],
+  hair_length: 5,
+  tousle: 2.5,
+  beads: Beads { color: 0xe4eeff, radius: 0.5, chance: 0.02 },
+}
+
+const sulfur = Look {
+  heart: 0xc2b52c,
+  skirt: 0xe9e467,
+  rings: [0x5d7020, 0x788a22, 0x46501c],
+  hair_length: 3,
+  tousle: 3,
+  beads: Beads { color: 0xfffbb0, radius: 0.7, chance: 0.09 },
+}
 
 pub table look_of(strain: Strain) -> Look {
-  :verdigris => Look { heart: 0x1c5f58, skirt: 0x4fa892, rings: [0xb9ead3, 0x86d0c0, 0xe9f3d6] }
-  :veil      => Look { heart: 0xd9d3dc, skirt: 0xf6f1ea, rings: [0x8d83a3, 0xb7a5c4, 0x625c78] }
-  :bishop    => Look { heart: 0x551650, skirt: 0x9c3580, rings: [0xf09ac4, 0xc77fd6, 0xfbd3e2] }
-  :ink       => Look { heart: 0x11142b, skirt: 0x242f63, rings: [0x5a7fdc, 0x3f55b0, 0xa5c4f5] }
-  :sulfur    => Look { heart: 0xc2b52c, skirt: 0xe9e467, rings: [0x5d7020, 0x788a22, 0x46501c] }
+  :verdigris => verdigris
+  :veil      => veil
+  :bishop    => bishop
+  :ink       => ink
+  :sulfur    => sulfur
 }
 
 // The color of the mold that grew at this minute.
@@ -26,7 +82,7 @@ pub fn Look.color(self, minute: Minute) -> Rgb {
 pub fn darkness(minute: Minute) -> F32 {
   half_night = (minutes_a_day - dusk) / 2
   from_midnight = abs(F32(minute % minutes_a_day - dusk - half_night))
-  smoothstep(F32(half_night), F32(half_night) * 0.35, from_midnight)
+  smoothstep(F32(half_night), F32(half_night) * 0.45, from_midnight)
 }
 
 test "every night lays down one ring, which stands out from the day's growth" {

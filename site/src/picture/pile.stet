@@ -1,0 +1,79 @@
+// The color of ripe mold at each pixel: its rings, its hairs, and the light on its slopes.
+import shading { Rgb, Rgba, Vec2, black, noise, saturate, smoothstep, white }
+import ../calendar { Minute, last_minute }
+import ../growth { Growth }
+import ../strains { Strain }
+import ./field { Field }
+import ./looks { darkness, look_of }
+import ./nap
+import ./pixels { Pixel, patch_under, place_of }
+import ./portrait { window }
+
+// One strain's color for each minute, and its share of each patch. Where friends meet, their shares
+// overlap, so their colors run together.
+type Dye { colors: List<Rgb>, shares: Field }
+
+pub type Pile {
+  dyes: List<Dye>,
+  // When each patch was reached, smoothed.
+  minutes: Field,
+  // This is 1 on mold and 0 on bare skin, and `cushion` is the same with its edges rounded off.
+  cover: Field,
+  cushion: Field,
+  nap: List<F32>,
+}
+
+pub fn Pile.new(growth: Growth) -> Pile {
+  is_grown = growth.arrivals.map(arrival => arrival is not none)
+  minutes =
+    Field.of(patch => F32(growth.arrivals[patch]?.minute else last_minute)).blurred(is_grown, 0.45)
+  cover = Field.of(patch => if is_grown[patch] { 1 } else { 0 })
+  cushion = cover.blurred(is_grown.map(_ => true), 0.7)
+  dyes = Strain.all.map(strain => dye_of(strain, growth, is_grown))
+  hairs = nap.comb(growth, minutes)
+  Pile { dyes, minutes, cover, cushion, nap: hairs }
+}
+
+fn dye_of(strain: Strain, growth: Growth, is_grown: [Bool]) -> Dye {
+  look = look_of(strain)
+  held = Field.of(patch => if growth.arrivals[patch]?.colony.strain == strain { 1 } else { 0 })
+  Dye {
+    colors: List.filled_by(last_minute + 1, minute => look.color(minute)),
+    shares: held.blurred(is_grown, 0.8),
+  }
+}
+
+// When a pixel seems to have grown. Tall hairs run ahead of the rest, which feathers every ring.
+fn Pile.minute(self, pixel: Pixel) -> Minute {
+  (@minutes.at(place_of(pixel)) - 240 * @nap[pixel]).to_int_clamped(0, last_minute)
+}
+
+// The tallest hairs come up first, so the growing edge is wispy. None comes up before `reached`.
+pub fn Pile.sprouting_time(self, pixel: Pixel, reached: Minute) -> u16 {
+  time = @minutes.at(place_of(pixel)) + 520 * (0.8 - @nap[pixel])
+  u16(time.to_int_clamped(reached, 2 * last_minute))
+}
+
+pub fn Pile.color(self, pixel: Pixel, light: F32) -> Rgba {
+  minute = @minute(pixel)
+  patch = patch_under(pixel)
+  place = place_of(pixel)
+  var color = black
+  for dye in @dyes {
+    share = dye.shares.values[patch]
+    if share > 0.002 { color += dye.colors[minute] * share }
+  }
+
+  hair = @nap[pixel]
+  brightness = light * @relief(pixel, minute) * (0.92 + 0.15 * hair + 0.16 * noise(place / 2.6))
+  opacity = smoothstep(0.5, 0.85, @cover.at(place))
+  (color.mix(white, 0.03 + 0.17 * saturate(hair)) * brightness).with_alpha(opacity)
+}
+
+// A colony is a cushion, and each ring is a ridge on it. Slopes that face the window are brighter.
+fn Pile.relief(self, pixel: Pixel, minute: Minute) -> F32 {
+  patch = patch_under(pixel)
+  ridge = darkness(min(minute + 160, last_minute)) - darkness(max(minute - 160, 0))
+  slope = @cushion.slope(patch) * 3 + @minutes.slope(patch).normalize_or_zero() * (0.2 * ridge)
+  (0.45 + 0.55 * @cushion.values[patch]) * (1 - slope.dot(window.xy()))
+}
