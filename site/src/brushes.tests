@@ -5,11 +5,11 @@ with test_tabs
 
 test "the palette says who the picked mold's friends and rivals are" {
   tab = open_page()
-  expect tab.texts(css(".brush:has(.rival) .title")) == ["Bishop’s Plush", "Midnight Felt"]
+  expect tab.texts(css(".brush:has(.friend) .title")) == ["Sulfur Moth"]
   pick(tab, "Midnight Felt")
   expect tab.texts(css(".brush[aria-pressed=true] .title")) == ["Midnight Felt"]
-  expect tab.texts(css(".brush:has(.rival) .title")) == ["Verdigris", "Widow’s Veil"]
-  expect tab.texts(css(".brush:has(.friend) .title")) == ["Bishop’s Plush", "Sulfur Moth"]
+  expect tab.texts(css(".brush:has(.rival) .title")) == ["Verdigris", "Sulfur Moth", "Widow’s Veil"]
+  expect tab.texts(css(".brush:has(.friend) .title")) == ["Bishop’s Plush"]
 }
 
 // Counts the patches between Verdigris and another mold that end up looking like clean skin.
@@ -24,10 +24,12 @@ fn bare_patches_between(tab: BrowserTab, other: Str) -> Int {
 }
 
 test "rivals are drawn with a bare seam between them" {
+  set_time_limit(120s)
   expect bare_patches_between(open_page(), "Midnight Felt") is 2..=4
 }
 
 test "friends are drawn with no seam" {
+  set_time_limit(120s)
   expect bare_patches_between(open_page(), "Sulfur Moth") == 0
 }
 

@@ -24,6 +24,7 @@ pub proof fn borders_never_move(growth: Growth, patch: Patch, earlier: Minute, l
 pub fn grow(skin: Skin, spores: [Spore]) -> Growth {
   claim laws.only_fertile_ground_grows(skin, result.arrivals)
   claim laws.rivals_keep_apart(result.arrivals)
+  claim laws.seams_stay_bare(result.arrivals)
   claim laws.every_patch_was_reached(skin, spores, result.arrivals)
   claim laws.first_to_reach_wins(skin, spores, result.arrivals)
 

@@ -41,13 +41,20 @@ test "it stops when the two weeks are up" {
 }
 
 test "friends touch, and the faster one gets more" {
-  growth = grow(island(12, 1), [sow(0, :veil, 0, 0), sow(1, :bishop, 11, 0)])
+  growth = grow(island(12, 1), [sow(0, :bishop, 0, 0), sow(1, :ink, 11, 0)])
   expect top_row(growth, 12) == "000000011111"
 }
 
 test "rivals leave a seam" {
   growth = grow(island(13, 1), [sow(0, :veil, 0, 0), sow(1, :ink, 12, 0)])
   expect top_row(growth, 13) == "0000000..1111"
+}
+
+test "a third colony can't creep up a seam" {
+  // The first two face each other across columns 1 and 2, and the third starts just below them.
+  walls = List.filled_by(4, y => sow(0, :veil, 0, y)) + List.filled_by(4, y => sow(1, :ink, 3, y))
+  growth = grow(island(4, 8), walls + [sow(2, Strain.all[each(0..5)], 1, 4)])
+  expect top_row(growth, 4) == "0..1"
 }
 
 test "the earlier stroke wins a tie on day 0" {

@@ -1,6 +1,6 @@
 // The rules of growth, written as plainly as they can be. The spec functions never run. `grow` is
 // proved to keep them, on any skin and from any spores.
-import ./calendar { Minute }
+import ./calendar { Minute, last_minute }
 import ./grid { Direction, Patch, column, direction_count, neighbor, patch_count, row }
 import ./skin { Skin }
 import ./strains { Strain, are_rivals }
@@ -30,6 +30,19 @@ pub spec fn rivals_keep_apart(arrivals: Arrivals) -> Bool {
     every b: Patch {
       if arrivals[a] is some(one) and arrivals[b] is some(other) and are_near(a, b) {
         not are_rivals(one.colony.strain, other.colony.strain)
+      }
+    }
+  }
+}
+
+// Not even a third colony can grow in the gap between two rivals.
+pub spec fn seams_stay_bare(arrivals: Arrivals) -> Bool {
+  every patch: Patch {
+    every beside: Patch {
+      if arrivals[beside] is some(one)
+          and are_near(patch, beside)
+          and is_beside_rival(arrivals, patch, one.colony.strain, last_minute) {
+        arrivals[patch] is none
       }
     }
   }

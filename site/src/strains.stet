@@ -4,26 +4,21 @@ import json { Json }
 // How many minutes a mold takes to cross one patch of ordinary skin.
 pub type Pace = Int where 100 <= it <= 400
 
-pub table Strain | title: Str       | pace: Pace {
-  verdigris      | "Verdigris"      | 190
-  veil           | "Widow’s Veil"   | 135
-  bishop         | "Bishop’s Plush" | 220
-  ink            | "Midnight Felt"  | 270
-  sulfur         | "Sulfur Moth"    | 165
+pub type Family = green | purple | white
+
+pub table Strain | title: Str       | pace: Pace | family: Family {
+  verdigris      | "Verdigris"      | 190        | :green
+  sulfur         | "Sulfur Moth"    | 165        | :green
+  bishop         | "Bishop’s Plush" | 220        | :purple
+  ink            | "Midnight Felt"  | 270        | :purple
+  veil           | "Widow’s Veil"   | 135        | :white
 }
 
 Strain is Json
 
-// The strains stand in a circle, in the order above. Each is a friend of the two beside it, and a
-// rival of the two across from it.
-pub table are_rivals(a: Strain, b: Strain) -> Bool {
-  :verdigris | :bishop or :ink       => true
-  :veil      | :ink or :sulfur       => true
-  :bishop    | :sulfur or :verdigris => true
-  :ink       | :verdigris or :veil   => true
-  :sulfur    | :veil or :bishop      => true
-  _          | _                     => false
-}
+// Friendship goes by family, so that two rivals never have a friend in common. It would creep up
+// the seam between them and fill it.
+pub fn are_rivals(a: Strain, b: Strain) -> Bool { a.family != b.family }
 
 // Rivalry is mutual, and no strain is its own rival.
 claim every a: Strain {
@@ -36,5 +31,3 @@ claim every strain: Strain { not are_rivals(strain, strain) }
 claim every a: Strain {
   every b: Strain { a == b or a.pace != b.pace }
 }
-
-expect Strain.all.all(a => Strain.all.count(b => are_rivals(a, b)) == 2)
