@@ -38,6 +38,13 @@ header p {
   font-size: 0.875rem;
 }
 
+aside {
+  grid-area: notebook;
+  display: grid;
+  gap: 1.5rem;
+  align-content: start;
+}
+
 @media (max-width: 66rem) {
   main {
     grid-template: "header" "stage" "timeline" "brushes" "notebook" / minmax(0, 1fr);

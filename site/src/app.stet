@@ -2,6 +2,7 @@ import site
 import ./brushes { Brushes }
 import ./stage { Stage }
 import ./timeline { Timeline }
+import ./toolbar { Toolbar }
 
 const config = site.Config { base: "./", wasm: ["site/src/easel"] }
 
@@ -16,5 +17,8 @@ view Page() {
     <Brushes/>
     <Stage/>
     <Timeline/>
+    <aside>
+      <Toolbar/>
+    </aside>
   </main>
 }

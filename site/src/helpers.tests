@@ -49,3 +49,8 @@ pub fn slide_to(tab: BrowserTab, day: Int) {
 }
 
 pub fn pick(tab: BrowserTab, brush: Str) { tab.click(css(".brush .title", text: brush)) }
+
+pub fn press_button(tab: BrowserTab, label: Str) {
+  tab.click(label)
+  settle()
+}

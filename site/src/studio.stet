@@ -1,4 +1,6 @@
 // The painting, the brush, and the stroke that's under way.
+import storage
+import extra/undo { History }
 import ./painting { Painting }
 import ./stroke { Brush, Point, Radius, Stroke }
 
@@ -13,14 +15,21 @@ data Draft { pointer: Int, stroke: Stroke }
 
 pub var brush = Brush.mold(:verdigris)
 pub var width = Width.medium
-var finished = Painting {}
 var draft: Draft? = none
+var history = History<Painting>.new(max_steps: 200)
+
+// If another tab paints, this one forgets its history, or Undo would erase that tab's strokes.
+live finished = storage.slot("painting", Painting {}, on.outside_change: @history.clear())
 
 // The stroke that's under way is included, so that mold follows the brush.
 pub live painting = match @draft {
-  some(draft) => Painting { strokes: @finished.strokes + [draft.stroke] }
-  none => @finished
+  some(draft) => Painting { strokes: @finished.value.strokes + [draft.stroke] }
+  none => @finished.value
 }
+
+pub live is_clean = @painting.strokes.is_empty()
+pub live can_undo = @history.can_undo()
+pub live can_redo = @history.can_redo()
 
 pub fn pick_brush(picked: Brush) { @brush = picked }
 pub fn pick_width(picked: Width) { @width = picked }
@@ -36,11 +45,43 @@ pub fn extend_stroke(pointer: Int, point: Point) {
 }
 
 pub fn end_stroke(pointer: Int) {
-  if @draft?.pointer != pointer { return }
-  @finished = @painting
-  @draft = none
+  if @draft?.pointer == pointer { lift_brush() }
 }
 
 pub fn cancel_stroke(pointer: Int) {
   if @draft?.pointer == pointer { @draft = none }
+}
+
+fn lift_brush() {
+  lifted = @draft.take() else return
+  @history.record(@finished.value)
+  @finished.change(it => it.strokes.push(lifted.stroke))
+}
+
+// A button that's let go in another window is never reported.
+task lift_brush_on_leaving {
+  loop {
+    await Window.wait_for(["blur"])
+    lift_brush()
+  }
+}
+
+// Undo brings the old painting back, so there's no need to ask first.
+pub fn replace_painting(replacement: Painting) {
+  lift_brush()
+  if replacement == @finished.value { return }
+  @history.record(@finished.value)
+  @finished.set(replacement)
+}
+
+pub fn step_back() {
+  lift_brush()
+  var restored = copy @finished.value
+  if @history.undo(edit restored) { @finished.set(restored) }
+}
+
+pub fn step_forward() {
+  lift_brush()
+  var restored = copy @finished.value
+  if @history.redo(edit restored) { @finished.set(restored) }
 }

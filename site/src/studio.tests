@@ -1,0 +1,55 @@
+import test_tabs { css }
+import ./helpers { is_moldy, move_to, open_page, paint, press_button, settle }
+
+with test_tabs
+
+test "Undo and Redo go one stroke at a time" {
+  tab = open_page()
+  expect tab.is_disabled("Undo") and tab.is_disabled("Redo") and tab.is_disabled("Fresh peach")
+  paint(tab, [(170, 200), (170, 260)])
+  paint(tab, [(310, 200)])
+  press_button(tab, "Undo")
+  expect is_moldy(tab, 180, 200) and not is_moldy(tab, 320, 200)
+  press_button(tab, "Undo")
+  expect not is_moldy(tab, 180, 200) and tab.is_disabled("Undo")
+  press_button(tab, "Redo")
+  expect is_moldy(tab, 180, 200) and not is_moldy(tab, 320, 200)
+  paint(tab, [(240, 380)])
+  expect tab.is_disabled("Redo")
+}
+
+test "a fresh peach can be undone, and the painting outlasts a reload" {
+  tab = open_page()
+  paint(tab, [(230, 250)])
+  press_button(tab, "Fresh peach")
+  expect not is_moldy(tab, 240, 250)
+  press_button(tab, "Undo")
+  tab.reload()
+  settle()
+  expect is_moldy(tab, 240, 250)
+}
+
+test "two tabs that paint at once keep each other's strokes" {
+  first = open_page()
+  second = open_page()
+  paint(second, [(230, 380)])
+  move_to(first, 170, 200)
+  first.pointer_down()
+  paint(second, [(310, 200)])
+  first.pointer_up()
+  settle()
+  for tab in [first, second] {
+    expect is_moldy(tab, 180, 200) and is_moldy(tab, 320, 200) and is_moldy(tab, 240, 380)
+  }
+
+  expect second.is_disabled("Undo")
+}
+
+test "a saved painting that's damaged gives a clean peach, which can be painted" {
+  tab = open_page()
+  tab.store(:local, "painting", `{"strokes":[{"brush":"salt","radius":9999,"path":[]}]}`)
+  tab.reload()
+  expect tab.is_disabled("Fresh peach")
+  paint(tab, [(230, 250)])
+  expect is_moldy(tab, 240, 250)
+}
