@@ -2,6 +2,7 @@
 import shading { Vec2, direction, exp, noise, random, saturate, smoothstep, sqrt, vec2 }
 import ./grid { Patch, column, direction_count, is_diagonal, neighbor, patch_count, row }
 import ./skin { Effort, Ground, Skin }
+import ./stroke { Stroke }
 
 pub const center = vec2(240, 258)
 pub const radius: F32 = 202
@@ -24,6 +25,10 @@ fn on_disc(place: Vec2) -> Vec2 {
 
 // Roughly how many patches a place is inside the outline. It's negative outside.
 pub fn inset(place: Vec2) -> F32 { (1 - on_disc(place).length()) * radius }
+
+pub fn is_touched_by(stroke: Stroke) -> Bool {
+  stroke.dabs().any(dab => inset(vec2(F32(dab.x), F32(dab.y))) > -F32(stroke.radius))
+}
 
 // How far the skin stands out toward the viewer, with a cleft from the stem to the tip.
 pub fn height(place: Vec2) -> F32 {

@@ -9,20 +9,72 @@ import ./stroke { Point }
 import ./studio
 import ./timeline
 
+// The keyboard paints as one more pointer, with an id that no real one has.
+const keyboard = -2
+
+var is_broken = false
+
 pub view Stage() {
   <div class="stage">
     <canvas
       width={pixels.width}
       height={pixels.width}
-      role="img"
-      aria-label="A peach"
-      on.mount={await keep_drawing(element)}
+      tabindex="0"
+      role="application"
+      aria-label="The peach. Arrow keys move the brush, and holding Enter paints."
+      on.mount={
+        await keep_drawing(element)
+        @is_broken = true
+      }
       on.pointerdown={if event.button == 0 { studio.begin_stroke(event.id, point_of(event)) }}
-      on.pointermove={studio.extend_stroke(event.id, point_of(event))}
+      on.pointermove={studio.move_brush(event.id, point_of(event))}
       on.pointerup={studio.end_stroke(event.id)}
       on.pointercancel={studio.cancel_stroke(event.id)}
+      on.pointerleave={if not event.touch { studio.aim_at(none) }}
+      on.keydown={paint_by_key(event)}
+      on.keyup={if event.key == "Enter" { studio.end_stroke(keyboard) }}
+      on.blur={studio.end_stroke(keyboard)}
     ></canvas>
+    <BrushMarks/>
+    if @is_broken {
+      <p class="hint" role="alert">"The peach couldn’t be drawn. Try reloading the page."</p>
+    } else if studio.is_clean {
+      <p class="hint">"Tap or drag on the peach"</p>
+    }
   </div>
+}
+
+// Regrowing takes a moment, so the brush and its trail are drawn over the canvas straight away.
+view BrushMarks() {
+  <svg viewBox="-0.5 -0.5 {side} {side}" aria-hidden="true">
+    if studio.wet_stroke is some(wet) {
+      <polyline
+        points={wet.path.map(point => "{point.x},{point.y}").join(" ")}
+        stroke-width={2 * wet.radius}
+      />
+    }
+    if studio.aim is some(aim) {
+      <circle cx={aim.x} cy={aim.y} r={studio.width.radius}/>
+    }
+  </svg>
+}
+
+fn paint_by_key(event: KeyEvent) {
+  match event.key {
+    "ArrowLeft" => studio.move_brush(keyboard, beside_brush(-8, 0))
+    "ArrowRight" => studio.move_brush(keyboard, beside_brush(8, 0))
+    "ArrowUp" => studio.move_brush(keyboard, beside_brush(0, -8))
+    "ArrowDown" => studio.move_brush(keyboard, beside_brush(0, 8))
+    "Enter" if not event.repeat => studio.begin_stroke(keyboard, beside_brush(0, 0))
+    else => return
+  }
+
+  event.prevent_default()
+}
+
+fn beside_brush(across: Int, down: Int) -> Point {
+  from = studio.aim else Point { x: side / 2, y: side / 2 }
+  Point { x: (from.x + across).clamp(0, side - 1), y: (from.y + down).clamp(0, side - 1) }
 }
 
 fn point_of(event: PointerEvent) -> Point {
@@ -31,7 +83,7 @@ fn point_of(event: PointerEvent) -> Point {
 }
 
 // The worker is asked for one picture at a time, and always for the latest, so a slow device skips
-// pictures and never falls behind.
+// pictures and never falls behind. This only returns if the browser gives no canvas or no worker.
 fn keep_drawing(canvas: HTMLCanvasElement) {
   pen = canvas.get_context("2d") else return
   var easel = await worker.keep(() => Easel()) else return

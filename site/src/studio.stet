@@ -2,6 +2,7 @@
 import storage
 import extra/undo { History }
 import ./painting { Painting }
+import ./peach
 import ./stroke { Brush, Point, Radius, Stroke }
 
 pub table Width | title: Str | radius: Radius {
@@ -15,6 +16,9 @@ data Draft { pointer: Int, stroke: Stroke }
 
 pub var brush = Brush.mold(:verdigris)
 pub var width = Width.medium
+
+// Where the brush is, while it's over the canvas.
+pub var aim: Point? = none
 var draft: Draft? = none
 var history = History<Painting>.new(max_steps: 200)
 
@@ -27,21 +31,29 @@ pub live painting = match @draft {
   none => @finished.value
 }
 
+pub live wet_stroke = @draft?.stroke
 pub live is_clean = @painting.strokes.is_empty()
 pub live can_undo = @history.can_undo()
 pub live can_redo = @history.can_redo()
 
 pub fn pick_brush(picked: Brush) { @brush = picked }
 pub fn pick_width(picked: Width) { @width = picked }
+pub fn aim_at(point: Point?) { @aim = point }
 
 // A second finger is ignored while the first is painting.
 pub fn begin_stroke(pointer: Int, point: Point) {
   if @draft is not none { return }
+  @aim = point
   @draft = Draft { pointer, stroke: Stroke { brush: @brush, radius: @width.radius, path: [point] } }
 }
 
-pub fn extend_stroke(pointer: Int, point: Point) {
-  if edit @draft is some(draft) and draft.pointer == pointer { draft.stroke.extend(point) }
+pub fn move_brush(pointer: Int, point: Point) {
+  if edit @draft is some(draft) {
+    if draft.pointer != pointer { return }
+    draft.stroke.extend(point)
+  }
+
+  @aim = point
 }
 
 pub fn end_stroke(pointer: Int) {
@@ -49,11 +61,14 @@ pub fn end_stroke(pointer: Int) {
 }
 
 pub fn cancel_stroke(pointer: Int) {
-  if @draft?.pointer == pointer { @draft = none }
+  if @draft?.pointer == pointer { drop_stroke() }
 }
+
+pub fn drop_stroke() { @draft = none }
 
 fn lift_brush() {
   lifted = @draft.take() else return
+  if not peach.is_touched_by(lifted.stroke) { return }
   @history.record(@finished.value)
   @finished.change(it => it.strokes.push(lifted.stroke))
 }

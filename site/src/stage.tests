@@ -1,0 +1,57 @@
+import test_tabs { css }
+import ./helpers { is_moldy, move_to, open_page, paint, press_button, settle }
+
+with test_tabs
+
+test "the hint stays until a stroke touches the peach" {
+  tab = open_page()
+  paint(tab, [(15, 60), (15, 400)])
+  expect tab.is_visible("Tap or drag on the peach") and tab.is_disabled("Undo")
+  paint(tab, [(15, 250), (200, 250)])
+  expect not tab.is_visible("Tap or drag on the peach") and is_moldy(tab, 180, 250)
+}
+
+test "a ring shows where the brush is, and how wide" {
+  tab = open_page()
+  tab.click("Broad")
+  move_to(tab, 300, 120)
+  expect ["cx", "cy", "r"].map(name => tab.attribute(css(".stage circle"), name) else "")
+    == ["300", "120", "24"]
+  tab.hover("Grow")
+  expect tab.count(css(".stage circle")) == 0
+}
+
+test "a second finger neither paints nor ends the first one's stroke" {
+  tab = open_page()
+  canvas = css("canvas")
+  size = tab.bounding_box(canvas).width / 480.0
+  tab.finger_down(canvas, 150.0 * size, 180.0 * size)
+  tab.finger_down(canvas, 240.0 * size, 380.0 * size, finger: 2)
+  tab.finger_move(canvas, 250.0 * size, 380.0 * size, finger: 2)
+  tab.finger_up(finger: 2)
+  tab.finger_move(canvas, 330.0 * size, 180.0 * size)
+  tab.finger_up()
+  settle()
+  expect is_moldy(tab, 310, 180) and not is_moldy(tab, 245, 380)
+}
+
+test "the keyboard paints while Enter is held" {
+  tab = open_page()
+  tab.focus(css("canvas"))
+  tab.key_down("enter")
+  for _ in 0..9 { tab.press("right") }
+  tab.key_up("enter")
+  for _ in 0..9 { tab.press("up") }
+  settle()
+  expect is_moldy(tab, 310, 240) and not is_moldy(tab, 310, 168)
+  press_button(tab, "Undo")
+  expect tab.is_disabled("Fresh peach")
+}
+
+test "leaving the canvas with Enter held ends the stroke" {
+  tab = open_page()
+  tab.focus(css("canvas"))
+  tab.key_down("enter")
+  tab.focus("Day")
+  expect not tab.is_disabled("Undo")
+}
