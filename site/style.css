@@ -32,6 +32,11 @@ h1 {
 
 h1 em { color: #86d0c0 }
 
+h2 {
+  margin: 0 0 0.5rem;
+  font: italic 400 1.15rem var(--font-heading);
+}
+
 header p {
   margin: 0;
   color: var(--muted-foreground);

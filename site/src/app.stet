@@ -1,5 +1,6 @@
 import site
 import ./brushes { Brushes }
+import ./notebook { Notebook }
 import ./stage { Stage }
 import ./timeline { Timeline }
 import ./toolbar { Toolbar }
@@ -19,6 +20,7 @@ view Page() {
     <Timeline/>
     <aside>
       <Toolbar/>
+      <Notebook/>
     </aside>
   </main>
 }

@@ -1,24 +1,25 @@
 // All of the heavy work: growing a painting, and turning it into pixels. The page keeps an Easel in
 // a worker, where it runs as Wasm.
 import ./calendar { Minute }
+import ./grid { Patch }
+import ./growth { Growth }
 import ./painting { Painting }
 import ./peach
 import ./picture/coat { Coat }
 import ./picture/marks
 import ./picture/pixels { Layer }
 import ./picture/portrait { Portrait }
-import ./skin { Skin }
+import ./skin { Grounds, Skin }
+import ./survey { Finding, Survey }
 
 // A painting, and all that has been worked out from it. None of this depends on the day.
-type Scene { painting: Painting, marked_skin: Layer, coat: Coat }
+type Scene { painting: Painting, ground: Grounds, growth: Growth, marked_skin: Layer, coat: Coat }
 
 fn Scene.new(painting: Painting, take skin: Skin, portrait: Portrait) -> Scene {
   growth = painting.grow(edit skin)
-  Scene {
-    painting,
-    marked_skin: marks.marked(portrait, skin.ground, growth),
-    coat: Coat.of(growth, skin.ground, portrait.light),
-  }
+  marked_skin = marks.marked(portrait, skin.ground, growth)
+  coat = Coat.of(growth, skin.ground, portrait.light)
+  Scene { painting, ground: skin.ground, growth, marked_skin, coat }
 }
 
 pub unique type Easel { fresh_skin: Skin, portrait: Portrait, scene: Scene }
@@ -36,4 +37,13 @@ export fn Easel.picture(edit self, painting: Painting, now: Minute) -> List<u8> 
   var bytes = List<u8>()
   for color in @scene.coat.over(@scene.marked_skin, @portrait.light, now) { bytes.put_le32(color) }
   bytes
+}
+
+// These two describe the painting that was last passed to `picture`.
+export fn Easel.count(self, now: Minute) -> Survey {
+  survey.count(@scene.ground, @scene.growth, now)
+}
+
+export fn Easel.inspect(self, patch: Patch?, now: Minute) -> Finding {
+  survey.inspect(@scene.ground, @scene.growth, patch else return :air, now)
 }

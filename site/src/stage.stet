@@ -1,8 +1,11 @@
 // The canvas, which shows the peach and takes the strokes.
 import browser
 import worker
+import ./calendar { Minute }
 import ./easel { Easel }
-import ./grid { side }
+import ./grid { patch_at, side }
+import ./notebook
+import ./painting { Painting }
 import ./picture/pixels
 import ./still_life
 import ./stroke { Point }
@@ -87,10 +90,17 @@ fn point_of(event: PointerEvent) -> Point {
 fn keep_drawing(canvas: HTMLCanvasElement) {
   pen = canvas.get_context("2d") else return
   var easel = await worker.keep(() => Easel()) else return
+  var drawn: (Painting, Minute)? = none
   loop {
-    painting = copy studio.painting
-    now = timeline.now
-    still_life.draw(pen, await easel.run((edit it) => it.picture(painting, now)))
-    await until studio.painting != painting or timeline.now != now
+    (painting, now, aim) = (copy studio.painting, timeline.now, studio.aim)
+    if drawn != (painting, now) {
+      still_life.draw(pen, await easel.run((edit it) => it.picture(painting, now)))
+      drawn = (painting, now)
+    }
+
+    patch = if aim is some(point) { patch_at(point.x, point.y) } else { none }
+    (counts, finding) = await easel.run(it => (it.count(now), it.inspect(patch, now)))
+    notebook.record(counts, finding)
+    await until (studio.painting, timeline.now, studio.aim) != (painting, now, aim)
   }
 }

@@ -48,8 +48,8 @@ const bishop = Look {
 
 const ink = Look {
   heart: 0x11142b,
-  skirt: 0x242f63,
-  rings: [0x5a7fdc, 0x3f55b0, 0xa5c4f5],
+  skirt: 0x2f3f85,
+  rings: [0x5a7fdc, 0x6668d0, 0xa5c4f5],
   hair_length: 5,
   tousle: 2.5,
   beads: Beads { color: 0xe4eeff, radius: 0.5, chance: 0.02 },

@@ -1,0 +1,74 @@
+// What the notebook says: who holds how much of the skin, and what's on one patch.
+import ./calendar { Minute }
+import ./grid { Patch, column, row }
+import ./growth { Growth }
+import ./laws { Arrival, seam_width }
+import ./skin { Grounds }
+import ./strains { Strain, are_rivals }
+import ./stroke { Point }
+
+// These are counts of patches. `held` has one for each strain, in the order of `Strain.all`.
+pub data Survey { held: [Int; 5] = [0; 5], salted: Int = 0, bare: Int = 0 }
+
+pub fn count(ground: Grounds, growth: Growth, now: Minute) -> Survey {
+  var survey = Survey {}
+  for patch, under in ground {
+    match (growth.owner(patch, now), under) {
+      (some(colony), _) => survey.held[Int(colony.strain)] += 1
+      (none, :salted) => survey.salted += 1
+      (none, :sound | :bruised) => survey.bare += 1
+      (none, :air) => {}
+    }
+  }
+
+  survey
+}
+
+pub fn Survey.total(self) -> Int { @held.sum() + @salted + @bare }
+
+// "0%" and "100%" are kept for none at all and every last patch.
+pub fn Survey.percent(self, patches: Int) -> Text {
+  whole = @total()
+  if patches == 0 { return "0%" }
+  match (200 * patches + whole) / (2 * whole) {
+    0 => "<1%"
+    100 if patches < whole => ">99%"
+    rounded => "{rounded}%"
+  }
+}
+
+pub type Finding = air | sound | bruised | salted | seam(Strain, Strain) | mold(Arrival)
+
+pub fn inspect(ground: Grounds, growth: Growth, patch: Patch, now: Minute) -> Finding {
+  if growth.arrivals[patch] is some(arrival) and arrival.minute <= now { return :mold(arrival) }
+  match (ground[patch], rivals_beside(growth, patch, now)) {
+    (:air, _) => :air
+    (:salted, _) => :salted
+    (_, some((one, other))) => :seam(one, other)
+    (:bruised, none) => :bruised
+    (:sound, none) => :sound
+  }
+}
+
+fn rivals_beside(growth: Growth, patch: Patch, now: Minute) -> (Strain, Strain)? {
+  nearby = Point { x: column(patch), y: row(patch) }.square(seam_width)
+  strains =
+    Strain.all.filter(strain => nearby.any(near => growth.owner(near, now)?.strain == strain))
+  one = try strains.first()
+  (one, try strains.first_where(other => are_rivals(one, other)))
+}
+
+pub fn Finding.describe(self) -> Text {
+  match self {
+    :air => "Point at the peach to see who got there first."
+    :sound => "Clean skin."
+    :bruised => "A bruise, where mold will run twice as fast."
+    :salted => "Salt. Nothing will ever grow here."
+    :seam(one, other) => "A bare seam between {one.title} and {other.title}."
+    :mold(arrival) => {
+      colony = arrival.colony
+      since = calendar.describe(arrival.minute).lower_ascii()
+      "{colony.strain.title}, from stroke {colony.stroke + 1}. Here since {since}."
+    }
+  }
+}
