@@ -1,5 +1,6 @@
 import site
 import ./brushes { Brushes }
+import ./gallery { Gallery }
 import ./notebook { Notebook }
 import ./stage { Stage }
 import ./timeline { Timeline }
@@ -20,6 +21,7 @@ view Page() {
     <Timeline/>
     <aside>
       <Toolbar/>
+      <Gallery/>
       <Notebook/>
     </aside>
   </main>

@@ -20,6 +20,7 @@ var is_broken = false
 pub view Stage() {
   <div class="stage">
     <canvas
+      id="peach"
       width={pixels.width}
       height={pixels.width}
       tabindex="0"

@@ -4,6 +4,7 @@ import extra/undo { History }
 import ./painting { Painting }
 import ./peach
 import ./stroke { Brush, Point, Radius, Stroke }
+import ./studies { Study }
 
 pub table Width | title: Str | radius: Radius {
   fine          | "Fine"     | 3
@@ -25,16 +26,20 @@ var history = History<Painting>.new(max_steps: 200)
 // If another tab paints, this one forgets its history, or Undo would erase that tab's strokes.
 live finished = storage.slot("painting", Painting {}, on.outside_change: @history.clear())
 
+// A study is shown in place of the painter's own work, and only replaces it once it's painted on.
+pub var study: Study? = none
+live underpainting = @study.map(shown => shown.painting()) else @finished.value
+
 // The stroke that's under way is included, so that mold follows the brush.
 pub live painting = match @draft {
-  some(draft) => Painting { strokes: @finished.value.strokes + [draft.stroke] }
-  none => @finished.value
+  some(draft) => Painting { strokes: @underpainting.strokes + [draft.stroke] }
+  none => @underpainting
 }
 
 pub live wet_stroke = @draft?.stroke
 pub live is_clean = @painting.strokes.is_empty()
-pub live can_undo = @history.can_undo()
-pub live can_redo = @history.can_redo()
+pub live can_undo = @study is not none or @history.can_undo()
+pub live can_redo = @study is none and @history.can_redo()
 
 pub fn pick_brush(picked: Brush) { @brush = picked }
 pub fn pick_width(picked: Width) { @width = picked }
@@ -70,6 +75,7 @@ fn lift_brush() {
   lifted = @draft.take() else return
   if not peach.is_touched_by(lifted.stroke) { return }
   @history.record(@finished.value)
+  if @study.take() is some(shown) { @finished.set(shown.painting()) }
   @finished.change(it => it.strokes.push(lifted.stroke))
 }
 
@@ -81,16 +87,23 @@ task lift_brush_on_leaving {
   }
 }
 
-// Undo brings the old painting back, so there's no need to ask first.
-pub fn replace_painting(replacement: Painting) {
+pub fn show_study(picked: Study) {
   lift_brush()
-  if replacement == @finished.value { return }
+  @study = picked
+}
+
+// Undo brings the old painting back, so there's no need to ask first.
+pub fn start_over() {
+  lift_brush()
+  @study = none
+  if @is_clean { return }
   @history.record(@finished.value)
-  @finished.set(replacement)
+  @finished.set(Painting {})
 }
 
 pub fn step_back() {
   lift_brush()
+  if @study.take() is not none { return }
   var restored = copy @finished.value
   if @history.undo(edit restored) { @finished.set(restored) }
 }
@@ -98,5 +111,5 @@ pub fn step_back() {
 pub fn step_forward() {
   lift_brush()
   var restored = copy @finished.value
-  if @history.redo(edit restored) { @finished.set(restored) }
+  if @can_redo and @history.redo(edit restored) { @finished.set(restored) }
 }

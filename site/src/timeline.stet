@@ -20,6 +20,11 @@ pub fn play_or_pause() {
   @is_playing = not @is_playing
 }
 
+pub fn play_from_start() {
+  @now = 0
+  @is_playing = true
+}
+
 task play {
   run while @is_playing
 

@@ -1,6 +1,5 @@
 // The buttons that act on the whole painting.
 import icons { Icon }
-import ./painting { Painting }
 import ./studio
 
 pub view Toolbar() {
@@ -11,8 +10,6 @@ pub view Toolbar() {
     <button disabled={not studio.can_redo} on.click={studio.step_forward()}>
       <Icon name={icons.redo_2}/>"Redo"
     </button>
-    <button disabled={studio.is_clean} on.click={studio.replace_painting(Painting {})}>
-      "Fresh peach"
-    </button>
+    <button disabled={studio.is_clean} on.click={studio.start_over()}>"Fresh peach"</button>
   </div>
 }

@@ -1,0 +1,36 @@
+import test_tabs { css, wait }
+import ./helpers { is_moldy, open_page, paint, press_button, slide_to }
+
+with test_tabs
+
+test "a study plays from day 0, and one Undo brings the painting back, however many were watched" {
+  set_time_limit(120s)
+  tab = open_page()
+  tab.set_frame_rate(5)
+  paint(tab, [(230, 250)])
+  for study in ["Mosaic", "Mosaic", "Keepsake"] { press_button(tab, study) }
+  wait(1.5s)
+  expect tab.texts(css(".date"))[0].starts_with("Day 1,")
+  slide_to(tab, day: 14)
+  expect not is_moldy(tab, 240, 250)
+  press_button(tab, "Undo")
+  expect is_moldy(tab, 240, 250)
+}
+
+test "only painting on a study replaces what's saved" {
+  set_time_limit(120s)
+  tab = open_page()
+  tab.set_frame_rate(5)
+  paint(tab, [(100, 300)])
+  own = tab.stored(:local, "painting")
+  press_button(tab, "Keepsake")
+  slide_to(tab, day: 14)
+  expect own is not none and tab.stored(:local, "painting") == own
+
+  // The new colony is inside the heart, and one of the study's own is to its right.
+  paint(tab, [(230, 250)])
+  expect is_moldy(tab, 240, 250) and is_moldy(tab, 378, 266)
+  expect tab.stored(:local, "painting") != own
+  press_button(tab, "Undo")
+  expect tab.stored(:local, "painting") == own
+}
