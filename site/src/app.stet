@@ -1,4 +1,5 @@
 import site
+import widgets/toasts
 import ./brushes { Brushes }
 import ./gallery { Gallery }
 import ./notebook { Notebook }
@@ -24,5 +25,6 @@ view Page() {
       <Gallery/>
       <Notebook/>
     </aside>
+    <toasts.ToastList/>
   </main>
 }

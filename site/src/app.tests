@@ -1,5 +1,5 @@
-import test_tabs { css }
-import ./helpers { color, is_moldy, move_to, open_page, paint, settle }
+import test_tabs { becomes_true, css }
+import ./helpers { color, is_moldy, move_to, open_page, paint, settle, slide_to }
 
 with test_tabs
 
@@ -17,4 +17,16 @@ test "mold follows the brush while it's down, and only then" {
   tab.pointer_up()
   move_to(tab, 240, 380)
   expect is_moldy(tab, 240, 200) and not is_moldy(tab, 240, 380)
+}
+
+test "Save picture downloads a PNG, named for the day" {
+  set_time_limit(120s)
+  tab = open_page()
+  paint(tab, [(240, 250)])
+  slide_to(tab, day: 9)
+  tab.click("Save picture")
+  expect becomes_true(10s, () => tab.downloads().size == 1)
+  file = tab.downloads()[0]
+  expect file.name == "moldy-peach-day-9.png"
+  expect file.body[1..4] == "PNG".bytes and file.body.be32(16) == 1080
 }

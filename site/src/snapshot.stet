@@ -1,0 +1,34 @@
+// Saves the canvas as a PNG, on a dark ground and with a caption.
+import browser
+import widgets/toasts
+import ./calendar { Minute }
+import ./picture/pixels { width }
+
+const margin = 60
+
+pub fn save(now: Minute) {
+  canvas = document.element("canvas#peach")
+  png = await mounted(canvas, now).convert_to_blob(type: "image/png") catch _ {
+    toasts.show("This browser couldn’t make the picture.", kind: :error)
+    return
+  }
+
+  Files.download(File([png], "moldy-peach-day-{calendar.day_of(now)}.png", type: "image/png"))
+}
+
+fn mounted(canvas: HTMLCanvasElement, now: Minute) -> OffscreenCanvas {
+  size = width + 2 * margin
+  sheet = OffscreenCanvas(size, size)
+  pen = sheet.get_context("2d") else panic("a new canvas has a 2D context")
+  ground = pen.create_radial_gradient(size / 2, size / 2, size / 5, size / 2, size / 2, size * 3 / 5)
+  ground.add_color_stop(0, "#3d2c21")
+  ground.add_color_stop(1, "#17120f")
+  pen.fill_style = ground
+  pen.fill_rect(0, 0, size, size)
+  pen.draw_image(canvas, margin, margin / 2)
+  pen.fill_style = "#c9b8a6"
+  pen.font = "italic 30px Georgia, serif"
+  pen.text_align = :center
+  pen.fill_text("Peach with mold. {calendar.describe(now)}.", size / 2, size - 50)
+  sheet
+}
