@@ -37,7 +37,7 @@ h2 {
   font: italic 400 1.15rem var(--font-heading);
 }
 
-header p {
+header > p {
   margin: 0;
   color: var(--muted-foreground);
   font-size: 0.875rem;

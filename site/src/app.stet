@@ -2,6 +2,8 @@ import site
 import widgets/toasts
 import ./brushes { Brushes }
 import ./gallery { Gallery }
+import ./help { Help }
+import ./keys
 import ./notebook { Notebook }
 import ./stage { Stage }
 import ./timeline { Timeline }
@@ -10,12 +12,13 @@ import ./toolbar { Toolbar }
 const config = site.Config { base: "./", wasm: ["site/src/easel"] }
 
 view Page() {
-  <main class="dark">
+  <main class="dark" on.keydown={keys.press(event)}>
     <header>
       <h1>"Painting a Peach " <em>"with Mold"</em></h1>
       <p>
         "Your strokes are spores, and each night leaves a ring. Friends merge. Rivals leave a bare seam."
       </p>
+      <Help/>
     </header>
     <Brushes/>
     <Stage/>

@@ -1,0 +1,43 @@
+import test_tabs { css }
+import ./helpers { is_moldy, move_to, open_page, paint, settle }
+
+with test_tabs
+
+test "the keys pick the brushes in the palette's order" {
+  tab = open_page()
+  titles = tab.texts(css(".brush .title"))
+  for i, key in ["1", "2", "3", "4", "5", "s", "b"] {
+    tab.press(key)
+    expect tab.texts(css(".brush[aria-pressed=true] .title")) == [titles[i]]
+  }
+
+  tab.press("g")
+  expect tab.is_visible("Pause")
+}
+
+test "Escape or Undo in the middle of a stroke takes back that stroke alone" {
+  set_time_limit(120s)
+  tab = open_page()
+  paint(tab, [(170, 200)])
+  for key in ["escape", "ctrl+z"] {
+    move_to(tab, 310, 200)
+    tab.pointer_down()
+    tab.press(key)
+    move_to(tab, 320, 210)
+    tab.pointer_up()
+    settle()
+    expect is_moldy(tab, 180, 200) and not is_moldy(tab, 320, 200)
+  }
+
+  tab.press("ctrl+shift+z")
+  settle()
+  expect is_moldy(tab, 320, 200)
+}
+
+test "the help lists the keys, and closes" {
+  tab = open_page()
+  tab.click("How it works")
+  expect tab.is_visible("Grow or pause")
+  tab.press("escape")
+  expect not tab.is_visible("Grow or pause")
+}
