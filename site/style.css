@@ -50,12 +50,44 @@ aside {
   align-content: start;
 }
 
-@media (max-width: 66rem) {
+/* On a wide screen the notebook scrolls by itself, so that it can't push the slider out of sight. */
+@media (width > 72rem) {
+  aside {
+    contain: size;
+    overflow-y: auto;
+    margin: -0.25rem;
+    padding: 0.25rem;
+  }
+}
+
+@media (52rem < width <= 72rem) {
+  main {
+    grid-template:
+      "header   stage" auto
+      "brushes  stage" 1fr
+      "brushes  timeline" auto
+      "notebook notebook" auto
+      / 17rem minmax(0, 1fr);
+  }
+
+  aside {
+    grid-template-columns: repeat(3, 1fr);
+    column-gap: 2.5rem;
+  }
+
+  aside .toolbar {
+    grid-column: 1 / -1;
+    grid-auto-flow: column;
+    grid-auto-columns: 1fr;
+  }
+}
+
+@media (width <= 52rem) {
   main {
     grid-template: "header" "stage" "timeline" "brushes" "notebook" / minmax(0, 1fr);
     align-content: start;
     gap: 0.75rem;
-    max-width: 46rem;
+    max-width: 42rem;
     padding: 1rem;
   }
 

@@ -30,3 +30,20 @@ test "Save picture downloads a PNG, named for the day" {
   expect file.name == "moldy-peach-day-9.png"
   expect file.body[1..4] == "PNG".bytes and file.body.be32(16) == 1080
 }
+
+test "the page fits a phone, a tablet and a small laptop, with the peach and its slider in view" {
+  tab = open_page()
+  for (width, height) in [(340, 700), (1024, 768), (1280, 680)] {
+    tab.resize(width, height)
+    expect not tab.overflows_horizontally(css("html"))
+    slider = tab.bounding_box("Day")
+    expect slider.y + slider.height <= F64(height)
+  }
+}
+
+test "clicking about at random breaks nothing" {
+  set_time_limit(180s)
+  tab = open_page()
+  tab.set_frame_rate(2)
+  expect tab.run_random_steps(30) succeeds
+}

@@ -58,7 +58,7 @@ small {
 .segmented { display: flex }
 .segmented button { flex: 1 }
 
-@media (max-width: 66rem) {
+@media (width <= 52rem) {
   .molds { grid-template-columns: repeat(5, minmax(0, 1fr)) }
   .treatments { grid-template-columns: 1fr 1fr }
 

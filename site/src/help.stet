@@ -12,13 +12,21 @@ pub view Help() {
     <Dialog aria-label="How it works" on.close={@is_open = false}>
       <div class="row">
         <h2>"How it works"</h2>
-        <button class="ghost icon end" aria-label="Close" on.click={@is_open = false}><Icon name={icons.x}/></button>
+        <button class="ghost icon end" aria-label="Close" on.click={@is_open = false}>
+          <Icon name={icons.x}/>
+        </button>
       </div>
       <ul>
-        <li>"Every stroke lands on day 0, whichever day you’re looking at. A tap sows one spore, and a drag scatters many."</li>
+        <li>
+          "Every stroke lands on day 0, whichever day you’re looking at. A tap sows one spore, and a drag scatters many."
+        </li>
         <li>"Each patch of skin goes to the colony that reaches it first, for good."</li>
-        <li>"Verdigris and Sulfur Moth are friends, and so are Bishop’s Plush and Midnight Felt. Widow’s Veil keeps to itself."</li>
-        <li>"Nothing grows on salt, and a closed loop of it keeps mold out. Bruises lead mold where you want it."</li>
+        <li>
+          "Verdigris and Sulfur Moth are friends, and so are Bishop’s Plush and Midnight Felt. Widow’s Veil keeps to itself."
+        </li>
+        <li>
+          "Nothing grows on salt, and a closed loop of it keeps mold out. Bruises lead mold where you want it."
+        </li>
       </ul>
       <h2>"Keys"</h2>
       <p>"To paint without a pointer, Tab to the peach, move with the arrows, and hold Enter."</p>

@@ -20,7 +20,8 @@ fn mounted(canvas: HTMLCanvasElement, now: Minute) -> OffscreenCanvas {
   size = width + 2 * margin
   sheet = OffscreenCanvas(size, size)
   pen = sheet.get_context("2d") else panic("a new canvas has a 2D context")
-  ground = pen.create_radial_gradient(size / 2, size / 2, size / 5, size / 2, size / 2, size * 3 / 5)
+  ground =
+    pen.create_radial_gradient(size / 2, size / 2, size / 5, size / 2, size / 2, size * 3 / 5)
   ground.add_color_stop(0, "#3d2c21")
   ground.add_color_stop(1, "#17120f")
   pen.fill_style = ground

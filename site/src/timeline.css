@@ -2,7 +2,7 @@
   --thumb: 1.25rem;
   grid-area: timeline;
   display: grid;
-  grid-template: "play days date" / 6.75rem minmax(0, 1fr) 10.5rem;
+  grid-template: "play days date" / 6.75rem minmax(0, 1fr) 9.5rem;
   gap: 0.5rem 1.25rem;
   align-items: center;
 }
@@ -68,6 +68,6 @@ input::-moz-range-thumb {
   font-weight: 700;
 }
 
-@media (max-width: 40rem) {
+@media (width <= 60rem) {
   .timeline { grid-template: "days days" "play date" / 6.75rem minmax(0, 1fr) }
 }

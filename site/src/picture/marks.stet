@@ -9,7 +9,7 @@ import ./pixels { Layer, dot, hex, patch_under, pixel_at, place_of, tinted }
 import ./portrait { Portrait }
 
 // A bruise lets through this much of the skin's color.
-const bruise = rgb(0.7, 0.52, 0.5)
+const bruise = rgb(0.72, 0.57, 0.56)
 const salt = hex(0xfdfdff)
 const grain_shadow = hex(0x5a3a3a)
 
@@ -28,11 +28,11 @@ fn depth_in(ground: [Ground], kind: Ground, softness: F32) -> Field {
 }
 
 fn add_bruises(edit layer: Layer, ground: [Ground]) {
-  depth = depth_in(ground, :bruised, softness: 0.8)
+  depth = depth_in(ground, :bruised, softness: 0.85)
   for pixel in 0..layer.size {
-    if depth.values[patch_under(pixel)] < 0.1 { continue }
+    if depth.values[patch_under(pixel)] < 0.03 { continue }
     place = place_of(pixel)
-    share = smoothstep(0.12, 0.95, depth.at(place)) * (0.75 + 0.25 * noise(place / 6))
+    share = smoothstep(0.05, 0.85, depth.at(place)) * (0.88 + 0.12 * noise(place / 6))
     layer[pixel] = tinted(layer[pixel], Rgba.from_bytes(layer[pixel]).rgb() * bruise, share)
   }
 }
