@@ -1,5 +1,6 @@
 import ./picture/pixels { patch_under, pixel_count }
 import ./stroke { Brush, Point, Stroke }
+import ./strains { Strain }
 
 fn line(brush: Brush, from: (Int, Int), to: (Int, Int)) -> Stroke {
   Stroke { brush, radius: 10, path: [from, to].map(((x, y)) => Point { x, y }) }
@@ -52,4 +53,40 @@ test "a picture doesn't depend on what the easel showed before" {
   expect easel.picture(crowded(), 9500) == first
   expect easel.picture(Painting {}, 9500) == clean
   expect easel.picture(crowded(), 9500) == first
+}
+
+test "mold that grew at night is drawn as a ring" {
+  set_time_limit(120s)
+  painting = Painting { strokes: [line(:mold(:ink), (240, 250), (240, 250))] }
+
+  // The picture smooths out the peach's uneven arrival times, so only flat skin says just where a
+  // ring should be.
+  scene = Scene(painting, Skin.flat(), Portrait())
+
+  // Midnight Felt's rings are bluer than the rest of it.
+  for day in 0..14 {
+    expect blue_at(scene, day * 1440 + 1200) > blue_at(scene, day * 1440 + 480) + 25
+  }
+}
+
+// The average blue of the mold on the patches that were reached nearest to this minute.
+fn blue_at(scene: Scene, minute: Int) -> Int {
+  var blues = List<Int>()
+  for pixel, color in scene.coat.colors {
+    arrival = scene.growth.arrivals[patch_under(pixel)] else continue
+    if (arrival.minute - minute).abs() <= Strain.ink.pace / 2 { blues.push((color >> 16) & 255) }
+  }
+
+  blues.sum() / blues.size
+}
+
+test "a peach that's scribbled on from edge to edge is still drawn and counted" {
+  set_time_limit(120s)
+  brushes = Strain.all.map(strain => Brush.mold(strain)) + [Brush.bruise]
+  strokes = List.filled_by(600, i => line(brushes[i % 6], (i * 37 % 500, -50), (i * 91 % 500, 530)))
+  var easel = Easel()
+  whole = easel.count(0).bare
+  expect easel.picture(Painting { strokes }, 20_160).size == 4 * pixel_count
+  expect easel.count(20_160).total() == whole
+    and easel.count(20_160).held.all(patches => patches > 0)
 }

@@ -19,6 +19,7 @@ pub fn Growth.owner(self, patch: Patch, now: Minute) -> Colony? {
 pub proof fn borders_never_move(growth: Growth, patch: Patch, earlier: Minute, later: Minute) {
   require earlier <= later
   claim if growth.owner(patch, earlier) is some(colony) { growth.owner(patch, later) == colony }
+  claim growth.owner(patch, last_minute) == growth.arrivals[patch]?.colony
 }
 
 pub fn grow(skin: Skin, spores: [Spore]) -> Growth {

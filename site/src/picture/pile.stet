@@ -1,6 +1,6 @@
 // The color of ripe mold at each pixel: its rings, its hairs, and the light on its slopes.
 import shading { Rgb, Rgba, Vec2, black, noise, saturate, smoothstep, white }
-import ../calendar { Minute, last_minute }
+import ../calendar { Minute, last_minute, minutes_a_day }
 import ../growth { Growth }
 import ../strains { Strain }
 import ./field { Field }
@@ -75,5 +75,8 @@ fn Pile.relief(self, pixel: Pixel, minute: Minute) -> F32 {
   patch = patch_under(pixel)
   ridge = darkness(min(minute + 160, last_minute)) - darkness(max(minute - 160, 0))
   slope = @cushion.slope(patch) * 3 + @minutes.slope(patch).normalize_or_zero() * (0.2 * ridge)
-  (0.45 + 0.55 * @cushion.values[patch]) * (1 - slope.dot(window.xy()))
+
+  // A finished border lies in shadow, but not an edge that's still growing on the last day.
+  height = max(@cushion.values[patch], smoothstep(F32(last_minute - minutes_a_day), F32(last_minute), F32(minute)))
+  (0.45 + 0.55 * height) * (1 - slope.dot(window.xy()))
 }
