@@ -35,6 +35,7 @@ pub fn grow(skin: Skin, spores: [Spore]) -> Growth {
   // Each minute's list is taken from its end, so this lets the earliest stroke land first.
   agenda[0] = spores.reversed()
   for now in 0..=last_minute {
+    // The agenda has just the arrivals that are still to come, so once it's empty the laws hold.
     invariant is_lawful_so_far(skin, spores, arrivals, now)
     invariant is_genuine(agenda, skin, spores, arrivals)
     invariant is_complete(agenda, skin, spores, arrivals)
@@ -71,12 +72,6 @@ fn has_rival_near(arrivals: Arrivals, patch: Patch, strain: Strain) -> Bool {
     }
 
     for x in max(column(patch) - seam_width, 0)..min(column(patch) + seam_width + 1, side) {
-      invariant every other: Patch {
-        if laws.are_near(patch, other) and row(other) == y and column(other) < x {
-          not is_rival(arrivals[other], strain)
-        }
-      }
-
       if is_rival(arrivals[y * side + x], strain) { return true }
     }
   }
@@ -90,6 +85,7 @@ fn is_rival(arrival: Arrival?, strain: Strain) -> Bool {
 
 // Books a colony's arrival at each free neighbor of the patch that it has just taken.
 fn spread(edit agenda: Agenda, skin: Skin, arrivals: Arrivals, from: Spore, now: Minute) {
+  // The past is left alone, and all that's added is one step onto each free neighbor.
   claim every minute in 0..=now { agenda[minute] == old agenda[minute] }
   claim every minute: Minute {
     every spore: Spore {
@@ -102,7 +98,6 @@ fn spread(edit agenda: Agenda, skin: Skin, arrivals: Arrivals, from: Spore, now:
   }
 
   for direction in 0..direction_count {
-    invariant every minute in 0..=now { agenda[minute] == old agenda[minute] }
     invariant every minute: Minute {
       every spore: Spore {
         agenda[minute].has(spore)

@@ -43,11 +43,7 @@ fn Painting.mark(self, edit ground: Grounds) {
     if stroke.brush == :salt { is_barren_under(ground, stroke.dabs(), stroke.radius) }
   }
 
-  for done, stroke in @strokes {
-    invariant every earlier in @strokes[..done] {
-      if earlier.brush == :salt { is_barren_under(ground, earlier.dabs(), earlier.radius) }
-    }
-
+  for stroke in @strokes {
     if stroke.brush is not :mold(_) {
       mark_dabs(edit ground, stroke.brush, stroke.dabs(), stroke.radius)
     }
@@ -58,12 +54,7 @@ fn mark_dabs(edit ground: Grounds, brush: Brush, dabs: [Point], radius: Radius) 
   claim stays_barren(old ground, ground)
   claim if brush == :salt { is_barren_under(ground, dabs, radius) }
 
-  for done, dab in dabs {
-    invariant stays_barren(old ground, ground)
-    invariant if brush == :salt { is_barren_under(ground, dabs[..done], radius) }
-
-    mark_dab(edit ground, brush, dab, radius)
-  }
+  for dab in dabs { mark_dab(edit ground, brush, dab, radius) }
 }
 
 fn mark_dab(edit ground: Grounds, brush: Brush, dab: Point, radius: Radius) {

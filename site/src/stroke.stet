@@ -46,10 +46,6 @@ pub fn Point.square(self, radius: Radius) -> List<Patch> {
 
   var patches = List<Patch>()
   for y in max(@y - radius, 0)..min(@y + radius + 1, side) {
-    invariant every patch: Patch {
-      if @is_in_square(radius, patch) and row(patch) < y { patches.has(patch) }
-    }
-
     for x in max(@x - radius, 0)..min(@x + radius + 1, side) {
       invariant every patch: Patch {
         if @is_in_square(radius, patch) and patch < y * side + x { patches.has(patch) }

@@ -77,6 +77,9 @@ fn Pile.relief(self, pixel: Pixel, minute: Minute) -> F32 {
   slope = @cushion.slope(patch) * 3 + @minutes.slope(patch).normalize_or_zero() * (0.2 * ridge)
 
   // A finished border lies in shadow, but not an edge that's still growing on the last day.
-  height = max(@cushion.values[patch], smoothstep(F32(last_minute - minutes_a_day), F32(last_minute), F32(minute)))
+  height = max(
+    @cushion.values[patch],
+    smoothstep(F32(last_minute - minutes_a_day), F32(last_minute), F32(minute)),
+  )
   (0.45 + 0.55 * height) * (1 - slope.dot(window.xy()))
 }
