@@ -34,3 +34,13 @@ test "only painting on a study replaces what's saved" {
   press_button(tab, "Undo")
   expect tab.stored(:local, "painting") == own
 }
+
+test "a fresh peach clears a study away" {
+  tab = open_page()
+  tab.set_frame_rate(5)
+  press_button(tab, "Windfall")
+  slide_to(tab, day: 5)
+  expect is_moldy(tab, 325, 318)
+  press_button(tab, "Fresh peach")
+  expect not is_moldy(tab, 325, 318) and tab.is_disabled("Undo")
+}
