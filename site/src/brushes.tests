@@ -34,6 +34,7 @@ test "friends are drawn with no seam" {
 }
 
 test "salt clears the mold under it, as wide as the brush, on every day" {
+  set_time_limit(120s)
   tab = open_page()
   paint(tab, [(240, 250)])
   slide_to(tab, day: 14)

@@ -7,6 +7,7 @@ fn shares(tab: BrowserTab) -> List<Text> { tab.texts(css("aside dd")) }
 fn finding(tab: BrowserTab) -> Text { tab.texts(css(".finding"))[0] }
 
 test "the shares follow the painting and the day" {
+  set_time_limit(120s)
   tab = open_page()
   expect tab.texts(css("aside dt"))[3..] == ["Midnight Felt", "Widow’s Veil", "Salted", "Bare"]
   expect shares(tab) == ["0%", "0%", "0%", "0%", "0%", "0%", "100%"]

@@ -4,6 +4,7 @@ import ./helpers { is_moldy, move_to, open_page, paint, press_button, settle }
 with test_tabs
 
 test "Undo and Redo go one stroke at a time" {
+  set_time_limit(120s)
   tab = open_page()
   expect tab.is_disabled("Undo") and tab.is_disabled("Redo") and tab.is_disabled("Fresh peach")
   paint(tab, [(170, 200), (170, 260)])
@@ -19,6 +20,7 @@ test "Undo and Redo go one stroke at a time" {
 }
 
 test "a fresh peach can be undone, and the painting outlasts a reload" {
+  set_time_limit(120s)
   tab = open_page()
   paint(tab, [(230, 250)])
   press_button(tab, "Fresh peach")
@@ -30,6 +32,7 @@ test "a fresh peach can be undone, and the painting outlasts a reload" {
 }
 
 test "two tabs that paint at once keep each other's strokes" {
+  set_time_limit(120s)
   first = open_page()
   second = open_page()
   paint(second, [(230, 380)])

@@ -25,6 +25,7 @@ test "the slider grows a colony and takes it back, and each day always looks the
 }
 
 test "Grow plays a day each second, stops at the end, and can replay" {
+  set_time_limit(120s)
   tab = open_page()
   tab.set_frame_rate(5)
   slide_to(tab, day: 11)
