@@ -28,6 +28,9 @@ pub fn grow(skin: Skin, spores: [Spore]) -> Growth {
   claim laws.seams_stay_bare(result.arrivals)
   claim laws.every_patch_was_reached(skin, spores, result.arrivals)
   claim laws.first_to_reach_wins(skin, spores, result.arrivals)
+  claim if laws.is_in_stroke_order(spores) {
+    laws.earlier_stroke_wins(skin, spores, result.arrivals)
+  }
 
   var arrivals: Arrivals = List.filled(patch_count, none)
   var agenda: Agenda = List.filled(last_minute + 1, List<Spore>())
@@ -40,12 +43,14 @@ pub fn grow(skin: Skin, spores: [Spore]) -> Growth {
     invariant is_genuine(agenda, skin, spores, arrivals)
     invariant is_complete(agenda, skin, spores, arrivals)
     invariant every minute in 0..now { agenda[minute].is_empty() }
+    invariant is_sown_in_turn(agenda[0], skin, spores, arrivals)
 
     while agenda[now].pop() is some(spore) {
       invariant is_lawful_so_far(skin, spores, arrivals, now)
       invariant is_genuine(agenda, skin, spores, arrivals)
       invariant is_complete(agenda, skin, spores, arrivals)
       invariant every minute in 0..now { agenda[minute].is_empty() }
+      invariant is_sown_in_turn(agenda[0], skin, spores, arrivals)
 
       if can_settle(skin, arrivals, spore) {
         arrivals[spore.patch] = Arrival { colony: spore.colony, minute: now }
@@ -141,4 +146,21 @@ spec fn is_complete(agenda: Agenda, skin: Skin, spores: [Spore], arrivals: Arriv
       }
     }
   }
+}
+
+// The spores that are waiting are the last ones, and all that has taken on day 0 came before them.
+spec fn is_sown_in_turn(waiting: [Spore], skin: Skin, spores: [Spore], arrivals: Arrivals) -> Bool {
+  landed = spores.size - waiting.size
+  landed >= 0
+    and (every i in 0..waiting.size { waiting[i] == spores[spores.size - 1 - i] })
+    and if laws.is_in_stroke_order(spores) {
+      (every i in 0..landed { laws.had_its_chance(skin, arrivals, spores[i]) })
+        and every patch: Patch {
+          every i in landed..spores.size {
+            if arrivals[patch] is some(taken) {
+              taken.colony == spores[i].colony or taken.colony.stroke < spores[i].colony.stroke
+            }
+          }
+        }
+    }
 }

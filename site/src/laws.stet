@@ -67,6 +67,37 @@ pub spec fn first_to_reach_wins(skin: Skin, sown: [Spore], arrivals: Arrivals) -
   }
 }
 
+// Every spore takes on day 0, unless the ground is barren or it clashes with an earlier stroke's.
+pub spec fn earlier_stroke_wins(skin: Skin, sown: [Spore], arrivals: Arrivals) -> Bool {
+  every spore in sown { had_its_chance(skin, arrivals, spore) }
+}
+
+pub spec fn had_its_chance(skin: Skin, arrivals: Arrivals, spore: Spore) -> Bool {
+  arrivals[spore.patch] == Arrival { colony: spore.colony, minute: 0 }
+    or skin.ground[spore.patch] is :salted | :air
+    or is_crowded_out(arrivals, spore)
+}
+
+// Whether an earlier stroke's spore took this very patch, or is a rival's and took one too near it.
+pub spec fn is_crowded_out(arrivals: Arrivals, spore: Spore) -> Bool {
+  any other: Patch {
+    arrivals[other] is some(winner)
+      and winner.minute == 0
+      and winner.colony.stroke < spore.colony.stroke
+      and (other == spore.patch
+        or (are_near(spore.patch, other) and are_rivals(winner.colony.strain, spore.colony.strain)))
+  }
+}
+
+pub spec fn is_in_stroke_order(sown: [Spore]) -> Bool {
+  every later in 0..sown.size {
+    every earlier in 0..later {
+      sown[earlier].colony == sown[later].colony
+        or sown[earlier].colony.stroke < sown[later].colony.stroke
+    }
+  }
+}
+
 // A colony reaches a patch by being sown there, or by a step from a patch that it holds.
 pub spec fn reaches(
   skin: Skin,
