@@ -18,6 +18,7 @@ There are four studies to watch or paint over. Your painting is kept in the brow
 ## Where the brief was silent
 
 - Every stroke lands on day 0, whichever day is showing, and so does salt. A new stroke regrows the whole two weeks. The page opens on day 5, so that the first stroke blooms at once.
+- A stroke drops its first spore where the brush first touches skin, and a drag scatters more along its way. A stroke that touches no skin isn't kept.
 - Friendship goes by family. Verdigris and Sulfur Moth are friends, so are Bishop’s Plush and Midnight Felt, and Widow’s Veil has only itself. If two rivals had a friend in common, it would creep up their seam and fill it.
 - Friends' colors run together where they meet, but each patch still belongs to one of them.
 - The seam outranks "first come": a colony doesn't get a patch that's within two of a rival, even if it's the first there.

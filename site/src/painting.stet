@@ -22,15 +22,16 @@ pub fn Painting.grow(self, edit skin: Skin) -> Growth {
     }
   }
 
+  spores = @spores(skin.ground)
   @mark(edit skin.ground)
-  growth.grow(skin, @spores())
+  growth.grow(skin, spores)
 }
 
-fn Painting.spores(self) -> List<Spore> {
+fn Painting.spores(self, ground: Grounds) -> List<Spore> {
   var spores = List<Spore>()
   for index, stroke in @strokes {
     :mold(strain) = stroke.brush else continue
-    for patch in stroke.spores() {
+    for patch in stroke.spores(ground) {
       spores.push(Spore { patch, colony: Colony { stroke: index, strain } })
     }
   }

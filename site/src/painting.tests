@@ -1,5 +1,6 @@
 import ./grid { side }
 import ./calendar { last_minute }
+import ./peach
 
 fn tap(brush: Brush, x: Int, y: Int, radius: Radius = 5) -> Stroke {
   Stroke { brush, radius, path: [Point { x, y }] }
@@ -15,7 +16,8 @@ test "each stroke of mold is a colony of its own" {
     strokes: [tap(:mold(:ink), 1, 0), tap(:salt, 50, 50), tap(:mold(:ink), 9, 0)],
   }
 
-  expect painting.spores().map(spore => (spore.patch, spore.colony.stroke)) == [(1, 0), (9, 2)]
+  expect painting.spores(Skin.flat().ground).map(spore => (spore.patch, spore.colony.stroke))
+    == [(1, 0), (9, 2)]
 }
 
 test "a dab marks a disc, and a later bruise doesn't wipe salt off" {
@@ -37,4 +39,21 @@ test "the thinnest, most hurried loop of salt keeps mold out" {
   growth = grown([Stroke { brush: :salt, radius: 2, path }, tap(:mold(:veil), 60, 100)])
   expect growth.owner(100 * side + 140, last_minute) is not none
   expect growth.owner(100 * side + 100, last_minute) is none
+}
+
+test "a stroke at the peach's edge is kept if it touches skin, and then it grows" {
+  ground = peach.fresh_skin().ground
+  var kept = 0, missed = 0
+  for y in 150..380 by 10 {
+    for x in 10..100 by 3 {
+      drag = Stroke { brush: :mold(:ink), radius: 24, path: [Point { x: 5, y }, Point { x, y }] }
+      for made in [drag, tap(:mold(:ink), x, y, radius: 10)] {
+        is_kept = peach.is_touched_by(made)
+        expect made.spores(ground).any(patch => ground[patch].is_fertile()) == is_kept
+        if is_kept { kept += 1 } else { missed += 1 }
+      }
+    }
+  }
+
+  expect kept > 100 and missed > 100
 }

@@ -26,9 +26,9 @@ fn on_disc(place: Vec2) -> Vec2 {
 // Roughly how many patches a place is inside the outline. It's negative outside.
 pub fn inset(place: Vec2) -> F32 { (1 - on_disc(place).length()) * radius }
 
-pub fn is_touched_by(stroke: Stroke) -> Bool {
-  stroke.dabs().any(dab => inset(vec2(F32(dab.x), F32(dab.y))) > -F32(stroke.radius))
-}
+fn is_skin(patch: Patch) -> Bool { inset(middle_of(patch)) >= 0 }
+
+pub fn is_touched_by(stroke: Stroke) -> Bool { stroke.first_touch(is_skin) is not none }
 
 // How far the skin stands out toward the viewer, with a cleft from the stem to the tip.
 pub fn height(place: Vec2) -> F32 {
@@ -40,14 +40,12 @@ pub fn height(place: Vec2) -> F32 {
 }
 
 pub fn fresh_skin() -> Skin {
-  Skin {
-    ground: List.filled_by(patch_count, patch => ground_at(middle_of(patch))),
-    efforts: efforts(),
-  }
+  Skin { ground: List.filled_by(patch_count, patch => ground_at(patch)), efforts: efforts() }
 }
 
-fn ground_at(place: Vec2) -> Ground {
-  if inset(place) < 0 { return :air }
+fn ground_at(patch: Patch) -> Ground {
+  if not is_skin(patch) { return :air }
+  place = middle_of(patch)
   wobble = 0.85 + 0.3 * noise(place / 13)
   if knocks.any(((at, size)) => (place - at).length() < size * wobble) { :bruised } else { :sound }
 }

@@ -1,5 +1,5 @@
 import test_tabs { css }
-import ./helpers { is_moldy, move_to, open_page, paint, press_button, settle }
+import ./helpers { is_moldy, move_to, open_page, paint, press_button, settle, slide_to }
 
 with test_tabs
 
@@ -9,6 +9,14 @@ test "the hint stays until a stroke touches the peach" {
   expect tab.is_visible("Tap or drag on the peach") and tab.is_disabled("Undo")
   paint(tab, [(15, 250), (200, 250)])
   expect not tab.is_visible("Tap or drag on the peach") and is_moldy(tab, 180, 250)
+}
+
+test "a tap grows even if only the edge of the brush is on the peach" {
+  tab = open_page()
+  tab.click("Broad")
+  paint(tab, [(25, 258)])
+  slide_to(tab, day: 14)
+  expect is_moldy(tab, 50, 258)
 }
 
 test "a ring shows where the brush is, and how wide" {

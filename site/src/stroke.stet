@@ -3,6 +3,7 @@ import json { Json }
 import math { tau }
 import random
 import ./grid { Patch, column, patch_at, row, side }
+import ./skin { Grounds }
 import ./strains { Strain }
 
 // A place on the grid. A stroke may wander off the grid and come back.
@@ -33,9 +34,13 @@ fn Point.toward(self, other: Point, share: F64) -> Point {
 pub fn Point.is_within(self, radius: Radius, patch: Patch) -> Bool {
   claim if result { @is_in_square(radius, patch) }
 
+  @squared_distance_to(patch) <= radius * radius
+}
+
+fn Point.squared_distance_to(self, patch: Patch) -> Int {
   across = column(patch) - @x
   down = row(patch) - @y
-  across * across + down * down <= radius * radius
+  across * across + down * down
 }
 
 // The square of patches that holds all those within the radius.
@@ -70,30 +75,74 @@ pub fn Stroke.extend(edit self, point: Point) {
 
 // Where the brush touches down. The dabs overlap, so even a hurried line of salt has no gaps.
 pub fn Stroke.dabs(self) -> List<Point> {
+  claim every point in @path { result.has(point) }
+
   var dabs = List<Point>()
   for point in @path {
     from = dabs.last() else point
     steps = (from.distance_to(point) * 3.0 / F64(@radius)).ceil().to_int_clamped(1, 10_000)
-    for step in 1..=steps { dabs.push(from.toward(point, F64(step) / F64(steps))) }
+    for step in 1..steps { dabs.push(from.toward(point, F64(step) / F64(steps))) }
+    dabs.push(point)
   }
 
   dabs
 }
 
-// The first spore falls right under the brush, and the rest are scattered along the stroke, within
-// its width. The same stroke always scatters them in the same way.
-pub fn Stroke.spores(self) -> List<Patch> {
+pub spec fn Stroke.covers(self, patch: Patch) -> Bool {
+  any dab in @dabs() { dab.is_within(@radius, patch) }
+}
+
+// Where the brush first meets skin, as near to its middle as that can be.
+pub fn Stroke.first_touch(self, is_skin: pure fn(Patch) -> Bool uses nothing) -> Patch? {
+  claim if result is some(patch) { @covers(patch) and is_skin(patch) }
+  claim if result is none {
+    every patch: Patch { not (@covers(patch) and is_skin(patch)) }
+  }
+
+  dabs = @dabs()
+  for done, dab in dabs {
+    invariant every missed in dabs[..done] {
+      every patch: Patch { not (missed.is_within(@radius, patch) and is_skin(patch)) }
+    }
+
+    touched = dab.square(@radius).filter(patch => dab.is_within(@radius, patch) and is_skin(patch))
+    if touched.min_by(patch => dab.squared_distance_to(patch)) is some(nearest) { return nearest }
+  }
+
+  none
+}
+
+// Scattered spores can all miss the peach, so the first is put where the brush meets it.
+pub fn Stroke.spores(self, ground: Grounds) -> List<Patch> {
+  // Spores fall only under the brush, and if that touches any skin, the first lands on skin.
+  claim every patch in result { @covers(patch) }
+  claim every patch: Patch {
+    if @covers(patch) and ground[patch] != :air { result.size > 0 and ground[result[0]] != :air }
+  }
+
+  first = @first_touch(patch => ground[patch] != :air) else return []
+  [first] + @scattered_spores()
+}
+
+// The same stroke always scatters its spores in the same way.
+fn Stroke.scattered_spores(self) -> List<Patch> {
+  claim every patch in result { @covers(patch) }
+
   start = @path.first() else return []
   spacing = F64(min(@radius, 12))
   var scatter = random.new(start.y * side + start.x)
-  var places: List<Point> = [start], last_drop = start
+  var patches = List<Patch>(), last_drop = start
   for dab in @dabs() {
     if dab.distance_to(last_drop) < spacing { continue }
     last_drop = dab
     angle = scatter.float() * tau
     reach = scatter.float().sqrt() * F64(@radius - 1)
-    places.push(Point.nearest(F64(dab.x) + reach * angle.cos(), F64(dab.y) + reach * angle.sin()))
+    place = Point.nearest(F64(dab.x) + reach * angle.cos(), F64(dab.y) + reach * angle.sin())
+    patch = patch_at(place.x, place.y) else continue
+
+    // `reach` leaves room for rounding. Checking it here keeps sines out of the proof.
+    if dab.is_within(@radius, patch) { patches.push(patch) }
   }
 
-  places.filter_map(place => patch_at(place.x, place.y))
+  patches
 }

@@ -1,3 +1,7 @@
+import ./skin { Ground }
+
+fn all_skin() -> Grounds { List.filled(grid.patch_count, Ground.sound) }
+
 fn level_line(radius: Radius, from: Coordinate, to: Coordinate) -> Stroke {
   Stroke { brush: :salt, radius, path: [Point { x: from, y: 10 }, Point { x: to, y: 10 }] }
 }
@@ -7,12 +11,23 @@ test "dabs fill the gap between two points, a third of the radius apart" {
 }
 
 test "a tap drops one spore, right where it lands" {
-  expect Stroke { brush: :mold(:ink), radius: 20, path: [Point { x: 7, y: 2 }] }.spores() == [967]
+  expect Stroke { brush: :mold(:ink), radius: 20, path: [Point { x: 7, y: 2 }] }.spores(all_skin())
+    == [967]
+}
+
+test "a stroke that starts in the air drops its first spore where the brush meets skin" {
+  // The skin is row 10, from column 120 on.
+  var ground = all_skin()
+  ground.fill(:air)
+  ground[4920..5280].fill(:sound)
+  expect level_line(9, 115, 115).spores(ground) == [4920]
+  expect level_line(9, 50, 111).spores(ground).first() == 4920
+  expect level_line(9, 50, 110).spores(ground) == []
 }
 
 test "a longer stroke drops more spores, and none off the grid" {
-  expect level_line(9, 100, 190).spores().size == 11
-  expect level_line(9, -200, -100).spores() == []
+  expect level_line(9, 100, 190).spores(all_skin()).size == 11
+  expect level_line(9, -200, -100).spores(all_skin()) == []
 }
 
 test "dabs pass through every point, and always overlap" (stroke: Stroke) {
@@ -23,10 +38,11 @@ test "dabs pass through every point, and always overlap" (stroke: Stroke) {
 
 test "spores fall under the brush" (stroke: Stroke) {
   dabs = stroke.dabs()
-  expect stroke.spores().all(patch => dabs.any(dab => dab.is_within(stroke.radius, patch)))
+  expect stroke.spores(all_skin())
+    .all(patch => dabs.any(dab => dab.is_within(stroke.radius, patch)))
 }
 
 test "spores stay where they fell as the stroke goes on" (stroke: Stroke, next: Point) {
-  before = stroke.spores()
-  expect Stroke { ..stroke, path: stroke.path + [next] }.spores()[..before.size] == before
+  before = stroke.spores(all_skin())
+  expect Stroke { ..stroke, path: stroke.path + [next] }.spores(all_skin())[..before.size] == before
 }
