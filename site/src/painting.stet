@@ -22,6 +22,11 @@ pub fn Painting.grow(self, edit skin: Skin) -> Growth {
     }
   }
 
+  // The skin is salted and bruised just where those brushes went, and nothing else about it
+  // changes.
+  claim is_marked_by(@strokes, old skin.ground, skin.ground)
+  claim skin.efforts == old skin.efforts
+
   spores = @spores(skin.ground)
   @mark(edit skin.ground)
   growth.grow(skin, spores)
@@ -40,22 +45,31 @@ fn Painting.spores(self, ground: Grounds) -> List<Spore> {
 }
 
 fn Painting.mark(self, edit ground: Grounds) {
-  claim every stroke in @strokes {
-    if stroke.brush == :salt { is_barren_under(ground, stroke.dabs(), stroke.radius) }
-  }
+  claim is_marked_by(@strokes, old ground, ground)
 
-  for stroke in @strokes {
-    if stroke.brush is not :mold(_) {
-      mark_dabs(edit ground, stroke.brush, stroke.dabs(), stroke.radius)
-    }
+  for done, stroke in @strokes {
+    invariant is_marked_by(@strokes[..done], old ground, ground)
+
+    if stroke.brush is not :mold(_) { mark_stroke(edit ground, stroke) }
   }
 }
 
-fn mark_dabs(edit ground: Grounds, brush: Brush, dabs: [Point], radius: Radius) {
-  claim stays_barren(old ground, ground)
-  claim if brush == :salt { is_barren_under(ground, dabs, radius) }
+fn mark_stroke(edit ground: Grounds, stroke: Stroke) {
+  claim every patch: Patch {
+    before = (old ground)[patch]
+    ground[patch] == if stroke.covers(patch) { brushed(before, stroke.brush) } else { before }
+  }
 
-  for dab in dabs { mark_dab(edit ground, brush, dab, radius) }
+  dabs = stroke.dabs()
+  for done, next in dabs {
+    invariant every patch: Patch {
+      before = (old ground)[patch]
+      is_done = any dab in dabs[..done] { dab.is_within(stroke.radius, patch) }
+      ground[patch] == if is_done { brushed(before, stroke.brush) } else { before }
+    }
+
+    mark_dab(edit ground, stroke.brush, next, stroke.radius)
+  }
 }
 
 fn mark_dab(edit ground: Grounds, brush: Brush, dab: Point, radius: Radius) {
@@ -84,16 +98,20 @@ table brushed(ground: Ground, brush: Brush) -> Ground {
   _      | _       => ground
 }
 
-spec fn is_barren_under(ground: Grounds, dabs: [Point], radius: Radius) -> Bool {
-  every dab in dabs {
-    every patch: Patch {
-      if dab.is_within(radius, patch) { not ground[patch].is_fertile() }
+spec fn is_marked_by(strokes: [Stroke], before: Grounds, after: Grounds) -> Bool {
+  every patch: Patch {
+    if before[patch] == :air {
+      after[patch] == :air
+    } else if is_brushed(strokes, :salt, patch) {
+      after[patch] == :salted
+    } else if is_brushed(strokes, :bruise, patch) and before[patch] != :salted {
+      after[patch] == :bruised
+    } else {
+      after[patch] == before[patch]
     }
   }
 }
 
-spec fn stays_barren(before: Grounds, after: Grounds) -> Bool {
-  every patch: Patch {
-    if after[patch].is_fertile() { before[patch].is_fertile() }
-  }
+spec fn is_brushed(strokes: [Stroke], brush: Brush, patch: Patch) -> Bool {
+  any stroke in strokes { stroke.brush == brush and stroke.covers(patch) }
 }
