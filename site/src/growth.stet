@@ -27,6 +27,7 @@ pub fn grow(skin: Skin, spores: [Spore]) -> Growth {
   claim laws.rivals_keep_apart(result.arrivals)
   claim laws.seams_stay_bare(result.arrivals)
   claim laws.every_patch_was_reached(skin, spores, result.arrivals)
+  claim laws.every_colony_was_sown(spores, result.arrivals)
   claim laws.first_to_reach_wins(skin, spores, result.arrivals)
   claim if laws.is_in_stroke_order(spores) {
     laws.earlier_stroke_wins(skin, spores, result.arrivals)
@@ -123,6 +124,7 @@ spec fn is_lawful_so_far(skin: Skin, spores: [Spore], arrivals: Arrivals, now: I
   laws.only_fertile_ground_grows(skin, arrivals)
     and laws.rivals_keep_apart(arrivals)
     and laws.every_patch_was_reached(skin, spores, arrivals)
+    and laws.every_colony_was_sown(spores, arrivals)
     and every patch: Patch {
       if arrivals[patch] is some(arrival) { arrival.minute <= now }
     }

@@ -19,6 +19,16 @@ pub data Arrival { colony: Colony, minute: Minute }
 // A patch has room for one arrival, so it can never belong to two colonies.
 pub type Arrivals = List<Arrival?> where it.size == patch_count
 
+pub spec fn all_hold(skin: Skin, sown: [Spore], arrivals: Arrivals) -> Bool {
+  only_fertile_ground_grows(skin, arrivals)
+    and rivals_keep_apart(arrivals)
+    and seams_stay_bare(arrivals)
+    and every_patch_was_reached(skin, sown, arrivals)
+    and every_colony_was_sown(sown, arrivals)
+    and first_to_reach_wins(skin, sown, arrivals)
+    and earlier_stroke_wins(skin, sown, arrivals)
+}
+
 pub spec fn only_fertile_ground_grows(skin: Skin, arrivals: Arrivals) -> Bool {
   every patch: Patch {
     if skin.ground[patch] is :salted | :air { arrivals[patch] is none }
@@ -57,6 +67,20 @@ pub spec fn every_patch_was_reached(skin: Skin, sown: [Spore], arrivals: Arrival
   }
 }
 
+pub spec fn every_colony_was_sown(sown: [Spore], arrivals: Arrivals) -> Bool {
+  every patch: Patch {
+    if arrivals[patch] is some(arrival) {
+      any spore in sown {
+        spore.colony == arrival.colony and has_taken(arrivals, spore)
+      }
+    }
+  }
+}
+
+spec fn has_taken(arrivals: Arrivals, spore: Spore) -> Bool {
+  arrivals[spore.patch] == Arrival { colony: spore.colony, minute: 0 }
+}
+
 // When a colony reaches a patch it takes it at once, unless another has by then, or the ground is
 // barren, or a rival is too near. So nothing else leaves a gap, and friends grow until they touch.
 pub spec fn first_to_reach_wins(skin: Skin, sown: [Spore], arrivals: Arrivals) -> Bool {
@@ -73,7 +97,7 @@ pub spec fn earlier_stroke_wins(skin: Skin, sown: [Spore], arrivals: Arrivals) -
 }
 
 pub spec fn had_its_chance(skin: Skin, arrivals: Arrivals, spore: Spore) -> Bool {
-  arrivals[spore.patch] == Arrival { colony: spore.colony, minute: 0 }
+  has_taken(arrivals, spore)
     or skin.ground[spore.patch] is :salted | :air
     or is_crowded_out(arrivals, spore)
 }

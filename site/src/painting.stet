@@ -2,7 +2,7 @@
 import json { Json }
 import ./grid { Patch }
 import ./growth { Growth }
-import ./laws { Colony, Spore }
+import ./laws { Arrival, Arrivals, Colony, Spore }
 import ./skin { Ground, Grounds, Skin }
 import ./stroke { Brush, Point, Radius, Stroke }
 
@@ -27,18 +27,47 @@ pub fn Painting.grow(self, edit skin: Skin) -> Growth {
   claim is_marked_by(@strokes, old skin.ground, skin.ground)
   claim skin.efforts == old skin.efforts
 
+  // All the laws of growth hold on that skin, for these strokes' spores.
+  claim laws.all_hold(skin, @spores(old skin.ground), result.arrivals)
+
+  // Each stroke of mold that touches skin seeds a colony under the brush, unless its spore lands on
+  // salt or an earlier stroke crowds it out.
+  claim every index, stroke in @strokes {
+    if stroke.brush is :mold(strain) and stroke.touches_skin(old skin.ground) {
+      colony = Colony { stroke: index, strain }
+      stroke.spores(old skin.ground).first() is some(patch)
+        and stroke.covers(patch)
+        and (result.arrivals[patch] == Arrival { colony, minute: 0 }
+          or skin.ground[patch] == :salted
+          or laws.is_crowded_out(result.arrivals, Spore { patch, colony }))
+    }
+  }
+
+  claim each_colony_was_painted(@strokes, result.arrivals)
+
   spores = @spores(skin.ground)
   @mark(edit skin.ground)
   growth.grow(skin, spores)
 }
 
 fn Painting.spores(self, ground: Grounds) -> List<Spore> {
+  claim every spore: Spore { result.has(spore) == is_dropped_by(@strokes, ground, spore) }
+  claim laws.is_in_stroke_order(result)
+  claim every stroke in @strokes {
+    if stroke.brush is :mold(_) { stroke.spores(ground) returns _ }
+  }
+
   var spores = List<Spore>()
   for index, stroke in @strokes {
-    :mold(strain) = stroke.brush else continue
-    for patch in stroke.spores(ground) {
-      spores.push(Spore { patch, colony: Colony { stroke: index, strain } })
+    invariant every spore: Spore {
+      spores.has(spore) == (spore.colony.stroke < index and is_dropped_by(@strokes, ground, spore))
     }
+
+    invariant laws.is_in_stroke_order(spores)
+
+    :mold(strain) = stroke.brush else continue
+    colony = Colony { stroke: index, strain }
+    spores.append(stroke.spores(ground).map(patch => Spore { patch, colony }))
   }
 
   spores
@@ -114,4 +143,24 @@ spec fn is_marked_by(strokes: [Stroke], before: Grounds, after: Grounds) -> Bool
 
 spec fn is_brushed(strokes: [Stroke], brush: Brush, patch: Patch) -> Bool {
   any stroke in strokes { stroke.brush == brush and stroke.covers(patch) }
+}
+
+spec fn is_dropped_by(strokes: [Stroke], ground: Grounds, spore: Spore) -> Bool {
+  strokes.get(spore.colony.stroke) is some(stroke)
+    and stroke.brush == :mold(spore.colony.strain)
+    and stroke.spores(ground).has(spore.patch)
+}
+
+// All mold is of the strain that its stroke was painted with, and began under that stroke.
+spec fn each_colony_was_painted(strokes: [Stroke], arrivals: Arrivals) -> Bool {
+  every patch: Patch {
+    if arrivals[patch] is some(arrival) {
+      colony = arrival.colony
+      strokes.get(colony.stroke) is some(stroke)
+        and stroke.brush == :mold(colony.strain)
+        and any root: Patch {
+          stroke.covers(root) and arrivals[root] == Arrival { colony, minute: 0 }
+        }
+    }
+  }
 }

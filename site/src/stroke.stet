@@ -92,6 +92,10 @@ pub spec fn Stroke.covers(self, patch: Patch) -> Bool {
   any dab in @dabs() { dab.is_within(@radius, patch) }
 }
 
+pub spec fn Stroke.touches_skin(self, ground: Grounds) -> Bool {
+  any patch: Patch { @covers(patch) and ground[patch] != :air }
+}
+
 // Where the brush first meets skin, as near to its middle as that can be.
 pub fn Stroke.first_touch(self, is_skin: pure fn(Patch) -> Bool uses nothing) -> Patch? {
   claim if result is some(patch) { @covers(patch) and is_skin(patch) }
@@ -116,9 +120,7 @@ pub fn Stroke.first_touch(self, is_skin: pure fn(Patch) -> Bool uses nothing) ->
 pub fn Stroke.spores(self, ground: Grounds) -> List<Patch> {
   // Spores fall only under the brush, and if that touches any skin, the first lands on skin.
   claim every patch in result { @covers(patch) }
-  claim every patch: Patch {
-    if @covers(patch) and ground[patch] != :air { result.size > 0 and ground[result[0]] != :air }
-  }
+  claim if @touches_skin(ground) { result.first() is some(patch) and ground[patch] != :air }
 
   first = @first_touch(patch => ground[patch] != :air) else return []
   [first] + @scattered_spores()
