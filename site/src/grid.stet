@@ -28,6 +28,11 @@ pub fn neighbor(patch: Patch, direction: Direction) -> Patch? {
 
 pub fn is_diagonal(direction: Direction) -> Bool { direction % 2 == 1 }
 
+pub proof fn neighbors_are_the_patches_that_touch(a: Patch, b: Patch) {
+  claim (any direction in 0..direction_count { neighbor(a, direction) == b })
+    == (a != b and (column(a) - column(b)).abs() <= 1 and (row(a) - row(b)).abs() <= 1)
+}
+
 test "a patch's neighbors are the eight around it" {
   found = List.filled_by(direction_count, direction => neighbor(481, direction))
   expect found == [482, 962, 961, 960, 480, 0, 1, 2]

@@ -1,3 +1,6 @@
+import random
+import ./skin { Effort, Ground }
+
 fn at(x: Int, y: Int) -> Patch { y * side + x }
 
 // Flat skin in the grid's top left corner, with air all around.
@@ -72,4 +75,77 @@ test "a colony goes around the end of a wall of salt" {
   var land = island(3, 4)
   for y in 0..3 { land.ground[at(1, y)] = :salted }
   expect grow(land, [sow(0, :veil, 0, 0)]).arrivals[at(2, 0)]?.minute == 6 * 135
+}
+
+test "a step takes the effort and the ground of the patch that it enters" {
+  var land = island(3, 1)
+  land.efforts[8 * 1 + 0] = 300  // Onto the middle, heading east.
+  land.efforts[8 * 1 + 4] = 700  // Onto the middle, heading west.
+  land.ground[2] = :bruised
+  eastward = grow(land, [sow(0, :verdigris, 0, 0)]).arrivals[..3].map(arrival => arrival?.minute)
+  westward = grow(land, [sow(0, :verdigris, 2, 0)]).arrivals[..3].map(arrival => arrival?.minute)
+  expect eastward == [0, 570, 570 + 95]
+  expect westward == [1330 + 190, 1330, 0]
+}
+
+const plot = 7
+
+fn uneven_island(seed: Int) -> Skin {
+  var land = island(plot, plot), rng = random.new(seed)
+  for y in 0..plot {
+    for x in 0..plot {
+      land.ground[at(x, y)] = [Ground.sound, :sound, :bruised, :salted][rng.below(4)]
+      for way in 0..8 {
+        land.efforts[8 * at(x, y) + way] = Effort(10 + rng.below(1991))
+      }
+    }
+  }
+
+  land
+}
+
+// A slow model of one colony, which shortens routes until none can be shortened. It has its own
+// compass and its own sums, so that it shares no slip with `neighbor` or `step_time`.
+fn quickest_times(land: Skin, pace: Int, start: Patch) -> Map<Patch, Int> {
+  compass = [(1, 0), (1, 1), (0, 1), (-1, 1), (-1, 0), (-1, -1), (0, -1), (1, -1)]
+  var times = Map<Patch, Int>()
+  times[start] = 0
+  loop {
+    before = copy times
+    for from, left_at in before {
+      for way, (across, down) in compass {
+        (x, y) = (from % side + across, from / side + down)
+        if x < 0 or y < 0 or land.ground[at(x, y)] is :air | :salted { continue }
+        minutes = pace * land.efforts[8 * at(x, y) + way] / 100
+        due = left_at + if land.ground[at(x, y)] == :bruised { minutes / 2 } else { minutes }
+        if due < (times.get(at(x, y)) else 20_161) { times[at(x, y)] = due }
+      }
+    }
+
+    if times == before { return times }
+  }
+}
+
+test "on uneven skin, each patch is reached by its quickest route" (seed: Int, strain: Strain) {
+  set_time_limit(120s)
+  var land = uneven_island(seed)
+  land.ground[at(1, 2)] = :sound
+  growth = grow(land, [sow(0, strain, 1, 2)])
+  expected = quickest_times(land, [190, 165, 220, 270, 135][Int(strain)], at(1, 2))
+  for y in 0..=plot {
+    for x in 0..=plot {
+      expect growth.arrivals[at(x, y)]?.minute == expected.get(at(x, y))
+    }
+  }
+}
+
+test "a step that ends on the very last minute counts" {
+  // Sulfur Moth takes 3,300 minutes over each of six patches, which leaves 360 for the seventh.
+  var land = island(8, 1)
+  land.efforts.fill(2000)
+  land.ground[7] = :bruised
+  land.efforts[8 * 7] = 437
+  expect grow(land, [sow(0, :sulfur, 0, 0)]).arrivals[7]?.minute == 20_160
+  land.efforts[8 * 7] = 438
+  expect grow(land, [sow(0, :sulfur, 0, 0)]).arrivals[7] is none
 }

@@ -27,6 +27,8 @@ pub fn Skin.flat() -> Skin {
 // How many minutes a strain takes to step onto a patch, when it's heading in this direction.
 pub fn Skin.step_time(self, strain: Strain, onto: Patch, direction: Direction) -> u16 {
   claim result >= 1
+  spec work = strain.pace * @efforts[onto * direction_count + direction]
+  claim result == if @ground[onto] == :bruised { work / 200 } else { work / 100 }
 
   crossing_time(strain, @efforts[onto * direction_count + direction], @ground[onto])
 }

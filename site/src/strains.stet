@@ -27,6 +27,15 @@ claim every a: Strain {
 
 claim every strain: Strain { not are_rivals(strain, strain) }
 
+// These are the only friendships, as the help says.
+claim every a: Strain {
+  every b: Strain {
+    are_friends =
+      (a, b) is (:verdigris, :sulfur) | (:sulfur, :verdigris) | (:bishop, :ink) | (:ink, :bishop)
+    are_rivals(a, b) == (a != b and not are_friends)
+  }
+}
+
 // Each strain spreads at its own pace.
 claim every a: Strain {
   every b: Strain { a == b or a.pace != b.pace }
