@@ -21,8 +21,9 @@ test "mold is drawn only on patches that a colony holds, and on nearly all that 
   set_time_limit(120s)
   var skin = peach.fresh_skin()
   portrait = Portrait()
-  scene = Scene(crowded(), skin, portrait)
-  growth = crowded().grow(edit skin)
+  painting = [crowded(), neighborly()][each(0, 1)]
+  scene = Scene(painting, skin, portrait)
+  growth = painting.grow(edit skin)
   for now in [0, 3000, 9500, 20_160] {
     drawn = scene.coat.over(scene.marked_skin, portrait.light, now)
     var stray = 0, missing = 0, held = 0
@@ -40,6 +41,46 @@ test "mold is drawn only on patches that a colony holds, and on nearly all that 
 
     // A few pixels at the very edge of a colony are too faint to see.
     expect missing * 100 <= held
+  }
+}
+
+// Friends meet on a painted bruise, two rivals are sown as close as they can be, and a spore lies
+// against the salt.
+fn neighborly() -> Painting {
+  Painting {
+    strokes: [
+      line(:bruise, (120, 200), (330, 170)),
+      line(:salt, (240, 300), (240, 470)),
+      line(:mold(:verdigris), (130, 200), (160, 200)),
+      line(:mold(:sulfur), (220, 180), (250, 60)),
+      tap(:mold(:veil), 300, 200),
+      tap(:mold(:ink), 303, 200),
+      tap(:mold(:bishop), 251, 330),
+    ],
+  }
+}
+
+fn tap(brush: Brush, x: Int, y: Int) -> Stroke { line(brush, (x, y), (x, y)) }
+
+test "salt and seams look just as they would if no mold had been painted" {
+  set_time_limit(120s)
+  var easel = Easel()
+  for painting in [crowded(), neighborly()] {
+    unsown = Painting { strokes: painting.strokes.filter(made => made.brush is not :mold(_)) }
+    clean = easel.picture(unsown, 0)
+    for now in [0, 3000, 20_160] {
+      drawn = easel.picture(painting, now)
+      var stray = 0
+      for pixel in 0..pixel_count {
+        patch = patch_under(pixel)
+        stays_bare =
+          easel.scene.growth.arrivals[patch] is none and easel.scene.ground[patch] != :air
+        if stays_bare and drawn.le32(4 * pixel) != clean.le32(4 * pixel) { stray += 1 }
+      }
+
+      expect drawn != clean
+      expect stray == 0
+    }
   }
 }
 

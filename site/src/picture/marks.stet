@@ -5,7 +5,7 @@ import ../peach { middle_of }
 import ../skin { Ground }
 import ./field { Field }
 import ./looks { look_of }
-import ./pixels { Layer, dot, hex, patch_under, pixel_at, place_of, tinted }
+import ./pixels { Layer, dot, dot_where, hex, patch_under, pixel_at, place_of, tinted }
 import ./portrait { Portrait }
 
 // A bruise lets through this much of the skin's color.
@@ -55,13 +55,23 @@ fn add_salt(edit layer: Layer, ground: [Ground], light: [F32]) {
   }
 }
 
-// Only the spores that took are shown.
+// Only the spores that took are shown. A speck is wider than its patch, so it's kept off the salt
+// and the seams, where no mold will ever grow.
 fn add_specks(edit layer: Layer, growth: Growth) {
   for patch, found in growth.arrivals {
     if found is some(arrival) and arrival.minute == 0 {
       look = look_of(arrival.colony.strain)
-      dot(edit layer, middle_of(patch), 1.7, hex(look.rings[0]).with_alpha(0.8))
-      dot(edit layer, middle_of(patch), 1.1, hex(look.heart).opaque())
+      halo = (F32(1.7), hex(look.rings[0]).with_alpha(0.8))
+      heart = (F32(1.1), hex(look.heart).opaque())
+      for (radius, color) in [halo, heart] {
+        dot_where(
+          edit layer,
+          middle_of(patch),
+          radius,
+          color,
+          under => growth.arrivals[under] is not none,
+        )
+      }
     }
   }
 }

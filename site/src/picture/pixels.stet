@@ -31,9 +31,20 @@ pub fn patch_under(pixel: Pixel) -> Patch {
 
 // Tints a small disc with a soft edge, and leaves its opacity as it was.
 pub fn dot(edit layer: Layer, center: Vec2, radius: F32, color: Rgba) {
+  dot_where(edit layer, center, radius, color, _ => true)
+}
+
+pub fn dot_where(
+  edit layer: Layer,
+  center: Vec2,
+  radius: F32,
+  color: Rgba,
+  is_allowed: pure fn(Patch) -> Bool uses nothing,
+) {
   for y in line_at(center.y - radius - 0.5)..=line_at(center.y + radius + 0.5) {
     for x in line_at(center.x - radius - 0.5)..=line_at(center.x + radius + 0.5) {
       pixel = y * width + x
+      if not is_allowed(patch_under(pixel)) { continue }
       inside = (radius - (place_of(pixel) - center).length()) * F32(pixels_a_patch)
       layer[pixel] = tinted(layer[pixel], color.rgb(), saturate(inside + 0.5) * color.a)
     }
