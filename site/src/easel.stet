@@ -7,22 +7,68 @@ import ./painting { Painting }
 import ./peach
 import ./picture/coat { Coat }
 import ./picture/marks
-import ./picture/pixels { Layer }
+import ./picture/pixels { Layer, Pixel, patch_under }
 import ./picture/portrait { Portrait }
 import ./skin { Grounds, Skin }
 import ./survey { Finding, Survey }
 
 // A painting, and all that has been worked out from it. None of this depends on the day.
 type Scene { painting: Painting, ground: Grounds, growth: Growth, marked_skin: Layer, coat: Coat }
+  claim @coat.waits_for(@growth, @ground)
 
 fn Scene.new(painting: Painting, take skin: Skin, portrait: Portrait) -> Scene {
+  claim result.painting == painting
+  claim (result.ground, result.growth) == grown(painting, old skin)
+
+  // Skin that no colony will ever hold doesn't even show a speck.
+  claim every pixel: Pixel {
+    if result.growth.arrivals[patch_under(pixel)] is none {
+      result.marked_skin.get(pixel) == marks.unsown(portrait, result.ground).get(pixel)
+    }
+  }
+
   growth = painting.grow(edit skin)
   marked_skin = marks.marked(portrait, skin.ground, growth)
   coat = Coat.of(growth, skin.ground, portrait.light)
   Scene { painting, ground: skin.ground, growth, marked_skin, coat }
 }
 
+// A claim can't call `Painting.grow` itself, since that edits the skin.
+fn grown(painting: Painting, take skin: Skin) -> (Grounds, Growth) {
+  growth = painting.grow(edit skin)
+  (skin.ground, growth)
+}
+
+fn Scene.picture(self, light: [F32], now: Minute) -> List<u8> {
+  claim every pixel: Pixel {
+    if @is_bare(pixel, now) { result.le32(4 * pixel) == @marked_skin.get(pixel) }
+  }
+
+  to_bytes(@coat.over(@marked_skin, light, now))
+}
+
+spec fn Scene.is_bare(self, pixel: Pixel, now: Minute) -> Bool {
+  @ground[patch_under(pixel)] != :air and @growth.owner(patch_under(pixel), now) is none
+}
+
+// Four bytes for each pixel, as a canvas takes them.
+fn to_bytes(layer: Layer) -> List<u8> {
+  claim every pixel: Pixel { result.le32(4 * pixel) == layer.get(pixel) }
+
+  var bytes = List<u8>()
+  for done, color in layer {
+    invariant bytes.size == 4 * done
+    invariant every pixel in 0..done { bytes.le32(4 * pixel) == layer[pixel] }
+
+    bytes.put_le32(color)
+  }
+
+  bytes
+}
+
 pub unique type Easel { fresh_skin: Skin, portrait: Portrait, scene: Scene }
+  // The scene is only kept to save time. It's what working it out afresh would give.
+  claim identical(@scene, Scene(@scene.painting, @fresh_skin, @portrait))
 
 export fn Easel.new() -> Easel {
   fresh_skin = peach.fresh_skin()
@@ -31,12 +77,19 @@ export fn Easel.new() -> Easel {
   Easel { fresh_skin, portrait, scene }
 }
 
-// Four bytes for each pixel, as a canvas takes them.
 export fn Easel.picture(edit self, painting: Painting, now: Minute) -> List<u8> {
+  // A painting and a day always give the same pixels, whatever was shown in between.
+  claim identical(@fresh_skin, old @fresh_skin) and identical(@portrait, old @portrait)
+  claim identical(@scene, Scene(painting, @fresh_skin, @portrait))
+  claim result == @scene.picture(@portrait.light, now)
+
+  // Skin shows no mold until a colony holds it.
+  claim every pixel: Pixel {
+    if @scene.is_bare(pixel, now) { result.le32(4 * pixel) == @scene.marked_skin.get(pixel) }
+  }
+
   if painting != @scene.painting { @scene = Scene(painting, @fresh_skin, @portrait) }
-  var bytes = List<u8>()
-  for color in @scene.coat.over(@scene.marked_skin, @portrait.light, now) { bytes.put_le32(color) }
-  bytes
+  @scene.picture(@portrait.light, now)
 }
 
 // These two describe the painting that was last passed to `picture`.

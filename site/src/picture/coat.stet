@@ -2,7 +2,7 @@
 // sprouts. That's the slow part of drawing, and doesn't depend on the day, so the slider stays
 // quick.
 import shading { Rgba, black, direction, noise, random, saturate, smoothstep, white }
-import ../calendar { Minute }
+import ../calendar { Minute, last_minute }
 import ../grid { Patch, side }
 import ../growth { Growth }
 import ../laws { Arrival }
@@ -10,16 +10,27 @@ import ../peach { middle_of }
 import ../skin { Ground }
 import ./looks { Beads, look_of }
 import ./pile { Pile }
-import ./pixels { Layer, dot, hex, patch_under, pixel_at, pixel_count, pixels_a_patch }
+import ./pixels { Layer, Pixel, dot, hex, patch_under, pixel_at, pixel_count, pixels_a_patch }
 
 const fluff = hex(0xfffaf0)
 
 // How many minutes new growth takes to reach its full color.
 const ripening = 1500
 
-pub data Coat { colors: Layer, sprouts_at: List<u16> }
+pub data Coat { colors: Layer, sprouts_at: List<u16> where it.size == pixel_count }
+
+// No mold sprouts on skin until a colony holds it. Only whiskers stand out over the air.
+pub spec fn Coat.waits_for(self, growth: Growth, ground: [Ground]) -> Bool {
+  every pixel: Pixel {
+    if @sprouts_at[pixel] <= last_minute and ground.get(patch_under(pixel)) != :air {
+      growth.arrivals[patch_under(pixel)] is some(arrival) and arrival.minute <= @sprouts_at[pixel]
+    }
+  }
+}
 
 pub fn Coat.of(growth: Growth, ground: [Ground], light: [F32]) -> Coat {
+  claim result.waits_for(growth, ground)
+
   pile = Pile(growth)
   var coat = Coat {
     colors: List.filled(pixel_count, u32(0)),
@@ -43,6 +54,8 @@ pub fn Coat.of(growth: Growth, ground: [Ground], light: [F32]) -> Coat {
 
 // Beads come in drifts. Each has a shadow and a glint.
 fn Coat.add_bead(edit self, patch: Patch, beads: Beads, light: [F32]) {
+  claim @sprouts_at == old @sprouts_at
+
   place = middle_of(patch)
   if random(3 * patch) > beads.chance or noise(place / 17) < 0.45 { return }
   radius = beads.radius * (0.45 + 0.55 * random(3 * patch + 1))
@@ -59,6 +72,10 @@ fn is_on_outline(ground: [Ground], patch: Patch) -> Bool {
 
 // Where mold reaches the peach's outline, its hairs stand out against the dark.
 fn Coat.add_whiskers(edit self, patch: Patch, arrival: Arrival, ground: [Ground]) {
+  claim every pixel: Pixel {
+    if ground.get(patch_under(pixel)) != :air { @sprouts_at[pixel] == (old @sprouts_at)[pixel] }
+  }
+
   look = look_of(arrival.colony.strain)
   color = look.color(arrival.minute).mix(fluff, 0.35) * 0.75
   outward = (middle_of(patch) - peach.center).normalize_or_zero()
@@ -76,6 +93,10 @@ fn Coat.add_whiskers(edit self, patch: Patch, arrival: Arrival, ground: [Ground]
 
 // The skin, with as much of the coat on it as has grown by now.
 pub fn Coat.over(self, take skin: Layer, light: [F32], now: Minute) -> Layer {
+  claim every pixel: Pixel {
+    if now <= @sprouts_at[pixel] { result.get(pixel) == (old skin).get(pixel) }
+  }
+
   for pixel, sprouts_at in @sprouts_at {
     if now <= sprouts_at { continue }
     mold = at_age(Rgba.from_bytes(@colors[pixel]), now - Int(sprouts_at), light[pixel])

@@ -5,7 +5,7 @@ import ../peach { middle_of }
 import ../skin { Ground }
 import ./field { Field }
 import ./looks { look_of }
-import ./pixels { Layer, dot, dot_where, hex, patch_under, pixel_at, place_of, tinted }
+import ./pixels { Layer, Pixel, dot, dot_where, hex, patch_under, pixel_at, place_of, tinted }
 import ./portrait { Portrait }
 
 // A bruise lets through this much of the skin's color.
@@ -14,10 +14,21 @@ const salt = hex(0xfdfdff)
 const grain_shadow = hex(0x5a3a3a)
 
 pub fn marked(portrait: Portrait, ground: [Ground], growth: Growth) -> Layer {
+  claim every pixel: Pixel {
+    if growth.arrivals[patch_under(pixel)] is none {
+      result.get(pixel) == unsown(portrait, ground).get(pixel)
+    }
+  }
+
+  var layer = unsown(portrait, ground)
+  add_specks(edit layer, growth)
+  layer
+}
+
+pub fn unsown(portrait: Portrait, ground: [Ground]) -> Layer {
   var layer = copy portrait.colors
   add_bruises(edit layer, ground)
   add_salt(edit layer, ground, portrait.light)
-  add_specks(edit layer, growth)
   layer
 }
 
@@ -58,6 +69,10 @@ fn add_salt(edit layer: Layer, ground: [Ground], light: [F32]) {
 // Only the spores that took are shown. A speck is wider than its patch, so it's kept off the salt
 // and the seams, where no mold will ever grow.
 fn add_specks(edit layer: Layer, growth: Growth) {
+  claim every pixel: Pixel {
+    if growth.arrivals[patch_under(pixel)] is none { layer.get(pixel) == (old layer).get(pixel) }
+  }
+
   for patch, found in growth.arrivals {
     if found is some(arrival) and arrival.minute == 0 {
       look = look_of(arrival.colony.strain)

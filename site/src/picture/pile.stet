@@ -48,8 +48,10 @@ fn Pile.minute(self, pixel: Pixel) -> Minute {
   (@minutes.at(place_of(pixel)) - 240 * @nap[pixel]).to_int_clamped(0, last_minute)
 }
 
-// The tallest hairs come up first, so the growing edge is wispy. None comes up before `reached`.
+// The tallest hairs come up first, so the growing edge is wispy.
 pub fn Pile.sprouting_time(self, pixel: Pixel, reached: Minute) -> u16 {
+  claim result >= reached
+
   time = @minutes.at(place_of(pixel)) + 520 * (0.8 - @nap[pixel])
   u16(time.to_int_clamped(reached, 2 * last_minute))
 }

@@ -26,6 +26,9 @@ pub fn pixel_at(place: Vec2) -> Pixel { line_at(place.y) * width + line_at(place
 fn line_at(patches: F32) -> Int { (patches * F32(pixels_a_patch)).to_int_clamped(0, width - 1) }
 
 pub fn patch_under(pixel: Pixel) -> Patch {
+  claim grid.column(result) == pixel % width / pixels_a_patch
+  claim grid.row(result) == pixel / width / pixels_a_patch
+
   pixel / width / pixels_a_patch * side + pixel % width / pixels_a_patch
 }
 
@@ -41,6 +44,11 @@ pub fn dot_where(
   color: Rgba,
   is_allowed: pure fn(Patch) -> Bool uses nothing,
 ) {
+  claim layer.size == old layer.size
+  claim every pixel: Pixel {
+    if not is_allowed(patch_under(pixel)) { layer.get(pixel) == (old layer).get(pixel) }
+  }
+
   for y in line_at(center.y - radius - 0.5)..=line_at(center.y + radius + 0.5) {
     for x in line_at(center.x - radius - 0.5)..=line_at(center.x + radius + 0.5) {
       pixel = y * width + x
