@@ -41,6 +41,23 @@ test "the thinnest, most hurried loop of salt keeps mold out" {
   expect growth.owner(100 * side + 100, last_minute) is none
 }
 
+type Offset = Int where 5 <= it <= 25
+
+test "any thin loop of salt keeps mold in" (offsets: [(Offset, Offset); 4]) {
+  set_time_limit(120s)
+
+  // The loop has a corner in each quarter around the spore.
+  corners = List.filled_by(4, i => Point {
+    x: 100 + [1, -1, -1, 1][i] * offsets[i].0,
+    y: 100 + [1, 1, -1, -1][i] * offsets[i].1,
+  })
+
+  fence = Stroke { brush: :salt, radius: 2, path: corners + [corners[0]] }
+  growth = grown([tap(:mold(:veil), 100, 100), fence])
+  expect growth.owner(100 * side + 101, last_minute) is not none
+  expect growth.owner(100 * side + 130, last_minute) is none
+}
+
 test "a stroke at the peach's edge is kept if it touches skin, and then it grows" {
   ground = peach.fresh_skin().ground
   var kept = 0, missed = 0

@@ -32,6 +32,9 @@ fn Point.toward(self, other: Point, share: F64) -> Point {
 }
 
 pub fn Point.is_within(self, radius: Radius, patch: Patch) -> Bool {
+  spec across = column(patch) - @x
+  spec down = row(patch) - @y
+  claim result == (across * across + down * down <= radius * radius)
   claim if result { @is_in_square(radius, patch) }
 
   @squared_distance_to(patch) <= radius * radius

@@ -36,6 +36,32 @@ test "dabs pass through every point, and always overlap" (stroke: Stroke) {
   for i in 1..dabs.size { expect dabs[i].distance_to(dabs[i - 1]) < F64(stroke.radius) }
 }
 
+test "a hurried stroke covers the straight line between its points" (
+  from: Point,
+  to: Point,
+  radius: Radius,
+) {
+  dabs = Stroke { brush: :salt, radius, path: [from, to] }.dabs()
+  for percent in 0..=100 {
+    x = (from.x * (100 - percent) + to.x * percent + 50).floor_div(100)
+    y = (from.y * (100 - percent) + to.y * percent + 50).floor_div(100)
+    patch = patch_at(x, y) else continue
+    expect dabs.any(dab => dab.is_within(radius, patch))
+  }
+
+  // No dab is as much as a patch to one side of that line.
+  for dab in dabs {
+    twice_area = (to.x - from.x) * (dab.y - from.y) - (to.y - from.y) * (dab.x - from.x)
+    expect F64(twice_area.abs()) <= from.distance_to(to)
+  }
+}
+
+test "a trembling hand adds no points, but a moving one does" {
+  var stroke = Stroke { brush: :salt, radius: 3, path: [Point { x: 10, y: 10 }] }
+  for (x, y) in [(11, 11), (9, 10), (12, 10), (13, 10)] { stroke.extend(Point { x, y }) }
+  expect stroke.path.map(point => point.x) == [10, 12]
+}
+
 test "spores fall under the brush" (stroke: Stroke) {
   dabs = stroke.dabs()
   expect stroke.spores(all_skin())
