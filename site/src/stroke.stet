@@ -52,6 +52,8 @@ pub fn Point.square(self, radius: Radius) -> List<Patch> {
     if @is_in_square(radius, patch) { result.has(patch) }
   }
 
+  claim every patch in result { @is_in_square(radius, patch) }
+
   var patches = List<Patch>()
   for y in max(@y - radius, 0)..min(@y + radius + 1, side) {
     for x in max(@x - radius, 0)..min(@x + radius + 1, side) {

@@ -40,6 +40,14 @@ pub fn Survey.percent(self, patches: Int) -> Text {
 pub type Finding = air | sound | bruised | salted | seam(Strain, Strain) | mold(Arrival)
 
 pub fn inspect(ground: Grounds, growth: Growth, patch: Patch, now: Minute) -> Finding {
+  claim growth.owner(patch, now)
+    == if result is :mold(arrival) { some(arrival.colony) } else { none }
+
+  // What the notebook calls a seam never grows over.
+  claim if result is :seam(_, _) and laws.seams_stay_bare(growth.arrivals) {
+    growth.arrivals[patch] is none
+  }
+
   if growth.arrivals[patch] is some(arrival) and arrival.minute <= now { return :mold(arrival) }
   match (ground[patch], rivals_beside(growth, patch, now)) {
     (:air, _) => :air
@@ -51,11 +59,23 @@ pub fn inspect(ground: Grounds, growth: Growth, patch: Patch, now: Minute) -> Fi
 }
 
 fn rivals_beside(growth: Growth, patch: Patch, now: Minute) -> (Strain, Strain)? {
+  claim if result is some((one, other)) {
+    are_rivals(one, other)
+      and is_held_near(growth, patch, one)
+      and is_held_near(growth, patch, other)
+  }
+
   nearby = Point { x: column(patch), y: row(patch) }.square(seam_width)
   strains =
     Strain.all.filter(strain => nearby.any(near => growth.owner(near, now)?.strain == strain))
   one = try strains.first()
   (one, try strains.first_where(other => are_rivals(one, other)))
+}
+
+spec fn is_held_near(growth: Growth, patch: Patch, strain: Strain) -> Bool {
+  any near: Patch {
+    laws.are_near(patch, near) and growth.arrivals[near]?.colony.strain == strain
+  }
 }
 
 pub fn Finding.describe(self) -> Text {
