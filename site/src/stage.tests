@@ -43,6 +43,52 @@ test "a second finger neither paints nor ends the first one's stroke" {
   expect is_moldy(tab, 310, 180) and not is_moldy(tab, 245, 380)
 }
 
+test "a stroke that the browser cancels is dropped, and the next one paints" {
+  set_time_limit(120s)
+  tab = open_page()
+  canvas = css("canvas")
+  size = tab.bounding_box(canvas).width / 480.0
+  tab.finger_down(canvas, 170.0 * size, 200.0 * size)
+  settle()
+  expect is_moldy(tab, 180, 200)
+  tab.cancel_touch()
+  settle()
+  expect not is_moldy(tab, 180, 200)
+  expect tab.is_disabled("Undo") and tab.stored(:local, "painting") is none
+  paint(tab, [(310, 200)])
+  expect is_moldy(tab, 320, 200) and not is_moldy(tab, 180, 200)
+}
+
+test "leaving the window in the middle of a stroke keeps it, and lifts the brush" {
+  set_time_limit(120s)
+  tab = open_page()
+  move_to(tab, 170, 200)
+  tab.pointer_down()
+  expect tab.stored(:local, "painting") is none
+  tab.hide()
+  tab.show()
+  expect tab.stored(:local, "painting") is not none
+  move_to(tab, 310, 200)
+  expect is_moldy(tab, 180, 200) and not is_moldy(tab, 300, 200)
+
+  // Letting go adds no second stroke.
+  tab.pointer_up()
+  press_button(tab, "Undo")
+  expect tab.is_disabled("Undo") and not is_moldy(tab, 180, 200)
+}
+
+test "each arrow moves the brush its own way" {
+  tab = open_page()
+  tab.focus(css("canvas"))
+  for (key, x, y) in [
+    ("left", 232, 240), ("down", 232, 248), ("right", 240, 248), ("up", 240, 240),
+  ] {
+    tab.press(key)
+    expect tab.attribute(css(".stage circle"), "cx") == "{x}"
+    expect tab.attribute(css(".stage circle"), "cy") == "{y}"
+  }
+}
+
 test "the keyboard paints while Enter is held" {
   tab = open_page()
   tab.focus(css("canvas"))
