@@ -8,18 +8,20 @@ const margin = 60
 
 pub fn save(now: Minute) {
   canvas = document.element("canvas#peach")
-  png = await mounted(canvas, now).convert_to_blob(type: "image/png") catch _ {
-    toasts.show("This browser couldn’t make the picture.", kind: :error)
-    return
-  }
-
+  sheet = mounted(canvas, now) else return report_failure()
+  png = await sheet.convert_to_blob(type: "image/png") catch _ { return report_failure() }
   Files.download(File([png], "moldy-peach-day-{calendar.day_of(now)}.png", type: "image/png"))
 }
 
-fn mounted(canvas: HTMLCanvasElement, now: Minute) -> OffscreenCanvas {
+fn report_failure() {
+  toasts.show("This browser couldn’t make the picture.", kind: :error)
+}
+
+// A browser that's short of memory may give a new canvas no context.
+fn mounted(canvas: HTMLCanvasElement, now: Minute) -> OffscreenCanvas? {
   size = width + 2 * margin
   sheet = OffscreenCanvas(size, size)
-  pen = sheet.get_context("2d") else panic("a new canvas has a 2D context")
+  pen = try sheet.get_context("2d")
   ground =
     pen.create_radial_gradient(size / 2, size / 2, size / 5, size / 2, size / 2, size * 3 / 5)
   ground.add_color_stop(0, "#3d2c21")

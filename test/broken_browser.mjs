@@ -1,0 +1,41 @@
+#!/usr/bin/env node
+// What the page says when the browser lets it down. Stet's page tests can't break these parts.
+import assert from "node:assert/strict";
+import { test } from "node:test";
+import { withPage } from "./chromium.mjs";
+
+const cannotDraw = "The peach couldn’t be drawn. Try reloading the page.";
+const cannotSave = "This browser couldn’t make the picture.";
+
+const drawingFaults = {
+  "the canvas has no 2D context": {
+    prepare: () => (HTMLCanvasElement.prototype.getContext = () => null),
+  },
+  "the worker's script doesn't load": { missing: /worker/ },
+  "the Wasm doesn't load": { missing: /\.wasm$/ },
+};
+
+for (const [what, fault] of Object.entries(drawingFaults)) {
+  test(`the page says that it can't draw if ${what}`, () =>
+    withPage(fault, (page) => page.shows(cannotDraw)));
+}
+
+const savingFaults = {
+  "the PNG can't be encoded": () => {
+    OffscreenCanvas.prototype.convertToBlob = () =>
+      Promise.reject(new DOMException("no memory", "EncodingError"));
+  },
+  "a second canvas has no 2D context": () => (OffscreenCanvas.prototype.getContext = () => null),
+};
+
+for (const [what, prepare] of Object.entries(savingFaults)) {
+  test(`the page says that it can't save if ${what}, and can still be painted on`, () =>
+    withPage({ prepare }, async (page) => {
+      await page.shows("100%");
+      await page.click("button", { text: "Save picture" });
+      await page.shows(cannotSave);
+      await page.click("canvas", {});
+      await page.shows("Verdigris, from stroke 1.");
+      assert.ok(!(await page.run(() => document.body.innerText)).includes(cannotDraw));
+    }));
+}
