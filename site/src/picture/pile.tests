@@ -1,0 +1,46 @@
+import ../grid { patch_count, side }
+import ../laws { Arrival, Arrivals, Colony }
+
+// Each strain holds an upright band, between two columns. It all grew on the first afternoon.
+fn bands(held: [(Strain, Int, Int)]) -> Pile {
+  var arrivals: Arrivals = List.filled(patch_count, none)
+  for stroke, (strain, left, right) in held {
+    arrival = Arrival { colony: Colony { stroke, strain }, minute: 480 }
+    for y in 100..300 { arrivals[y * side + left..y * side + right].fill(arrival) }
+  }
+
+  Pile(Growth { arrivals })
+}
+
+fn column_color(pile: Pile, column: Int) -> Rgb {
+  var total = black
+  for y in 300..500 { total += pile.color(y * pixels.width + 2 * column, 1).rgb() }
+  total / 200
+}
+
+test "each mold is drawn in its own color" {
+  set_time_limit(120s)
+  pile = bands(Strain.all.map(strain => (strain, 50 + 50 * Int(strain), 90 + 50 * Int(strain))))
+  for strain in Strain.all {
+    color = column_color(pile, 70 + 50 * Int(strain))
+    (red, green, blue) = (color.r, color.g, color.b)
+    expect match strain {
+      :verdigris => green > blue > red + 0.1
+      :sulfur => min(red, green) > blue + 0.3
+      :bishop => min(red, blue) > green + 0.1
+      :ink => max(red, green) < blue < 0.3
+      :veil => min(red, min(green, blue)) > 0.7
+    }
+  }
+}
+
+test "friends' colors run together where they meet, but no color crosses a seam" {
+  set_time_limit(120s)
+  alone = bands([(:verdigris, 100, 200), (:verdigris, 202, 250)])
+  mixed = bands([(:sulfur, 100, 150), (:verdigris, 150, 200), (:veil, 202, 250)])
+
+  // Both of its neighbors have far more red in them than Verdigris has.
+  gains = [150, 154, 175, 199].map(x => column_color(mixed, x).r - column_color(alone, x).r)
+  expect gains[0] > gains[1] > 0.05
+  expect gains[2].abs() < 0.01 and gains[3].abs() < 0.01
+}
