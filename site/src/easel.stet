@@ -56,12 +56,7 @@ fn to_bytes(layer: Layer) -> List<u8> {
   claim every pixel: Pixel { result.le32(4 * pixel) == layer.get(pixel) }
 
   var bytes = List<u8>()
-  for done, color in layer {
-    invariant bytes.size == 4 * done
-    invariant every pixel in 0..done { bytes.le32(4 * pixel) == layer[pixel] }
-
-    bytes.put_le32(color)
-  }
+  for color in layer { bytes.put_le32(color) }
 
   bytes
 }

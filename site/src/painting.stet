@@ -53,6 +53,8 @@ pub fn Painting.grow(self, edit skin: Skin) -> Growth {
 fn Painting.spores(self, ground: Grounds) -> List<Spore> {
   claim every spore: Spore { result.has(spore) == is_dropped_by(@strokes, ground, spore) }
   claim laws.is_in_stroke_order(result)
+
+  // This lets the claims of `grow` name a stroke's spores.
   claim every stroke in @strokes {
     if stroke.brush is :mold(_) { stroke.spores(ground) returns _ }
   }
@@ -62,8 +64,6 @@ fn Painting.spores(self, ground: Grounds) -> List<Spore> {
     invariant every spore: Spore {
       spores.has(spore) == (spore.colony.stroke < index and is_dropped_by(@strokes, ground, spore))
     }
-
-    invariant laws.is_in_stroke_order(spores)
 
     :mold(strain) = stroke.brush else continue
     colony = Colony { stroke: index, strain }
@@ -76,9 +76,7 @@ fn Painting.spores(self, ground: Grounds) -> List<Spore> {
 fn Painting.mark(self, edit ground: Grounds) {
   claim is_marked_by(@strokes, old ground, ground)
 
-  for done, stroke in @strokes {
-    invariant is_marked_by(@strokes[..done], old ground, ground)
-
+  for stroke in @strokes {
     if stroke.brush is not :mold(_) { mark_stroke(edit ground, stroke) }
   }
 }
@@ -89,16 +87,7 @@ fn mark_stroke(edit ground: Grounds, stroke: Stroke) {
     ground[patch] == if stroke.covers(patch) { brushed(before, stroke.brush) } else { before }
   }
 
-  dabs = stroke.dabs()
-  for done, next in dabs {
-    invariant every patch: Patch {
-      before = (old ground)[patch]
-      is_done = any dab in dabs[..done] { dab.is_within(stroke.radius, patch) }
-      ground[patch] == if is_done { brushed(before, stroke.brush) } else { before }
-    }
-
-    mark_dab(edit ground, stroke.brush, next, stroke.radius)
-  }
+  for dab in stroke.dabs() { mark_dab(edit ground, stroke.brush, dab, stroke.radius) }
 }
 
 fn mark_dab(edit ground: Grounds, brush: Brush, dab: Point, radius: Radius) {
