@@ -3,7 +3,7 @@
 A clean peach, five invented molds, and two weeks. Your strokes are spores. They spread into fuzzy colonies that lay down a colored ring every night, merge with their friends, and leave a bare seam against their rivals.
 
     stet run --watch    # serves the page, and prints its address
-    stet test           # runs the tests, of which the page's need Chromium
+    stet test           # runs the tests, which need Chromium; --scripts adds those in test/
     stet prove          # proves the claims
     stet release        # writes the site to site/dist
 
@@ -27,23 +27,34 @@ There are four studies to watch or paint over. Your painting is kept in the brow
 
 ## The rules, and what's proved
 
-The skin is a grid of patches. These rules are proved for any skin and any spores, and most are stated in [laws.stet](site/src/laws.stet).
+The skin is a grid of patches. These rules are proved for any painting on any skin. They're stated in [laws.stet](site/src/laws.stet), and on `Painting.grow` in [painting.stet](site/src/painting.stet).
 
+- **Each stroke of mold seeds a colony.** If it touches skin, it drops a spore there, under the brush. Every spore on skin takes, unless it's on salt, or an earlier stroke's spore has taken that very patch, or an earlier rival's has taken one within two. So a stroke grows nothing only if it misses the peach, or if each of its spores on the peach is stopped in one of those ways. A tap has just one spore, however broad the brush.
+- **The earlier stroke wins a clash on day 0.** A later stroke never stops a spore from taking, unless it's salt.
 - **A patch belongs to at most one colony.** This one needs no proof, since a patch has room for only one.
 - **It goes to the colony that reaches it first,** unless it's salted or a rival is too near. Nothing else leaves a gap, so friends grow until they touch.
-- **Mold comes from somewhere.** Each patch was sown, or was reached from a neighbor in the same colony, in just the time that the step takes.
-- **Salted patches never grow anything.** Nothing grows under any dab of the salt brush, whatever was painted before or after.
-- **Rivals leave at least two patches between them,** and no third colony grows in their seam.
-- **Borders never move.** A patch that a colony holds on one day is that colony's on every later day. Growth is worked out without knowing the day, and the slider only reads it.
+- **Mold comes from somewhere.** Each colony began under its own stroke, and has that stroke's strain. Each patch was sown, or was reached from a touching patch of the same colony, in just the time that the step takes.
+- **Each strain has its own pace, and bruises speed it up.** A step takes the strain's pace times the effort of entering that patch from that side. Onto a bruise it takes half as long, rounded down to a minute.
+- **Salt and bruises lie just where they were brushed,** besides any that the skin came with. Salt wins where they overlap.
+- **Salted patches never grow anything,** whatever was painted before or after.
+- **Rivals leave at least two patches between them,** and no third colony grows in their seam. The only friends are the two pairs named above.
+- **Borders never move.** A patch that a colony holds on one day is that colony's on every later day.
 
-These are only tested:
+These are proved of what the worker hands to the page, in [easel.stet](site/src/easel.stet) and [survey.stet](site/src/survey.stet).
 
-- How long a step takes. It's proved that the five paces differ, and that the formula for a step gives at most half the time on a bruise. That it's given the right strain and patch is tested, as are which patches are neighbors and which strains are rivals.
-- Turning a stroke into dabs, spores and bruises, the shape of a dab, and that a closed loop of salt has no gaps.
-- The picture: mold is drawn on no skin but what a colony holds, each night leaves a ring, and sliding back to a day gives the same pixels. A spore's speck is drawn larger than its patch, and new growth starts out too thin to see, so the drawn edge runs up to a day behind the figures.
-- The notebook's figures, Undo, saving, two tabs at once, touch, the keys and the layout.
+- **A painting and a day always give the same pixels,** whatever was shown in between.
+- **Skin shows no mold until a colony holds it,** apart from a spore's speck, which is wider than its patch. Salt and seams never show even a speck. Whiskers stand out over the air, which this rule leaves out.
+- **The notebook finds a patch's true owner on that day,** and what it finds to be a seam never grows over.
 
-No test covers a stroke that the browser cancels or that ends in another window, what the saved PNG shows, or the messages for a browser that can't draw or save it.
+### Where the proofs stop
+
+They're about calls that return, so they don't rule out a panic. The picture's also suppose that drawing it afresh would return. These are only tested:
+
+- **What's under the brush.** To the proofs, that's a row of discs, with one at each point of the stroke. That the others follow the line between, and so that a closed loop of salt is a fence, is tested on generated strokes. So is that spores stay put as a stroke goes on. How many a drag scatters has examples, and that each is under the brush is checked at run time.
+- **The peach itself:** its outline, its two bruises, and its efforts, which are compared with its curve at every patch. Which effort goes with which compass direction is tested against a slow model, on generated uneven skin.
+- **That mold is drawn at all, and how.** A blank coat would keep the picture's proofs. Tests check that nearly all skin that's been held for a day shows mold, that each strain has its color, that friends' colors run together, and that each night leaves a ring. New growth starts out too thin to see, so the drawn edge runs up to a day behind the figures.
+- **The page:** turning a pointer or the keys into a stroke, showing the worker's answers, the notebook's shares and wording, Undo, saving, two tabs at once and the layout. A stroke that the browser cancels is dropped, and one that ends in another window is kept.
+- **The saved PNG, and the messages for a browser that can't draw or save.** The scripts in test/ check these on the built site, with node and Chromium.
 
 ## The code
 
