@@ -18,7 +18,7 @@ There are four studies to watch or paint over. Your painting is kept in the brow
 ## Where the brief was silent
 
 - Every stroke lands on day 0, whichever day is showing, and so does salt. A new stroke regrows the whole two weeks. The page opens on day 5, so that the first stroke blooms at once.
-- A stroke drops its first spore where the brush first touches skin, and a drag scatters more along its way. A stroke that touches no skin isn't kept.
+- A stroke drops its first spore where the brush first touches skin. A tap has only that one, however broad the brush, and a drag scatters more along its way. A stroke that touches no skin isn't kept.
 - Friendship goes by family. Verdigris and Sulfur Moth are friends, so are Bishop’s Plush and Midnight Felt, and Widow’s Veil has only itself. If two rivals had a friend in common, it would creep up their seam and fill it.
 - Friends' colors run together where they meet, but each patch still belongs to one of them.
 - The seam outranks "first come": a colony doesn't get a patch that's within two of a rival, even if it's the first there.
@@ -29,7 +29,7 @@ There are four studies to watch or paint over. Your painting is kept in the brow
 
 The skin is a grid of patches. These rules are proved for any painting on any skin. They're stated in [laws.stet](site/src/laws.stet), and on `Painting.grow` in [painting.stet](site/src/painting.stet).
 
-- **Each stroke of mold seeds a colony.** If it touches skin, it drops a spore there, under the brush. Every spore on skin takes, unless it's on salt, or an earlier stroke's spore has taken that very patch, or an earlier rival's has taken one within two. So a stroke grows nothing only if it misses the peach, or if each of its spores on the peach is stopped in one of those ways. A tap has just one spore, however broad the brush.
+- **Each stroke of mold seeds a colony.** If it touches skin, it drops a spore there, under the brush. Every spore on skin takes, unless it's on salt, or an earlier stroke's spore has taken that very patch, or an earlier rival's has taken one within two. So a stroke grows nothing only if it misses the peach, or if each of its spores on the peach is stopped in one of those ways.
 - **The earlier stroke wins a clash on day 0.** A later stroke never stops a spore from taking, unless it's salt.
 - **A patch belongs to at most one colony.** This one needs no proof, since a patch has room for only one.
 - **It goes to the colony that reaches it first,** unless it's salted or a rival is too near. Nothing else leaves a gap, so friends grow until they touch.
@@ -50,7 +50,7 @@ These are proved of what the worker hands to the page, in [easel.stet](site/src/
 
 They're about calls that return, so they don't rule out a panic. The picture's also suppose that drawing it afresh would return. These are only tested:
 
-- **What's under the brush.** To the proofs, that's a row of discs, with one at each point of the stroke. That the others follow the line between, and so that a closed loop of salt is a fence, is tested on generated strokes. So is that spores stay put as a stroke goes on. How many a drag scatters has examples, and that each is under the brush is checked at run time.
+- **What's under the brush.** To the proofs, that's a row of discs, with one at each point of the stroke. That the others follow the line between, and so that a closed loop of salt is a fence, is tested on generated strokes. So is that spores stay put as a stroke goes on. Where the first falls and how many follow are tested by examples, and that each scattered one is under the brush is checked at run time.
 - **The peach itself:** its outline, its two bruises, and its efforts, which are compared with its curve at every patch. Which effort goes with which compass direction is tested against a slow model, on generated uneven skin.
 - **That mold is drawn at all, and how.** A blank coat would keep the picture's proofs. Tests check that nearly all skin that's been held for a day shows mold, that each strain has its color, that friends' colors run together, and that each night leaves a ring. New growth starts out too thin to see, so the drawn edge runs up to a day behind the figures.
 - **The page:** turning a pointer or the keys into a stroke, showing the worker's answers, the notebook's shares and wording, Undo, saving, two tabs at once and the layout. A stroke that the browser cancels is dropped, and one that ends in another window is kept.
