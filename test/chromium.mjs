@@ -55,7 +55,7 @@ function startChromium(profile) {
     return reply.result;
   }
 
-  return { send, exited: once(child, "exit") };
+  return { send, kill: () => child.kill("SIGKILL"), exited: once(child, "exit") };
 }
 
 function pageOf(send) {
@@ -93,11 +93,13 @@ function pageOf(send) {
 }
 
 // `prepare` runs in the page before its own code. Files whose paths match `missing` aren't served.
+// `steps` is given the page, and a function that kills the browser and opens the page again.
 export async function withPage({ prepare = () => {}, missing }, steps) {
   const profile = await mkdtemp(join(tmpdir(), "peach-"));
   const server = await serveSite(missing);
-  const chromium = startChromium(profile);
-  try {
+  let chromium = startChromium(profile);
+
+  async function open() {
     await chromium.send("Browser.setDownloadBehavior", { behavior: "deny" });
     const { targetId } = await chromium.send("Target.createTarget", { url: "about:blank" });
     const { sessionId } = await chromium.send("Target.attachToTarget", { targetId, flatten: true });
@@ -105,7 +107,18 @@ export async function withPage({ prepare = () => {}, missing }, steps) {
     await send("Page.enable");
     await send("Page.addScriptToEvaluateOnNewDocument", { source: `(${prepare})()` });
     await send("Page.navigate", { url: `http://127.0.0.1:${server.address().port}/` });
-    await steps(pageOf(send));
+    return pageOf(send);
+  }
+
+  async function killAndReopen() {
+    chromium.kill();
+    await chromium.exited;
+    chromium = startChromium(profile);
+    return open();
+  }
+
+  try {
+    await steps(await open(), killAndReopen);
   } finally {
     chromium.send("Browser.close");
     await chromium.exited;
