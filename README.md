@@ -13,7 +13,7 @@ The page is written in Stet, whose pages are experimental. It has only been trie
 
 Pick a mold, and tap or drag on the peach. Brush on **salt** to protect an area or fence it off, and **bruise** the skin to lead mold along. Then slide through the days, or press **Grow**. Point at the peach to see who reached that spot, and when.
 
-There are four studies to watch or paint over. Your painting is kept in the browser, though its Undo history isn't, and **Save picture** downloads a PNG. **How it works** lists the keys, including those for painting without a pointer.
+There are four studies to watch or paint over. Your painting is kept in the browser, even through a crash, though its Undo history isn't, and **Save picture** downloads a PNG. **How it works** lists the keys, including those for painting without a pointer.
 
 ## Where the brief was silent
 
@@ -54,7 +54,7 @@ They're about calls that return, so they don't rule out a panic. The picture's a
 - **The peach itself:** its outline, its two bruises, and its efforts, which are compared with its curve at every patch. Which effort goes with which compass direction is tested against a slow model, on generated uneven skin.
 - **That mold is drawn at all, and how.** A blank coat would keep the picture's proofs. Tests check that nearly all skin that's been held for a day shows mold, that each strain has its color, that friends' colors run together, and that each night leaves a ring. New growth starts out too thin to see, so the drawn edge runs up to a day behind the figures.
 - **The page:** turning a pointer or the keys into a stroke, showing the worker's answers, the notebook's shares and wording, Undo, saving, two tabs at once and the layout. A stroke that the browser cancels is dropped, and one that ends in another window is kept.
-- **The saved PNG, and the messages for a browser that can't draw or save.** The scripts in test/ check these on the built site, with node and Chromium.
+- **The saved PNG, a browser that's killed, and the messages for one that can't draw or save.** The scripts in test/ check these on the built site, with node and Chromium.
 
 ## The code
 

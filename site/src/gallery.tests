@@ -1,5 +1,5 @@
 import test_tabs { css, wait }
-import ./helpers { is_moldy, open_page, paint, press_button, slide_to }
+import ./helpers { is_moldy, open_page, paint, press_button, saved, slide_to }
 
 with test_tabs
 
@@ -22,17 +22,17 @@ test "only painting on a study replaces what's saved" {
   tab = open_page()
   tab.set_frame_rate(5)
   paint(tab, [(100, 300)])
-  own = tab.stored(:local, "painting")
+  own = saved(tab)
   press_button(tab, "Keepsake")
   slide_to(tab, day: 14)
-  expect own is not none and tab.stored(:local, "painting") == own
+  expect own is not none and saved(tab) == own
 
   // The new colony is inside the heart, and one of the study's own is to its right.
   paint(tab, [(230, 250)])
   expect is_moldy(tab, 240, 250) and is_moldy(tab, 378, 266)
-  expect tab.stored(:local, "painting") != own
+  expect saved(tab) != own
   press_button(tab, "Undo")
-  expect tab.stored(:local, "painting") == own
+  expect saved(tab) == own
 }
 
 test "a fresh peach clears a study away" {

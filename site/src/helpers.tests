@@ -1,5 +1,7 @@
 // Steps that the page tests share. Places are given in patches, whatever size the canvas is.
+import json
 import test_tabs { BrowserTab, css, open_tab, wait }
+import ./painting { Painting }
 
 pub fn open_page() -> BrowserTab {
   tab = open_tab("/")
@@ -53,4 +55,9 @@ pub fn pick(tab: BrowserTab, brush: Str) { tab.click(css(".brush .title", text: 
 pub fn press_button(tab: BrowserTab, label: Str) {
   tab.click(label)
   settle()
+}
+
+pub fn saved(tab: BrowserTab) -> Painting? {
+  text = try tab.stored(:unsent, "painting")
+  json.try_decode<Painting>(text) else panic("the page saves only what it can read")
 }

@@ -1,5 +1,5 @@
 import test_tabs { css }
-import ./helpers { is_moldy, move_to, open_page, paint, press_button, settle, slide_to }
+import ./helpers { is_moldy, move_to, open_page, paint, press_button, saved, settle, slide_to }
 
 with test_tabs
 
@@ -54,7 +54,7 @@ test "a stroke that the browser cancels is dropped, and the next one paints" {
   tab.cancel_touch()
   settle()
   expect not is_moldy(tab, 180, 200)
-  expect tab.is_disabled("Undo") and tab.stored(:local, "painting") is none
+  expect tab.is_disabled("Undo") and saved(tab) is none
   paint(tab, [(310, 200)])
   expect is_moldy(tab, 320, 200) and not is_moldy(tab, 180, 200)
 }
@@ -64,10 +64,10 @@ test "leaving the window in the middle of a stroke keeps it, and lifts the brush
   tab = open_page()
   move_to(tab, 170, 200)
   tab.pointer_down()
-  expect tab.stored(:local, "painting") is none
+  expect saved(tab) is none
   tab.hide()
   tab.show()
-  expect tab.stored(:local, "painting") is not none
+  expect saved(tab) is not none
   move_to(tab, 310, 200)
   expect is_moldy(tab, 180, 200) and not is_moldy(tab, 300, 200)
 

@@ -23,8 +23,13 @@ pub var aim: Point? = none
 var draft: Draft? = none
 var history = History<Painting>.new(max_steps: 200)
 
-// If another tab paints, this one forgets its history, or Undo would erase that tab's strokes.
-live finished = storage.slot("painting", Painting {}, on.outside_change: @history.clear())
+// Earlier versions of the page saved here. Their painting stands in until this one has saved.
+live inherited = storage.slot("painting", Painting {})
+
+// `:unsent` is the one area that outlasts a killed browser. If another tab paints, this one forgets
+// its history, or Undo would erase that tab's strokes.
+live finished =
+  storage.slot("painting", @inherited.value, area: :unsent, on.outside_change: @history.clear())
 
 // A study is shown in place of the painter's own work, and only replaces it once it's painted on.
 pub var study: Study? = none

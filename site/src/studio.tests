@@ -1,4 +1,4 @@
-import test_tabs { css }
+import test_tabs { TabStorageArea, css }
 import ./helpers { is_moldy, move_to, open_page, paint, press_button, settle }
 
 with test_tabs
@@ -49,10 +49,32 @@ test "two tabs that paint at once keep each other's strokes" {
 }
 
 test "a saved painting that's damaged gives a clean peach, which can be painted" {
+  set_time_limit(120s)
   tab = open_page()
-  tab.store(:local, "painting", `{"strokes":[{"brush":"salt","radius":9999,"path":[]}]}`)
+  area = [TabStorageArea.local, :unsent][each(0, 1)]
+  tab.store(area, "painting", `{"strokes":[{"brush":"salt","radius":9999,"path":[]}]}`)
   tab.reload()
   expect tab.is_disabled("Fresh peach")
   paint(tab, [(230, 250)])
   expect is_moldy(tab, 240, 250)
+}
+
+test "a painting that an earlier version saved can be painted on, and stays gone once it's wiped" {
+  set_time_limit(120s)
+  tab = open_page()
+  tab.store(
+    :local,
+    "painting",
+    `{"strokes":[{"brush":{"mold":"ink"},"radius":10,"path":[{"x":170,"y":200}]}]}`,
+  )
+  tab.reload()
+  settle()
+  expect is_moldy(tab, 180, 200)
+  paint(tab, [(310, 200)])
+  tab.reload()
+  settle()
+  expect is_moldy(tab, 180, 200) and is_moldy(tab, 320, 200)
+  press_button(tab, "Fresh peach")
+  tab.reload()
+  expect tab.is_visible("Tap or drag on the peach")
 }
