@@ -1,5 +1,6 @@
-import test_tabs { TabStorageArea, css }
-import ./helpers { is_moldy, move_to, open_page, paint, press_button, settle }
+import json
+import test_tabs { BrowserTab, TabStorageArea, css }
+import ./helpers { is_moldy, move_to, open_page, paint, press_button, saved, settle }
 
 with test_tabs
 
@@ -46,6 +47,25 @@ test "two tabs that paint at once keep each other's strokes" {
   }
 
   expect second.is_disabled("Undo")
+}
+
+// Another tab adds a stroke, and this one isn't told, as happens while it's frozen.
+fn paint_unheard(tab: BrowserTab) -> Stroke {
+  theirs = Stroke { brush: :mold(:ink), radius: 10, path: [Point { x: 230, y: 380 }] }
+  strokes = (saved(tab)?.strokes else []) + [theirs]
+  tab.store(:unsent, "painting", json.encode(Painting { strokes }), is_heard: false)
+  theirs
+}
+
+test "Undo keeps another tab's stroke that this one hadn't heard of, and shows it" {
+  set_time_limit(120s)
+  tab = open_page()
+  paint(tab, [(170, 200)])
+  theirs = paint_unheard(tab)
+  press_button(tab, "Undo")
+  expect saved(tab)?.strokes.last() == theirs
+  expect is_moldy(tab, 180, 200) and is_moldy(tab, 240, 380)
+  expect tab.is_disabled("Undo") and tab.is_disabled("Redo")
 }
 
 test "a saved painting that's damaged gives a clean peach, which can be painted" {
