@@ -68,6 +68,34 @@ test "Undo keeps another tab's stroke that this one hadn't heard of, and shows i
   expect tab.is_disabled("Undo") and tab.is_disabled("Redo")
 }
 
+test "no stroke or button erases work that this tab hasn't heard of" {
+  set_time_limit(240s)
+  shows_study = each(false, true)
+  tab = open_page()
+  tab.set_frame_rate(2)
+  var erased_by = List<Text>()
+  for control in tab.texts(css(".toolbar button")) + ["a stroke"] {
+    // This gives both Undo and Redo something to do.
+    paint(tab, [(170, 200)])
+    paint(tab, [(310, 200)])
+    press_button(tab, "Undo")
+
+    if shows_study { press_button(tab, "Windfall") }
+    theirs = paint_unheard(tab)
+    if control == "a stroke" {
+      paint(tab, [(240, 250)])
+    } else if tab.is_enabled(control) {
+      press_button(tab, control)
+    }
+
+    if saved(tab)?.strokes.has(theirs) != true { erased_by.push(control) }
+    tab.store(:unsent, "painting", json.encode(Painting {}))
+    tab.reload()
+  }
+
+  expect erased_by == []
+}
+
 test "a saved painting that's damaged gives a clean peach, which can be painted" {
   set_time_limit(120s)
   tab = open_page()
