@@ -1,6 +1,7 @@
 // The painting, the brush, and the stroke that's under way.
 import storage
 import extra/undo { History }
+import widgets/toasts
 import ./painting { Painting }
 import ./peach
 import ./stroke { Brush, Point, Radius, Stroke }
@@ -80,8 +81,25 @@ fn lift_brush() {
   lifted = @draft.take() else return
   if not peach.is_touched_by(lifted.stroke) { return }
   @history.record(@finished.value)
-  if @study.take() is some(shown) { @finished.set(shown.painting()) }
-  @finished.change(it => it.strokes.push(lifted.stroke))
+  if @study.take() is some(shown) {
+    save_over(@finished.value, Painting { strokes: shown.painting().strokes + [lifted.stroke] })
+  } else {
+    @finished.change(it => it.strokes.push(lifted.stroke))
+  }
+}
+
+// A tab that was frozen has missed the others' saves, so this looks before it replaces anything.
+fn save_over(take known: Painting, next: Painting) {
+  is_saved = @finished.change(it => {
+    if it != known { return false }
+    it = next
+    true
+  })
+
+  if not is_saved {
+    @history.clear()
+    toasts.show("Another tab has changed your painting, so it was left as it is.")
+  }
 }
 
 // A button that's let go in another window is never reported.
@@ -103,18 +121,18 @@ pub fn start_over() {
   @study = none
   if @is_clean { return }
   @history.record(@finished.value)
-  @finished.set(Painting {})
+  save_over(@finished.value, Painting {})
 }
 
 pub fn step_back() {
   lift_brush()
   if @study.take() is not none { return }
   var restored = copy @finished.value
-  if @history.undo(edit restored) { @finished.set(restored) }
+  if @history.undo(edit restored) { save_over(@finished.value, restored) }
 }
 
 pub fn step_forward() {
   lift_brush()
   var restored = copy @finished.value
-  if @can_redo and @history.redo(edit restored) { @finished.set(restored) }
+  if @can_redo and @history.redo(edit restored) { save_over(@finished.value, restored) }
 }

@@ -66,6 +66,7 @@ test "Undo keeps another tab's stroke that this one hadn't heard of, and shows i
   expect saved(tab)?.strokes.last() == theirs
   expect is_moldy(tab, 180, 200) and is_moldy(tab, 240, 380)
   expect tab.is_disabled("Undo") and tab.is_disabled("Redo")
+  expect tab.is_visible("Another tab has changed your painting, so it was left as it is.")
 }
 
 test "no stroke or button erases work that this tab hasn't heard of" {
@@ -125,4 +126,16 @@ test "a painting that an earlier version saved can be painted on, and stays gone
   press_button(tab, "Fresh peach")
   tab.reload()
   expect tab.is_visible("Tap or drag on the peach")
+}
+
+test "strokes and Undo still work while storage is full, and are saved once there's room" {
+  set_time_limit(120s)
+  tab = open_page()
+  tab.set_storage_full(true)
+  for x in [150, 240, 330] { paint(tab, [(x, 200)]) }
+  press_button(tab, "Undo")
+  expect tab.has_text(css("body"), "couldn't be saved")
+  tab.set_storage_full(false)
+  paint(tab, [(230, 380)])
+  expect saved(tab)?.strokes.map(made => made.path[0].x) == [150, 240, 230]
 }
