@@ -34,6 +34,17 @@ test "Escape or Undo in the middle of a stroke takes back that stroke alone" {
   expect is_moldy(tab, 320, 200)
 }
 
+test "Undo during a stroke that hasn't reached the peach leaves the one before it" {
+  set_time_limit(120s)
+  tab = open_page()
+  paint(tab, [(170, 200)])
+  move_to(tab, 15, 60)
+  tab.pointer_down()
+  tab.press("ctrl+z")
+  settle()
+  expect is_moldy(tab, 180, 200)
+}
+
 test "the help lists the keys, and closes" {
   tab = open_page()
   tab.click("How it works")
