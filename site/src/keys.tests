@@ -1,5 +1,5 @@
 import test_tabs { css }
-import ./helpers { is_moldy, move_to, open_page, paint, settle }
+import ./helpers { is_moldy, move_to, open_page, paint, saved, settle, slide_to }
 
 with test_tabs
 
@@ -43,6 +43,26 @@ test "Undo during a stroke that hasn't reached the peach leaves the one before i
   tab.press("ctrl+z")
   settle()
   expect is_moldy(tab, 180, 200)
+}
+
+test "a stroke that's taken back leaves all as it was, wherever it began and whatever it was on" {
+  set_time_limit(240s)
+  tab = open_page()
+  tab.set_frame_rate(2)
+  paint(tab, [(170, 200)])
+  if each(true, false) { tab.click("Keepsake") }
+  slide_to(tab, day: 3)
+  before = (saved(tab), tab.texts(css("aside dd")))
+  for key in ["escape", "ctrl+z"] {
+    for (x, y) in [(240, 250), (15, 60)] {
+      move_to(tab, x, y)
+      tab.pointer_down()
+      tab.press(key)
+      tab.pointer_up()
+      settle()
+      expect (saved(tab), tab.texts(css("aside dd"))) == before
+    }
+  }
 }
 
 test "the help lists the keys, and closes" {
