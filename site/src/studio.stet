@@ -124,7 +124,12 @@ pub fn start_over() {
   save_over(@finished.value, Painting {})
 }
 
+// A stroke that's under way is all that's taken back. Redo has it if it was on the painter's peach.
 pub fn step_back() {
+  if @wet_stroke is some(wet) and (@study is not none or not peach.is_touched_by(wet)) {
+    return drop_stroke()
+  }
+
   lift_brush()
   if @study.take() is not none { return }
   var restored = copy @finished.value
