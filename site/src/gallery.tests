@@ -1,5 +1,5 @@
 import test_tabs { css, wait }
-import ./helpers { is_moldy, open_page, paint, press_button, saved, slide_to }
+import ./helpers { is_moldy, open_page, paint, press_button, saved, settle, slide_to }
 
 with test_tabs
 
@@ -43,4 +43,17 @@ test "a fresh peach clears a study away" {
   expect is_moldy(tab, 325, 318)
   press_button(tab, "Fresh peach")
   expect not is_moldy(tab, 325, 318) and tab.is_disabled("Undo")
+}
+
+test "a stray touch on a study doesn't cost the painter their own work" {
+  set_time_limit(120s)
+  tab = open_page()
+  tab.set_frame_rate(2)
+  paint(tab, [(100, 300)])
+  own = saved(tab)
+  press_button(tab, "Keepsake")
+  tab.tap(css("canvas"))
+  tab.reload()
+  settle()
+  expect saved(tab) == own and is_moldy(tab, 105, 300)
 }
