@@ -1,5 +1,8 @@
+import json
 import test_tabs { css, wait }
-import ./helpers { is_moldy, open_page, paint, press_button, saved, settle, slide_to }
+import ./helpers { is_moldy, move_to, open_page, paint, press_button, saved, settle, slide_to }
+import ./painting { Painting }
+import ./stroke { Point, Stroke }
 
 with test_tabs
 
@@ -56,4 +59,39 @@ test "a stray touch on a study doesn't cost the painter their own work" {
   tab.reload()
   settle()
   expect saved(tab) == own and is_moldy(tab, 105, 300)
+}
+
+test "without a yes, nothing that's done to a study changes the painting behind it" {
+  set_time_limit(300s)
+  is_brush_down = each(true, false)
+  tab = open_page()
+  tab.set_frame_rate(2)
+  var changed_by = List<Text>()
+  for step in tab.texts(css(".toolbar button")) + ["Mosaic", "letting go", "leaving the window"] {
+    own = Painting {
+      strokes: [Stroke { brush: :salt, radius: 3, path: [Point { x: 100, y: 300 }] }],
+    }
+
+    tab.store(:unsent, "painting", json.encode(own))
+    tab.click("Windfall")
+    if is_brush_down {
+      move_to(tab, 240, 250)
+      tab.pointer_down()
+    }
+
+    match step {
+      "letting go" => {}
+      "leaving the window" => {
+        tab.hide()
+        tab.show()
+      }
+      else => if tab.is_enabled(step) { tab.press_in(step, "enter") }
+    }
+
+    if is_brush_down { tab.pointer_up() }
+    tab.press("escape")
+    if saved(tab) != own { changed_by.push(step) }
+  }
+
+  expect changed_by == []
 }
