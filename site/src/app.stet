@@ -1,4 +1,5 @@
 import site
+import widgets/dialog
 import widgets/toasts
 import ./brushes { Brushes }
 import ./gallery { Gallery }
@@ -28,6 +29,7 @@ view Page() {
       <Gallery/>
       <Notebook/>
     </aside>
+    <dialog.ConfirmDialog/>
     <toasts.ToastList/>
   </main>
 }

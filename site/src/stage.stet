@@ -35,6 +35,8 @@ pub view Stage() {
       on.pointerup={studio.end_stroke(event.id)}
       on.pointercancel={studio.cancel_stroke(event.id)}
       on.pointerleave={if not event.touch { studio.aim_at(none) }}
+      // A tap's click comes later, and would land on any question that its stroke had raised.
+      on.touchend={event.prevent_default()}
       on.keydown={paint_by_key(event)}
       on.keyup={if event.key == "Enter" { studio.end_stroke(keyboard) }}
       on.blur={studio.end_stroke(keyboard)}

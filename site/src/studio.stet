@@ -1,6 +1,7 @@
 // The painting, the brush, and the stroke that's under way.
 import storage
 import extra/undo { History }
+import widgets/dialog
 import widgets/toasts
 import ./painting { Painting }
 import ./peach
@@ -32,7 +33,7 @@ live inherited = storage.slot("painting", Painting {})
 live finished =
   storage.slot("painting", @inherited.value, area: :unsent, on.outside_change: @history.clear())
 
-// A study is shown in place of the painter's own work, and only replaces it once it's painted on.
+// A study is shown in place of the painter's own work, and only replaces it if they agree.
 pub var study: Study? = none
 live underpainting = @study.map(shown => shown.painting()) else @finished.value
 
@@ -80,12 +81,34 @@ pub fn drop_stroke() { @draft = none }
 fn lift_brush() {
   lifted = @draft.take() else return
   if not peach.is_touched_by(lifted.stroke) { return }
-  @history.record(@finished.value)
-  if @study.take() is some(shown) {
-    save_over(@finished.value, Painting { strokes: shown.painting().strokes + [lifted.stroke] })
-  } else {
-    @finished.change(it => it.strokes.push(lifted.stroke))
+  if @study is some(shown) {
+    return leave_study_for(Painting { strokes: shown.painting().strokes + [lifted.stroke] })
   }
+
+  @history.record(@finished.value)
+  @finished.change(it => it.strokes.push(lifted.stroke))
+}
+
+// The painter can't see what this would replace, and Undo only has it until the page is closed.
+action leave_study_for(next: Painting) {
+  skip if running
+
+  own = copy @finished.value
+  if not own.strokes.is_empty() and not await agrees_to_replace() { return }
+  @study = none
+  if next == own { return }
+  @history.record(own)
+  save_over(own, next)
+}
+
+fn agrees_to_replace() -> Bool {
+  await dialog.confirm(
+    "Replace your painting?",
+    detail: "Your own painting is behind this study, and the page keeps only one.",
+    accept: "Replace it",
+    decline: "Keep mine",
+    is_destructive: true,
+  )
 }
 
 // A tab that was frozen has missed the others' saves, so this looks before it replaces anything.
@@ -115,10 +138,10 @@ pub fn show_study(picked: Study) {
   @study = picked
 }
 
-// Undo brings the old painting back, so there's no need to ask first.
+// A painting that's in view is wiped without asking, since Undo brings it back.
 pub fn start_over() {
   lift_brush()
-  @study = none
+  if @study is not none { return leave_study_for(Painting {}) }
   if @is_clean { return }
   @history.record(@finished.value)
   save_over(@finished.value, Painting {})

@@ -89,6 +89,7 @@ test "no stroke or button erases work that this tab hasn't heard of" {
       press_button(tab, control)
     }
 
+    if tab.count(css("dialog[open]")) > 0 { press_button(tab, "Replace it") }
     if saved(tab)?.strokes.has(theirs) != true { erased_by.push(control) }
     tab.store(:unsent, "painting", json.encode(Painting {}))
     tab.reload()
