@@ -109,3 +109,16 @@ test "leaving the canvas with Enter held ends the stroke" {
   tab.focus("Day")
   expect not tab.is_disabled("Undo")
 }
+
+test "a mouse that slips off the canvas doesn't move the keyboard's stroke" {
+  set_time_limit(120s)
+  tab = open_page()
+  move_to(tab, 100, 300)
+  tab.focus(css("canvas"))
+  tab.key_down("enter")
+  tab.hover("Grow")
+  tab.press("up")
+  tab.key_up("enter")
+  expect saved(tab)?.strokes.map(made => made.path)
+    == [[Point { x: 100, y: 300 }, Point { x: 100, y: 292 }]]
+}
