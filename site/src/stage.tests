@@ -1,4 +1,4 @@
-import test_tabs { css }
+import test_tabs { BrowserTab, css }
 import ./helpers { is_moldy, move_to, open_page, paint, press_button, saved, settle, slide_to }
 
 with test_tabs
@@ -121,4 +121,35 @@ test "a mouse that slips off the canvas doesn't move the keyboard's stroke" {
   tab.key_up("enter")
   expect saved(tab)?.strokes.map(made => made.path)
     == [[Point { x: 100, y: 300 }, Point { x: 100, y: 292 }]]
+}
+
+fn ring(tab: BrowserTab) -> (Int, Int)? {
+  circle = css(".stage circle")
+  if tab.count(circle) == 0 { return none }
+  (try tab.attribute(circle, "cx")?.to_int(), try tab.attribute(circle, "cy")?.to_int())
+}
+
+type Nudge = mouse_moves | mouse_clicks | finger_taps | mouse_leaves
+
+test "while a stroke is under way, no other pointer moves the brush or lifts it" {
+  set_time_limit(120s)
+  tab = open_page()
+  canvas = css("canvas")
+  tab.focus(canvas)
+  if each(true, false) { tab.key_down("enter") } else { tab.finger_down(canvas, 200.0, 300.0) }
+  start = ring(tab)
+  expect start is not none
+  for nudge in Nudge.all {
+    match nudge {
+      :mouse_moves => move_to(tab, 310, 200)
+      :mouse_clicks => paint(tab, [(310, 200)])
+      :finger_taps => {
+        tab.finger_down(canvas, 400.0, 400.0, finger: 2)
+        tab.finger_up(finger: 2)
+      }
+      :mouse_leaves => tab.hover("Grow")
+    }
+
+    expect (nudge, ring(tab), saved(tab)) == (nudge, start, none)
+  }
 }
