@@ -34,7 +34,7 @@ pub view Stage() {
       on.pointermove={studio.move_brush(event.id, point_of(event))}
       on.pointerup={studio.end_stroke(event.id)}
       on.pointercancel={studio.cancel_stroke(event.id)}
-      on.pointerleave={if not event.touch { studio.aim_at(none) }}
+      on.pointerleave={if not event.touch { studio.withdraw_brush() }}
       // A tap's click comes later, and would land on any question that its stroke had raised.
       on.touchend={event.prevent_default()}
       on.keydown={paint_by_key(event)}

@@ -50,7 +50,11 @@ pub live can_redo = @study is none and @history.can_redo()
 
 pub fn pick_brush(picked: Brush) { @brush = picked }
 pub fn pick_width(picked: Width) { @width = picked }
-pub fn aim_at(point: Point?) { @aim = point }
+
+// A stroke that's under way keeps the brush, since it may be another pointer that has left.
+pub fn withdraw_brush() {
+  if @draft is none { @aim = none }
+}
 
 // A second finger is ignored while the first is painting.
 pub fn begin_stroke(pointer: Int, point: Point) {
