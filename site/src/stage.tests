@@ -89,6 +89,18 @@ test "each arrow moves the brush its own way" {
   }
 }
 
+test "with Shift, each arrow moves the brush one patch, so the keys can reach them all" {
+  set_time_limit(120s)
+  tab = open_page()
+  tab.focus(css("canvas"))
+  for (key, x, y) in [
+    ("left", 239, 240), ("down", 239, 241), ("right", 240, 241), ("up", 240, 240),
+  ] {
+    tab.press("shift+{key}")
+    expect ring(tab) == (x, y)
+  }
+}
+
 test "the keyboard paints while Enter is held" {
   tab = open_page()
   tab.focus(css("canvas"))
