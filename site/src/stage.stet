@@ -66,11 +66,12 @@ view BrushMarks() {
 }
 
 fn paint_by_key(event: KeyEvent) {
+  step = if event.shift { 1 } else { 8 }
   match event.key {
-    "ArrowLeft" => studio.move_brush(keyboard, beside_brush(-8, 0))
-    "ArrowRight" => studio.move_brush(keyboard, beside_brush(8, 0))
-    "ArrowUp" => studio.move_brush(keyboard, beside_brush(0, -8))
-    "ArrowDown" => studio.move_brush(keyboard, beside_brush(0, 8))
+    "ArrowLeft" => studio.move_brush(keyboard, beside_brush(-step, 0))
+    "ArrowRight" => studio.move_brush(keyboard, beside_brush(step, 0))
+    "ArrowUp" => studio.move_brush(keyboard, beside_brush(0, -step))
+    "ArrowDown" => studio.move_brush(keyboard, beside_brush(0, step))
     "Enter" if not event.repeat => studio.begin_stroke(keyboard, beside_brush(0, 0))
     else => return
   }

@@ -3,6 +3,12 @@ import ./helpers { is_moldy, move_to, open_page, paint, press_button, saved, set
 
 with test_tabs
 
+fn ring(tab: BrowserTab) -> (Int, Int)? {
+  circle = css(".stage circle")
+  if tab.count(circle) == 0 { return none }
+  (try tab.attribute(circle, "cx")?.to_int(), try tab.attribute(circle, "cy")?.to_int())
+}
+
 test "the hint stays until a stroke touches the peach" {
   tab = open_page()
   paint(tab, [(15, 60), (15, 400)])
@@ -84,8 +90,7 @@ test "each arrow moves the brush its own way" {
     ("left", 232, 240), ("down", 232, 248), ("right", 240, 248), ("up", 240, 240),
   ] {
     tab.press(key)
-    expect tab.attribute(css(".stage circle"), "cx") == "{x}"
-    expect tab.attribute(css(".stage circle"), "cy") == "{y}"
+    expect ring(tab) == (x, y)
   }
 }
 
@@ -133,12 +138,6 @@ test "a mouse that slips off the canvas doesn't move the keyboard's stroke" {
   tab.key_up("enter")
   expect saved(tab)?.strokes.map(made => made.path)
     == [[Point { x: 100, y: 300 }, Point { x: 100, y: 292 }]]
-}
-
-fn ring(tab: BrowserTab) -> (Int, Int)? {
-  circle = css(".stage circle")
-  if tab.count(circle) == 0 { return none }
-  (try tab.attribute(circle, "cx")?.to_int(), try tab.attribute(circle, "cy")?.to_int())
 }
 
 type Nudge = mouse_moves | mouse_clicks | finger_taps | mouse_leaves
