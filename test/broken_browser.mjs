@@ -1,5 +1,5 @@
 #!/usr/bin/env node
-// What the page says when the browser lets it down. Stet's page tests can't break these parts.
+// What the page does when the browser lets it down. Stet's page tests can't break these parts.
 import assert from "node:assert/strict";
 import { test } from "node:test";
 import { withPage } from "./chromium.mjs";
@@ -39,3 +39,17 @@ for (const [what, prepare] of Object.entries(savingFaults)) {
       assert.ok(!(await page.run(() => document.body.innerText)).includes(cannotDraw));
     }));
 }
+
+// A context menu that opens during a stroke takes the button's release for itself.
+test("a stroke ends if its button turns out to be up, though no release was reported", () =>
+  withPage({}, async (page) => {
+    await page.shows("100%");
+    const held = { button: "left", buttons: 1 };
+    await page.mouse({ type: "mousePressed", clickCount: 1, ...held }, "canvas", { across: 0.3 });
+    await page.mouse({ type: "mouseMoved", ...held }, "canvas", { across: 0.35 });
+    await page.shows("Verdigris, from stroke 1.");
+    await page.mouse({ type: "mouseMoved" }, "canvas", { across: 0.7 });
+    await page.shows("Clean skin.");
+    await page.click("canvas", { across: 0.7 });
+    await page.shows("Verdigris, from stroke 2.");
+  }));

@@ -77,19 +77,23 @@ function pageOf(send) {
   }
 
   // `across` and `down` are shares of the element's width and height.
-  async function click(selector, { text = "", across = 0.5, down = 0.5 }) {
+  async function mouse(event, selector, { text = "", across = 0.5, down = 0.5 }) {
     const box = await run((selector, text) => {
       const all = [...document.querySelectorAll(selector)];
       return all.find((it) => it.textContent === text).getBoundingClientRect().toJSON();
     }, selector, text);
     const [x, y] = [box.x + across * box.width, box.y + down * box.height];
+    await send("Input.dispatchMouseEvent", { ...event, x, y });
+  }
+
+  async function click(selector, place) {
     for (const type of ["mousePressed", "mouseReleased"]) {
-      await send("Input.dispatchMouseEvent", { type, x, y, button: "left", clickCount: 1 });
+      await mouse({ type, button: "left", clickCount: 1 }, selector, place);
     }
   }
 
   const shows = (text) => until((text) => document.body?.innerText.includes(text), text);
-  return { run, until, click, shows };
+  return { run, until, mouse, click, shows };
 }
 
 // `prepare` runs in the page before its own code. Files whose paths match `missing` aren't served.
