@@ -33,6 +33,7 @@ pub view Stage() {
       on.pointerdown={if event.button == 0 { studio.begin_stroke(event.id, point_of(event)) }}
       on.pointermove={studio.move_brush(event.id, point_of(event))}
       on.pointerup={studio.end_stroke(event.id)}
+      on.lostpointercapture={studio.end_stroke(event.id)}
       on.pointercancel={studio.cancel_stroke(event.id)}
       on.pointerleave={if not event.touch { studio.withdraw_brush() }}
       // A tap's click comes later, and would land on any question that its stroke had raised.
