@@ -60,3 +60,22 @@ test("the saved picture is the canvas, pixel for pixel, on a solid ground and wi
     // What grew in the first week has its color by now, and that's a radius of over 120 pixels.
     assert.ok(moldy > 45_000, `the mold has ${moldy} pixels`);
   }));
+
+// The worker gets no more requests, as if a slow device were still busy with the next picture.
+function stallWorker() {
+  Worker.prototype.postMessage = () => {};
+}
+
+test("a picture that's saved before the slider's day is drawn is dated by what it shows", () =>
+  withPage({ prepare: recordFilesAndCaptions }, async (page) => {
+    await page.shows("100%");
+    await page.click("canvas", {});
+    await page.shows("Verdigris, from stroke 1.");
+    await page.run(stallWorker);
+    await page.run(slideTo, 0);
+    await page.click("button", { text: "Save picture" });
+    await page.until(() => files.length === 1);
+
+    assert.ok((await page.run(compareWithCanvas)).moldy > 10_000);
+    assert.deepEqual(await page.run(() => captions), ["Peach with mold. Day 5, dawn."]);
+  }));
