@@ -6,6 +6,7 @@ import { withPage } from "./chromium.mjs";
 
 const cannotDraw = "The peach couldn’t be drawn. Try reloading the page.";
 const cannotSave = "This browser couldn’t make the picture.";
+const nothingToSave = "There’s no picture to save yet.";
 
 const drawingFaults = {
   "the canvas has no 2D context": {
@@ -16,8 +17,12 @@ const drawingFaults = {
 };
 
 for (const [what, fault] of Object.entries(drawingFaults)) {
-  test(`the page says that it can't draw if ${what}`, () =>
-    withPage(fault, (page) => page.shows(cannotDraw)));
+  test(`the page says that it can't draw if ${what}, and saves no empty picture`, () =>
+    withPage(fault, async (page) => {
+      await page.shows(cannotDraw);
+      await page.click("button", { text: "Save picture" });
+      await page.shows(nothingToSave);
+    }));
 }
 
 const savingFaults = {

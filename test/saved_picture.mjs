@@ -66,16 +66,27 @@ function stallWorker() {
   Worker.prototype.postMessage = () => {};
 }
 
-test("a picture that's saved before the slider's day is drawn is dated by what it shows", () =>
+test("a picture is dated by what it shows, whatever has moved the day since", () =>
   withPage({ prepare: recordFilesAndCaptions }, async (page) => {
     await page.shows("100%");
     await page.click("canvas", {});
     await page.shows("Verdigris, from stroke 1.");
     await page.run(stallWorker);
-    await page.run(slideTo, 0);
-    await page.click("button", { text: "Save picture" });
-    await page.until(() => files.length === 1);
+
+    const moves = [
+      () => page.run(slideTo, 0),
+      () => page.click("button", { text: "Grow" }),
+      () => page.click("small", { text: "rivals, packed close" }),
+    ];
+    for (const [done, move] of moves.entries()) {
+      await move();
+      await page.click("button", { text: "Save picture" });
+      await page.until((done) => files.length > done, done);
+    }
 
     assert.ok((await page.run(compareWithCanvas)).moldy > 10_000);
-    assert.deepEqual(await page.run(() => captions), ["Peach with mold. Day 5, dawn."]);
+    assert.deepEqual(
+      await page.run(() => captions),
+      moves.map(() => "Peach with mold. Day 5, dawn."),
+    );
   }));
