@@ -17,6 +17,9 @@ const keyboard = -2
 
 var is_broken = false
 
+// The minute that the canvas shows, once it shows any. It can be behind the slider.
+pub var minute_shown: Minute? = none
+
 pub view Stage() {
   <div class="stage">
     <canvas
@@ -101,6 +104,7 @@ fn keep_drawing(canvas: HTMLCanvasElement) {
     if drawn != (painting, now) {
       still_life.draw(pen, await easel.run((edit it) => it.picture(painting, now)))
       drawn = (painting, now)
+      @minute_shown = now
     }
 
     patch = if aim is some(point) { patch_at(point.x, point.y) } else { none }

@@ -2,7 +2,6 @@
 import icons { Icon }
 import ./snapshot
 import ./studio
-import ./timeline
 
 pub view Toolbar() {
   <div class="toolbar">
@@ -13,6 +12,6 @@ pub view Toolbar() {
       <Icon name={icons.redo_2}/>"Redo"
     </button>
     <button disabled={studio.is_clean} on.click={studio.start_over()}>"Fresh peach"</button>
-    <button on.click={await snapshot.save(timeline.now)}>"Save picture"</button>
+    <button on.click={await snapshot.save()}>"Save picture"</button>
   </div>
 }
