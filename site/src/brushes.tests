@@ -59,3 +59,13 @@ test "a bruise darkens the skin, and mold runs along it" {
   paint(tab, [(230, 250)])
   expect is_moldy(tab, 280, 250) and not is_moldy(tab, 180, 250)
 }
+
+test "even a fine tap leaves a bruise that can be seen" {
+  set_time_limit(120s)
+  tab = open_page()
+  clean = color(tab, 200, 150)
+  pick(tab, "Bruise")
+  tab.click("Fine")
+  paint(tab, [(200, 150)])
+  expect color(tab, 200, 150).0 < clean.0 - 20
+}
