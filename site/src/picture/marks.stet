@@ -38,8 +38,11 @@ fn depth_in(ground: [Ground], kind: Ground, softness: F32) -> Field {
   field.blurred(ground.map(under => under != :air), softness)
 }
 
+// The wide blur that softens a bruise would wash a small one away, so each also has a firmer core.
 fn add_bruises(edit layer: Layer, ground: [Ground]) {
-  depth = depth_in(ground, :bruised, softness: 0.85)
+  halo = depth_in(ground, :bruised, softness: 0.85)
+  core = depth_in(ground, :bruised, softness: 0.4)
+  depth = Field.of(patch => max(halo.values[patch], 0.65 * core.values[patch]))
   for pixel in 0..layer.size {
     if depth.values[patch_under(pixel)] < 0.03 { continue }
     place = place_of(pixel)

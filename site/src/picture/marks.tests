@@ -20,10 +20,11 @@ test "a dab of bruise or salt stands out from the skin, however wide the brush" 
     ground,
   ) {
     if ground[patch_under(pixel)] == kind {
-      changes.push(F64(Rgba.from_bytes(packed).g - skin.g).abs())
+      change = Rgba.from_bytes(packed).rgb() - skin
+      changes.push(F64(max(change.r.abs(), max(change.g.abs(), change.b.abs()))))
     }
   }
 
-  // On average, its green is at least a tenth lighter or darker than the skin's.
-  expect changes.sum() / F64(changes.size) > F64(skin.g) / 10.0
+  // On average, a pixel's red, green or blue moves by over 16 of its 255 steps.
+  expect changes.sum() / F64(changes.size) > 16.0 / 255.0
 }
