@@ -43,7 +43,7 @@ The skin is a grid of patches. These rules are proved for any painting on any sk
 These are proved of what the worker hands to the page, in [easel.stet](site/src/easel.stet) and [survey.stet](site/src/survey.stet).
 
 - **A painting and a day always give the same pixels,** whatever was shown in between.
-- **Skin shows no mold until a colony holds it,** apart from a spore's speck, which is wider than its patch. Salt and seams never show even a speck. Whiskers stand out over the air, which this rule leaves out.
+- **Skin shows no mold until a colony holds it,** apart from a spore's speck, which reaches up to two patches from it. Salt and seams never show even a speck. Whiskers stand out over the air, which this rule leaves out.
 - **The notebook finds a patch's true owner on that day,** and what it finds to be a seam never grows over.
 
 ### Where the proofs stop

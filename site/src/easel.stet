@@ -20,9 +20,9 @@ fn Scene.new(painting: Painting, take skin: Skin, portrait: Portrait) -> Scene {
   claim result.painting == painting
   claim (result.ground, result.growth) == grown(painting, old skin)
 
-  // Skin that no colony will ever hold doesn't even show a speck.
+  // Specks lie only beside their spores, and never on skin that no colony will hold.
   claim every pixel: Pixel {
-    if result.growth.arrivals[patch_under(pixel)] is none {
+    if not marks.may_show_speck(result.growth, patch_under(pixel)) {
       result.marked_skin.get(pixel) == marks.unsown(portrait, result.ground).get(pixel)
     }
   }

@@ -29,7 +29,9 @@ pub view Help() {
         </li>
       </ul>
       <h2>"Keys"</h2>
-      <p>"To paint without a pointer, Tab to the peach, move with the arrows, and hold Enter. Shift makes the steps small."</p>
+      <p>
+        "To paint without a pointer, Tab to the peach, move with the arrows, and hold Enter. Shift makes the steps small."
+      </p>
       <shortcuts.Sheet commands={keys.commands}/>
     </Dialog>
   }

@@ -1,5 +1,6 @@
 // What lies on the skin from day 0: bruises, salt and specks of spores.
 import shading { Rgba, noise, random, rgb, smoothstep, vec2 }
+import ../grid { Patch, column, row }
 import ../growth { Growth }
 import ../peach { middle_of }
 import ../skin { Ground }
@@ -15,7 +16,7 @@ const grain_shadow = hex(0x5a3a3a)
 
 pub fn marked(portrait: Portrait, ground: [Ground], growth: Growth) -> Layer {
   claim every pixel: Pixel {
-    if growth.arrivals[patch_under(pixel)] is none {
+    if not may_show_speck(growth, patch_under(pixel)) {
       result.get(pixel) == unsown(portrait, ground).get(pixel)
     }
   }
@@ -73,7 +74,7 @@ fn add_salt(edit layer: Layer, ground: [Ground], light: [F32]) {
 // and the seams, where no mold will ever grow.
 fn add_specks(edit layer: Layer, growth: Growth) {
   claim every pixel: Pixel {
-    if growth.arrivals[patch_under(pixel)] is none { layer.get(pixel) == (old layer).get(pixel) }
+    if not may_show_speck(growth, patch_under(pixel)) { layer.get(pixel) == (old layer).get(pixel) }
   }
 
   for patch, found in growth.arrivals {
@@ -87,9 +88,23 @@ fn add_specks(edit layer: Layer, growth: Growth) {
           middle_of(patch),
           radius,
           color,
-          under => growth.arrivals[under] is not none,
+          under => growth.arrivals[under] is not none and is_within_speck(under, patch),
         )
       }
     }
+  }
+}
+
+// A speck is no wider than this anyway. Saying so keeps its floats out of the proof.
+fn is_within_speck(patch: Patch, spore: Patch) -> Bool {
+  max((column(patch) - column(spore)).abs(), (row(patch) - row(spore)).abs()) <= 2
+}
+
+// Whether mold will grow on this patch, and it's within two of a spore that took.
+pub spec fn may_show_speck(growth: Growth, patch: Patch) -> Bool {
+  growth.arrivals[patch] is not none and any spore: Patch {
+    growth.arrivals[spore]?.minute == 0
+      and (column(patch) - column(spore)).abs() <= 2
+      and (row(patch) - row(spore)).abs() <= 2
   }
 }
