@@ -44,7 +44,8 @@ These are proved of what the worker hands to the page, in [easel.stet](site/src/
 
 - **A painting and a day always give the same pixels,** whatever was shown in between.
 - **Skin shows no mold until a colony holds it,** apart from a spore's speck, which reaches up to two patches from it. Salt and seams never show even a speck. Whiskers stand out over the air, which this rule leaves out.
-- **The notebook finds a patch's true owner on that day,** and what it finds to be a seam never grows over.
+- **The notebook finds a patch's true owner on that day,** and what it finds to be salt or a seam never grows over.
+- **Its counts are exact,** for each strain, the salt and the bare skin.
 
 ### Where the proofs stop
 
@@ -53,7 +54,7 @@ They're about calls that return, so they don't rule out a panic. The picture's a
 - **What's under the brush.** To the proofs, that's a row of discs, with one at each point of the stroke. That the others follow the line between, and so that a closed loop of salt is a fence, is tested on generated strokes. So is that spores stay put as a stroke goes on. Where the first falls and how many follow are tested by examples, and that each scattered one is under the brush is checked at run time.
 - **The peach itself:** its outline, its two bruises, and its efforts, which are compared with its curve at every patch. Which effort goes with which compass direction is tested against a slow model, on generated uneven skin.
 - **That mold is drawn at all, and how.** A blank coat would keep the picture's proofs. Tests check that nearly all skin that's been held for a day shows mold, that each strain has its color, that friends' colors run together, and that each night leaves a ring. New growth starts out too thin to see, so the drawn edge runs up to a day behind the figures.
-- **The page:** turning a pointer or the keys into a stroke, showing the worker's answers, the notebook's shares and wording, Undo, saving, two tabs at once and the layout. A stroke that the browser cancels is dropped, and one that ends in another window is kept.
+- **The page:** turning a pointer or the keys into a stroke, showing the worker's answers, the notebook's percentages and wording, Undo, saving, two tabs at once and the layout. A stroke that the browser cancels is dropped, and one that ends in another window is kept.
 - **The saved PNG, a browser that's killed, and the messages for one that can't draw or save.** The scripts in test/ check these on the built site, with node and Chromium.
 
 ## The code

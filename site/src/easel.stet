@@ -3,6 +3,7 @@
 import ./calendar { Minute }
 import ./grid { Patch }
 import ./growth { Growth }
+import ./laws
 import ./painting { Painting }
 import ./peach
 import ./picture/coat { Coat }
@@ -15,6 +16,10 @@ import ./survey { Finding, Survey }
 // A painting, and all that has been worked out from it. None of this depends on the day.
 type Scene { painting: Painting, ground: Grounds, growth: Growth, marked_skin: Layer, coat: Coat }
   claim @coat.waits_for(@growth, @ground)
+  claim laws.seams_stay_bare(@growth.arrivals)
+  claim every patch: Patch {
+    if @ground[patch] == :salted { @growth.arrivals[patch] is none }
+  }
 
 fn Scene.new(painting: Painting, take skin: Skin, portrait: Portrait) -> Scene {
   claim result.painting == painting
@@ -89,9 +94,21 @@ export fn Easel.picture(edit self, painting: Painting, now: Minute) -> List<u8> 
 
 // These two describe the painting that was last passed to `picture`.
 export fn Easel.count(self, now: Minute) -> Survey {
+  claim result.is_count_of(@scene.ground, @scene.growth, now)
+
   survey.count(@scene.ground, @scene.growth, now)
 }
 
 export fn Easel.inspect(self, patch: Patch?, now: Minute) -> Finding {
+  claim if patch is some(pointed) {
+    @scene.growth.owner(pointed, now)
+      == if result is :mold(arrival) { some(arrival.colony) } else { none }
+  }
+
+  // Nothing ever grows where the notebook finds salt or a seam.
+  claim if patch is some(pointed) and result is :salted | :seam(_, _) {
+    @scene.growth.arrivals[pointed] is none
+  }
+
   survey.inspect(@scene.ground, @scene.growth, patch else return :air, now)
 }

@@ -3,16 +3,42 @@ import ./calendar { Minute }
 import ./grid { Patch, column, row }
 import ./growth { Growth }
 import ./laws { Arrival, seam_width }
-import ./skin { Grounds }
+import ./skin { Ground, Grounds }
 import ./strains { Strain, are_rivals }
 import ./stroke { Point }
 
 // These are counts of patches. `held` has one for each strain, in the order of `Strain.all`.
 pub data Survey { held: [Int; 5] = [0; 5], salted: Int = 0, bare: Int = 0 }
 
+pub spec fn Survey.is_count_of(self, ground: [Ground], growth: Growth, now: Minute) -> Bool {
+  patches = range_list(0, ground.size)
+  (every strain: Strain {
+    @held[Int(strain)] == patches.count(patch => strain_at(growth, patch, now) == strain)
+  })
+    and @salted == patches.count(
+      patch => strain_at(growth, patch, now) is none and ground.get(patch) == :salted
+    )
+    and @bare == patches.count(
+      patch => strain_at(growth, patch, now) is none
+        and ground.get(patch) is some(:sound | :bruised)
+    )
+}
+
+spec fn strain_at(growth: Growth, patch: Int, now: Minute) -> Strain? {
+  if growth.arrivals.get(patch) is some(some(arrival)) and arrival.minute <= now {
+    arrival.colony.strain
+  } else {
+    none
+  }
+}
+
 pub fn count(ground: Grounds, growth: Growth, now: Minute) -> Survey {
+  claim result.is_count_of(ground, growth, now)
+
   var survey = Survey {}
   for patch, under in ground {
+    invariant survey.is_count_of(ground[..patch], growth, now)
+
     match (growth.owner(patch, now), under) {
       (some(colony), _) => survey.held[Int(colony.strain)] += 1
       (none, :salted) => survey.salted += 1
@@ -42,6 +68,16 @@ pub type Finding = air | sound | bruised | salted | seam(Strain, Strain) | mold(
 pub fn inspect(ground: Grounds, growth: Growth, patch: Patch, now: Minute) -> Finding {
   claim growth.owner(patch, now)
     == if result is :mold(arrival) { some(arrival.colony) } else { none }
+
+  // It gives the ground that's really there, or the minute that the mold really came.
+  claim match result {
+    :air => ground[patch] == :air
+    :salted => ground[patch] == :salted
+    :bruised => ground[patch] == :bruised
+    :sound => ground[patch] == :sound
+    :seam(_, _) => ground[patch] is :sound | :bruised
+    :mold(arrival) => growth.arrivals[patch] == arrival
+  }
 
   // What the notebook calls a seam never grows over.
   claim if result is :seam(_, _) and laws.seams_stay_bare(growth.arrivals) {
