@@ -51,7 +51,7 @@ These are proved of what the worker hands to the page, in [easel.stet](site/src/
 
 They're about calls that return, so they don't rule out a panic. The picture's also suppose that drawing it afresh would return. These are only tested:
 
-- **What's under the brush.** To the proofs, that's a row of discs, with one at each point of the stroke. That the others follow the line between, and so that a closed loop of salt is a fence, is tested on generated strokes. So is that spores stay put as a stroke goes on. Where the first falls and how many follow are tested by examples, and that each scattered one is under the brush is checked at run time.
+- **What's under the brush.** To the proofs, that's a row of discs, with one at each point of the stroke. That the others follow the line between, and so that a closed loop of salt is a fence, is tested on generated strokes. So is that spores stay put as a stroke goes on. Where the first falls is tested by examples, and how many follow on straight strokes of any width. That each scattered one is under the brush is checked at run time.
 - **The peach itself:** its outline, its two bruises, and its efforts, which are compared with its curve at every patch. Which effort goes with which compass direction is tested against a slow model, on generated uneven skin.
 - **That mold is drawn at all, and how.** A blank coat would keep the picture's proofs. Tests check that nearly all skin that's been held for a day shows mold, that each strain has its color, that friends' colors run together, and that each night leaves a ring. New growth starts out too thin to see, so the drawn edge runs up to a day behind the figures.
 - **The page:** turning a pointer or the keys into a stroke, showing the worker's answers, the notebook's percentages and wording, Undo, saving, two tabs at once and the layout. A stroke that the browser cancels is dropped, and one that ends in another window is kept.

@@ -68,6 +68,13 @@ test "spores fall under the brush" (stroke: Stroke) {
     .all(patch => dabs.any(dab => dab.is_within(stroke.radius, patch)))
 }
 
+// One that strayed from under the brush would be left out, and the claims would still hold.
+test "no spore is lost in the scattering" (radius: Radius, offset: u8) {
+  path = List.filled_by(381, i => Point { x: 50 + i, y: 50 + Int(offset) })
+  expect Stroke { brush: :mold(:ink), radius, path }.spores(all_skin()).size
+    == 1 + 380 / min(radius, 12)
+}
+
 test "spores stay where they fell as the stroke goes on" (stroke: Stroke, next: Point) {
   before = stroke.spores(all_skin())
   expect Stroke { ..stroke, path: stroke.path + [next] }.spores(all_skin())[..before.size] == before
