@@ -62,10 +62,13 @@ test "a trembling hand adds no points, but a moving one does" {
   expect stroke.path.map(point => point.x) == [10, 12]
 }
 
-test "spores fall under the brush" (stroke: Stroke) {
+test "spores fall under the brush, in the order that it went" (stroke: Stroke) {
   dabs = stroke.dabs()
-  expect stroke.spores(all_skin())
-    .all(patch => dabs.any(dab => dab.is_within(stroke.radius, patch)))
+  var next = 0
+  for patch in stroke.spores(all_skin()) {
+    while next < dabs.size and not dabs[next].is_within(stroke.radius, patch) { next += 1 }
+    expect next < dabs.size
+  }
 }
 
 // One that strayed from under the brush would be left out, and the claims would still hold.
