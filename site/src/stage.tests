@@ -35,6 +35,13 @@ test "a ring shows where the brush is, and how wide" {
   expect tab.count(css(".stage circle")) == 0
 }
 
+test "the ring goes when a drag is let go outside the canvas" {
+  set_time_limit(120s)
+  tab = open_page()
+  paint(tab, [(300, 200), (520, 200)])
+  expect saved(tab)?.strokes.size == 1 and ring(tab) is none
+}
+
 test "a second finger neither paints nor ends the first one's stroke" {
   tab = open_page()
   canvas = css("canvas")
