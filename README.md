@@ -9,6 +9,12 @@ A clean peach, five invented molds, and two weeks. Your strokes are spores. They
 
 The page is written in Stet, whose pages are experimental. It has only been tried in Chromium.
 
+## Questions for the owner
+
+- **Should a stroke always find somewhere to grow?** The brief says that each stroke seeds a colony. A tap has one spore, so a broad tap whose middle is on a thin line of salt, or on an earlier spore, grows nothing, though most of the brush was on clean skin. The spore could move to the nearest free patch instead. But then salting a spore would move it and not kill it, and saved paintings would change.
+- **Should the page keep more than one painting?** One that's wiped by **Fresh peach**, or replaced by a study, can be brought back only by Undo, which forgets it after a reload, a change in another tab, or 200 more steps. A shelf of earlier paintings would keep it, and would need a way to delete them.
+- **Should a finger be able to point without painting?** A mouse or the keys can ask who holds a patch. A touch paints there first. A tool that only looks would add an eighth button to the palette.
+
 ## Using it
 
 Pick a mold, and tap or drag on the peach. Brush on **salt** to protect an area or fence it off, and **bruise** the skin to lead mold along. Then slide through the days, or press **Grow**. Point at the peach to see who reached that spot, and when.
@@ -24,6 +30,8 @@ There are four studies to watch or paint over. The page keeps one painting, so i
 - The seam outranks "first come": a colony doesn't get a patch that's within two of a rival, even if it's the first there.
 - If spores clash on day 0, the earlier stroke wins. Later ties, within one minute, always fall the same way.
 - The peach comes with two small bruises.
+- Tabs share one painting. If another has changed it unnoticed, Undo, Redo and anything that would replace it leave it alone, and say so.
+- A stroke is saved when the brush lifts. A saved painting that can't be read gives way to a clean peach, or to one that an earlier version of the page saved, with no message. Its text stays in the browser's storage.
 
 ## The rules, and what's proved
 
@@ -53,9 +61,9 @@ They're about calls that return, so they don't rule out a panic. The picture's a
 
 - **What's under the brush.** To the proofs, that's a row of discs, with one at each point of the stroke. That the others follow the line between, and so that a closed loop of salt is a fence, is tested on generated strokes. So is that spores stay put as a stroke goes on. Where the first falls is tested by examples, and how many follow on straight strokes of any width. That each scattered one is under the brush is checked at run time.
 - **The peach itself:** its outline, its two bruises, and its efforts, which are compared with its curve at every patch. Which effort goes with which compass direction is tested against a slow model, on generated uneven skin.
-- **That mold is drawn at all, and how.** A blank coat would keep the picture's proofs. Tests check that nearly all skin that's been held for a day shows mold, that each strain has its color, that friends' colors run together, and that each night leaves a ring. New growth starts out too thin to see, so the drawn edge runs up to a day behind the figures.
-- **The page:** turning a pointer or the keys into a stroke, showing the worker's answers, the notebook's percentages and wording, Undo, saving, two tabs at once and the layout. A stroke that the browser cancels is dropped, and one that ends in another window is kept.
-- **The saved PNG, a browser that's killed, and the messages for one that can't draw or save.** The scripts in test/ check these on the built site, with node and Chromium.
+- **That mold is drawn at all, and how.** A blank coat would keep the picture's proofs. Tests check that nearly all skin that's been held for a day shows mold, that each strain has its color, that friends' colors run together, that each night leaves a ring, and that even the finest bruise or dab of salt shows. New growth starts out too thin to see, so the drawn edge runs up to a day behind the figures.
+- **The page:** turning a pointer or the keys into a stroke, showing the worker's answers, the notebook's percentages and wording, Undo, saving, asking before a painting is replaced, two tabs at once and the layout. A stroke that the browser cancels is dropped, and one that ends in another window is kept.
+- **The saved PNG, a browser that's killed or misses a button's release, and the messages for one that can't draw or save.** The scripts in test/ check these on the built site, with node and Chromium.
 
 ## The code
 
