@@ -74,3 +74,57 @@ test "a stroke at the peach's edge is kept if it touches skin, and then it grows
 
   expect kept > 100 and missed > 100
 }
+
+const verdigris = Brush.mold(:verdigris)
+
+fn drag(brush: Brush, radius: Radius, from: (Int, Int), to: (Int, Int)) -> Stroke {
+  Stroke { brush, radius, path: [from, to].map(((x, y)) => Point { x, y }) }
+}
+
+fn salt_line() -> Stroke { drag(:salt, 3, (240, 150), (240, 350)) }
+
+fn grown_on_peach(strokes: List<Stroke>) -> Growth {
+  var skin = peach.fresh_skin()
+  Painting { strokes }.grow(edit skin)
+}
+
+// Where spores took on the peach, across and down, from the top.
+fn roots(strokes: List<Stroke>) -> List<(Int, Int)> {
+  var places = List<(Int, Int)>()
+  for patch, arrival in grown_on_peach(strokes).arrivals {
+    if arrival?.minute == 0 { places.push((patch % side, patch / side)) }
+  }
+
+  places
+}
+
+test "a stroke whose spores all fall on salt takes on the free patch nearest its first" {
+  expect roots([salt_line(), tap(verdigris, 240, 250, radius: 24)]) == [(236, 250)]
+  expect roots([salt_line(), drag(verdigris, 24, (241, 245), (241, 253))]) == [(244, 245)]
+}
+
+test "a tap on an earlier spore, or beside a rival's, takes on the nearest free patch" {
+  first = tap(verdigris, 240, 250, radius: 10)
+  expect roots([first, tap(:mold(:sulfur), 240, 250, radius: 10)]) == [(240, 249), (240, 250)]
+
+  rivals = [first, tap(:mold(:bishop), 241, 250, radius: 10)]
+  expect roots(rivals) == [(240, 250), (243, 250)]
+  growth = grown_on_peach(rivals)
+  expect [230, 240, 241, 242, 243, 253].map(x => growth.owner(250 * side + x, last_minute)?.stroke)
+    == [0, 0, none, none, 1, 1]
+}
+
+test "a stroke with a spore on a free patch drops no more" {
+  expect roots([salt_line(), drag(verdigris, 24, (240, 200), (240, 300))])
+    == [(231, 243), (225, 272)]
+}
+
+test "salt that comes afterward kills a spore, and brings no other" {
+  broad = tap(verdigris, 240, 250, radius: 24)
+  expect roots([broad, salt_line()]) == []
+  expect roots([salt_line(), broad, tap(:salt, 236, 250, radius: 3)]) == []
+}
+
+test "a stroke with no free patch under its brush grows nothing" {
+  expect roots([tap(:salt, 240, 250, radius: 24), tap(verdigris, 240, 250, radius: 10)]) == []
+}
