@@ -2,7 +2,7 @@
 // proved to keep them, on any skin and from any spores.
 import ./calendar { Minute, last_minute }
 import ./grid { Direction, Patch, column, direction_count, neighbor, patch_count, row }
-import ./skin { Skin }
+import ./skin { Grounds, Skin }
 import ./strains { Strain, are_rivals }
 
 // Rivals leave at least this many bare patches between them.
@@ -100,6 +100,11 @@ pub spec fn had_its_chance(skin: Skin, arrivals: Arrivals, spore: Spore) -> Bool
   has_taken(arrivals, spore)
     or skin.ground[spore.patch] is :salted | :air
     or is_crowded_out(arrivals, spore)
+}
+
+// Whether the spore's patch is unsalted skin, on which earlier strokes have left it room.
+pub spec fn is_free(ground: Grounds, arrivals: Arrivals, spore: Spore) -> Bool {
+  ground[spore.patch] is :sound | :bruised and not is_crowded_out(arrivals, spore)
 }
 
 // Whether an earlier stroke's spore took this very patch, or is a rival's and took one too near it.

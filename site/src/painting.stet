@@ -43,6 +43,18 @@ pub fn Painting.grow(self, edit skin: Skin) -> Growth {
     }
   }
 
+  // When a stroke of mold is made, it seeds a colony if there's room for one anywhere under its
+  // brush.
+  claim if @strokes.last() is some(stroke) and stroke.brush is :mold(strain) {
+    colony = Colony { stroke: @strokes.size - 1, strain }
+    (any patch: Patch {
+      stroke.covers(patch) and laws.is_free(skin.ground, result.arrivals, Spore { patch, colony })
+    })
+      == any root: Patch {
+        stroke.covers(root) and result.arrivals[root] == Arrival { colony, minute: 0 }
+      }
+  }
+
   claim each_colony_was_painted(@strokes, result.arrivals)
 
   spores = @spores(skin.ground)

@@ -1,6 +1,8 @@
+import random
 import ./grid { side }
 import ./calendar { last_minute }
 import ./peach
+import ./strains { Strain }
 
 fn tap(brush: Brush, x: Int, y: Int, radius: Radius = 5) -> Stroke {
   Stroke { brush, radius, path: [Point { x, y }] }
@@ -127,4 +129,93 @@ test "salt that comes afterward kills a spore, and brings no other" {
 
 test "a stroke with no free patch under its brush grows nothing" {
   expect roots([tap(:salt, 240, 250, radius: 24), tap(verdigris, 240, 250, radius: 10)]) == []
+}
+
+// The model's skin is a square this wide in the grid's corner, so that strokes keep clashing.
+const plot = 14
+
+// A slow model of day 0. It lands every spore afresh for each question, and has its own sums for
+// the brush and the seam.
+data Model { dropped: List<Spore> = [], salted: Set<Patch> = Set() }
+
+fn squared_distance(patch: Patch, x: Int, y: Int) -> Int {
+  (patch % side - x).pow(2) + (patch / side - y).pow(2)
+}
+
+fn under_brush(made: Stroke) -> List<Patch> {
+  dabs = made.dabs()
+  List
+    .filled_by(plot * plot, i => Patch(i / plot * side + i % plot))
+    .filter(patch => dabs.any(dab => squared_distance(patch, dab.x, dab.y) <= made.radius.pow(2)))
+}
+
+fn Model.is_free(self, taken: [Spore], patch: Patch, strain: Strain) -> Bool {
+  patch % side < plot and patch / side < plot and not @salted.has(patch) and taken.all(other => {
+    apart =
+      max((other.patch % side - patch % side).abs(), (other.patch / side - patch / side).abs())
+    apart > if other.colony.strain.family == strain.family { 0 } else { 2 }
+  })
+}
+
+fn Model.taken(self) -> List<Spore> {
+  var taken = List<Spore>()
+  for spore in @dropped {
+    if @is_free(taken, spore.patch, spore.colony.strain) { taken.push(spore) }
+  }
+
+  taken
+}
+
+fn Model.paint(edit self, index: Size, made: Stroke, ground: Grounds) {
+  if made.brush == :salt {
+    for patch in under_brush(made) { @salted.add(patch) }
+  }
+
+  :mold(strain) = made.brush else return
+  before = @taken()
+  free = under_brush(made).filter(patch => @is_free(before, patch, strain))
+  var patches = made.spores(ground)
+  if not free.is_empty() and not patches.any(patch => free.has(patch)) {
+    (x, y) = (patches[0] % side, patches[0] / side)
+    nearest =
+      free.sorted_by(patch => (squared_distance(patch, x, y), patch / side, patch % side))[0]
+    patches.push(nearest)
+  }
+
+  for patch in patches {
+    @dropped.push(Spore { patch, colony: Colony { stroke: index, strain } })
+  }
+}
+
+// Taps and short drags of every brush, some of which run off the plot.
+fn scribbles(seed: Int) -> List<Stroke> {
+  var rng = random.new(seed), strokes = List<Stroke>()
+  brushes = Strain.all.map(strain => Brush.mold(strain)) + [Brush.salt, :salt, :bruise]
+  for _ in 0..=rng.below(40) {
+    brush = brushes[rng.below(brushes.size)]
+    (x, y) = (rng.below(plot + 4) - 2, rng.below(plot + 4) - 2)
+    to = if rng.below(2) == 0 { (x, y) } else { (x + rng.below(13) - 6, y + rng.below(13) - 6) }
+    strokes.push(drag(brush, if brush == :salt { 2 } else { 2 + rng.below(4) }, (x, y), to))
+  }
+
+  strokes
+}
+
+test "spores take just where a slow model says, however the strokes clash" (seed: Int) {
+  set_time_limit(120s)
+  var skin = Skin.flat()
+  skin.ground.fill(:air)
+  for y in 0..plot { skin.ground[y * side..y * side + plot].fill(:sound) }
+
+  painting = Painting { strokes: scribbles(seed) }
+  var model = Model {}
+  for index, made in painting.strokes { model.paint(index, made, skin.ground) }
+
+  growth = painting.grow(edit skin)
+  var found = List<Spore>()
+  for patch in 0..plot * side {
+    if growth.owner(patch, 0) is some(colony) { found.push(Spore { patch, colony }) }
+  }
+
+  expect found == model.taken().sorted_by(spore => spore.patch)
 }
