@@ -9,12 +9,6 @@ A clean peach, five invented molds, and two weeks. Your strokes are spores. They
 
 The page is written in Stet, whose pages are experimental. It has only been tried in Chromium.
 
-## Questions for the owner
-
-- **Should a stroke always find somewhere to grow?** The brief says that each stroke seeds a colony. A tap has one spore, so a broad tap whose middle is on a thin line of salt, or on an earlier spore, grows nothing, though most of the brush was on clean skin. The spore could move to the nearest free patch instead. But then salting a spore would move it and not kill it, and saved paintings would change.
-- **Should the page keep more than one painting?** One that's wiped by **Fresh peach**, or replaced by a study, can be brought back only by Undo, which forgets it after a reload, a change in another tab, or 200 more steps. A shelf of earlier paintings would keep it, and would need a way to delete them.
-- **Should a finger be able to point without painting?** A mouse or the keys can ask who holds a patch. A touch paints there first. A tool that only looks would add an eighth button to the palette.
-
 ## Using it
 
 Pick a mold, and tap or drag on the peach. Brush on **salt** to protect an area or fence it off, and **bruise** the skin to lead mold along. Then slide through the days, or press **Grow**. Point at the peach to see who reached that spot, and when.
@@ -25,6 +19,8 @@ There are four studies to watch or paint over. The page keeps one painting, so i
 
 - Every stroke lands on day 0, whichever day is showing, and so does salt. A new stroke regrows the whole two weeks. The page opens on day 5, so that the first stroke blooms at once.
 - A stroke drops its first spore where the brush first touches skin. A tap has only that one, however broad the brush, and a drag scatters more along its way. A stroke that touches no skin isn't kept.
+- A stroke of mold is judged against the painting as it stood just before. A patch is **free** for it if it's unsalted skin, no spore had taken it, and no rival's had taken one within two. Mold that only spreads there later doesn't count. If none of its spores falls on a free patch, it drops a **spare** on the free patch under its brush that's nearest to its first spore: among equals the highest, and then the leftmost. If no patch there is free, it grows nothing. Saved paintings and the studies follow the same rule.
+- Later strokes never move a spare or bring another, so salt that's brushed on afterward still kills it. A spore that was crowded out stays where it fell, and takes if the one in its way is salted. It may then crowd out a later stroke's.
 - Friendship goes by family. Verdigris and Sulfur Moth are friends, so are Bishop’s Plush and Midnight Felt, and Widow’s Veil has only itself. If two rivals had a friend in common, it would creep up their seam and fill it.
 - Friends' colors run together where they meet, but each patch still belongs to one of them.
 - The seam outranks "first come": a colony doesn't get a patch that's within two of a rival, even if it's the first there.
@@ -71,7 +67,7 @@ All of it is in site/src.
 
 | Files | What they do |
 |-|-|
-| grid, calendar, strains, skin, stroke, painting, laws, growth | The rules, with their claims |
+| grid, calendar, strains, skin, stroke, seedbed, painting, laws, growth | The rules, with their claims |
 | peach, studies, survey | The peach's shape, the four studies, and the notebook's figures |
 | picture/, easel | Turn a painting into pixels. They run as Wasm, in a worker |
 | studio, timeline, keys | The page's state |

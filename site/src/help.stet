@@ -20,6 +20,9 @@ pub view Help() {
         <li>
           "Every stroke lands on day 0, whichever day you’re looking at. A tap sows one spore, and a drag scatters many."
         </li>
+        <li>
+          "If all of a stroke’s spores fall on salt, on other spores or beside a rival’s, it drops one more on the nearest free skin under the brush. Salt that you add afterward still kills a spore."
+        </li>
         <li>"Each patch of skin goes to the colony that reaches it first, for good."</li>
         <li>
           "Verdigris and Sulfur Moth are friends, and so are Bishop’s Plush and Midnight Felt. Widow’s Veil keeps to itself."

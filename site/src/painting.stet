@@ -3,8 +3,9 @@ import json { Json }
 import ./grid { Patch }
 import ./growth { Growth }
 import ./laws { Arrival, Arrivals, Colony, Spore }
-import ./skin { Ground, Grounds, Skin }
-import ./stroke { Brush, Point, Radius, Stroke }
+import ./seedbed { Seedbed }
+import ./skin { Grounds, Skin }
+import ./stroke { Brush, Stroke }
 
 pub data Painting { strokes: List<Stroke> = [] }
 Painting is Json
@@ -28,7 +29,7 @@ pub fn Painting.grow(self, edit skin: Skin) -> Growth {
   claim skin.efforts == old skin.efforts
 
   // All the laws of growth hold on that skin, for these strokes' spores.
-  claim laws.all_hold(skin, @spores(old skin.ground), result.arrivals)
+  claim laws.all_hold(skin, @seedbed(old skin.ground).spores, result.arrivals)
 
   // Each stroke of mold that touches skin seeds a colony under the brush, unless its spore lands on
   // salt or an earlier stroke crowds it out.
@@ -57,75 +58,33 @@ pub fn Painting.grow(self, edit skin: Skin) -> Growth {
 
   claim each_colony_was_painted(@strokes, result.arrivals)
 
-  spores = @spores(skin.ground)
-  @mark(edit skin.ground)
-  growth.grow(skin, spores)
+  bed = @seedbed(skin.ground)
+  skin.ground = bed.ground
+  growth.grow(skin, bed.spores)
 }
 
-fn Painting.spores(self, ground: Grounds) -> List<Spore> {
-  claim every spore: Spore { result.has(spore) == is_dropped_by(@strokes, ground, spore) }
-  claim laws.is_in_stroke_order(result)
+// Makes the strokes in turn, so that each is judged against the painting as it then stood.
+fn Painting.seedbed(self, ground: Grounds) -> Seedbed {
+  claim is_marked_by(@strokes, ground, result.ground)
+  claim every spore: Spore {
+    if is_dropped_by(@strokes, ground, spore) { result.spores.has(spore) }
+  }
 
   // This lets the claims of `grow` name a stroke's spores.
   claim every stroke in @strokes {
     if stroke.brush is :mold(_) { stroke.spores(ground) returns _ }
   }
 
-  var spores = List<Spore>()
+  var bed = Seedbed(ground)
   for index, stroke in @strokes {
-    invariant every spore: Spore {
-      spores.has(spore) == (spore.colony.stroke < index and is_dropped_by(@strokes, ground, spore))
+    if stroke.brush is :mold(strain) {
+      bed.sow(stroke, Colony { stroke: index, strain }, stroke.spores(ground))
+    } else {
+      bed.mark(stroke)
     }
-
-    :mold(strain) = stroke.brush else continue
-    colony = Colony { stroke: index, strain }
-    spores.append(stroke.spores(ground).map(patch => Spore { patch, colony }))
   }
 
-  spores
-}
-
-fn Painting.mark(self, edit ground: Grounds) {
-  claim is_marked_by(@strokes, old ground, ground)
-
-  for stroke in @strokes {
-    if stroke.brush is not :mold(_) { mark_stroke(edit ground, stroke) }
-  }
-}
-
-fn mark_stroke(edit ground: Grounds, stroke: Stroke) {
-  claim every patch: Patch {
-    before = (old ground)[patch]
-    ground[patch] == if stroke.covers(patch) { brushed(before, stroke.brush) } else { before }
-  }
-
-  for dab in stroke.dabs() { mark_dab(edit ground, stroke.brush, dab, stroke.radius) }
-}
-
-fn mark_dab(edit ground: Grounds, brush: Brush, dab: Point, radius: Radius) {
-  claim every patch: Patch {
-    before = (old ground)[patch]
-    ground[patch] == if dab.is_within(radius, patch) { brushed(before, brush) } else { before }
-  }
-
-  square = dab.square(radius)
-  for done, next in square {
-    invariant every patch: Patch {
-      before = (old ground)[patch]
-      is_done = square[..done].has(patch) and dab.is_within(radius, patch)
-      ground[patch] == if is_done { brushed(before, brush) } else { before }
-    }
-
-    if dab.is_within(radius, next) { ground[next] = brushed(ground[next], brush) }
-  }
-}
-
-// The order of the strokes doesn't matter: salt beats a bruise, and neither marks the air.
-table brushed(ground: Ground, brush: Brush) -> Ground {
-  :air   | _       => :air
-  _      | :salt   => :salted
-  :sound | :bruise => :bruised
-  _      | _       => ground
+  bed
 }
 
 spec fn is_marked_by(strokes: [Stroke], before: Grounds, after: Grounds) -> Bool {

@@ -3,6 +3,7 @@ import ./grid { side }
 import ./calendar { last_minute }
 import ./peach
 import ./strains { Strain }
+import ./stroke { Point, Radius }
 
 fn tap(brush: Brush, x: Int, y: Int, radius: Radius = 5) -> Stroke {
   Stroke { brush, radius, path: [Point { x, y }] }
@@ -18,22 +19,28 @@ test "each stroke of mold is a colony of its own" {
     strokes: [tap(:mold(:ink), 1, 0), tap(:salt, 50, 50), tap(:mold(:ink), 9, 0)],
   }
 
-  expect painting.spores(Skin.flat().ground).map(spore => (spore.patch, spore.colony.stroke))
+  expect painting.seedbed(Skin.flat().ground).spores
+      .map(spore => (spore.patch, spore.colony.stroke))
     == [(1, 0), (9, 2)]
 }
 
 test "a dab marks a disc, and a later bruise doesn't wipe salt off" {
-  var skin = Skin.flat()
-  Painting { strokes: [tap(:salt, 50, 50, radius: 2), tap(:bruise, 50, 50)] }.mark(edit skin.ground)
-  expect skin.ground.count(ground => ground == :salted) == 13
-  expect skin.ground.count(ground => ground == :bruised) == 81 - 13
+  painting = Painting { strokes: [tap(:salt, 50, 50, radius: 2), tap(:bruise, 50, 50)] }
+  bed = painting.seedbed(Skin.flat().ground)
+  expect bed.ground.count(ground => ground == :salted) == 13
+  expect bed.ground.count(ground => ground == :bruised) == 81 - 13
 }
 
 test "salt kills a spore, whichever came first" {
   salt = tap(:salt, 50, 50)
   mold = tap(:mold(:veil), 52, 50)
-  expect grown([salt, mold]).arrivals.all(arrival => arrival is none)
   expect grown([mold, salt]).arrivals.all(arrival => arrival is none)
+
+  // If the salt came first, a spare takes just outside it.
+  growth = grown([salt, mold])
+  expect growth.arrivals[50 * side + 52] is none
+  expect growth.arrivals.count(arrival => arrival?.minute == 0) == 1
+  expect growth.arrivals[49 * side + 55]?.minute == 0
 }
 
 test "the thinnest, most hurried loop of salt keeps mold out" {
@@ -125,6 +132,16 @@ test "salt that comes afterward kills a spore, and brings no other" {
   broad = tap(verdigris, 240, 250, radius: 24)
   expect roots([broad, salt_line()]) == []
   expect roots([salt_line(), broad, tap(:salt, 236, 250, radius: 3)]) == []
+}
+
+test "salting the spore that crowded another out lets that one take, and leaves its spare alone" {
+  rivals = [tap(verdigris, 240, 250, radius: 10), tap(:mold(:bishop), 241, 250, radius: 10)]
+  expect roots(rivals + [tap(:salt, 237, 250, radius: 3)]) == [(241, 250), (243, 250)]
+}
+
+test "a patch whose spore has been salted no longer crowds out a new stroke" {
+  dead = [tap(verdigris, 240, 250, radius: 10), tap(:salt, 237, 250, radius: 3)]
+  expect roots(dead + [tap(:mold(:bishop), 241, 250, radius: 10)]) == [(241, 250)]
 }
 
 test "a stroke with no free patch under its brush grows nothing" {

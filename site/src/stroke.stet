@@ -121,6 +121,30 @@ pub fn Stroke.first_touch(self, is_skin: pure fn(Patch) -> Bool uses nothing) ->
   none
 }
 
+// The patch under the brush that's nearest to `target`, of those that are wanted. Among equals it's
+// the highest, and then the leftmost.
+pub fn Stroke.nearest_to(
+  self,
+  target: Patch,
+  is_wanted: pure fn(Patch) -> Bool uses nothing,
+) -> Patch? {
+  from = Point { x: column(target), y: row(target) }
+  var nearest: Patch? = none
+  for dab in @dabs() {
+    for patch in dab.square(@radius) {
+      if nearest is some(best) and not from.is_nearer(patch, best) { continue }
+      if dab.is_within(@radius, patch) and is_wanted(patch) { nearest = patch }
+    }
+  }
+
+  nearest
+}
+
+// Patches are numbered from the top left, so their numbers break a tie.
+fn Point.is_nearer(self, patch: Patch, other: Patch) -> Bool {
+  (@squared_distance_to(patch), patch) < (@squared_distance_to(other), other)
+}
+
 // Scattered spores can all miss the peach, so the first is put where the brush meets it.
 pub fn Stroke.spores(self, ground: Grounds) -> List<Patch> {
   // Spores fall only under the brush, and if that touches any skin, the first lands on skin.
