@@ -77,7 +77,7 @@ pub spec fn every_colony_was_sown(sown: [Spore], arrivals: Arrivals) -> Bool {
   }
 }
 
-spec fn has_taken(arrivals: Arrivals, spore: Spore) -> Bool {
+pub spec fn has_taken(arrivals: Arrivals, spore: Spore) -> Bool {
   arrivals[spore.patch] == Arrival { colony: spore.colony, minute: 0 }
 }
 
@@ -100,6 +100,41 @@ pub spec fn had_its_chance(skin: Skin, arrivals: Arrivals, spore: Spore) -> Bool
   has_taken(arrivals, spore)
     or skin.ground[spore.patch] is :salted | :air
     or is_crowded_out(arrivals, spore)
+}
+
+// On day 0, a spore takes just if it was dropped on a free patch.
+pub spec fn is_landing(ground: Grounds, sown: [Spore], arrivals: Arrivals) -> Bool {
+  every spore: Spore {
+    has_taken(arrivals, spore) == (sown.has(spore) and is_free(ground, arrivals, spore))
+  }
+}
+
+// That leaves no choice, so the spores that take are the same however they're worked out.
+pub proof fn landings_agree(
+  ground: Grounds,
+  sown: [Spore],
+  one: Arrivals,
+  other: Arrivals,
+  strokes: Size,
+) {
+  require is_landing(ground, sown, one) and is_landing(ground, sown, other)
+  claim every spore: Spore {
+    if spore.colony.stroke <= strokes { is_crowded_out(one, spore) == is_crowded_out(other, spore) }
+  }
+
+  if strokes == 0 { return }
+  landings_agree(ground, sown, one, other, strokes - 1)
+  prove every patch: Patch {
+    if one[patch] is some(taken) and taken.minute == 0 and taken.colony.stroke < strokes {
+      has_taken(other, Spore { patch, colony: taken.colony })
+    }
+  }
+
+  prove every patch: Patch {
+    if other[patch] is some(taken) and taken.minute == 0 and taken.colony.stroke < strokes {
+      has_taken(one, Spore { patch, colony: taken.colony })
+    }
+  }
 }
 
 // Whether the spore's patch is unsalted skin, on which earlier strokes have left it room.

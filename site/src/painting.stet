@@ -58,9 +58,21 @@ pub fn Painting.grow(self, edit skin: Skin) -> Growth {
 
   claim each_colony_was_painted(@strokes, result.arrivals)
 
+  // The spores that take are the ones by which the next stroke will be judged.
+  claim every spore: Spore {
+    laws.has_taken(result.arrivals, spore) == laws.has_taken(@seedbed(old skin.ground).taken, spore)
+  }
+
   bed = @seedbed(skin.ground)
-  skin.ground = bed.ground
-  growth.grow(skin, bed.spores)
+  skin.ground = copy bed.ground
+  grown = growth.grow(skin, bed.spores)
+  prove laws.is_landing(skin.ground, bed.spores, grown.arrivals)
+  proof laws.landings_agree(skin.ground, bed.spores, grown.arrivals, bed.taken, @strokes.size)
+  prove every spore: Spore {
+    laws.has_taken(grown.arrivals, spore) == laws.has_taken(bed.taken, spore)
+  }
+
+  grown
 }
 
 // Makes the strokes in turn, so that each is judged against the painting as it then stood.
@@ -70,6 +82,13 @@ fn Painting.seedbed(self, ground: Grounds) -> Seedbed {
     if is_dropped_by(@strokes, ground, spore) { result.spores.has(spore) }
   }
 
+  claim every spore in result.spores { is_under_its_stroke(@strokes, spore) }
+
+  // The latest stroke drops a spore on a free patch, if there's any under its brush.
+  claim if @strokes.last() is some(stroke) and stroke.brush is :mold(strain) {
+    result.has_seeded_if_it_could(stroke, Colony { stroke: @strokes.size - 1, strain })
+  }
+
   // This lets the claims of `grow` name a stroke's spores.
   claim every stroke in @strokes {
     if stroke.brush is :mold(_) { stroke.spores(ground) returns _ }
@@ -77,6 +96,21 @@ fn Painting.seedbed(self, ground: Grounds) -> Seedbed {
 
   var bed = Seedbed(ground)
   for index, stroke in @strokes {
+    invariant is_marked_by(@strokes[..index], ground, bed.ground)
+    invariant every spore in bed.spores {
+      spore.colony.stroke < index and is_under_its_stroke(@strokes, spore)
+    }
+
+    invariant every spore: Spore {
+      if spore.colony.stroke < index and is_dropped_by(@strokes, ground, spore) {
+        bed.spores.has(spore)
+      }
+    }
+
+    invariant if index > 0 and @strokes[index - 1].brush is :mold(strain) {
+      bed.has_seeded_if_it_could(@strokes[index - 1], Colony { stroke: index - 1, strain })
+    }
+
     if stroke.brush is :mold(strain) {
       bed.sow(stroke, Colony { stroke: index, strain }, stroke.spores(ground))
     } else {
@@ -85,6 +119,45 @@ fn Painting.seedbed(self, ground: Grounds) -> Seedbed {
   }
 
   bed
+}
+
+// What one more stroke does to any painting, which it's judged against.
+pub proof fn one_more_stroke(earlier: Painting, stroke: Stroke, later: Painting, ground: Grounds) {
+  require later.strokes == earlier.strokes + [stroke]
+  claim if earlier.seedbed(ground) returns before and later.seedbed(ground) returns after {
+    // Every earlier spore stays where it fell. The only new ones are the stroke's own, and its
+    // spare if it needs one.
+    every spore: Spore {
+      is_new = spore.colony.stroke == earlier.strokes.size
+        and stroke.brush == :mold(spore.colony.strain)
+        and (stroke.spores(ground).has(spore.patch)
+          or before.is_spare(stroke, stroke.spores(ground), spore))
+      after.spores.has(spore) == (before.spores.has(spore) or is_new)
+    }
+  }
+
+  // Only salt can stop a spore that had taken.
+  claim if earlier.seedbed(ground) returns before and later.seedbed(ground) returns after {
+    every spore: Spore {
+      if stroke.brush != :salt and laws.has_taken(before.taken, spore) {
+        laws.has_taken(after.taken, spore)
+      }
+    }
+  }
+
+  runs_agree(earlier, later, ground, earlier.strokes.size)
+}
+
+proof fn runs_agree(earlier: Painting, later: Painting, ground: Grounds, made: Size) {
+  require later.strokes.starts_with(earlier.strokes) and made <= earlier.strokes.size
+  require Painting.seedbed.given(earlier, ground).reaches(made)
+  require Painting.seedbed.given(later, ground).reaches(made)
+  claim identical(
+    Painting.seedbed.given(earlier, ground).after(made).bed,
+    Painting.seedbed.given(later, ground).after(made).bed,
+  )
+
+  if made > 0 { runs_agree(earlier, later, ground, made - 1) }
 }
 
 spec fn is_marked_by(strokes: [Stroke], before: Grounds, after: Grounds) -> Bool {
@@ -109,6 +182,12 @@ spec fn is_dropped_by(strokes: [Stroke], ground: Grounds, spore: Spore) -> Bool 
   strokes.get(spore.colony.stroke) is some(stroke)
     and stroke.brush == :mold(spore.colony.strain)
     and stroke.spores(ground).has(spore.patch)
+}
+
+spec fn is_under_its_stroke(strokes: [Stroke], spore: Spore) -> Bool {
+  strokes.get(spore.colony.stroke) is some(stroke)
+    and stroke.brush == :mold(spore.colony.strain)
+    and stroke.covers(spore.patch)
 }
 
 // All mold is of the strain that its stroke was painted with, and began under that stroke.

@@ -3,7 +3,7 @@ import ./grid { Patch, column, patch_count, row, side }
 import ./laws { Arrival, Arrivals, Colony, Spore, seam_width }
 import ./skin { Ground, Grounds }
 import ./strains { are_rivals }
-import ./stroke { Brush, Point, Radius, Stroke }
+import ./stroke { Brush, Point, Radius, Stroke, is_nearer }
 
 // For each patch, the colonies that have dropped a spore there, from the earliest.
 type Fallen = List<List<Colony>> where it.size == patch_count
@@ -15,8 +15,14 @@ pub type Seedbed {
   pub readonly taken: Arrivals,
   fallen: Fallen,
 }
+  claim laws.is_landing(@ground, @spores, @taken)
+  claim laws.is_in_stroke_order(@spores)
+  claim is_day_0(@taken)
+  claim is_filed(@fallen, @spores)
 
 pub fn Seedbed.new(ground: Grounds) -> Seedbed {
+  claim result.ground == ground and result.spores.is_empty()
+
   Seedbed {
     ground,
     spores: [],
@@ -27,48 +33,198 @@ pub fn Seedbed.new(ground: Grounds) -> Seedbed {
 
 // Drops a stroke's own spores, and a spare if none of them falls on a free patch.
 pub fn Seedbed.sow(edit self, stroke: Stroke, colony: Colony, own: [Patch]) {
+  require @spores.is_empty() or @spores[@spores.size - 1].colony.stroke < colony.stroke
+  claim @ground == old @ground
+  claim every spore: Spore {
+    @spores.has(spore)
+      == ((old @spores).has(spore)
+        or (spore.colony == colony
+          and (own.has(spore.patch) or (old self).is_spare(stroke, own, spore))))
+  }
+
+  claim if (every patch in own { stroke.covers(patch) })
+      and not (own.is_empty() and stroke.touches_skin(@ground)) {
+    @has_seeded_if_it_could(stroke, colony)
+  }
+
+  // It stops no earlier spore.
+  claim every spore: Spore {
+    if spore.colony != colony {
+      laws.has_taken(@taken, spore) == laws.has_taken(old @taken, spore)
+    }
+  }
+
+  prove every spore in @spores { spore.colony.stroke < colony.stroke }
   spare = @spare(stroke, colony, own)
-  for patch in own { @drop(Spore { patch, colony }) }
+  for done, patch in own {
+    invariant @ground == old @ground
+    invariant every spore: Spore {
+      @spores.has(spore)
+        == ((old @spores).has(spore) or (spore.colony == colony and own[..done].has(spore.patch)))
+    }
+
+    @drop(Spore { patch, colony })
+  }
+
   if spare is some(patch) { @drop(Spore { patch, colony }) }
+  prove every other: Patch {
+    if (old @taken)[other] is some(taken) {
+      laws.has_taken(@taken, Spore { patch: other, colony: taken.colony })
+    }
+  }
+
+  prove every other: Patch {
+    if @taken[other] is some(taken) and taken.colony != colony {
+      laws.has_taken(old @taken, Spore { patch: other, colony: taken.colony })
+    }
+  }
+
+  prove every patch: Patch {
+    laws.is_free(@ground, @taken, Spore { patch, colony })
+      == laws.is_free(old @ground, old @taken, Spore { patch, colony })
+  }
+
+  prove every patch in own {
+    if laws.is_free(@ground, @taken, Spore { patch, colony }) {
+      laws.has_taken(@taken, Spore { patch, colony })
+    }
+  }
+
+  prove if spare is some(patch) { laws.has_taken(@taken, Spore { patch, colony }) }
+}
+
+pub spec fn Seedbed.has_seeded_if_it_could(self, stroke: Stroke, colony: Colony) -> Bool {
+  if any patch: Patch {
+    stroke.covers(patch) and laws.is_free(@ground, @taken, Spore { patch, colony })
+  } {
+    any root: Patch {
+      stroke.covers(root) and laws.has_taken(@taken, Spore { patch: root, colony })
+    }
+  }
+}
+
+pub spec fn Seedbed.is_spare(self, stroke: Stroke, own: [Patch], spare: Spore) -> Bool {
+  own.first() is some(first)
+    and (every patch in own { not laws.is_free(@ground, @taken, Spore { ..spare, patch }) })
+    and stroke.covers(spare.patch)
+    and laws.is_free(@ground, @taken, spare)
+    and every patch: Patch {
+      if stroke.covers(patch) and laws.is_free(@ground, @taken, Spore { ..spare, patch }) {
+        not is_nearer(first, patch, spare.patch)
+      }
+    }
 }
 
 fn Seedbed.spare(self, stroke: Stroke, colony: Colony, own: [Patch]) -> Patch? {
+  claim if result is none and not own.is_empty() {
+    (any patch in own { laws.is_free(@ground, @taken, Spore { patch, colony }) })
+      or every patch: Patch {
+        not (stroke.covers(patch) and laws.is_free(@ground, @taken, Spore { patch, colony }))
+      }
+  }
+
+  claim every patch: Patch {
+    (result == patch) == @is_spare(stroke, own, Spore { patch, colony })
+  }
+
   if own.any(patch => is_free(@ground, @taken, Spore { patch, colony })) { return none }
   stroke.nearest_to(try own.first(), patch => is_free(@ground, @taken, Spore { patch, colony }))
 }
 
 fn Seedbed.drop(edit self, spore: Spore) {
+  proved require every earlier in @spores {
+    earlier.colony == spore.colony or earlier.colony.stroke < spore.colony.stroke
+  }
+
+  claim @ground == old @ground and @spores == old @spores + [spore]
+  claim every other: Spore {
+    if other != spore {
+      laws.has_taken(@taken, other) == laws.has_taken(old @taken, other)
+    }
+  }
+
   if is_free(@ground, @taken, spore) {
     @taken[spore.patch] = Arrival { colony: spore.colony, minute: 0 }
   }
 
+  prove every colony in @fallen[spore.patch] { @spores.has(Spore { ..spore, colony }) }
   @spores.push(spore)
   @fallen[spore.patch].push(spore.colony)
 }
 
 // Lays a stroke of salt or bruise.
 pub fn Seedbed.mark(edit self, stroke: Stroke) {
-  changed = mark_stroke(edit @ground, stroke)
-  resettle(edit @taken, @ground, @fallen, changed)
+  claim @spores == old @spores
+  claim if stroke.brush != :salt { @taken == old @taken }
+  claim every patch: Patch {
+    before = (old @ground)[patch]
+    @ground[patch] == if stroke.covers(patch) { brushed(before, stroke.brush) } else { before }
+  }
+
+  salted = mark_stroke(edit @ground, stroke)
+  resettle(edit @taken, @ground, @fallen, salted)
 }
 
 // A spore that's killed makes room for any that it crowded out, and those may crowd out later ones.
 // So each change is followed outward, which spares landing every spore again after each stroke.
-fn resettle(edit taken: Arrivals, ground: Grounds, fallen: Fallen, changed: List<Patch>) {
-  var unsettled = Deque.of(changed)
+fn resettle(edit taken: Arrivals, ground: Grounds, fallen: Fallen, salted: List<Patch>) {
+  proved require is_day_0(taken) and is_in_order(fallen)
+  proved require every patch: Patch {
+    salted.has(patch) or is_settled(taken, ground, fallen, patch)
+  }
+
+  claim is_day_0(taken)
+  claim if salted.is_empty() { taken == old taken }
+  claim every patch: Patch { is_settled(taken, ground, fallen, patch) }
+
+  var unsettled = Deque.of(salted)
   while unsettled.pop_front() is some(patch) {
+    invariant is_day_0(taken)
+    invariant every other: Patch {
+      unsettled.items().has(other) or is_settled(taken, ground, fallen, other)
+    }
+
     winner = fallen[patch].first_where(colony => is_free(ground, taken, Spore { patch, colony }))
-    if winner == taken[patch]?.colony { continue }
+    if winner == taken[patch]?.colony {
+      prove is_settled(taken, ground, fallen, patch)
+      continue
+    }
+
+    spec before = taken
     taken[patch] = winner.map(colony => Arrival { colony, minute: 0 })
-    for near in Point { x: column(patch), y: row(patch) }.square(seam_width) {
+    prove every spore: Spore {
+      if not laws.are_near(patch, spore.patch) {
+        laws.is_crowded_out(taken, spore) == laws.is_crowded_out(before, spore)
+      }
+    }
+
+    prove every other: Patch {
+      if not laws.are_near(patch, other) and is_settled(before, ground, fallen, other) {
+        is_settled(taken, ground, fallen, other)
+      }
+    }
+
+    spec waiting = unsettled.items()
+    around = Point { x: column(patch), y: row(patch) }.square(seam_width)
+    for done, near in around {
+      invariant unsettled.items() == waiting + around[..done]
+
       unsettled.push_back(near)
     }
   }
 }
 
 fn is_free(ground: Grounds, taken: Arrivals, spore: Spore) -> Bool {
+  claim result == laws.is_free(ground, taken, spore)
+
   if not ground[spore.patch].is_fertile() { return false }
   for y in max(row(spore.patch) - seam_width, 0)..min(row(spore.patch) + seam_width + 1, side) {
+    invariant every other: Patch {
+      if laws.are_near(spore.patch, other) and row(other) < y {
+        not crowds_out(taken, other, spore)
+      }
+    }
+
     for x in max(column(spore.patch) - seam_width, 0)..min(
       column(spore.patch) + seam_width + 1,
       side,
@@ -82,23 +238,28 @@ fn is_free(ground: Grounds, taken: Arrivals, spore: Spore) -> Bool {
 
 fn crowds_out(taken: Arrivals, near: Patch, spore: Spore) -> Bool {
   taken[near] is some(winner)
+    and winner.minute == 0
     and winner.colony.stroke < spore.colony.stroke
     and (near == spore.patch or are_rivals(winner.colony.strain, spore.colony.strain))
 }
 
-// Returns the patches that it changed.
+// Returns the patches that it newly salted.
 fn mark_stroke(edit ground: Grounds, stroke: Stroke) -> List<Patch> {
   claim every patch: Patch {
     before = (old ground)[patch]
     ground[patch] == if stroke.covers(patch) { brushed(before, stroke.brush) } else { before }
   }
 
-  var changed = List<Patch>()
-  for dab in stroke.dabs() {
-    changed.append(mark_dab(edit ground, stroke.brush, dab, stroke.radius))
+  claim every patch: Patch {
+    result.has(patch) == ((old ground)[patch].is_fertile() and ground[patch] == :salted)
   }
 
-  changed
+  var salted = List<Patch>()
+  for dab in stroke.dabs() {
+    salted.append(mark_dab(edit ground, stroke.brush, dab, stroke.radius))
+  }
+
+  salted
 }
 
 fn mark_dab(edit ground: Grounds, brush: Brush, dab: Point, radius: Radius) -> List<Patch> {
@@ -107,7 +268,11 @@ fn mark_dab(edit ground: Grounds, brush: Brush, dab: Point, radius: Radius) -> L
     ground[patch] == if dab.is_within(radius, patch) { brushed(before, brush) } else { before }
   }
 
-  var changed = List<Patch>()
+  claim every patch: Patch {
+    result.has(patch) == ((old ground)[patch].is_fertile() and ground[patch] == :salted)
+  }
+
+  var salted = List<Patch>()
   square = dab.square(radius)
   for done, next in square {
     invariant every patch: Patch {
@@ -116,13 +281,12 @@ fn mark_dab(edit ground: Grounds, brush: Brush, dab: Point, radius: Radius) -> L
       ground[patch] == if is_done { brushed(before, brush) } else { before }
     }
 
-    if dab.is_within(radius, next) and ground[next] != brushed(ground[next], brush) {
-      ground[next] = brushed(ground[next], brush)
-      changed.push(next)
-    }
+    if not dab.is_within(radius, next) { continue }
+    if brush == :salt and ground[next].is_fertile() { salted.push(next) }
+    ground[next] = brushed(ground[next], brush)
   }
 
-  changed
+  salted
 }
 
 // The order of the strokes doesn't matter: salt beats a bruise, and neither marks the air.
@@ -131,4 +295,35 @@ table brushed(ground: Ground, brush: Brush) -> Ground {
   _      | :salt   => :salted
   :sound | :bruise => :bruised
   _      | _       => ground
+}
+
+spec fn is_day_0(taken: Arrivals) -> Bool {
+  every patch: Patch {
+    if taken[patch] is some(arrival) { arrival.minute == 0 }
+  }
+}
+
+spec fn is_filed(fallen: Fallen, spores: [Spore]) -> Bool {
+  is_in_order(fallen)
+    and every spore: Spore { fallen[spore.patch].has(spore.colony) == spores.has(spore) }
+}
+
+spec fn is_in_order(fallen: Fallen) -> Bool {
+  every patch: Patch {
+    colonies = fallen[patch]
+    every later in 0..colonies.size {
+      every earlier in 0..later {
+        colonies[earlier] == colonies[later] or colonies[earlier].stroke < colonies[later].stroke
+      }
+    }
+  }
+}
+
+// Whether `laws.is_landing` holds at this one patch.
+spec fn is_settled(taken: Arrivals, ground: Grounds, fallen: Fallen, patch: Patch) -> Bool {
+  every colony: Colony {
+    spore = Spore { patch, colony }
+    laws.has_taken(taken, spore)
+      == (fallen[patch].has(colony) and laws.is_free(ground, taken, spore))
+  }
 }

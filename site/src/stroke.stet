@@ -128,11 +128,40 @@ pub fn Stroke.nearest_to(
   target: Patch,
   is_wanted: pure fn(Patch) -> Bool uses nothing,
 ) -> Patch? {
-  from = Point { x: column(target), y: row(target) }
+  claim if result is some(patch) { @covers(patch) and is_wanted(patch) }
+  claim every patch: Patch {
+    if @covers(patch) and is_wanted(patch) {
+      result is some(best) and not is_nearer(target, patch, best)
+    }
+  }
+
   var nearest: Patch? = none
-  for dab in @dabs() {
-    for patch in dab.square(@radius) {
-      if nearest is some(best) and not from.is_nearer(patch, best) { continue }
+  dabs = @dabs()
+  for dabs_done, dab in dabs {
+    invariant if nearest is some(patch) { @covers(patch) and is_wanted(patch) }
+    invariant every earlier in dabs[..dabs_done] {
+      every patch: Patch {
+        if earlier.is_within(@radius, patch) and is_wanted(patch) {
+          nearest is some(best) and not is_nearer(target, patch, best)
+        }
+      }
+    }
+
+    square = dab.square(@radius)
+    spec before = nearest
+    for done, patch in square {
+      invariant if nearest is some(best) { @covers(best) and is_wanted(best) }
+      invariant if before is some(first) {
+        nearest is some(best) and not is_nearer(target, first, best)
+      }
+
+      invariant every seen in square[..done] {
+        if dab.is_within(@radius, seen) and is_wanted(seen) {
+          nearest is some(best) and not is_nearer(target, seen, best)
+        }
+      }
+
+      if nearest is some(best) and not is_nearer(target, patch, best) { continue }
       if dab.is_within(@radius, patch) and is_wanted(patch) { nearest = patch }
     }
   }
@@ -140,9 +169,10 @@ pub fn Stroke.nearest_to(
   nearest
 }
 
-// Patches are numbered from the top left, so their numbers break a tie.
-fn Point.is_nearer(self, patch: Patch, other: Patch) -> Bool {
-  (@squared_distance_to(patch), patch) < (@squared_distance_to(other), other)
+pub fn is_nearer(target: Patch, patch: Patch, other: Patch) -> Bool {
+  from = Point { x: column(target), y: row(target) }
+  (from.squared_distance_to(patch), row(patch), column(patch))
+    < (from.squared_distance_to(other), row(other), column(other))
 }
 
 // Scattered spores can all miss the peach, so the first is put where the brush meets it.
