@@ -109,7 +109,8 @@ pub spec fn is_landing(ground: Grounds, sown: [Spore], arrivals: Arrivals) -> Bo
   }
 }
 
-// That leaves no choice, so the spores that take are the same however they're worked out.
+// That leaves no choice, so the spores that take are the same however they're worked out. This
+// shows it one stroke at a time, for the first `strokes`.
 pub proof fn landings_agree(
   ground: Grounds,
   sown: [Spore],

@@ -31,8 +31,8 @@ pub fn Painting.grow(self, edit skin: Skin) -> Growth {
   // All the laws of growth hold on that skin, for these strokes' spores.
   claim laws.all_hold(skin, @seedbed(old skin.ground).spores, result.arrivals)
 
-  // Each stroke of mold that touches skin seeds a colony under the brush, unless its spore lands on
-  // salt or an earlier stroke crowds it out.
+  // The first spore of each stroke of mold that touches skin takes, unless it lands on salt or an
+  // earlier stroke crowds it out.
   claim every index, stroke in @strokes {
     if stroke.brush is :mold(strain) and stroke.touches_skin(old skin.ground) {
       colony = Colony { stroke: index, strain }
@@ -66,7 +66,6 @@ pub fn Painting.grow(self, edit skin: Skin) -> Growth {
   bed = @seedbed(skin.ground)
   skin.ground = copy bed.ground
   grown = growth.grow(skin, bed.spores)
-  prove laws.is_landing(skin.ground, bed.spores, grown.arrivals)
   proof laws.landings_agree(skin.ground, bed.spores, grown.arrivals, bed.taken, @strokes.size)
   prove every spore: Spore {
     laws.has_taken(grown.arrivals, spore) == laws.has_taken(bed.taken, spore)
@@ -96,7 +95,6 @@ fn Painting.seedbed(self, ground: Grounds) -> Seedbed {
 
   var bed = Seedbed(ground)
   for index, stroke in @strokes {
-    invariant is_marked_by(@strokes[..index], ground, bed.ground)
     invariant every spore in bed.spores {
       spore.colony.stroke < index and is_under_its_stroke(@strokes, spore)
     }
@@ -105,10 +103,6 @@ fn Painting.seedbed(self, ground: Grounds) -> Seedbed {
       if spore.colony.stroke < index and is_dropped_by(@strokes, ground, spore) {
         bed.spores.has(spore)
       }
-    }
-
-    invariant if index > 0 and @strokes[index - 1].brush is :mold(strain) {
-      bed.has_seeded_if_it_could(@strokes[index - 1], Colony { stroke: index - 1, strain })
     }
 
     if stroke.brush is :mold(strain) {
@@ -121,7 +115,7 @@ fn Painting.seedbed(self, ground: Grounds) -> Seedbed {
   bed
 }
 
-// What one more stroke does to any painting, which it's judged against.
+// All that one more stroke can do to a painting's spores.
 pub proof fn one_more_stroke(earlier: Painting, stroke: Stroke, later: Painting, ground: Grounds) {
   require later.strokes == earlier.strokes + [stroke]
   claim if earlier.seedbed(ground) returns before and later.seedbed(ground) returns after {
@@ -148,6 +142,7 @@ pub proof fn one_more_stroke(earlier: Painting, stroke: Stroke, later: Painting,
   runs_agree(earlier, later, ground, earlier.strokes.size)
 }
 
+// Two paintings that begin with the same strokes pass through the same seedbeds.
 proof fn runs_agree(earlier: Painting, later: Painting, ground: Grounds, made: Size) {
   require later.strokes.starts_with(earlier.strokes) and made <= earlier.strokes.size
   require Painting.seedbed.given(earlier, ground).reaches(made)

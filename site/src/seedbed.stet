@@ -31,7 +31,8 @@ pub fn Seedbed.new(ground: Grounds) -> Seedbed {
   }
 }
 
-// Drops a stroke's own spores, and a spare if none of them falls on a free patch.
+// Drops a stroke's own spores, and a spare if none of them falls on a free patch. Strokes have to
+// come in order.
 pub fn Seedbed.sow(edit self, stroke: Stroke, colony: Colony, own: [Patch]) {
   require @spores.is_empty() or @spores[@spores.size - 1].colony.stroke < colony.stroke
   claim @ground == old @ground
@@ -42,6 +43,7 @@ pub fn Seedbed.sow(edit self, stroke: Stroke, colony: Colony, own: [Patch]) {
           and (own.has(spore.patch) or (old self).is_spare(stroke, own, spore))))
   }
 
+  // It seeds a colony if there's room, given spores such as `Stroke.spores` returns.
   claim if (every patch in own { stroke.covers(patch) })
       and not (own.is_empty() and stroke.touches_skin(@ground)) {
     @has_seeded_if_it_could(stroke, colony)
@@ -67,6 +69,8 @@ pub fn Seedbed.sow(edit self, stroke: Stroke, colony: Colony, own: [Patch]) {
   }
 
   if spare is some(patch) { @drop(Spore { patch, colony }) }
+
+  // The stroke's own spores change nothing about which patches are free for it.
   prove every other: Patch {
     if (old @taken)[other] is some(taken) {
       laws.has_taken(@taken, Spore { patch: other, colony: taken.colony })
@@ -103,6 +107,7 @@ pub spec fn Seedbed.has_seeded_if_it_could(self, stroke: Stroke, colony: Colony)
   }
 }
 
+// If none of a stroke's own spores is on a free patch, its spare is the one nearest to its first.
 pub spec fn Seedbed.is_spare(self, stroke: Stroke, own: [Patch], spare: Spore) -> Bool {
   own.first() is some(first)
     and (every patch in own { not laws.is_free(@ground, @taken, Spore { ..spare, patch }) })
@@ -166,7 +171,7 @@ pub fn Seedbed.mark(edit self, stroke: Stroke) {
 }
 
 // A spore that's killed makes room for any that it crowded out, and those may crowd out later ones.
-// So each change is followed outward, which spares landing every spore again after each stroke.
+// Each change is followed outward, since landing every spore again after each stroke would be slow.
 fn resettle(edit taken: Arrivals, ground: Grounds, fallen: Fallen, salted: List<Patch>) {
   proved require is_day_0(taken) and is_in_order(fallen)
   proved require every patch: Patch {
@@ -185,24 +190,8 @@ fn resettle(edit taken: Arrivals, ground: Grounds, fallen: Fallen, salted: List<
     }
 
     winner = fallen[patch].first_where(colony => is_free(ground, taken, Spore { patch, colony }))
-    if winner == taken[patch]?.colony {
-      prove is_settled(taken, ground, fallen, patch)
-      continue
-    }
-
-    spec before = taken
+    if winner == taken[patch]?.colony { continue }
     taken[patch] = winner.map(colony => Arrival { colony, minute: 0 })
-    prove every spore: Spore {
-      if not laws.are_near(patch, spore.patch) {
-        laws.is_crowded_out(taken, spore) == laws.is_crowded_out(before, spore)
-      }
-    }
-
-    prove every other: Patch {
-      if not laws.are_near(patch, other) and is_settled(before, ground, fallen, other) {
-        is_settled(taken, ground, fallen, other)
-      }
-    }
 
     spec waiting = unsettled.items()
     around = Point { x: column(patch), y: row(patch) }.square(seam_width)
@@ -218,17 +207,15 @@ fn is_free(ground: Grounds, taken: Arrivals, spore: Spore) -> Bool {
   claim result == laws.is_free(ground, taken, spore)
 
   if not ground[spore.patch].is_fertile() { return false }
-  for y in max(row(spore.patch) - seam_width, 0)..min(row(spore.patch) + seam_width + 1, side) {
+  (across, down) = (column(spore.patch), row(spore.patch))
+  for y in max(down - seam_width, 0)..min(down + seam_width + 1, side) {
     invariant every other: Patch {
       if laws.are_near(spore.patch, other) and row(other) < y {
         not crowds_out(taken, other, spore)
       }
     }
 
-    for x in max(column(spore.patch) - seam_width, 0)..min(
-      column(spore.patch) + seam_width + 1,
-      side,
-    ) {
+    for x in max(across - seam_width, 0)..min(across + seam_width + 1, side) {
       if crowds_out(taken, y * side + x, spore) { return false }
     }
   }

@@ -121,8 +121,7 @@ pub fn Stroke.first_touch(self, is_skin: pure fn(Patch) -> Bool uses nothing) ->
   none
 }
 
-// The patch under the brush that's nearest to `target`, of those that are wanted. Among equals it's
-// the highest, and then the leftmost.
+// The patch under the brush that's nearest to `target`, of those that are wanted.
 pub fn Stroke.nearest_to(
   self,
   target: Patch,
@@ -138,7 +137,6 @@ pub fn Stroke.nearest_to(
   var nearest: Patch? = none
   dabs = @dabs()
   for dabs_done, dab in dabs {
-    invariant if nearest is some(patch) { @covers(patch) and is_wanted(patch) }
     invariant every earlier in dabs[..dabs_done] {
       every patch: Patch {
         if earlier.is_within(@radius, patch) and is_wanted(patch) {
@@ -169,6 +167,7 @@ pub fn Stroke.nearest_to(
   nearest
 }
 
+// This goes by a straight line. Among equals the higher wins, and then the one further left.
 pub fn is_nearer(target: Patch, patch: Patch, other: Patch) -> Bool {
   from = Point { x: column(target), y: row(target) }
   (from.squared_distance_to(patch), row(patch), column(patch))
