@@ -1,5 +1,7 @@
 import test_tabs { BrowserTab, css }
-import ./helpers { is_moldy, move_to, open_page, paint, press_button, saved, settle, slide_to }
+import ./helpers {
+  colors, is_moldy, move_to, open_page, paint, pick, press_button, saved, settle, slide_to,
+}
 
 with test_tabs
 
@@ -170,4 +172,54 @@ test "while a stroke is under way, no other pointer moves the brush or lifts it"
 
     expect (nudge, ring(tab), saved(tab)) == (nudge, start, none)
   }
+}
+
+const nothing_took = "Nothing took, because the skin there is salted or already sown."
+
+fn times_said(tab: BrowserTab) -> Int { tab.screen().split_text(nothing_took).list().size - 1 }
+
+fn paint_with(tab: BrowserTab, brush: Str, width: Str, path: [(Int, Int)]) {
+  pick(tab, brush)
+  tab.click(width)
+  paint(tab, path)
+}
+
+test "a broad tap on a line of salt grows beside it, until that spore is salted too" {
+  set_time_limit(120s)
+  tab = open_page()
+  paint_with(tab, "Salt", "Fine", [(240, 150), (240, 350)])
+  paint_with(tab, "Verdigris", "Broad", [(240, 250)])
+  expect times_said(tab) == 0
+  move_to(tab, 236, 250)
+  expect tab.is_visible("Verdigris, from stroke 2. Here since day 0, dawn.")
+  grown = colors(tab, 200, 250, count: 50)
+  tab.reload()
+  settle()
+  expect is_moldy(tab, 226, 250) and colors(tab, 200, 250, count: 50) == grown
+
+  paint_with(tab, "Salt", "Fine", [(236, 250)])
+  slide_to(tab, day: 14)
+  expect tab.texts(css("aside dd"))[0] == "0%" and times_said(tab) == 0
+  press_button(tab, "Undo")
+  expect is_moldy(tab, 226, 250)
+}
+
+test "a stroke with no free patch says once that nothing took, and Undo takes it back" {
+  set_time_limit(120s)
+  tab = open_page()
+  tab.set_frame_rate(2)
+  paint_with(tab, "Salt", "Broad", [(240, 250)])
+  paint_with(tab, "Verdigris", "Medium", [(240, 250)])
+  expect times_said(tab) == 1 and saved(tab)?.strokes.size == 2
+  tab.click("Dismiss")
+
+  slide_to(tab, day: 14)
+  expect tab.texts(css("aside dd"))[0] == "0%"
+  press_button(tab, "Undo")
+  expect saved(tab)?.strokes.size == 1
+  press_button(tab, "Redo")
+  expect times_said(tab) == 0 and saved(tab)?.strokes.size == 2
+  tab.reload()
+  settle()
+  expect times_said(tab) == 0
 }
