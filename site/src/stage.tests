@@ -1,4 +1,4 @@
-import test_tabs { BrowserTab, css }
+import test_tabs { BrowserTab, css, wait }
 import ./helpers {
   colors, is_moldy, move_to, open_page, paint, pick, press_button, saved, settle, slide_to,
 }
@@ -222,4 +222,95 @@ test "a stroke with no free patch says once that nothing took, and Undo takes it
   tab.reload()
   settle()
   expect times_said(tab) == 0
+}
+
+// A page whose middle, where the keys begin, is all salt. The brush is Verdigris.
+fn open_salted_page() -> BrowserTab {
+  tab = open_page()
+  tab.set_frame_rate(2)
+  paint_with(tab, "Salt", "Broad", [(240, 240)])
+  pick(tab, "Verdigris")
+  tab.click("Fine")
+  tab
+}
+
+type Lift = key_up | focus_moves | window_hides | redo | next_stroke_at_once | study_opens
+
+test "however the brush lifts, the page says just once that nothing took, and not before" {
+  set_time_limit(240s)
+  tab = open_salted_page()
+  canvas = css("canvas")
+  var said = List<(Lift, Int, Int)>()
+  for lift in Lift.all {
+    move_to(tab, 240, 240)
+    tab.focus(canvas)
+    tab.key_down("enter")
+    settle()
+    before = times_said(tab)
+    match lift {
+      :key_up => {}
+      :focus_moves => tab.focus("Day")
+      :window_hides => {
+        tab.hide()
+        tab.show()
+      }
+      :redo => tab.press("ctrl+shift+z")
+      :next_stroke_at_once => {
+        tab.key_up("enter")
+        tab.finger_down(canvas, 200.0, 300.0)
+        tab.finger_up()
+      }
+      :study_opens => tab.click("Windfall")
+    }
+
+    if lift != :next_stroke_at_once { tab.key_up("enter") }
+    settle()
+    said.push((lift, before, times_said(tab)))
+    wait(10s)
+  }
+
+  expect said == Lift.all.map(lift => (lift, 0, 1))
+}
+
+test "a stroke on a study is judged against that study" {
+  set_time_limit(120s)
+  tab = open_salted_page()
+  press_button(tab, "Keepsake")
+  paint(tab, [(240, 240)])
+  press_button(tab, "Keep mine")
+  expect times_said(tab) == 0
+
+  // This is on the heart's fence, where the painter's own peach is clean.
+  paint(tab, [(330, 230)])
+  expect times_said(tab) == 1
+}
+
+test "the page never says that nothing took of any other stroke, or in another tab" {
+  set_time_limit(240s)
+  tab = open_salted_page()
+  paint(tab, [(15, 60)])
+  for keys in ["escape", "ctrl+z"] {
+    move_to(tab, 240, 240)
+    tab.pointer_down()
+    tab.press(keys)
+    tab.pointer_up()
+    settle()
+    expect (keys, times_said(tab), saved(tab)?.strokes.size) == (keys, 0, 1)
+  }
+
+  // The first begins on salt and leaves it. The last kills the spore of the one before it.
+  for (brush, width, path) in [
+    ("Verdigris", "Fine", [(240, 240), (240, 300)]),
+    ("Bruise", "Fine", [(240, 240)]),
+    ("Salt", "Fine", [(240, 240)]),
+    ("Verdigris", "Broad", [(150, 250)]),
+    ("Salt", "Fine", [(150, 150), (150, 350)]),
+  ] {
+    paint_with(tab, brush, width, path)
+    expect (path, times_said(tab)) == (path, 0)
+  }
+
+  other = open_page()
+  paint(other, [(240, 240)])
+  expect times_said(other) == 1 and times_said(tab) == 0
 }
