@@ -20,6 +20,7 @@ There are four studies to watch or paint over. The page keeps one painting, so i
 - Every stroke lands on day 0, whichever day is showing, and so does salt. A new stroke regrows the whole two weeks. The page opens on day 5, so that the first stroke blooms at once.
 - A stroke drops its first spore where the brush first touches skin. A tap has only that one, however broad the brush, and a drag scatters more along its way. A stroke that touches no skin isn't kept.
 - A stroke of mold is judged against the painting as it stood just before. A patch is **free** for it if it's unsalted skin, no spore had taken it, and no rival's had taken one within two. Mold that only spreads there later doesn't count. If none of its spores falls on a free patch, it drops a **spare** on the free patch under its brush that's nearest to its first spore: among equals the highest, and then the leftmost. If no patch there is free, it grows nothing. Saved paintings and the studies follow the same rule.
+- If nothing took, the page says so once, when the brush lifts. It doesn't for a stroke that misses the peach, or that's dropped or undone before the brush lifts.
 - Later strokes never move a spare or bring another, so salt that's brushed on afterward still kills it. A spore that was crowded out stays where it fell, and takes if the one in its way is salted. It may then crowd out a later stroke's.
 - Friendship goes by family. Verdigris and Sulfur Moth are friends, so are Bishop’s Plush and Midnight Felt, and Widow’s Veil has only itself. If two rivals had a friend in common, it would creep up their seam and fill it.
 - Friends' colors run together where they meet, but each patch still belongs to one of them.

@@ -92,6 +92,32 @@ export fn Easel.picture(edit self, painting: Painting, now: Minute) -> List<u8> 
   @scene.picture(@portrait.light, now)
 }
 
+// Whether the painting ends with a stroke of mold from which nothing ever grows.
+export fn Easel.took_nothing(self, painting: Painting) -> Bool {
+  spec arrivals = grown(painting, @fresh_skin).1.arrivals
+  claim result
+    == (painting.strokes.last()?.brush is some(:mold(_))
+      and not has_colony(arrivals, painting.strokes.size - 1))
+
+  some(:mold(_)) = painting.strokes.last()?.brush else return false
+  taken = painting.seedbed(@fresh_skin.ground).taken
+  for patch, root in taken {
+    if root is some(arrival) and arrival.colony.stroke == painting.strokes.size - 1 {
+      prove laws.has_taken(arrivals, laws.Spore { patch, colony: arrival.colony })
+      prove has_colony(arrivals, painting.strokes.size - 1)
+      return false
+    }
+  }
+
+  true
+}
+
+spec fn has_colony(arrivals: laws.Arrivals, stroke: Int) -> Bool {
+  any patch: Patch {
+    arrivals[patch] is some(arrival) and arrival.colony.stroke == stroke
+  }
+}
+
 // These two describe the painting that was last passed to `picture`.
 export fn Easel.count(self, now: Minute) -> Survey {
   claim result.is_count_of(@scene.ground, @scene.growth, now)

@@ -21,7 +21,7 @@ pub view Help() {
           "Every stroke lands on day 0, whichever day you’re looking at. A tap sows one spore, and a drag scatters many."
         </li>
         <li>
-          "If all of a stroke’s spores fall on salt, on other spores or beside a rival’s, it drops one more on the nearest free skin under the brush. Salt that you add afterward still kills a spore."
+          "If all of a stroke’s spores fall on salt, on other spores or beside a rival’s, it drops one more on the nearest free skin under the brush. If there’s none, the page says that nothing took. Salt that you add afterward still kills a spore."
         </li>
         <li>"Each patch of skin goes to the colony that reaches it first, for good."</li>
         <li>

@@ -75,7 +75,7 @@ pub fn Painting.grow(self, edit skin: Skin) -> Growth {
 }
 
 // Makes the strokes in turn, so that each is judged against the painting as it then stood.
-fn Painting.seedbed(self, ground: Grounds) -> Seedbed {
+pub fn Painting.seedbed(self, ground: Grounds) -> Seedbed {
   claim is_marked_by(@strokes, ground, result.ground)
   claim every spore: Spore {
     if is_dropped_by(@strokes, ground, spore) { result.spores.has(spore) }

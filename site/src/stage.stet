@@ -1,6 +1,7 @@
 // The canvas, which shows the peach and takes the strokes.
 import browser
 import worker
+import widgets/toasts
 import ./calendar { Minute }
 import ./easel { Easel }
 import ./grid { patch_at, side }
@@ -107,9 +108,16 @@ fn keep_drawing(canvas: HTMLCanvasElement) {
       @minute_shown = now
     }
 
+    while studio.next_unchecked() is some(painted) {
+      if await easel.run(it => it.took_nothing(painted)) {
+        toasts.show("Nothing took, because the skin there is salted or already sown.")
+      }
+    }
+
     patch = if aim is some(point) { patch_at(point.x, point.y) } else { none }
     (counts, finding) = await easel.run(it => (it.count(now), it.inspect(patch, now)))
     notebook.record(counts, finding)
-    await until (studio.painting, timeline.now, studio.aim) != (painting, now, aim)
+    await until studio.has_unchecked
+      or (studio.painting, timeline.now, studio.aim) != (painting, now, aim)
   }
 }

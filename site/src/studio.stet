@@ -23,6 +23,9 @@ pub var width = Width.medium
 // Where the brush is, while it's over the canvas.
 pub var aim: Point? = none
 var draft: Draft? = none
+
+// The painting as each stroke left it, until the easel has seen whether that stroke took.
+var unchecked = Deque<Painting>()
 var history = History<Painting>.new(max_steps: 200)
 
 // Earlier versions of the page saved here. Their painting stands in until this one has saved.
@@ -45,6 +48,7 @@ pub live painting = match @draft {
 
 pub live wet_stroke = @draft?.stroke
 pub live is_clean = @painting.strokes.is_empty()
+pub live has_unchecked = not @unchecked.is_empty()
 pub live can_undo = @study is not none or @history.can_undo()
 pub live can_redo = @study is none and @history.can_redo()
 
@@ -82,15 +86,25 @@ pub fn cancel_stroke(pointer: Int) {
 
 pub fn drop_stroke() { @draft = none }
 
+pub fn next_unchecked() -> Painting? { @unchecked.pop_front() }
+
 fn lift_brush() {
-  lifted = @draft.take() else return
-  if not peach.is_touched_by(lifted.stroke) { return }
+  if keep_stroke() is some(painted) { @unchecked.push_back(painted) }
+}
+
+// Returns the painting that the stroke was added to, if it touched the peach.
+fn keep_stroke() -> Painting? {
+  lifted = try @draft.take()
+  if not peach.is_touched_by(lifted.stroke) { return none }
   if @study is some(shown) {
-    return leave_study_for(Painting { strokes: shown.painting().strokes + [lifted.stroke] })
+    painted = Painting { strokes: shown.painting().strokes + [lifted.stroke] }
+    leave_study_for(painted)
+    return painted
   }
 
   @history.record(@finished.value)
   @finished.change(it => it.strokes.push(lifted.stroke))
+  @finished.value
 }
 
 // The painter can't see what this would replace, and Undo only has it until the page is closed.
@@ -157,7 +171,7 @@ pub fn step_back() {
     return drop_stroke()
   }
 
-  lift_brush()
+  _ = keep_stroke()
   if @study.take() is not none { return }
   var restored = copy @finished.value
   if @history.undo(edit restored) { save_over(@finished.value, restored) }
