@@ -1,5 +1,5 @@
 import json
-import test_tabs { BrowserTab, TabStorageArea, css }
+import test_tabs { BrowserTab, TabStorageArea, css, wait }
 import ./helpers { is_moldy, move_to, open_page, paint, press_button, saved, settle }
 
 with test_tabs
@@ -139,4 +139,28 @@ test "strokes and Undo still work while storage is full, and are saved once ther
   tab.set_storage_full(false)
   paint(tab, [(230, 380)])
   expect saved(tab)?.strokes.map(made => made.path[0].x) == [150, 240, 230]
+}
+
+const cut_short = `{"strokes":[{"brush":{"mold":"ink"},"radius":10,"path":[{"x":170,"y":2`
+
+const could_not_read =
+  "Your saved painting couldn’t be read. Its text is still kept in this browser."
+
+fn says_unreadable(tab: BrowserTab) -> Bool { tab.has_text(css("body"), could_not_read) }
+
+test "the page says that it couldn't read a painting that was cut short, until it's painted on" {
+  set_time_limit(120s)
+  tab = open_page()
+  tab.set_frame_rate(2)
+  expect not says_unreadable(tab)
+  tab.store(:unsent, "painting", cut_short)
+  tab.reload()
+  wait(10m)
+  expect says_unreadable(tab) and tab.texts(css("aside dd")).last() == "100%"
+  paint(tab, [(200, 200)])
+  expect is_moldy(tab, 210, 200) and not says_unreadable(tab)
+  tab.reload()
+  settle()
+  expect is_moldy(tab, 210, 200) and not says_unreadable(tab)
+  expect tab.stored(:unsent, "painting.unread") == cut_short
 }
