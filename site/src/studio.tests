@@ -164,3 +164,65 @@ test "the page says that it couldn't read a painting that was cut short, until i
   expect is_moldy(tab, 210, 200) and not says_unreadable(tab)
   expect tab.stored(:unsent, "painting.unread") == cut_short
 }
+
+const whole = cut_short + "00}]}]}"
+
+test "the page speaks up just when the painting that it would have opened can't be read" {
+  set_time_limit(240s)
+  tab = open_page()
+  tab.set_frame_rate(2)
+
+  // Each has what an earlier version saved, what this one did, and whether the page should say so.
+  // A text can be replaced but not removed, so those in which this version saved nothing go first.
+  visits: List<(Text, Text?, Bool)> = [
+    (whole, none, false),
+    (cut_short, none, true),
+    (cut_short, whole, false),
+    (cut_short, `{"strokes":[]}`, false),
+    (cut_short, cut_short, true),
+    (whole, cut_short, true),
+    (whole, "", true),
+    (whole, "null", true),
+    (whole, whole.replace("ink", "rust"), true),
+    (whole, whole.replace("10", "9999"), true),
+    (whole, whole, false),
+  ]
+
+  var seen = List<(Text, Text?, Bool)>()
+  for (earlier, own, _) in visits {
+    tab.store(:local, "painting", earlier, is_heard: false)
+    if own is some(text) { tab.store(:unsent, "painting", text, is_heard: false) }
+    tab.reload()
+    settle()
+    seen.push((earlier, own, says_unreadable(tab)))
+  }
+
+  expect seen == visits
+}
+
+test "that notice stays until it's dismissed or a stroke is kept, and the text is kept too" {
+  set_time_limit(240s)
+  area = [TabStorageArea.local, :unsent][each(0, 1)]
+  tab = open_page()
+  tab.set_frame_rate(2)
+  tab.store(area, "painting", cut_short)
+  tab.reload()
+  paint(tab, [(15, 60)])
+  press_button(tab, "Windfall")
+  press_button(tab, "Undo")
+  expect says_unreadable(tab)
+  press_button(tab, "Dismiss")
+  paint(tab, [(15, 60)])
+  expect not says_unreadable(tab) and tab.stored(area, "painting") == cut_short
+
+  tab.reload()
+  settle()
+  expect says_unreadable(tab)
+  tab.set_storage_full(true)
+  paint(tab, [(200, 200)])
+  expect not says_unreadable(tab) and tab.stored(area, "painting") == cut_short
+  tab.set_storage_full(false)
+  paint(tab, [(300, 200)])
+  expect not says_unreadable(tab) and saved(tab)?.strokes.size == 2
+  expect tab.stored(area, if area == :local { "painting" } else { "painting.unread" }) == cut_short
+}
