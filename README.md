@@ -28,7 +28,8 @@ There are four studies to watch or paint over. The page keeps one painting, so i
 - If spores clash on day 0, the earlier stroke wins. Later ties, within one minute, always fall the same way.
 - The peach comes with two small bruises.
 - Tabs share one painting. If another has changed it unnoticed, Undo, Redo and anything that would replace it leave it alone, and say so.
-- A stroke is saved when the brush lifts. A saved painting that can't be read gives way to a clean peach, or to one that an earlier version of the page saved, with no message. Its text stays in the browser's storage.
+- A stroke is saved when the brush lifts, so a reload in mid-stroke loses it.
+- A saved painting that can't be read gives way to a clean peach, or to one that an earlier version of the page saved. The page says so until that's dismissed or a stroke is kept, and again on each visit until something is saved. Its text stays in the browser's storage, where the next save moves it to `painting.unread`.
 
 ## The rules, and what's proved
 

@@ -36,6 +36,23 @@ live inherited = storage.slot("painting", Painting {})
 live finished =
   storage.slot("painting", @inherited.value, area: :unsent, on.outside_change: @history.clear())
 
+// `found` has a new stroke even if storage is too full to take it.
+live is_unreadable =
+  @finished.found is none and (@finished.is_unreadable or @inherited.is_unreadable)
+
+// The toast goes when this task stops, which is as soon as there's a painting that can be read.
+// Only a toast with a button can be taken away like that.
+task report_unreadable {
+  run while @is_unreadable
+
+  _ = await toasts.show_with_button(
+    "Your saved painting couldn’t be read. Its text is still kept in this browser.",
+    "OK",
+    kind: :warning,
+    duration: 0s,
+  )
+}
+
 // A study is shown in place of the painter's own work, and only replaces it if they agree.
 pub var study: Study? = none
 live underpainting = @study.map(shown => shown.painting()) else @finished.value
