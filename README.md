@@ -18,25 +18,28 @@ There are four studies to watch or paint over. The page keeps one painting, so i
 ## Where the brief was silent
 
 - Every stroke lands on day 0, whichever day is showing, and so does salt. A new stroke regrows the whole two weeks. The page opens on day 5, so that the first stroke blooms at once.
-- A stroke drops its first spore where the brush first touches skin. A tap has only that one, however broad the brush, and a drag scatters more along its way. A stroke that touches no skin isn't kept.
-- A stroke of mold is judged against the painting as it stood just before. A patch is **free** for it if it's unsalted skin, no spore had taken it, and no rival's had taken one within two. Mold that only spreads there later doesn't count. If none of its spores falls on a free patch, it drops a **spare** on the free patch under its brush that's nearest to its first spore: among equals the highest, and then the leftmost. If no patch there is free, it grows nothing. Saved paintings and the studies follow the same rule.
+- A stroke drops its first spore where the brush first touches skin. A tap has only that one of its own, however broad the brush, and a drag scatters more along its way. A stroke that touches no skin isn't kept.
+- A stroke of mold is judged against the painting as it stood just before. A patch is **free** for it if it's unsalted skin, no spore had taken it, and no rival's had taken one within two. Mold that only spreads there later doesn't count. If none of its spores falls on a free patch, it drops a **spare** on the free patch under its brush that's nearest to its first spore: among equals the highest, and then the leftmost. If no patch there is free, it grows nothing. Saved paintings and the studies follow the same rule. While the brush is still down, a spare shows only for as long as the stroke needs it.
 - If nothing took, the page says so once, when the brush lifts. It doesn't for a stroke that misses the peach, or that's dropped or undone before the brush lifts.
 - Later strokes never move a spare or bring another, so salt that's brushed on afterward still kills it. A spore that was crowded out stays where it fell, and takes if the one in its way is salted. It may then crowd out a later stroke's.
 - Friendship goes by family. Verdigris and Sulfur Moth are friends, so are Bishop’s Plush and Midnight Felt, and Widow’s Veil has only itself. If two rivals had a friend in common, it would creep up their seam and fill it.
 - Friends' colors run together where they meet, but each patch still belongs to one of them.
 - The seam outranks "first come": a colony doesn't get a patch that's within two of a rival, even if it's the first there.
 - If spores clash on day 0, the earlier stroke wins. Later ties, within one minute, always fall the same way.
+- Pointing without painting takes a mouse or the keys. A touch always paints.
 - The peach comes with two small bruises.
 - Tabs share one painting. If another has changed it unnoticed, Undo, Redo and anything that would replace it leave it alone, and say so.
 - A stroke is saved when the brush lifts, so a reload in mid-stroke loses it.
-- A saved painting that can't be read gives way to a clean peach, or to one that an earlier version of the page saved. The page says so until that's dismissed or a stroke is kept, and again on each visit until something is saved. Its text stays in the browser's storage, where the next save moves it to `painting.unread`.
+- A saved painting that can't be read gives way to a clean peach, or to one that an earlier version of the page saved. The page says so until that's dismissed or a stroke is kept, and again on each visit until something is saved. Its text stays in the browser's storage, under `painting.unread` if it has been saved over.
 
 ## The rules, and what's proved
 
-The skin is a grid of patches. These rules are proved for any painting on any skin. They're stated in [laws.stet](site/src/laws.stet), and on `Painting.grow` in [painting.stet](site/src/painting.stet).
+The skin is a grid of patches. These rules are proved for any painting on any skin. They're stated in [laws.stet](site/src/laws.stet), and on `Painting.grow` and `one_more_stroke` in [painting.stet](site/src/painting.stet).
 
-- **Each stroke of mold seeds a colony.** If it touches skin, it drops a spore there, under the brush. Every spore on skin takes, unless it's on salt, or an earlier stroke's spore has taken that very patch, or an earlier rival's has taken one within two. So a stroke grows nothing only if it misses the peach, or if each of its spores on the peach is stopped in one of those ways.
-- **The earlier stroke wins a clash on day 0.** A later stroke never stops a spore from taking, unless it's salt.
+- **A stroke of mold seeds a colony when it's made,** under its brush, if any patch there is free. Otherwise it seeds none then.
+- **It drops its own spores, and at most one spare.** It has a spare just if none of its own is on a free patch and some patch under the brush is free. That falls on the one that's nearest to its first spore.
+- **Every spore on skin takes,** unless it's on salt, or an earlier stroke's spore has taken that very patch, or an earlier rival's has taken one within two. So the earlier stroke wins a clash on day 0.
+- **A later stroke never moves an earlier stroke's spores, or drops any more for it.** Only a stroke of salt can stop one that had taken.
 - **A patch belongs to at most one colony.** This one needs no proof, since a patch has room for only one.
 - **It goes to the colony that reaches it first,** unless it's salted or a rival is too near. Nothing else leaves a gap, so friends grow until they touch.
 - **Mold comes from somewhere.** Each colony began under its own stroke, and has that stroke's strain. Each patch was sown, or was reached from a touching patch of the same colony, in just the time that the step takes.
@@ -50,17 +53,19 @@ These are proved of what the worker hands to the page, in [easel.stet](site/src/
 
 - **A painting and a day always give the same pixels,** whatever was shown in between.
 - **Skin shows no mold until a colony holds it,** apart from a spore's speck, which reaches up to two patches from it. Salt and seams never show even a speck. Whiskers stand out over the air, which this rule leaves out.
+- **The worker reports that nothing took** just if the latest stroke is mold and nothing ever grows from it.
 - **The notebook finds a patch's true owner on that day,** and what it finds to be salt or a seam never grows over.
 - **Its counts are exact,** for each strain, the salt and the bare skin.
 
 ### Where the proofs stop
 
-They're about calls that return, so they don't rule out a panic. The picture's also suppose that drawing it afresh would return. These are only tested:
+They're about calls that return, so they don't rule out a panic or a hang. The picture's also suppose that drawing it afresh would return. These are only tested:
 
-- **What's under the brush.** To the proofs, that's a row of discs, with one at each point of the stroke. That the others follow the line between, and so that a closed loop of salt is a fence, is tested on generated strokes. So is that spores stay put as a stroke goes on. Where the first falls is tested by examples, and how many follow on straight strokes of any width. That each scattered one is under the brush is checked at run time.
+- **What's under the brush.** To the proofs, that's a row of discs, with one at each point of the stroke. That the others follow the line between, and so that a closed loop of salt is a fence, is tested on generated strokes. So is that a stroke's own spores stay put as it goes on. Where the first falls is tested by examples, and how many follow on straight strokes of any width. That each scattered one is under the brush is checked at run time.
+- **What "nearest" means.** The claims and the code share one comparison of distances and ties. It's tested by examples, and against a slow model of day 0 on generated paintings.
 - **The peach itself:** its outline, its two bruises, and its efforts, which are compared with its curve at every patch. Which effort goes with which compass direction is tested against a slow model, on generated uneven skin.
 - **That mold is drawn at all, and how.** A blank coat would keep the picture's proofs. Tests check that nearly all skin that's been held for a day shows mold, that each strain has its color, that friends' colors run together, that each night leaves a ring, and that even the finest bruise or dab of salt shows. New growth starts out too thin to see, so the drawn edge runs up to a day behind the figures.
-- **The page:** turning a pointer or the keys into a stroke, showing the worker's answers, the notebook's percentages and wording, Undo, saving, asking before a painting is replaced, two tabs at once and the layout. A stroke that the browser cancels is dropped, and one that ends in another window is kept.
+- **The page:** turning a pointer or the keys into a stroke, showing the worker's answers, the notebook's percentages and wording, when it says that nothing took or that a painting couldn't be read, Undo, saving, asking before a painting is replaced, two tabs at once and the layout. A stroke that the browser cancels is dropped, and one that ends in another window is kept.
 - **The saved PNG, a browser that's killed or misses a button's release, and the messages for one that can't draw or save.** The scripts in test/ check these on the built site, with node and Chromium.
 
 ## The code

@@ -30,6 +30,9 @@ pub view Help() {
         <li>
           "Nothing grows on salt, and a closed loop of it keeps mold out. Bruises lead mold where you want it."
         </li>
+        <li>
+          "The page keeps one painting, in this browser, and saves each stroke when the brush lifts."
+        </li>
       </ul>
       <h2>"Keys"</h2>
       <p>

@@ -23,10 +23,10 @@ pub var width = Width.medium
 // Where the brush is, while it's over the canvas.
 pub var aim: Point? = none
 var draft: Draft? = none
+var history = History<Painting>.new(max_steps: 200)
 
 // The painting as each stroke left it, until the easel has seen whether that stroke took.
 var unchecked = Deque<Painting>()
-var history = History<Painting>.new(max_steps: 200)
 
 // Earlier versions of the page saved here. Their painting stands in until this one has saved.
 live inherited = storage.slot("painting", Painting {})
@@ -188,7 +188,7 @@ pub fn step_back() {
     return drop_stroke()
   }
 
-  _ = keep_stroke()
+  _ = keep_stroke()  // It's about to go, so there's no need to say whether it took.
   if @study.take() is not none { return }
   var restored = copy @finished.value
   if @history.undo(edit restored) { save_over(@finished.value, restored) }
