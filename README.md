@@ -15,17 +15,30 @@ Pick a mold, and tap or drag on the peach. Brush on **salt** to protect an area 
 
 There are four studies to watch or paint over. The page keeps one painting, so it asks before replacing one that a study is hiding. Your painting is kept in the browser, even through a crash, though its Undo history isn't, and **Save picture** downloads a PNG. **How it works** lists the keys, including those for painting without a pointer.
 
+## Painting on any day
+
+**Lands on** chooses a day from 0 to 13, and opens on 0. A stroke lands at dawn of the day that was chosen when its brush went down, and changes nothing before then. If the slider is before that dawn it jumps there, and otherwise it stays. It marks the days on which strokes land.
+
+Strokes land by day, and within a day in the order painted. That's what "earlier" and "later" mean below, so a stroke on an early day has later days' strokes judged afresh, without a message. Undo and the notebook's stroke numbers go by the order painted. A dawn's strokes land before any mold that's due in that minute. A patch is **held** at a dawn if a colony took it before then.
+
+- **Mold** takes only on a patch that isn't held, with no rival holding one within two. A spore that doesn't take at its dawn never does. A late colony starts as a speck, and has rings only for its own nights.
+- **Salt** settles only on patches that aren't held, and stops mold that was on its way there. Mold that's already there stays, and spreads wherever it still can. If all the skin under the brush is held, the stroke is kept, and the page says once that the salt found no bare skin.
+- **A bruise** halves the steps that begin at or after its dawn. A step begins when the colony takes the patch that it steps from, and one that's under way keeps its time.
+
+A stroke's day is saved with it. Paintings that were saved without days are all day 0, and a saved day outside 0 to 13 makes the painting unreadable.
+
 ## Where the brief was silent
 
-- Every stroke lands on day 0, whichever day is showing, and so does salt. A new stroke regrows the whole two weeks. The page opens on day 5, so that the first stroke blooms at once.
+- A new stroke regrows the two weeks. The page opens on day 5, so that the first stroke blooms at once.
+- The slider jumps as the brush goes down, even if that stroke is then dropped or misses the peach. If Grow is playing, it plays on from there.
 - A stroke drops its first spore where the brush first touches skin. A tap has only that one of its own, however broad the brush, and a drag scatters more along its way. A stroke that touches no skin isn't kept.
-- A stroke of mold is judged against the painting as it stood just before. A patch is **free** for it if it's unsalted skin, no spore had taken it, and no rival's had taken one within two. Mold that only spreads there later doesn't count. If none of its spores falls on a free patch, it drops a **spare** on the free patch under its brush that's nearest to its first spore: among equals the highest, and then the leftmost. If no patch there is free, it grows nothing. Saved paintings and the studies follow the same rule. While the brush is still down, a spare shows only for as long as the stroke needs it.
-- If nothing took, the page says so once, when the brush lifts. It doesn't for a stroke that misses the peach, or that's dropped or undone before the brush lifts.
-- Later strokes never move a spare or bring another, so salt that's brushed on afterward still kills it. A spore that was crowded out stays where it fell, and takes if the one in its way is salted. It may then crowd out a later stroke's.
+- A stroke of mold is judged against the painting as it stood just before. A patch is **free** for it if it's unsalted skin, no colony or earlier spore had taken it, and no rival had taken one within two. Mold that only spreads there later doesn't count. If none of its spores falls on a free patch, it drops a **spare** on the free patch under its brush that's nearest to its first spore: among equals the highest, and then the leftmost. If no patch there is free, it grows nothing. Saved paintings and the studies follow the same rule. While the brush is still down, a spare shows only for as long as the stroke needs it.
+- If nothing took, or salt found no bare skin, the page says so once, when the brush lifts. Salt on salt gets no message. Nor is there one for a stroke that misses the peach, or that's dropped or undone before the brush lifts.
+- Later strokes never move a spare or bring another, so salt that's brushed on afterward for the same dawn still kills it. A spore that was crowded out stays where it fell, and takes if the one in its way is salted at that dawn. It may then crowd out a later stroke's.
 - Friendship goes by family. Verdigris and Sulfur Moth are friends, so are Bishop’s Plush and Midnight Felt, and Widow’s Veil has only itself. If two rivals had a friend in common, it would creep up their seam and fill it.
 - Friends' colors run together where they meet, but each patch still belongs to one of them.
 - The seam outranks "first come": a colony doesn't get a patch that's within two of a rival, even if it's the first there.
-- If spores clash on day 0, the earlier stroke wins. Later ties, within one minute, always fall the same way.
+- If spores clash at one dawn, the earlier stroke wins. Other ties, within one minute, always fall the same way.
 - Pointing without painting takes a mouse or the keys. A touch always paints.
 - The peach comes with two small bruises.
 - Tabs share one painting. If another has changed it unnoticed, Undo, Redo and anything that would replace it leave it alone, and say so.
