@@ -1,4 +1,4 @@
-// Time is counted in whole minutes from dawn on day 0, when every stroke lands.
+// Time is counted in whole minutes from dawn on day 0.
 
 pub const minutes_a_day = 24 * 60
 pub const last_day = 14
@@ -9,7 +9,11 @@ pub const dusk = 16 * 60
 
 pub type Minute = Int where 0 <= it <= last_minute
 
+// A day on which strokes can land. The last day is only a dawn, so nothing could grow from it.
+pub type Day = Int where 0 <= it < last_day
+
 pub fn day_of(minute: Minute) -> Int { minute / minutes_a_day }
+pub fn dawn_of(day: Day) -> Minute { day * minutes_a_day }
 
 table part_of_daylight(since_dawn: Int) -> Str {
   0..120   => "dawn"

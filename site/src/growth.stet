@@ -1,9 +1,9 @@
-// The race for the skin. All two weeks are worked out at once, into a record of who reached each
-// patch and when. The day slider only reads that record, so it can't move a border.
-import ./calendar { Minute, last_minute }
+// The race for the skin. The two weeks are worked out a day at a time, into a record of who reached
+// each patch and when. The day slider only reads that record, so it can't move a border.
+import ./calendar { Day, Minute, dawn_of, last_day, last_minute, minutes_a_day }
 import ./grid { Patch, column, direction_count, neighbor, patch_count, row, side }
 import ./laws { Arrival, Arrivals, Colony, Spore, seam_width }
-import ./skin { Skin }
+import ./skin { Grounds, Skin }
 import ./strains { Strain, are_rivals }
 
 // For each minute, the patches that colonies are due to reach then.
@@ -22,45 +22,81 @@ pub proof fn borders_never_move(growth: Growth, patch: Patch, earlier: Minute, l
   claim growth.owner(patch, last_minute) == growth.arrivals[patch]?.colony
 }
 
-pub fn grow(skin: Skin, spores: [Spore]) -> Growth {
-  claim laws.only_fertile_ground_grows(skin, result.arrivals)
-  claim laws.rivals_keep_apart(result.arrivals)
-  claim laws.seams_stay_bare(result.arrivals)
-  claim laws.every_patch_was_reached(skin, spores, result.arrivals)
-  claim laws.every_colony_was_sown(spores, result.arrivals)
-  claim laws.first_to_reach_wins(skin, spores, result.arrivals)
-  claim if laws.is_in_stroke_order(spores) {
-    laws.earlier_stroke_wins(skin, spores, result.arrivals)
+// The race as it stands just before a dawn, or at the end of the two weeks.
+pub type Race {
+  pub readonly skin: Skin,
+  // All the spores that have been dropped, whether they took or not.
+  pub readonly sown: List<Spore>,
+  pub readonly arrivals: Arrivals,
+  agenda: Agenda,
+}
+  claim @skin.past.size <= last_day
+  claim is_on_course(@agenda, @skin, @sown, @arrivals, first_minute(@skin.past.size))
+  claim every spore in @sown { spore.colony.day < @skin.past.size }
+  claim is_all_before(first_minute(@skin.past.size), @arrivals)
+  claim laws.spores_take_on_free_patches(@skin, @sown, @arrivals)
+
+pub fn Race.new(take skin: Skin) -> Race {
+  claim result.skin == Skin { ..old skin, past: [] } and result.sown.is_empty()
+
+  skin.past.clear()
+  Race {
+    skin,
+    sown: [],
+    arrivals: List.filled(patch_count, none),
+    agenda: List.filled(last_minute + 1, List<Spore>()),
+  }
+}
+
+// The last day's one minute is run with the day before it.
+fn first_minute(day: Int) -> Int {
+  if day < last_day { day * minutes_a_day } else { last_minute + 1 }
+}
+
+// Runs the next day, given the ground and the spores that its dawn's strokes leave.
+pub fn Race.run_day(edit self, day: Day, ground: Grounds, spores: [Spore]) {
+  require day == @skin.past.size
+  proved require laws.is_in_stroke_order(spores)
+  proved require every spore in spores { spore.colony.day == day }
+  proved require every patch: Patch {
+    ground[patch].is_fertile() == @skin.ground[patch].is_fertile()
+      or (ground[patch] == :salted and @arrivals[patch] is none)
   }
 
-  var arrivals: Arrivals = List.filled(patch_count, none)
-  var agenda: Agenda = List.filled(last_minute + 1, List<Spore>())
+  claim @skin == Skin { ground, efforts: old @skin.efforts, past: old @skin.past + [ground] }
+  claim @sown == old @sown + spores
+  claim laws.agree_before(day, old @arrivals, @arrivals)
 
-  // Each minute's list is taken from its end, so this lets the earliest stroke land first.
-  agenda[0] = spores.reversed()
-  for now in 0..=last_minute {
-    // The agenda has just the arrivals that are still to come, so once it's empty the laws hold.
-    invariant is_lawful_so_far(skin, spores, arrivals, now)
-    invariant is_genuine(agenda, skin, spores, arrivals)
-    invariant is_complete(agenda, skin, spores, arrivals)
-    invariant every minute in 0..now { agenda[minute].is_empty() }
-    invariant is_sown_in_turn(agenda[0], skin, spores, arrivals)
+  @skin.ground = ground
+  for spore in spores {
+    @sown.push(spore)
+    settle(edit @agenda, @skin, edit @arrivals, spore, dawn_of(day))
+  }
 
-    while agenda[now].pop() is some(spore) {
-      invariant is_lawful_so_far(skin, spores, arrivals, now)
-      invariant is_genuine(agenda, skin, spores, arrivals)
-      invariant is_complete(agenda, skin, spores, arrivals)
-      invariant every minute in 0..now { agenda[minute].is_empty() }
-      invariant is_sown_in_turn(agenda[0], skin, spores, arrivals)
-
-      if can_settle(skin, arrivals, spore) {
-        arrivals[spore.patch] = Arrival { colony: spore.colony, minute: now }
-        spread(edit agenda, skin, arrivals, spore, now)
-      }
+  for now in dawn_of(day)..first_minute(day + 1) {
+    while @agenda[now].pop() is some(spore) {
+      settle(edit @agenda, @skin, edit @arrivals, spore, now)
     }
   }
 
-  Growth { arrivals }
+  @skin.past.push(ground)
+}
+
+// The agenda has just the arrivals that are still to come, so once it's empty the laws hold.
+pub fn Race.finish(take self) -> (Skin, Growth) {
+  require @skin.past.size == last_day
+  claim result.0 == old @skin and result.1.arrivals == old @arrivals
+  claim laws.all_hold(result.0, old @sown, result.1.arrivals)
+
+  Race { skin, arrivals, .. } = take self
+  (skin, Growth { arrivals })
+}
+
+fn settle(edit agenda: Agenda, skin: Skin, edit arrivals: Arrivals, spore: Spore, now: Minute) {
+  if can_settle(skin, arrivals, spore) {
+    arrivals[spore.patch] = Arrival { colony: spore.colony, minute: now }
+    spread(edit agenda, skin, arrivals, spore, now)
+  }
 }
 
 fn can_settle(skin: Skin, arrivals: Arrivals, spore: Spore) -> Bool {
@@ -98,7 +134,7 @@ fn spread(edit agenda: Agenda, skin: Skin, arrivals: Arrivals, from: Spore, now:
       agenda[minute].has(spore)
         == ((old agenda)[minute].has(spore)
           or (arrivals[spore.patch] is none and any direction in 0..direction_count {
-            laws.is_step(skin, from, direction, spore, minute - now)
+            laws.is_step(skin, from, now, direction, spore, minute)
           }))
     }
   }
@@ -109,25 +145,40 @@ fn spread(edit agenda: Agenda, skin: Skin, arrivals: Arrivals, from: Spore, now:
         agenda[minute].has(spore)
           == ((old agenda)[minute].has(spore)
             or (arrivals[spore.patch] is none
-              and any done in 0..direction { laws.is_step(skin, from, done, spore, minute - now) }))
+              and any done in 0..direction { laws.is_step(skin, from, now, done, spore, minute) }))
       }
     }
 
     patch = neighbor(from.patch, direction) else continue
     if arrivals[patch] is not none { continue }
-    due = now + skin.step_time(from.colony.strain, patch, direction)
+    due = now + skin.step_time(from.colony.strain, patch, direction, now)
     if due <= last_minute { agenda[due].push(Spore { patch, colony: from.colony }) }
   }
 }
 
-spec fn is_lawful_so_far(skin: Skin, spores: [Spore], arrivals: Arrivals, now: Int) -> Bool {
+// Whether all is as it should be, with every minute before `now` done.
+spec fn is_on_course(
+  agenda: Agenda,
+  skin: Skin,
+  spores: [Spore],
+  arrivals: Arrivals,
+  now: Int,
+) -> Bool {
   laws.only_fertile_ground_grows(skin, arrivals)
     and laws.rivals_keep_apart(arrivals)
     and laws.every_patch_was_reached(skin, spores, arrivals)
     and laws.every_colony_was_sown(spores, arrivals)
-    and every patch: Patch {
-      if arrivals[patch] is some(arrival) { arrival.minute <= now }
+    and is_genuine(agenda, skin, spores, arrivals)
+    and is_complete(agenda, skin, spores, arrivals)
+    and every minute: Minute {
+      if minute < now { agenda[minute].is_empty() }
     }
+}
+
+spec fn is_all_before(minute: Int, arrivals: Arrivals) -> Bool {
+  every patch: Patch {
+    if arrivals[patch] is some(arrival) { arrival.minute < minute }
+  }
 }
 
 // All that's on the agenda really does arrive then.
@@ -148,21 +199,4 @@ spec fn is_complete(agenda: Agenda, skin: Skin, spores: [Spore], arrivals: Arriv
       }
     }
   }
-}
-
-// The spores that are waiting are the last ones, and all that has taken on day 0 came before them.
-spec fn is_sown_in_turn(waiting: [Spore], skin: Skin, spores: [Spore], arrivals: Arrivals) -> Bool {
-  landed = spores.size - waiting.size
-  landed >= 0
-    and (every i in 0..waiting.size { waiting[i] == spores[spores.size - 1 - i] })
-    and if laws.is_in_stroke_order(spores) {
-      (every i in 0..landed { laws.had_its_chance(skin, arrivals, spores[i]) })
-        and every patch: Patch {
-          every i in landed..spores.size {
-            if arrivals[patch] is some(taken) {
-              taken.colony == spores[i].colony or taken.colony.stroke < spores[i].colony.stroke
-            }
-          }
-        }
-    }
 }

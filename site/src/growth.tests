@@ -14,8 +14,22 @@ fn island(width: Int, height: Int) -> Skin {
   land
 }
 
-fn sow(stroke: Size, strain: Strain, x: Int, y: Int) -> Spore {
-  Spore { patch: at(x, y), colony: Colony { stroke, strain } }
+fn sow(stroke: Size, strain: Strain, x: Int, y: Int, day: Day = 0) -> Spore {
+  Spore { patch: at(x, y), colony: Colony { stroke, strain, day } }
+}
+
+// Each of `marks` changes one patch's ground, at the dawn of a day.
+fn grow(land: Skin, spores: [Spore], marks: [(Day, Patch, Ground)] = []) -> Growth {
+  var race = Race(land), ground = copy land.ground
+  for day in 0..last_day {
+    for (lands_on, patch, mark) in marks {
+      if lands_on == day { ground[patch] = mark }
+    }
+
+    race.run_day(day, ground, spores.filter(spore => spore.colony.day == day))
+  }
+
+  race.finish().1
 }
 
 // The top row, with the number of the stroke that holds each patch, or a dot if it's bare.
@@ -86,6 +100,34 @@ test "a step takes the effort and the ground of the patch that it enters" {
   westward = grow(land, [sow(0, :verdigris, 2, 0)]).arrivals[..3].map(arrival => arrival?.minute)
   expect eastward == [0, 570, 570 + 95]
   expect westward == [1330 + 190, 1330, 0]
+}
+
+test "a late spore takes at its dawn, unless a colony holds its patch or a rival is within two" {
+  // By dawn on day 1, the Felt has taken patches 0 to 5.
+  expect [(Strain.bishop, 5), (:bishop, 6), (:veil, 7), (:veil, 8)].map(((strain, x)) => {
+    growth = grow(island(9, 1), [sow(0, :ink, 0, 0), sow(1, strain, x, 0, day: 1)])
+    expect top_row(growth, 9, now: 1439) == "000000..."
+    top_row(growth, 9, now: 1440)
+  }) == ["000000...", "0000001..", "000000...", "000000..1"]
+}
+
+test "a dawn's spores and salt come before mold that's due in that minute" {
+  // The Felt takes 16 × 270 minutes to reach patch 16, which is just three days.
+  felt = sow(0, :ink, 0, 0)
+  expect grow(island(20, 1), [felt]).arrivals[16]?.minute == 3 * 1440
+  expect grow(island(20, 1), [felt], marks: [(3, 16, :salted)]).arrivals[16] is none
+  expect top_row(grow(island(20, 1), [felt, sow(1, :bishop, 16, 0, day: 3)]), 20).ends_with("01111")
+  expect top_row(grow(island(20, 1), [felt, sow(1, :veil, 18, 0, day: 3)]), 20).ends_with("0..11")
+}
+
+test "a late bruise halves the steps that begin at or after its dawn, and no others" {
+  marks: List<(Day, Patch, Ground)> = [(1, 6, :bruised), (1, 7, :bruised)]
+  minutes = grow(island(9, 1), [sow(0, :ink, 0, 0)], marks).arrivals.map(found => found?.minute)
+  expect minutes[5..8] == [1350, 1350 + 270, 1350 + 270 + 135]
+
+  // Here the step onto patch 17 begins in the very minute of the dawn.
+  growth = grow(island(20, 1), [sow(0, :ink, 0, 0)], marks: [(3, 16, :bruised), (3, 17, :bruised)])
+  expect growth.arrivals[15..18].map(found => found?.minute) == [4050, 4320, 4320 + 135]
 }
 
 const plot = 7

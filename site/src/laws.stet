@@ -1,6 +1,6 @@
-// The rules of growth, written as plainly as they can be. The spec functions never run. `grow` is
+// The rules of growth, written as plainly as they can be. The spec functions never run. A Race is
 // proved to keep them, on any skin and from any spores.
-import ./calendar { Minute, last_minute }
+import ./calendar { Day, Minute, dawn_of, day_of, last_minute }
 import ./grid { Direction, Patch, column, direction_count, neighbor, patch_count, row }
 import ./skin { Grounds, Skin }
 import ./strains { Strain, are_rivals }
@@ -8,8 +8,9 @@ import ./strains { Strain, are_rivals }
 // Rivals leave at least this many bare patches between them.
 pub const seam_width = 2
 
-// All that grows from one stroke is one colony. `stroke` is that stroke's place in the painting.
-pub data Colony { stroke: Size, strain: Strain }
+// All that grows from one stroke is one colony. `stroke` is that stroke's place in the order
+// painted, and `day` is when it lands.
+pub data Colony { stroke: Size, strain: Strain, day: Day }
 
 // A colony's chance at a patch, whether it fell from the brush or crept over from a neighbor.
 pub data Spore { patch: Patch, colony: Colony }
@@ -26,7 +27,7 @@ pub spec fn all_hold(skin: Skin, sown: [Spore], arrivals: Arrivals) -> Bool {
     and every_patch_was_reached(skin, sown, arrivals)
     and every_colony_was_sown(sown, arrivals)
     and first_to_reach_wins(skin, sown, arrivals)
-    and earlier_stroke_wins(skin, sown, arrivals)
+    and spores_take_on_free_patches(skin, sown, arrivals)
 }
 
 pub spec fn only_fertile_ground_grows(skin: Skin, arrivals: Arrivals) -> Bool {
@@ -78,8 +79,11 @@ pub spec fn every_colony_was_sown(sown: [Spore], arrivals: Arrivals) -> Bool {
 }
 
 pub spec fn has_taken(arrivals: Arrivals, spore: Spore) -> Bool {
-  arrivals[spore.patch] == Arrival { colony: spore.colony, minute: 0 }
+  arrivals[spore.patch] == sowing(spore.colony)
 }
+
+// How a colony arrives on a patch where one of its spores takes.
+pub fn sowing(colony: Colony) -> Arrival { Arrival { colony, minute: dawn_of(colony.day) } }
 
 // When a colony reaches a patch it takes it at once, unless another has by then, or the ground is
 // barren, or a rival is too near. So nothing else leaves a gap, and friends grow until they touch.
@@ -91,64 +95,89 @@ pub spec fn first_to_reach_wins(skin: Skin, sown: [Spore], arrivals: Arrivals) -
   }
 }
 
-// Every spore takes on day 0, unless the ground is barren or it clashes with an earlier stroke's.
-pub spec fn earlier_stroke_wins(skin: Skin, sown: [Spore], arrivals: Arrivals) -> Bool {
-  every spore in sown { had_its_chance(skin, arrivals, spore) }
-}
-
-pub spec fn had_its_chance(skin: Skin, arrivals: Arrivals, spore: Spore) -> Bool {
-  has_taken(arrivals, spore)
-    or skin.ground[spore.patch] is :salted | :air
-    or is_crowded_out(arrivals, spore)
-}
-
-// On day 0, a spore takes just if it was dropped on a free patch.
-pub spec fn is_landing(ground: Grounds, sown: [Spore], arrivals: Arrivals) -> Bool {
+// A spore takes just if it's dropped on a patch that's free at its dawn.
+pub spec fn spores_take_on_free_patches(skin: Skin, sown: [Spore], arrivals: Arrivals) -> Bool {
   every spore: Spore {
-    has_taken(arrivals, spore) == (sown.has(spore) and is_free(ground, arrivals, spore))
+    has_taken(arrivals, spore) == (sown.has(spore) and is_free_at_dawn(skin, arrivals, spore))
+  }
+}
+
+pub spec fn is_free_at_dawn(skin: Skin, arrivals: Arrivals, spore: Spore) -> Bool {
+  skin.ground_on(spore.colony.day, spore.patch) is :sound | :bruised
+    and not is_crowded_out(arrivals, spore)
+}
+
+// The same law, for the spores of one dawn.
+pub spec fn is_landing(day: Day, ground: Grounds, sown: [Spore], arrivals: Arrivals) -> Bool {
+  every spore: Spore {
+    if spore.colony.day == day {
+      has_taken(arrivals, spore) == (sown.has(spore) and is_free(ground, arrivals, spore))
+    }
   }
 }
 
 // That leaves no choice, so the spores that take are the same however they're worked out. This
 // shows it one stroke at a time, for the first `strokes`.
 pub proof fn landings_agree(
+  day: Day,
   ground: Grounds,
   sown: [Spore],
   one: Arrivals,
   other: Arrivals,
   strokes: Size,
 ) {
-  require is_landing(ground, sown, one) and is_landing(ground, sown, other)
+  require is_landing(day, ground, sown, one) and is_landing(day, ground, sown, other)
+  require agree_before(day, one, other)
   claim every spore: Spore {
-    if spore.colony.stroke <= strokes { is_crowded_out(one, spore) == is_crowded_out(other, spore) }
+    if spore.colony.day == day and spore.colony.stroke <= strokes {
+      is_crowded_out(one, spore) == is_crowded_out(other, spore)
+    }
   }
 
   if strokes == 0 { return }
-  landings_agree(ground, sown, one, other, strokes - 1)
+  landings_agree(day, ground, sown, one, other, strokes - 1)
   prove every patch: Patch {
-    if one[patch] is some(taken) and taken.minute == 0 and taken.colony.stroke < strokes {
+    if one[patch] is some(taken) and is_sown_on(day, taken) and taken.colony.stroke < strokes {
       has_taken(other, Spore { patch, colony: taken.colony })
     }
   }
 
   prove every patch: Patch {
-    if other[patch] is some(taken) and taken.minute == 0 and taken.colony.stroke < strokes {
+    if other[patch] is some(taken) and is_sown_on(day, taken) and taken.colony.stroke < strokes {
       has_taken(one, Spore { patch, colony: taken.colony })
     }
   }
 }
 
-// Whether the spore's patch is unsalted skin, on which earlier strokes have left it room.
+// Whether the same colonies took the same patches at the same times, up to this dawn.
+pub spec fn agree_before(day: Day, one: Arrivals, other: Arrivals) -> Bool {
+  every patch: Patch {
+    if is_held(day, one[patch]) or is_held(day, other[patch]) { one[patch] == other[patch] }
+  }
+}
+
+// Whether a colony had taken the patch before this dawn.
+pub fn is_held(day: Day, arrival: Arrival?) -> Bool {
+  arrival is some(holder) and holder.minute < dawn_of(day)
+}
+
+pub fn is_sown_on(day: Day, arrival: Arrival) -> Bool {
+  arrival.colony.day == day and arrival.minute == dawn_of(day)
+}
+
+// Whether the spore's patch is unsalted skin, on which earlier mold has left it room.
 pub spec fn is_free(ground: Grounds, arrivals: Arrivals, spore: Spore) -> Bool {
   ground[spore.patch] is :sound | :bruised and not is_crowded_out(arrivals, spore)
 }
 
-// Whether an earlier stroke's spore took this very patch, or is a rival's and took one too near it.
+// Whether earlier mold took this very patch, or is a rival and took one too near it. Mold that only
+// creeps up in the minute of the dawn is too late.
 pub spec fn is_crowded_out(arrivals: Arrivals, spore: Spore) -> Bool {
+  day = spore.colony.day
   any other: Patch {
     arrivals[other] is some(winner)
-      and winner.minute == 0
-      and winner.colony.stroke < spore.colony.stroke
+      and (winner.minute < dawn_of(day)
+        or (is_sown_on(day, winner) and winner.colony.stroke < spore.colony.stroke))
       and (other == spore.patch
         or (are_near(spore.patch, other) and are_rivals(winner.colony.strain, spore.colony.strain)))
   }
@@ -171,9 +200,9 @@ pub spec fn reaches(
   spore: Spore,
   minute: Int,
 ) -> Bool {
-  (minute == 0 and sown.has(spore)) or any patch: Patch {
+  (minute == dawn_of(spore.colony.day) and sown.has(spore)) or any patch: Patch {
     arrivals[patch] is some(start) and any direction in 0..direction_count {
-      is_step(skin, Spore { patch, colony: start.colony }, direction, spore, minute - start.minute)
+      is_step(skin, Spore { patch, colony: start.colony }, start.minute, direction, spore, minute)
     }
   }
 }
@@ -181,19 +210,20 @@ pub spec fn reaches(
 pub spec fn is_step(
   skin: Skin,
   from: Spore,
+  begun: Minute,
   direction: Direction,
   to: Spore,
-  minutes: Int,
+  ended: Int,
 ) -> Bool {
   to.colony == from.colony
     and neighbor(from.patch, direction) == to.patch
-    and minutes == skin.step_time(from.colony.strain, to.patch, direction)
+    and ended == begun + skin.step_time(from.colony.strain, to.patch, direction, begun)
 }
 
 // Whether, by the end of this minute, the patch is taken or else is barred to the spore's colony.
-pub spec fn is_closed(skin: Skin, arrivals: Arrivals, spore: Spore, minute: Int) -> Bool {
+pub spec fn is_closed(skin: Skin, arrivals: Arrivals, spore: Spore, minute: Minute) -> Bool {
   (arrivals[spore.patch] is some(winner) and winner.minute <= minute)
-    or skin.ground[spore.patch] is :salted | :air
+    or skin.ground_on(day_of(minute), spore.patch) is :salted | :air
     or is_beside_rival(arrivals, spore.patch, spore.colony.strain, minute)
 }
 

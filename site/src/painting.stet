@@ -1,7 +1,8 @@
 // A painting is just its strokes. All that happens to the peach follows from them.
 import json { Json }
+import ./calendar
 import ./grid { Patch }
-import ./growth { Growth }
+import ./growth { Growth, Race }
 import ./laws { Arrival, Arrivals, Colony, Spore }
 import ./seedbed { Seedbed }
 import ./skin { Grounds, Skin }
@@ -35,7 +36,7 @@ pub fn Painting.grow(self, edit skin: Skin) -> Growth {
   // earlier stroke crowds it out.
   claim every index, stroke in @strokes {
     if stroke.brush is :mold(strain) and stroke.touches_skin(old skin.ground) {
-      colony = Colony { stroke: index, strain }
+      colony = Colony { stroke: index, strain, day: 0 }
       stroke.spores(old skin.ground).first() is some(patch)
         and stroke.covers(patch)
         and (result.arrivals[patch] == Arrival { colony, minute: 0 }
@@ -47,7 +48,7 @@ pub fn Painting.grow(self, edit skin: Skin) -> Growth {
   // When a stroke of mold is made, it seeds a colony if there's room for one anywhere under its
   // brush.
   claim if @strokes.last() is some(stroke) and stroke.brush is :mold(strain) {
-    colony = Colony { stroke: @strokes.size - 1, strain }
+    colony = Colony { stroke: @strokes.size - 1, strain, day: 0 }
     (any patch: Patch {
       stroke.covers(patch) and laws.is_free(skin.ground, result.arrivals, Spore { patch, colony })
     })
@@ -64,9 +65,12 @@ pub fn Painting.grow(self, edit skin: Skin) -> Growth {
   }
 
   bed = @seedbed(skin.ground)
-  skin.ground = copy bed.ground
-  grown = growth.grow(skin, bed.spores)
-  proof laws.landings_agree(skin.ground, bed.spores, grown.arrivals, bed.taken, @strokes.size)
+  var race = Race(skin)
+  race.run_day(0, bed.ground, bed.spores)
+  for day in 1..calendar.last_day { race.run_day(day, bed.ground, []) }
+  (aged, grown) = race.finish()
+  skin = aged
+  proof laws.landings_agree(0, skin.ground, bed.spores, grown.arrivals, bed.taken, @strokes.size)
   prove every spore: Spore {
     laws.has_taken(grown.arrivals, spore) == laws.has_taken(bed.taken, spore)
   }
@@ -85,7 +89,7 @@ pub fn Painting.seedbed(self, ground: Grounds) -> Seedbed {
 
   // The latest stroke drops a spore on a free patch, if there's any under its brush.
   claim if @strokes.last() is some(stroke) and stroke.brush is :mold(strain) {
-    result.has_seeded_if_it_could(stroke, Colony { stroke: @strokes.size - 1, strain })
+    result.has_seeded_if_it_could(stroke, Colony { stroke: @strokes.size - 1, strain, day: 0 })
   }
 
   // This lets the claims of `grow` name a stroke's spores.
@@ -106,7 +110,7 @@ pub fn Painting.seedbed(self, ground: Grounds) -> Seedbed {
     }
 
     if stroke.brush is :mold(strain) {
-      bed.sow(stroke, Colony { stroke: index, strain }, stroke.spores(ground))
+      bed.sow(stroke, Colony { stroke: index, strain, day: 0 }, stroke.spores(ground))
     } else {
       bed.mark(stroke)
     }

@@ -200,7 +200,7 @@ fn Model.paint(edit self, index: Size, made: Stroke, ground: Grounds) {
   }
 
   for patch in patches {
-    @dropped.push(Spore { patch, colony: Colony { stroke: index, strain } })
+    @dropped.push(Spore { patch, colony: Colony { stroke: index, strain, day: 0 } })
   }
 }
 

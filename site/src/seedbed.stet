@@ -15,7 +15,7 @@ pub type Seedbed {
   pub readonly taken: Arrivals,
   fallen: Fallen,
 }
-  claim laws.is_landing(@ground, @spores, @taken)
+  claim laws.is_landing(0, @ground, @spores, @taken)
   claim laws.is_in_stroke_order(@spores)
   claim is_day_0(@taken)
   claim is_filed(@fallen, @spores)

@@ -1,4 +1,5 @@
 // What a mold finds underfoot, and how long it takes to cross.
+import ./calendar { Minute, day_of }
 import ./grid { Direction, Patch, direction_count, patch_count }
 import ./strains { Strain }
 
@@ -14,6 +15,12 @@ pub data Skin {
   ground: Grounds,
   // Each patch has an effort for each direction in which it can be entered.
   efforts: List<Effort> where it.size == patch_count * direction_count,
+  // The ground that it had on each day that's over.
+  past: List<Grounds> = [],
+}
+
+pub fn Skin.ground_on(self, day: Int, patch: Patch) -> Ground {
+  if 0 <= day < @past.size { @past[day][patch] } else { @ground[patch] }
 }
 
 // Sound skin that fills the grid, on which every step is as easy as any other.
@@ -24,13 +31,21 @@ pub fn Skin.flat() -> Skin {
   }
 }
 
-// How many minutes a strain takes to step onto a patch, when it's heading in this direction.
-pub fn Skin.step_time(self, strain: Strain, onto: Patch, direction: Direction) -> u16 {
+// How many minutes a strain takes to step onto a patch, when it's heading in this direction. That
+// goes by the ground as it is when the step begins.
+pub fn Skin.step_time(
+  self,
+  strain: Strain,
+  onto: Patch,
+  direction: Direction,
+  begun: Minute,
+) -> u16 {
   claim result >= 1
   spec work = strain.pace * @efforts[onto * direction_count + direction]
-  claim result == if @ground[onto] == :bruised { work / 200 } else { work / 100 }
+  claim result == if @ground_on(day_of(begun), onto) == :bruised { work / 200 } else { work / 100 }
 
-  crossing_time(strain, @efforts[onto * direction_count + direction], @ground[onto])
+  effort = @efforts[onto * direction_count + direction]
+  crossing_time(strain, effort, @ground_on(day_of(begun), onto))
 }
 
 fn crossing_time(strain: Strain, effort: Effort, ground: Ground) -> u16 {

@@ -83,10 +83,3 @@ fn blossom() -> List<Stroke> {
 
   strokes
 }
-
-test "every stroke of mold in a study takes" {
-  painting = Study.all[each(0..4)].painting()
-  var skin = peach.fresh_skin()
-  grown = Set.of(painting.grow(edit skin).arrivals.filter_map(arrival => arrival?.colony.stroke))
-  expect grown.size == painting.strokes.count(stroke => stroke.brush is :mold(_))
-}

@@ -8,9 +8,12 @@ fn strip() -> (Grounds, Growth) {
   land.ground[16..].fill(:air)
   land.ground[13] = :salted
   land.ground[14] = :bruised
-  veil = Spore { patch: 0, colony: Colony { stroke: 0, strain: :veil } }
-  felt = Spore { patch: 12, colony: Colony { stroke: 1, strain: :ink } }
-  (land.ground, growth.grow(land, [veil, felt]))
+  veil = Spore { patch: 0, colony: Colony { stroke: 0, strain: :veil, day: 0 } }
+  felt = Spore { patch: 12, colony: Colony { stroke: 1, strain: :ink, day: 0 } }
+  var race = growth.Race(land)
+  race.run_day(0, land.ground, [veil, felt])
+  for day in 1..14 { race.run_day(day, land.ground, []) }
+  (land.ground, race.finish().1)
 }
 
 test "the survey counts what has grown by the day, and leaves out the air" {

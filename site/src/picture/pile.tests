@@ -5,7 +5,7 @@ import ../laws { Arrival, Arrivals, Colony }
 fn bands(held: [(Strain, Int, Int)]) -> Pile {
   var arrivals: Arrivals = List.filled(patch_count, none)
   for stroke, (strain, left, right) in held {
-    arrival = Arrival { colony: Colony { stroke, strain }, minute: 480 }
+    arrival = Arrival { colony: Colony { stroke, strain, day: 0 }, minute: 480 }
     for y in 100..300 { arrivals[y * side + left..y * side + right].fill(arrival) }
   }
 

@@ -1,0 +1,22 @@
+test "every stroke of mold in a study takes" {
+  painting = Study.all[each(0..4)].painting()
+  var skin = peach.fresh_skin()
+  grown = Set.of(painting.grow(edit skin).arrivals.filter_map(arrival => arrival?.colony.stroke))
+  expect grown.size == painting.strokes.count(stroke => stroke.brush is :mold(_))
+}
+
+// A checksum of who reaches each patch, and when.
+fn fingerprint(study: Study) -> Int {
+  var skin = peach.fresh_skin(), sum = 0
+  for arrival in study.painting().grow(edit skin).arrivals {
+    figure = arrival.map(found => 100 * found.minute + found.colony.stroke + 1) else 0
+    sum = (31 * sum + figure) % 1_000_000_007
+  }
+
+  sum
+}
+
+test "the first four studies grow just as they did before strokes had days" {
+  expect Study.all[..4].map(study => fingerprint(study))
+    == [543_375_183, 187_687_854, 790_731_435, 308_407_975]
+}
