@@ -99,8 +99,9 @@ export fn Easel.took_nothing(self, painting: Painting) -> Bool {
     == (painting.strokes.last()?.brush is some(:mold(_))
       and not has_colony(arrivals, painting.strokes.size - 1))
 
-  some(:mold(_)) = painting.strokes.last()?.brush else return false
-  taken = painting.seedbed(@fresh_skin.ground).taken
+  stroke = painting.strokes.last() else return false
+  if stroke.brush is not :mold(_) { return false }
+  taken = painting.seedbed(@fresh_skin, stroke.day).taken
   for patch, root in taken {
     if root is some(arrival) and arrival.colony.stroke == painting.strokes.size - 1 {
       prove laws.has_taken(arrivals, laws.Spore { patch, colony: arrival.colony })

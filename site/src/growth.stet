@@ -33,7 +33,7 @@ pub type Race {
   claim @skin.past.size <= last_day
   claim is_on_course(@agenda, @skin, @sown, @arrivals, first_minute(@skin.past.size))
   claim every spore in @sown { spore.colony.day < @skin.past.size }
-  claim is_all_before(first_minute(@skin.past.size), @arrivals)
+  claim laws.is_all_before(first_minute(@skin.past.size), @arrivals)
   claim laws.spores_take_on_free_patches(@skin, @sown, @arrivals)
 
 pub fn Race.new(take skin: Skin) -> Race {
@@ -173,12 +173,6 @@ spec fn is_on_course(
     and every minute: Minute {
       if minute < now { agenda[minute].is_empty() }
     }
-}
-
-spec fn is_all_before(minute: Int, arrivals: Arrivals) -> Bool {
-  every patch: Patch {
-    if arrivals[patch] is some(arrival) { arrival.minute < minute }
-  }
 }
 
 // All that's on the agenda really does arrive then.

@@ -156,6 +156,12 @@ pub spec fn agree_before(day: Day, one: Arrivals, other: Arrivals) -> Bool {
   }
 }
 
+pub spec fn is_all_before(minute: Int, arrivals: Arrivals) -> Bool {
+  every patch: Patch {
+    if arrivals[patch] is some(arrival) { arrival.minute < minute }
+  }
+}
+
 // Whether a colony had taken the patch before this dawn.
 pub fn is_held(day: Day, arrival: Arrival?) -> Bool {
   arrival is some(holder) and holder.minute < dawn_of(day)

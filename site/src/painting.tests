@@ -19,14 +19,13 @@ test "each stroke of mold is a colony of its own" {
     strokes: [tap(:mold(:ink), 1, 0), tap(:salt, 50, 50), tap(:mold(:ink), 9, 0)],
   }
 
-  expect painting.seedbed(Skin.flat().ground).spores
-      .map(spore => (spore.patch, spore.colony.stroke))
+  expect painting.seedbed(Skin.flat(), 0).spores.map(spore => (spore.patch, spore.colony.stroke))
     == [(1, 0), (9, 2)]
 }
 
 test "a dab marks a disc, and a later bruise doesn't wipe salt off" {
   painting = Painting { strokes: [tap(:salt, 50, 50, radius: 2), tap(:bruise, 50, 50)] }
-  bed = painting.seedbed(Skin.flat().ground)
+  bed = painting.seedbed(Skin.flat(), 0)
   expect bed.ground.count(ground => ground == :salted) == 13
   expect bed.ground.count(ground => ground == :bruised) == 81 - 13
 }

@@ -1,6 +1,7 @@
-// Day 0, as it stands after each stroke: the salt and bruises, and which spores take.
+// One dawn, as it stands after each stroke: the salt and bruises, and which spores take.
+import ./calendar { Day, dawn_of }
 import ./grid { Patch, column, patch_count, row, side }
-import ./laws { Arrival, Arrivals, Colony, Spore, seam_width }
+import ./laws { Arrivals, Colony, Spore, is_held, is_sown_on, seam_width, sowing }
 import ./skin { Ground, Grounds }
 import ./strains { are_rivals }
 import ./stroke { Brush, Point, Radius, Stroke, is_nearer }
@@ -9,24 +10,30 @@ import ./stroke { Brush, Point, Radius, Stroke, is_nearer }
 type Fallen = List<List<Colony>> where it.size == patch_count
 
 pub type Seedbed {
+  pub readonly day: Day,
   pub readonly ground: Grounds,
   // All that have been dropped, whether they take or not.
   pub readonly spores: List<Spore>,
+  // The mold that was there before the dawn, and the spores that take.
   pub readonly taken: Arrivals,
   fallen: Fallen,
 }
-  claim laws.is_landing(0, @ground, @spores, @taken)
+  claim laws.is_landing(@day, @ground, @spores, @taken)
   claim laws.is_in_stroke_order(@spores)
-  claim is_day_0(@taken)
-  claim is_filed(@fallen, @spores)
+  claim every spore in @spores { spore.colony.day == @day }
+  claim is_dawn(@day, @taken)
+  claim is_filed(@day, @fallen, @spores)
 
-pub fn Seedbed.new(ground: Grounds) -> Seedbed {
-  claim result.ground == ground and result.spores.is_empty()
+pub fn Seedbed.new(day: Day, ground: Grounds, held: Arrivals) -> Seedbed {
+  proved require laws.is_all_before(dawn_of(day), held)
+  claim result.day == day and result.ground == ground and result.taken == held
+  claim result.spores.is_empty()
 
   Seedbed {
+    day,
     ground,
     spores: [],
-    taken: List.filled(patch_count, none),
+    taken: held,
     fallen: List.filled(patch_count, List<Colony>()),
   }
 }
@@ -35,7 +42,9 @@ pub fn Seedbed.new(ground: Grounds) -> Seedbed {
 // come in order.
 pub fn Seedbed.sow(edit self, stroke: Stroke, colony: Colony, own: [Patch]) {
   require @spores.is_empty() or @spores[@spores.size - 1].colony.stroke < colony.stroke
-  claim @ground == old @ground
+  require colony.day == @day
+  claim @day == old @day and @ground == old @ground
+  claim laws.agree_before(@day, old @taken, @taken)
   claim every spore: Spore {
     @spores.has(spore)
       == ((old @spores).has(spore)
@@ -59,7 +68,8 @@ pub fn Seedbed.sow(edit self, stroke: Stroke, colony: Colony, own: [Patch]) {
   prove every spore in @spores { spore.colony.stroke < colony.stroke }
   spare = @spare(stroke, colony, own)
   for done, patch in own {
-    invariant @ground == old @ground
+    invariant @day == old @day and @ground == old @ground
+    invariant laws.agree_before(@day, old @taken, @taken)
     invariant every spore: Spore {
       @spores.has(spore)
         == ((old @spores).has(spore) or (spore.colony == colony and own[..done].has(spore.patch)))
@@ -72,13 +82,13 @@ pub fn Seedbed.sow(edit self, stroke: Stroke, colony: Colony, own: [Patch]) {
 
   // The stroke's own spores change nothing about which patches are free for it.
   prove every other: Patch {
-    if (old @taken)[other] is some(taken) {
+    if (old @taken)[other] is some(taken) and is_sown_on(@day, taken) {
       laws.has_taken(@taken, Spore { patch: other, colony: taken.colony })
     }
   }
 
   prove every other: Patch {
-    if @taken[other] is some(taken) and taken.colony != colony {
+    if @taken[other] is some(taken) and is_sown_on(@day, taken) and taken.colony != colony {
       laws.has_taken(old @taken, Spore { patch: other, colony: taken.colony })
     }
   }
@@ -137,11 +147,13 @@ fn Seedbed.spare(self, stroke: Stroke, colony: Colony, own: [Patch]) -> Patch? {
 }
 
 fn Seedbed.drop(edit self, spore: Spore) {
+  proved require spore.colony.day == @day
   proved require every earlier in @spores {
     earlier.colony == spore.colony or earlier.colony.stroke < spore.colony.stroke
   }
 
-  claim @ground == old @ground and @spores == old @spores + [spore]
+  claim @day == old @day and @ground == old @ground and @spores == old @spores + [spore]
+  claim laws.agree_before(@day, old @taken, @taken)
   claim every other: Spore {
     if other != spore {
       laws.has_taken(@taken, other) == laws.has_taken(old @taken, other)
@@ -149,7 +161,7 @@ fn Seedbed.drop(edit self, spore: Spore) {
   }
 
   if is_free(@ground, @taken, spore) {
-    @taken[spore.patch] = Arrival { colony: spore.colony, minute: 0 }
+    @taken[spore.patch] = sowing(spore.colony)
   }
 
   prove every colony in @fallen[spore.patch] { @spores.has(Spore { ..spore, colony }) }
@@ -159,39 +171,42 @@ fn Seedbed.drop(edit self, spore: Spore) {
 
 // Lays a stroke of salt or bruise.
 pub fn Seedbed.mark(edit self, stroke: Stroke) {
-  claim @spores == old @spores
+  claim @day == old @day and @spores == old @spores
+  claim laws.agree_before(@day, old @taken, @taken)
   claim if stroke.brush != :salt { @taken == old @taken }
   claim every patch: Patch {
     before = (old @ground)[patch]
-    @ground[patch] == if stroke.covers(patch) { brushed(before, stroke.brush) } else { before }
+    after = brushed(before, stroke.brush, is_held(@day, (old @taken)[patch]))
+    @ground[patch] == if stroke.covers(patch) { after } else { before }
   }
 
-  salted = mark_stroke(edit @ground, stroke)
-  resettle(edit @taken, @ground, @fallen, salted)
+  salted = mark_stroke(edit @ground, stroke, @day, @taken)
+  resettle(edit @taken, @day, @ground, @fallen, salted)
 }
 
 // A spore that's killed makes room for any that it crowded out, and those may crowd out later ones.
 // Each change is followed outward, since landing every spore again after each stroke would be slow.
-fn resettle(edit taken: Arrivals, ground: Grounds, fallen: Fallen, salted: List<Patch>) {
-  proved require is_day_0(taken) and is_in_order(fallen)
+fn resettle(edit taken: Arrivals, day: Day, ground: Grounds, fallen: Fallen, salted: List<Patch>) {
+  proved require is_dawn(day, taken) and is_in_order(day, fallen)
   proved require every patch: Patch {
-    salted.has(patch) or is_settled(taken, ground, fallen, patch)
+    salted.has(patch) or is_settled(day, taken, ground, fallen, patch)
   }
 
-  claim is_day_0(taken)
+  claim is_dawn(day, taken) and laws.agree_before(day, old taken, taken)
   claim if salted.is_empty() { taken == old taken }
-  claim every patch: Patch { is_settled(taken, ground, fallen, patch) }
+  claim every patch: Patch { is_settled(day, taken, ground, fallen, patch) }
 
   var unsettled = Deque.of(salted)
   while unsettled.pop_front() is some(patch) {
-    invariant is_day_0(taken)
+    invariant is_dawn(day, taken) and laws.agree_before(day, old taken, taken)
     invariant every other: Patch {
-      unsettled.items().has(other) or is_settled(taken, ground, fallen, other)
+      unsettled.items().has(other) or is_settled(day, taken, ground, fallen, other)
     }
 
+    if is_held(day, taken[patch]) { continue }
     winner = fallen[patch].first_where(colony => is_free(ground, taken, Spore { patch, colony }))
     if winner == taken[patch]?.colony { continue }
-    taken[patch] = winner.map(colony => Arrival { colony, minute: 0 })
+    taken[patch] = winner.map(colony => sowing(colony))
 
     spec waiting = unsettled.items()
     around = Point { x: column(patch), y: row(patch) }.square(seam_width)
@@ -224,17 +239,19 @@ fn is_free(ground: Grounds, taken: Arrivals, spore: Spore) -> Bool {
 }
 
 fn crowds_out(taken: Arrivals, near: Patch, spore: Spore) -> Bool {
+  day = spore.colony.day
   taken[near] is some(winner)
-    and winner.minute == 0
-    and winner.colony.stroke < spore.colony.stroke
+    and (is_held(day, winner)
+      or (is_sown_on(day, winner) and winner.colony.stroke < spore.colony.stroke))
     and (near == spore.patch or are_rivals(winner.colony.strain, spore.colony.strain))
 }
 
 // Returns the patches that it newly salted.
-fn mark_stroke(edit ground: Grounds, stroke: Stroke) -> List<Patch> {
+fn mark_stroke(edit ground: Grounds, stroke: Stroke, day: Day, taken: Arrivals) -> List<Patch> {
   claim every patch: Patch {
     before = (old ground)[patch]
-    ground[patch] == if stroke.covers(patch) { brushed(before, stroke.brush) } else { before }
+    after = brushed(before, stroke.brush, is_held(day, taken[patch]))
+    ground[patch] == if stroke.covers(patch) { after } else { before }
   }
 
   claim every patch: Patch {
@@ -243,16 +260,17 @@ fn mark_stroke(edit ground: Grounds, stroke: Stroke) -> List<Patch> {
 
   var salted = List<Patch>()
   for dab in stroke.dabs() {
-    salted.append(mark_dab(edit ground, stroke.brush, dab, stroke.radius))
+    salted.append(mark_dab(edit ground, stroke.brush, dab, stroke.radius, day, taken))
   }
 
   salted
 }
 
-fn mark_dab(edit ground: Grounds, brush: Brush, dab: Point, radius: Radius) -> List<Patch> {
+fn mark_dab(edit ground: Grounds, brush: Brush, dab: Point, radius: Radius, day: Day, taken: Arrivals) -> List<Patch> {
   claim every patch: Patch {
     before = (old ground)[patch]
-    ground[patch] == if dab.is_within(radius, patch) { brushed(before, brush) } else { before }
+    after = brushed(before, brush, is_held(day, taken[patch]))
+    ground[patch] == if dab.is_within(radius, patch) { after } else { before }
   }
 
   claim every patch: Patch {
@@ -265,41 +283,43 @@ fn mark_dab(edit ground: Grounds, brush: Brush, dab: Point, radius: Radius) -> L
     invariant every patch: Patch {
       before = (old ground)[patch]
       is_done = square[..done].has(patch) and dab.is_within(radius, patch)
-      ground[patch] == if is_done { brushed(before, brush) } else { before }
+      after = brushed(before, brush, is_held(day, taken[patch]))
+      ground[patch] == if is_done { after } else { before }
     }
 
     if not dab.is_within(radius, next) { continue }
-    if brush == :salt and ground[next].is_fertile() { salted.push(next) }
-    ground[next] = brushed(ground[next], brush)
+    marked = brushed(ground[next], brush, is_held(day, taken[next]))
+    if marked == :salted and ground[next].is_fertile() { salted.push(next) }
+    ground[next] = marked
   }
 
   salted
 }
 
 // The order of the strokes doesn't matter: salt beats a bruise, and neither marks the air.
-table brushed(ground: Ground, brush: Brush) -> Ground {
-  :air   | _       => :air
-  _      | :salt   => :salted
-  :sound | :bruise => :bruised
-  _      | _       => ground
+table brushed(ground: Ground, brush: Brush, is_grown_over: Bool) -> Ground {
+  :air   | _       | _     => :air
+  _      | :salt   | false => :salted
+  :sound | :bruise | _     => :bruised
+  _      | _       | _     => ground
 }
 
-spec fn is_day_0(taken: Arrivals) -> Bool {
+spec fn is_dawn(day: Day, taken: Arrivals) -> Bool {
   every patch: Patch {
-    if taken[patch] is some(arrival) { arrival.minute == 0 }
+    if taken[patch] is some(arrival) { is_held(day, arrival) or is_sown_on(day, arrival) }
   }
 }
 
-spec fn is_filed(fallen: Fallen, spores: [Spore]) -> Bool {
-  is_in_order(fallen)
+spec fn is_filed(day: Day, fallen: Fallen, spores: [Spore]) -> Bool {
+  is_in_order(day, fallen)
     and every spore: Spore { fallen[spore.patch].has(spore.colony) == spores.has(spore) }
 }
 
-spec fn is_in_order(fallen: Fallen) -> Bool {
+spec fn is_in_order(day: Day, fallen: Fallen) -> Bool {
   every patch: Patch {
     colonies = fallen[patch]
     every later in 0..colonies.size {
-      every earlier in 0..later {
+      colonies[later].day == day and every earlier in 0..later {
         colonies[earlier] == colonies[later] or colonies[earlier].stroke < colonies[later].stroke
       }
     }
@@ -307,10 +327,12 @@ spec fn is_in_order(fallen: Fallen) -> Bool {
 }
 
 // Whether `laws.is_landing` holds at this one patch.
-spec fn is_settled(taken: Arrivals, ground: Grounds, fallen: Fallen, patch: Patch) -> Bool {
+spec fn is_settled(day: Day, taken: Arrivals, ground: Grounds, fallen: Fallen, patch: Patch) -> Bool {
   every colony: Colony {
     spore = Spore { patch, colony }
-    laws.has_taken(taken, spore)
-      == (fallen[patch].has(colony) and laws.is_free(ground, taken, spore))
+    if colony.day == day {
+      laws.has_taken(taken, spore)
+        == (fallen[patch].has(colony) and laws.is_free(ground, taken, spore))
+    }
   }
 }

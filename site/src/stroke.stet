@@ -2,6 +2,7 @@
 import json { Json }
 import math { tau }
 import random
+import ./calendar { Day }
 import ./grid { Patch, column, patch_at, row, side }
 import ./skin { Grounds }
 import ./strains { Strain }
@@ -12,7 +13,9 @@ pub data Point { x: Coordinate, y: Coordinate }
 
 pub type Brush = mold(Strain) | salt | bruise
 pub type Radius = Int where 2 <= it <= 40
-pub data Stroke { brush: Brush, radius: Radius, path: List<Point> }
+
+// It lands at the dawn of `day`. Strokes that were saved before there was a choice have none.
+pub data Stroke { brush: Brush, radius: Radius, path: List<Point>, day: Day = 0 }
 
 Point is Json
 Brush is Json

@@ -1,0 +1,113 @@
+// Strokes on late days, on the peach itself.
+import ./calendar { Minute, last_minute }
+import ./grid { side }
+import ./growth { Growth }
+import ./painting { Painting }
+import ./peach
+import ./skin { Skin }
+import ./strains { Strain }
+import ./stroke { Point, Radius }
+import ./survey
+
+const fine = 3
+const broad = 24
+
+fn at(x: Int, y: Int) -> Patch { y * side + x }
+
+fn tap(brush: Brush, x: Int, y: Int, day: Day, radius: Radius = 10) -> Stroke {
+  Stroke { brush, radius, path: [Point { x, y }], day }
+}
+
+fn the_colony() -> Stroke { tap(:mold(:verdigris), 240, 250, day: 0) }
+
+data Grown { skin: Skin, growth: Growth }
+
+fn grown(strokes: List<Stroke>) -> Grown {
+  var skin = peach.fresh_skin()
+  growth = Painting { strokes }.grow(edit skin)
+  Grown { skin, growth }
+}
+
+fn Grown.reached(self, x: Int, y: Int) -> Minute? { @growth.arrivals[at(x, y)]?.minute }
+fn Grown.salted(self) -> Int { @skin.ground.count(ground => ground == :salted) }
+
+// The patches that a strain holds, across and down, from the top.
+fn Grown.held_by(self, strain: Strain, now: Minute) -> List<(Int, Int)> {
+  var places = List<(Int, Int)>()
+  for patch in 0..grid.patch_count {
+    if @growth.owner(patch, now)?.strain == strain { places.push((patch % side, patch / side)) }
+  }
+
+  places
+}
+
+fn Grown.final_share(self, strain: Strain) -> Text {
+  counts = survey.count(@skin.ground, @growth, last_minute)
+  counts.percent(counts.held[Int(strain)])
+}
+
+test "a slow mold can be given a head start" {
+  felt = tap(:mold(:ink), 200, 250, day: 0)
+  late = grown([felt, tap(:mold(:veil), 290, 250, day: 6)])
+  expect late.held_by(:veil, 8639) == [] and late.held_by(:veil, 8640) == [(290, 250)]
+  expect late.final_share(:ink) == "20%"
+  expect grown([felt, tap(:mold(:veil), 290, 250, day: 0)]).final_share(:ink) == "10%"
+}
+
+test "salt doesn't settle on skin that's grown over" {
+  late = grown([the_colony(), tap(:salt, 240, 250, day: 10)])
+  expect late.salted() == 0 and late.growth == grown([the_colony()]).growth
+  expect grown([the_colony(), tap(:salt, 240, 250, day: 0)]).held_by(:verdigris, last_minute) == []
+}
+
+test "late salt takes the bare skin under its brush, and the colony goes round it" {
+  late = grown([the_colony(), tap(:salt, 280, 250, day: 5, radius: broad)])
+  expect late.salted() == 583
+  expect late.growth.owner(at(260, 250), last_minute)?.strain == :verdigris
+  expect [4, 5, 14].map(day => late.skin.ground_on(day, at(290, 250))) == [:sound, :salted, :salted]
+  expect late.reached(290, 250) is none
+  expect late.reached(310, 250) == 12_740 and grown([the_colony()]).reached(310, 250) == 10_346
+}
+
+test "a late spare takes just clear of the mold, or of the seam if that's a rival" {
+  for (strain, spare) in [(Strain.bishop, (289, 252)), (:sulfur, (286, 251))] {
+    late = grown([the_colony(), tap(:mold(strain), 275, 250, day: 5, radius: broad)])
+    expect late.held_by(strain, 7199) == [] and late.held_by(strain, 7200) == [spare]
+    buried = grown([the_colony(), tap(:mold(strain), 250, 250, day: 5)])
+    expect buried.held_by(strain, last_minute) == []
+  }
+}
+
+test "a late bruise hurries only the steps that hadn't begun" {
+  plain = grown([the_colony()])
+  late = grown([the_colony(), tap(:bruise, 280, 250, day: 4, radius: broad)])
+  expect [277, 278, 300].map(x => plain.reached(x, 250)) == [5738, 6068, 9142]
+  expect [277, 278, 300].map(x => late.reached(x, 250)) == [5738, 5931, 7448]
+  expect grown([the_colony(), tap(:bruise, 280, 250, day: 0, radius: broad)]).reached(300, 250)
+    == 5705
+}
+
+test "a stroke on an early day has a later day's judged afresh" {
+  plush = tap(:mold(:bishop), 250, 250, day: 5)
+  expect grown([plush]).held_by(:bishop, 7200) == [(250, 250)]
+  both = grown([plush, the_colony()])
+  expect both.held_by(:bishop, last_minute) == []
+  expect both.growth.owner(at(250, 250), 7200) == Colony { stroke: 1, strain: :verdigris, day: 0 }
+}
+
+test "salt kills a spore at its own dawn, and a day later only pens the colony in" {
+  spore = tap(:mold(:verdigris), 240, 250, day: 7)
+  killed = grown([spore, tap(:salt, 240, 250, day: 7, radius: fine)])
+  expect killed.held_by(:verdigris, last_minute) == []
+  penned = grown([spore, tap(:salt, 240, 250, day: 8, radius: broad)])
+  expect [8 * 1440 - 1, last_minute].map(now => penned.held_by(:verdigris, now).size) == [203, 203]
+  expect penned.salted() == 1590
+}
+
+test "a spore that was crowded out takes if salt clears its way at that dawn, and never after" {
+  rivals = [tap(:mold(:verdigris), 240, 250, day: 3), tap(:mold(:bishop), 241, 250, day: 3)]
+  at_once = grown(rivals + [tap(:salt, 237, 250, day: 3, radius: fine)])
+  expect at_once.held_by(:bishop, 3 * 1440) == [(241, 250), (243, 250)]
+  too_late = grown(rivals + [tap(:salt, 237, 250, day: 4, radius: fine)])
+  expect too_late.held_by(:bishop, 3 * 1440) == [(243, 250)] and too_late.reached(241, 250) is none
+}
