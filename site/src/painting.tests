@@ -2,6 +2,7 @@ import random
 import ./grid { side }
 import ./calendar { last_minute }
 import ./peach
+import ./skin { Effort }
 import ./strains { Strain }
 import ./stroke { Point, Radius }
 
@@ -150,9 +151,16 @@ test "a stroke with no free patch under its brush grows nothing" {
 // The model's skin is a square this wide in the grid's corner, so that strokes keep clashing.
 const plot = 14
 
-// A slow model of day 0. It lands every spore afresh for each question, and has its own sums for
-// the brush and the seam.
-data Model { dropped: List<Spore> = [], salted: Set<Patch> = Set() }
+// A slow model of the two weeks. It lands a dawn's spores afresh for each question, searches for
+// each next step, and has its own sums for the brush, the seam and the pace.
+data Model {
+  held: Map<Patch, (Colony, Int)> = Map(),
+  salted: Set<Patch> = Set(),
+  bruised: Set<Patch> = Set(),
+  // The spores of the dawn that's landing, and the steps that are under way, with when they end.
+  dropped: List<Spore> = [],
+  steps: List<(Spore, Int)> = [],
+}
 
 fn squared_distance(patch: Patch, x: Int, y: Int) -> Int {
   (patch % side - x).pow(2) + (patch / side - y).pow(2)
@@ -173,8 +181,12 @@ fn Model.is_free(self, taken: [Spore], patch: Patch, strain: Strain) -> Bool {
   })
 }
 
+fn Model.holders(self) -> List<Spore> {
+  @held.map((patch, holder) => Spore { patch, colony: holder.0 })
+}
+
 fn Model.taken(self) -> List<Spore> {
-  var taken = List<Spore>()
+  var taken = @holders()
   for spore in @dropped {
     if @is_free(taken, spore.patch, spore.colony.strain) { taken.push(spore) }
   }
@@ -183,8 +195,9 @@ fn Model.taken(self) -> List<Spore> {
 }
 
 fn Model.paint(edit self, index: Size, made: Stroke, ground: Grounds) {
-  if made.brush == :salt {
-    for patch in under_brush(made) { @salted.add(patch) }
+  for patch in under_brush(made) {
+    if made.brush == :salt and not @held.has(patch) { @salted.add(patch) }
+    if made.brush == :bruise { @bruised.add(patch) }
   }
 
   :mold(strain) = made.brush else return
@@ -199,7 +212,36 @@ fn Model.paint(edit self, index: Size, made: Stroke, ground: Grounds) {
   }
 
   for patch in patches {
-    @dropped.push(Spore { patch, colony: Colony { stroke: index, strain, day: 0 } })
+    @dropped.push(Spore { patch, colony: Colony { stroke: index, strain, day: made.day } })
+  }
+}
+
+fn Model.take_patch(edit self, spore: Spore, now: Int, land: Skin) {
+  @held[spore.patch] = (spore.colony, now)
+  compass = [(1, 0), (1, 1), (0, 1), (-1, 1), (-1, 0), (-1, -1), (0, -1), (1, -1)]
+  for way, (across, down) in compass {
+    patch = grid.patch_at(spore.patch % side + across, spore.patch / side + down) else continue
+    minutes = spore.colony.strain.pace * land.efforts[8 * patch + way] / 100
+    due = now + if @bruised.has(patch) { minutes / 2 } else { minutes }
+    if not @held.has(patch) { @steps.push((Spore { ..spore, patch }, due)) }
+  }
+}
+
+fn Model.run_day(edit self, day: Int, strokes: [Stroke], land: Skin) {
+  for index, made in strokes {
+    if made.day == day { @paint(index, made, land.ground) }
+  }
+
+  sown = @taken()[@held.size..].map(spore => spore)
+  for spore in sown { @take_patch(spore, day * 1440, land) }
+  @dropped.clear()
+
+  // Of the steps that end in one minute, the one that began last goes first.
+  while @steps.map(step => step.1).min() is some(now) and now < min((day + 1) * 1440, 20_161) {
+    (spore, _) = @steps.remove(@steps.find_last_where(step => step.1 == now) else panic("it's due"))
+    if not @held.has(spore.patch) and @is_free(@holders(), spore.patch, spore.colony.strain) {
+      @take_patch(spore, now, land)
+    }
   }
 }
 
@@ -217,21 +259,50 @@ fn scribbles(seed: Int) -> List<Stroke> {
   strokes
 }
 
-test "spores take just where a slow model says, however the strokes clash" (seed: Int) {
-  set_time_limit(120s)
-  var skin = Skin.flat()
+// The plot's skin is so tough that mold takes days to cross it.
+fn tough_plot(seed: Int) -> Skin {
+  var skin = Skin.flat(), rng = random.new(seed)
   skin.ground.fill(:air)
-  for y in 0..plot { skin.ground[y * side..y * side + plot].fill(:sound) }
-
-  painting = Painting { strokes: scribbles(seed) }
-  var model = Model {}
-  for index, made in painting.strokes { model.paint(index, made, skin.ground) }
-
-  growth = painting.grow(edit skin)
-  var found = List<Spore>()
-  for patch in 0..plot * side {
-    if growth.owner(patch, 0) is some(colony) { found.push(Spore { patch, colony }) }
+  for y in 0..plot {
+    skin.ground[y * side..y * side + plot].fill(:sound)
+    for way in 0..8 * plot {
+      skin.efforts[8 * y * side + way] = Effort(400 * (1 + rng.below(5)))
+    }
   }
 
-  expect found == model.taken().sorted_by(spore => spore.patch)
+  skin
+}
+
+fn expect_what_the_model_says(painting: Painting, seed: Int) {
+  land = tough_plot(seed)
+  var skin = copy land, model = Model {}
+  growth = painting.grow(edit skin)
+  for day in 0..=14 {
+    model.run_day(day, painting.strokes, land)
+    for patch in under_brush(tap(:salt, 0, 0, radius: 40)) {
+      ground = skin.ground_on(day, patch)
+      expect (ground == :salted) == model.salted.has(patch)
+      expect (ground == :bruised) == (model.bruised.has(patch) and not model.salted.has(patch))
+    }
+  }
+
+  for patch in 0..(plot + 1) * side {
+    expect growth.arrivals[patch].map(found => (found.colony, found.minute))
+      == model.held.get(patch)
+  }
+}
+
+test "spores take just where a slow model says, however the strokes clash" (seed: Int) {
+  set_time_limit(120s)
+  expect_what_the_model_says(Painting { strokes: scribbles(seed) }, seed)
+}
+
+test "strokes on any days grow just as the slow model says" (seed: Int) {
+  set_time_limit(120s)
+
+  // Some paintings crowd their strokes into a few dawns, and some use them all.
+  var rng = random.new(seed)
+  days = List.filled_by(1 + rng.below(14), _ => Day(rng.below(14)))
+  strokes = scribbles(seed).map(made => Stroke { ..made, day: days[rng.below(days.size)] })
+  expect_what_the_model_says(Painting { strokes }, seed)
 }
