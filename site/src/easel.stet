@@ -1,10 +1,10 @@
 // All of the heavy work: growing a painting, and turning it into pixels. The page keeps an Easel in
 // a worker, where it runs as Wasm.
-import ./calendar { Minute }
+import ./calendar { Minute, day_of }
 import ./grid { Patch }
 import ./growth { Growth }
 import ./laws
-import ./painting { Painting }
+import ./painting { Painting, Schedule }
 import ./peach
 import ./picture/coat { Coat }
 import ./picture/marks
@@ -13,17 +13,19 @@ import ./picture/portrait { Portrait }
 import ./skin { Grounds, Skin }
 import ./survey { Finding, Survey }
 
-// A painting, and all that has been worked out from it. None of this depends on the day.
-type Scene { painting: Painting, ground: Grounds, growth: Growth, marked_skin: Layer, coat: Coat }
+// The strokes that have landed by some day, and all that would follow if no more came. Mold is
+// blurred and shaded with an eye to what grows next, so a scene that knew of a later stroke would
+// give it away. The picture changes scene at each dawn that has strokes.
+type Scene { schedule: Schedule, ground: Grounds, growth: Growth, marked_skin: Layer, coat: Coat }
   claim @coat.waits_for(@growth, @ground)
   claim laws.seams_stay_bare(@growth.arrivals)
   claim every patch: Patch {
     if @ground[patch] == :salted { @growth.arrivals[patch] is none }
   }
 
-fn Scene.new(painting: Painting, take skin: Skin, portrait: Portrait) -> Scene {
-  claim result.painting == painting
-  claim (result.ground, result.growth) == grown(painting, old skin)
+fn Scene.new(schedule: Schedule, take skin: Skin, portrait: Portrait) -> Scene {
+  claim result.schedule == schedule
+  claim (result.ground, result.growth) == grown(schedule, old skin)
 
   // Specks lie only beside their spores, and never on skin that no colony will hold.
   claim every pixel: Pixel {
@@ -32,15 +34,15 @@ fn Scene.new(painting: Painting, take skin: Skin, portrait: Portrait) -> Scene {
     }
   }
 
-  growth = painting.grow(edit skin)
+  growth = schedule.grow(edit skin)
   marked_skin = marks.marked(portrait, skin.ground, growth)
   coat = Coat.of(growth, skin.ground, portrait.light)
-  Scene { painting, ground: skin.ground, growth, marked_skin, coat }
+  Scene { schedule, ground: skin.ground, growth, marked_skin, coat }
 }
 
-// A claim can't call `Painting.grow` itself, since that edits the skin.
-fn grown(painting: Painting, take skin: Skin) -> (Grounds, Growth) {
-  growth = painting.grow(edit skin)
+// A claim can't call `Schedule.grow` itself, since that edits the skin.
+fn grown(schedule: Schedule, take skin: Skin) -> (Grounds, Growth) {
+  growth = schedule.grow(edit skin)
   (skin.ground, growth)
 }
 
@@ -68,19 +70,19 @@ fn to_bytes(layer: Layer) -> List<u8> {
 
 pub unique type Easel { fresh_skin: Skin, portrait: Portrait, scene: Scene }
   // The scene is only kept to save time. It's what working it out afresh would give.
-  claim identical(@scene, Scene(@scene.painting, @fresh_skin, @portrait))
+  claim identical(@scene, Scene(@scene.schedule, @fresh_skin, @portrait))
 
 export fn Easel.new() -> Easel {
   fresh_skin = peach.fresh_skin()
   portrait = Portrait()
-  scene = Scene(Painting {}, fresh_skin, portrait)
+  scene = Scene(Painting {}.schedule(0), fresh_skin, portrait)
   Easel { fresh_skin, portrait, scene }
 }
 
 export fn Easel.picture(edit self, painting: Painting, now: Minute) -> List<u8> {
   // A painting and a day always give the same pixels, whatever was shown in between.
   claim identical(@fresh_skin, old @fresh_skin) and identical(@portrait, old @portrait)
-  claim identical(@scene, Scene(painting, @fresh_skin, @portrait))
+  claim identical(@scene, Scene(painting.schedule(day_of(now)), @fresh_skin, @portrait))
   claim result == @scene.picture(@portrait.light, now)
 
   // Skin shows no mold until a colony holds it.
@@ -88,13 +90,14 @@ export fn Easel.picture(edit self, painting: Painting, now: Minute) -> List<u8> 
     if @scene.is_bare(pixel, now) { result.le32(4 * pixel) == @scene.marked_skin.get(pixel) }
   }
 
-  if painting != @scene.painting { @scene = Scene(painting, @fresh_skin, @portrait) }
+  schedule = painting.schedule(day_of(now))
+  if schedule != @scene.schedule { @scene = Scene(schedule, @fresh_skin, @portrait) }
   @scene.picture(@portrait.light, now)
 }
 
 // Whether the painting ends with a stroke of mold from which nothing ever grows.
 export fn Easel.took_nothing(self, painting: Painting) -> Bool {
-  spec arrivals = grown(painting, @fresh_skin).1.arrivals
+  spec arrivals = grown(painting.schedule(calendar.last_day), @fresh_skin).1.arrivals
   claim result
     == (painting.strokes.last()?.brush is some(:mold(_))
       and not has_colony(arrivals, painting.strokes.size - 1))
@@ -119,7 +122,7 @@ spec fn has_colony(arrivals: laws.Arrivals, stroke: Int) -> Bool {
   }
 }
 
-// These two describe the painting that was last passed to `picture`.
+// These two describe the last picture, so they take the same minute that it did.
 export fn Easel.count(self, now: Minute) -> Survey {
   claim result.is_count_of(@scene.ground, @scene.growth, now)
 

@@ -1,3 +1,4 @@
+import ./calendar { Day }
 import ./picture/pixels { patch_under, pixel_count }
 import ./stroke { Brush, Point, Stroke }
 import ./strains { Strain }
@@ -22,7 +23,7 @@ test "mold is drawn only on patches that a colony holds, and on nearly all that 
   var skin = peach.fresh_skin()
   portrait = Portrait()
   painting = [crowded(), neighborly()][each(0, 1)]
-  scene = Scene(painting, skin, portrait)
+  scene = Scene(painting.schedule(14), skin, portrait)
   growth = painting.grow(edit skin)
   for now in [0, 3000, 9500, 20_160] {
     drawn = scene.coat.over(scene.marked_skin, portrait.light, now)
@@ -102,7 +103,7 @@ test "mold that grew at night is drawn as a ring" {
 
   // The picture smooths out the peach's uneven arrival times, so only flat skin says just where a
   // ring should be.
-  scene = Scene(painting, Skin.flat(), Portrait())
+  scene = Scene(painting.schedule(14), Skin.flat(), Portrait())
 
   // Midnight Felt's rings are bluer than the rest of it.
   for day in 0..14 {
@@ -130,4 +131,47 @@ test "a peach that's scribbled on from edge to edge is still drawn and counted" 
   expect easel.picture(Painting { strokes }, 20_160).size == 4 * pixel_count
   expect easel.count(20_160).total() == whole
     and easel.count(20_160).held.all(patches => patches > 0)
+}
+
+fn on_day(day: Day, made: Stroke) -> Stroke { Stroke { ..made, day } }
+
+// All that the page shows at this minute. The findings are for a row across the peach.
+fn shown(
+  edit easel: Easel,
+  strokes: List<Stroke>,
+  now: Minute,
+) -> (List<u8>, Survey, List<Finding>) {
+  picture = easel.picture(Painting { strokes }, now)
+  (picture, easel.count(now), List.filled_by(480, x => easel.inspect(250 * 480 + x, now)))
+}
+
+test "a stroke changes no pixel and no figure before its dawn, and shows from then on" {
+  set_time_limit(120s)
+  var easel = Easel()
+
+  // Each lands just ahead of the Felt, whose edge is then near (240, 250).
+  felt: List<Stroke> = [tap(:mold(:ink), 200, 250)]
+  brush = [Brush.mold(:veil), :mold(:bishop), :salt, :bruise][each(0..4)]
+  both = felt + [on_day(6, tap(brush, 247, 250))]
+  for now in [0, 4000, 8639, 8640] {
+    is_same = shown(edit easel, both, now) == shown(edit easel, felt, now)
+    expect (now, is_same) == (now, now < 8640)
+  }
+
+  expect easel.picture(Painting { strokes: both }, 8640)
+    != easel.picture(Painting { strokes: felt }, 8640)
+}
+
+test "the notebook finds clean skin until late salt's dawn, and salt from then on" {
+  set_time_limit(120s)
+  var easel = Easel()
+  salt = Stroke { ..tap(:salt, 280, 250), radius: 24, day: 5 }
+  for (now, salted, finding) in [
+    (7199, 0, Finding.sound),
+    (7200, 583, :salted),
+    (20_160, 583, :salted),
+  ] {
+    (_, counts, row) = shown(edit easel, [tap(:mold(:verdigris), 240, 250), salt], now)
+    expect counts.salted == salted and row[290] == finding and row[260] is :mold(_)
+  }
 }

@@ -16,7 +16,7 @@ Painting is Json
 // A painting's strokes in the order in which they land, with a dawn for each day.
 pub data Schedule { dawns: List<Dawn> where it.size == last_day }
 
-// This leaves out the strokes that land after `today`.
+// The strokes that have landed by `today`. Each keeps its number in the whole painting.
 pub fn Painting.schedule(self, today: Int) -> Schedule {
   Schedule {
     dawns: List.filled_by(last_day, day => if day <= today { @dawn(day) } else { Dawn { day } }),

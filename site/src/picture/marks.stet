@@ -1,7 +1,8 @@
-// What lies on the skin from day 0: bruises, salt and specks of spores.
+// What lies on the skin, under the mold: bruises, salt and specks of spores.
 import shading { Rgba, noise, random, rgb, smoothstep, vec2 }
 import ../grid { Patch, column, row }
 import ../growth { Growth }
+import ../laws { sowing }
 import ../peach { middle_of }
 import ../skin { Ground }
 import ./field { Field }
@@ -78,7 +79,7 @@ fn add_specks(edit layer: Layer, growth: Growth) {
   }
 
   for patch, found in growth.arrivals {
-    if found is some(arrival) and arrival.minute == 0 {
+    if found is some(arrival) and arrival == sowing(arrival.colony) {
       look = look_of(arrival.colony.strain)
       halo = (F32(1.7), hex(look.rings[0]).with_alpha(0.8))
       heart = (F32(1.1), hex(look.heart).opaque())
@@ -103,7 +104,8 @@ fn is_within_speck(patch: Patch, spore: Patch) -> Bool {
 // Whether mold will grow on this patch, and it's within two of a spore that took.
 pub spec fn may_show_speck(growth: Growth, patch: Patch) -> Bool {
   growth.arrivals[patch] is not none and any spore: Patch {
-    growth.arrivals[spore]?.minute == 0
+    growth.arrivals[spore] is some(arrival)
+      and arrival == sowing(arrival.colony)
       and (column(patch) - column(spore)).abs() <= 2
       and (row(patch) - row(spore)).abs() <= 2
   }
