@@ -175,3 +175,13 @@ test "the notebook finds clean skin until late salt's dawn, and salt from then o
     expect counts.salted == salted and row[290] == finding and row[260] is :mold(_)
   }
 }
+
+test "a late colony has a ring for each of its own nights" {
+  set_time_limit(120s)
+  painting = Painting { strokes: [on_day(6, tap(:mold(:ink), 240, 250))] }
+  scene = Scene(painting.schedule(14), Skin.flat(), Portrait())
+  expect blue_at(scene, 6 * 1440) < blue_at(scene, 6 * 1440 + 480) + 10
+  for day in 6..14 {
+    expect blue_at(scene, day * 1440 + 1200) > blue_at(scene, day * 1440 + 480) + 25
+  }
+}

@@ -5,7 +5,7 @@ import ../strains { Strain }
 import ./pixels { hex }
 
 pub data Look {
-  // By day it grows in a color that goes from `heart` to `skirt` as the days pass. By night it
+  // By day it grows in a color that goes from `heart` to `skirt` as the colony ages. By night it
   // takes the colors of `rings` in turn.
   heart: u32,
   skirt: u32,
@@ -72,11 +72,17 @@ pub table look_of(strain: Strain) -> Look {
   :sulfur    => sulfur
 }
 
-// The color of the mold that grew at this minute.
-pub fn Look.color(self, minute: Minute) -> Rgb {
-  by_day = hex(@heart).mix(hex(@skirt), smoothstep(0, 8, F32(minute) / F32(minutes_a_day)))
-  by_day.mix(hex(@rings[day_of(minute) % 3]), darkness(minute))
+// The color of the mold that grew at this minute, in a colony that was `age` minutes old.
+pub fn Look.color(self, minute: Minute, age: Int) -> Rgb {
+  @by_day(age).mix(@ring(day_of(minute)), darkness(minute))
 }
+
+pub fn Look.by_day(self, age: Int) -> Rgb {
+  hex(@heart).mix(hex(@skirt), smoothstep(0, 8, F32(age) / F32(minutes_a_day)))
+}
+
+// This goes by the calendar, so that rings join up where colonies of different ages merge.
+pub fn Look.ring(self, night: Int) -> Rgb { hex(@rings[night % 3]) }
 
 // This is 0 all day, and rises to 1 in the depth of the night.
 pub fn darkness(minute: Minute) -> F32 {
@@ -90,6 +96,7 @@ test "every night lays down one ring, which stands out from the day's growth" {
   dawn = each(0..14) * 1440
   expect darkness(dawn) == 0 and darkness(dawn + 480) == 0 and darkness(dawn + 960) == 0
   expect darkness(dawn + 1200) == 1
-  change = look.color(dawn + 1200) - look.color(dawn + 480)
+  age = each(0..=dawn / 1440) * 1440
+  change = look.color(dawn + 1200, age + 1200) - look.color(dawn + 480, age + 480)
   expect abs(change.r) + abs(change.g) + abs(change.b) > 0.4
 }

@@ -1,3 +1,4 @@
+import ../calendar { Day }
 import ../grid { patch_count, side }
 import ../laws { Arrival, Arrivals, Colony }
 
@@ -43,4 +44,34 @@ test "friends' colors run together where they meet, but no color crosses a seam"
   gains = [150, 154, 175, 199].map(x => column_color(mixed, x).r - column_color(alone, x).r)
   expect gains[0] > gains[1] > 0.05
   expect gains[2].abs() < 0.01 and gains[3].abs() < 0.01
+}
+
+// Verdigris that grew at this minute, in upright bands that were sown on these days.
+fn sown_on(days: [Day], minute: Minute) -> Pile {
+  var arrivals: Arrivals = List.filled(patch_count, none)
+  for stroke, day in days {
+    arrival = Arrival { colony: Colony { stroke, strain: :verdigris, day }, minute }
+    left = 100 + 50 * stroke
+    for y in 100..300 {
+      arrivals[y * side + left..y * side + left + 50].fill(arrival)
+    }
+  }
+
+  Pile(Growth { arrivals })
+}
+
+test "a late colony begins as one on day 0 does, with no ring from the night before" {
+  set_time_limit(120s)
+  day = Day(each(1, 6, 12))
+  (early, late) = (sown_on([0], 0), sown_on([day], dawn_of(day)))
+  change = column_color(late, 125) - column_color(early, 125)
+  expect max(change.r.abs(), max(change.g.abs(), change.b.abs())) < 0.004
+}
+
+test "an old colony's color runs into a young friend's" {
+  set_time_limit(120s)
+  pile = sown_on([0, 8], 8 * 1440 + 480)
+  greens = [125, 146, 149, 150, 153, 175].map(x => column_color(pile, x).g)
+  expect greens[0] > greens[5] + 0.2 and greens[1] > greens[4]
+  expect (greens[2] - greens[3]).abs() < 0.05
 }
