@@ -50,6 +50,11 @@ pub fn slide_to(tab: BrowserTab, day: Int) {
   settle()
 }
 
+pub fn land_on(tab: BrowserTab, day: Int) { tab.type("Lands on", "Day {day}") }
+
+// The days that the slider marks.
+pub fn marked_days(tab: BrowserTab) -> List<Text> { tab.texts(css(".numbers .landing")) }
+
 pub fn pick(tab: BrowserTab, brush: Str) { tab.click(css(".brush .title", text: brush)) }
 
 pub fn press_button(tab: BrowserTab, label: Str) {

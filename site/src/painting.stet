@@ -13,6 +13,18 @@ import ./stroke { Brush, Stroke }
 pub data Painting { strokes: List<Stroke> = [] }
 Painting is Json
 
+// The days on which any stroke lands, from the earliest.
+pub fn Painting.landing_days(self) -> List<Day> {
+  claim every day: Day { result.has(day) == any stroke in @strokes { stroke.day == day } }
+
+  var days = List<Day>()
+  for day in 0..last_day {
+    if @strokes.any(stroke => stroke.day == day) { days.push(day) }
+  }
+
+  days
+}
+
 // A painting's strokes in the order in which they land, with a dawn for each day.
 pub data Schedule { dawns: List<Dawn> where it.size == last_day }
 

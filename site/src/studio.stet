@@ -3,10 +3,12 @@ import storage
 import extra/undo { History }
 import widgets/dialog
 import widgets/toasts
+import ./calendar { Day }
 import ./painting { Painting }
 import ./peach
 import ./stroke { Brush, Point, Radius, Stroke }
 import ./studies { Study }
+import ./timeline
 
 pub table Width | title: Str | radius: Radius {
   fine          | "Fine"     | 3
@@ -19,6 +21,7 @@ data Draft { pointer: Int, stroke: Stroke }
 
 pub var brush = Brush.mold(:verdigris)
 pub var width = Width.medium
+pub var lands_on: Day = 0
 
 // Where the brush is, while it's over the canvas.
 pub var aim: Point? = none
@@ -65,12 +68,14 @@ pub live painting = match @draft {
 
 pub live wet_stroke = @draft?.stroke
 pub live is_clean = @painting.strokes.is_empty()
+pub live landing_days = @painting.landing_days()
 pub live has_unchecked = not @unchecked.is_empty()
 pub live can_undo = @study is not none or @history.can_undo()
 pub live can_redo = @study is none and @history.can_redo()
 
 pub fn pick_brush(picked: Brush) { @brush = picked }
 pub fn pick_width(picked: Width) { @width = picked }
+pub fn pick_day(picked: Day) { @lands_on = picked }
 
 // A stroke that's under way keeps the brush, since it may be another pointer that has left.
 pub fn withdraw_brush() {
@@ -81,7 +86,9 @@ pub fn withdraw_brush() {
 pub fn begin_stroke(pointer: Int, point: Point) {
   if @draft is not none { return }
   @aim = point
-  @draft = Draft { pointer, stroke: Stroke { brush: @brush, radius: @width.radius, path: [point] } }
+  stroke = Stroke { brush: @brush, radius: @width.radius, path: [point], day: @lands_on }
+  @draft = Draft { pointer, stroke }
+  timeline.skip_ahead_to(calendar.dawn_of(@lands_on))
 }
 
 pub fn move_brush(pointer: Int, point: Point) {

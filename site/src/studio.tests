@@ -1,6 +1,8 @@
 import json
 import test_tabs { BrowserTab, TabStorageArea, css, wait }
-import ./helpers { is_moldy, move_to, open_page, paint, press_button, saved, settle }
+import ./helpers {
+  is_moldy, land_on, marked_days, move_to, open_page, paint, press_button, saved, settle,
+}
 
 with test_tabs
 
@@ -47,6 +49,24 @@ test "two tabs that paint at once keep each other's strokes" {
   }
 
   expect second.is_disabled("Undo")
+}
+
+test "Undo and Redo go by the order painted, and they and a second tab keep each stroke's day" {
+  set_time_limit(120s)
+  (tab, other) = (open_page(), open_page())
+  for day in [9, 2] {
+    land_on(tab, day)
+    paint(tab, [(150 + 10 * day, 250)])
+  }
+
+  land_on(tab, day: 5)
+  press_button(tab, "Undo")
+  expect marked_days(tab) == ["9"] and marked_days(other) == ["9"]
+  press_button(tab, "Redo")
+  paint(other, [(300, 200)])
+  expect saved(tab)?.strokes.map(made => made.day) == [9, 2, 0]
+  expect marked_days(tab) == ["0", "2", "9"] and marked_days(other) == ["0", "2", "9"]
+  expect is_moldy(other, 172, 250) and not is_moldy(other, 240, 250)
 }
 
 // Another tab adds a stroke, and this one isn't told, as happens while it's frozen.
@@ -167,6 +187,8 @@ test "the page says that it couldn't read a painting that was cut short, until i
 
 const whole = cut_short + "00}]}]}"
 
+fn on_day(day: Str) -> Text { whole.replace(`"radius"`, `"day":` + day + `,"radius"`) }
+
 test "the page speaks up just when the painting that it would have opened can't be read" {
   set_time_limit(240s)
   tab = open_page()
@@ -185,6 +207,10 @@ test "the page speaks up just when the painting that it would have opened can't 
     (whole, "null", true),
     (whole, whole.replace("ink", "rust"), true),
     (whole, whole.replace("10", "9999"), true),
+    (whole, on_day("14"), true),
+    (whole, on_day("-1"), true),
+    (whole, on_day("2.5"), true),
+    (whole, on_day("13"), false),
     (whole, whole, false),
   ]
 

@@ -2,12 +2,24 @@
   --thumb: 1.25rem;
   grid-area: timeline;
   display: grid;
-  grid-template: "play days date" / 6.75rem minmax(0, 1fr) 9.5rem;
-  gap: 0.5rem 1.25rem;
+  grid-template: "play days date" "play days lands" / 6.75rem minmax(0, 1fr) 10rem;
+  gap: 0.125rem 1.25rem;
   align-items: center;
 }
 
+button { grid-area: play }
 .days { grid-area: days }
+
+.lands {
+  grid-area: lands;
+  display: flex;
+  gap: 0.5rem;
+  justify-content: end;
+  align-items: center;
+  white-space: nowrap;
+}
+
+.lands select { width: auto }
 
 .date {
   grid-area: date;
@@ -60,7 +72,14 @@ input::-moz-range-thumb {
 
 .numbers span {
   width: var(--thumb);
+  border-radius: 1rem;
   text-align: center;
+}
+
+/* Strokes land on this day. */
+.landing {
+  color: var(--primary-text);
+  box-shadow: inset 0 0 0 1px var(--primary);
 }
 
 .today {
@@ -69,5 +88,5 @@ input::-moz-range-thumb {
 }
 
 @media (width <= 60rem) {
-  .timeline { grid-template: "days days" "play date" / 6.75rem minmax(0, 1fr) }
+  .timeline { grid-template: "days days" "play date" "play lands" / 6.75rem minmax(0, 1fr) }
 }

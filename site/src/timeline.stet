@@ -1,6 +1,7 @@
-// The day slider, and the button that plays through the two weeks.
+// The day slider, the button that plays through the two weeks, and the day on which strokes land.
 import icons { Icon }
 import ./calendar { Minute, last_day, last_minute, minutes_a_day }
+import ./studio
 
 // The slider moves by this many minutes, which is fine enough for growth to look smooth.
 const notch = 30
@@ -14,6 +15,9 @@ pub fn go_to(minute: Int) {
   @is_playing = false
   @now = minute.clamp(0, last_minute)
 }
+
+// This never goes back, and doesn't stop the playing.
+pub fn skip_ahead_to(minute: Minute) { @now = max(@now, minute) }
 
 pub fn play_or_pause() {
   if @now == last_minute { @now = 0 }
@@ -60,6 +64,7 @@ pub view Timeline() {
       <input
         type="range"
         aria-label="Day"
+        aria-describedby="landings"
         aria-valuetext={calendar.describe(@now)}
         min="0"
         max={last_minute}
@@ -69,10 +74,26 @@ pub view Timeline() {
       />
       <div class="numbers" aria-hidden="true">
         for day in 0..=last_day {
-          <span class.today={day == calendar.day_of(@now)}>"{day}"</span>
+          <span
+            class.today={day == calendar.day_of(@now)}
+            class.landing={studio.landing_days.any(landing => landing == day)}
+          >
+            "{day}"
+          </span>
         }
       </div>
+      <p id="landings" hidden>
+        for day in studio.landing_days { "Strokes land on day {day}. " }
+      </p>
     </div>
     <p class="date">{calendar.describe(@now)}</p>
+    <div class="lands">
+      <label for="lands-on">"Lands on"</label>
+      <select id="lands-on" value={studio.lands_on} on.change={studio.pick_day(value)}>
+        for day in 0..last_day {
+          <option value={day}>"Day {day}"</option>
+        }
+      </select>
+    </div>
   </section>
 }

@@ -1,5 +1,8 @@
 import test_tabs { BrowserTab, css, wait }
-import ./helpers { color, colors, is_moldy, open_page, paint, slide_to }
+import ./helpers {
+  color, colors, is_moldy, land_on, marked_days, move_to, open_page, paint, pick, saved, settle,
+  slide_to,
+}
 
 with test_tabs
 
@@ -48,4 +51,72 @@ test "taking hold of the slider stops the playing" {
   slide_to(tab, day: 2)
   wait(2s)
   expect date(tab) == "Day 2, dawn" and tab.is_visible("Grow")
+}
+
+test "a stroke on a later day takes the slider to its dawn, and keeps its day through a reload" {
+  set_time_limit(120s)
+  tab = open_page()
+  clean = colors(tab, 230, 250, count: 20)
+  expect tab.value("Lands on") == "0" and marked_days(tab) == []
+  land_on(tab, day: 9)
+  expect date(tab) == "Day 5, dawn"
+  paint(tab, [(240, 250)])
+  expect date(tab) == "Day 9, dawn" and is_moldy(tab, 240, 250) and not is_moldy(tab, 244, 250)
+  slide_to(tab, day: 14)
+  grown = across_the_edge(tab)
+  expect is_moldy(tab, 255, 250) and not is_moldy(tab, 310, 250)
+
+  tab.reload()
+  settle()
+  expect tab.value("Lands on") == "0" and date(tab) == "Day 5, dawn" and marked_days(tab) == ["9"]
+  expect colors(tab, 230, 250, count: 20) == clean
+  slide_to(tab, day: 14)
+  expect across_the_edge(tab) == grown
+}
+
+test "the slider stays if it's past the dawn, and marks each day that has a stroke" {
+  set_time_limit(120s)
+  tab = open_page()
+  slide_to(tab, day: 14)
+  for (day, brush) in [(13, "Salt"), (6, "Verdigris"), (0, "Bruise"), (6, "Salt")] {
+    land_on(tab, day)
+    pick(tab, brush)
+    paint(tab, [(150 + 10 * day, 250)])
+  }
+
+  expect date(tab) == "Day 14, dawn" and marked_days(tab) == ["0", "6", "13"]
+  expect saved(tab)?.strokes.map(made => made.day) == [13, 6, 0, 6]
+}
+
+test "a stroke lands on the day that was chosen when its brush went down" {
+  set_time_limit(120s)
+  tab = open_page()
+  land_on(tab, day: 7)
+  move_to(tab, 200, 250)
+  tab.pointer_down()
+  expect date(tab) == "Day 7, dawn"
+  land_on(tab, day: 12)
+  move_to(tab, 260, 250)
+  tab.pointer_up()
+  expect saved(tab)?.strokes.map(made => made.day) == [7] and date(tab) == "Day 7, dawn"
+}
+
+test "the keys choose from day 0 to day 13" {
+  tab = open_page()
+  expect tab.texts(css(".lands option")) == List.filled_by(14, day => "Day {day}")
+  tab.focus("Lands on")
+  for key in ["down", "down", "down", "up"] { tab.press(key) }
+  tab.press_in(css("canvas"), "enter")
+  expect saved(tab)?.strokes.map(made => made.day) == [2]
+}
+
+test "Grow plays on from the dawn that a stroke takes it to" {
+  set_time_limit(120s)
+  tab = open_page()
+  tab.set_frame_rate(5)
+  land_on(tab, day: 10)
+  tab.click("Grow")
+  paint(tab, [(240, 250)])
+  wait(1.2s)
+  expect date(tab).starts_with("Day 11,")
 }
