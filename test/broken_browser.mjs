@@ -40,7 +40,7 @@ for (const [what, prepare] of Object.entries(savingFaults)) {
       await page.click("button", { text: "Save picture" });
       await page.shows(cannotSave);
       await page.click("canvas", {});
-      await page.shows("Verdigris, from stroke 1.");
+      await page.shows("Verdigris, from stroke 1, sown on day 0.");
       assert.ok(!(await page.run(() => document.body.innerText)).includes(cannotDraw));
     }));
 }
@@ -52,9 +52,9 @@ test("a stroke ends if its button turns out to be up, though no release was repo
     const held = { button: "left", buttons: 1 };
     await page.mouse({ type: "mousePressed", clickCount: 1, ...held }, "canvas", { across: 0.3 });
     await page.mouse({ type: "mouseMoved", ...held }, "canvas", { across: 0.35 });
-    await page.shows("Verdigris, from stroke 1.");
+    await page.shows("Verdigris, from stroke 1, sown on day 0.");
     await page.mouse({ type: "mouseMoved" }, "canvas", { across: 0.7 });
     await page.shows("Clean skin.");
     await page.click("canvas", { across: 0.7 });
-    await page.shows("Verdigris, from stroke 2.");
+    await page.shows("Verdigris, from stroke 2, sown on day 0.");
   }));

@@ -19,12 +19,12 @@ test("strokes that were made a second before the browser was killed are still th
   withPage({}, async (page, killAndReopen) => {
     await page.shows("100%");
     for (const across of [0.3, 0.5, 0.7]) await page.click("canvas", { across });
-    await page.shows("Verdigris, from stroke 3.");
+    await page.shows("Verdigris, from stroke 3, sown on day 0.");
     await sleep(1000);
     await page.run(finishWrites);
 
     const reopened = await killAndReopen();
     await reopened.until(() => /Verdigris\s+[1-9]\d*%/.test(document.body?.innerText));
     await reopened.click("canvas", { down: 0.8 });
-    await reopened.shows("Verdigris, from stroke 4.");
+    await reopened.shows("Verdigris, from stroke 4, sown on day 0.");
   }));

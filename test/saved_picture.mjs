@@ -48,7 +48,7 @@ test("the saved picture is the canvas, pixel for pixel, on a solid ground and wi
     await page.shows("100%");
     await page.run(slideTo, 9);
     await page.click("canvas", { across: 240 / 480, down: 250 / 480 });
-    await page.shows("Verdigris, from stroke 1.");
+    await page.shows("Verdigris, from stroke 1, sown on day 0.");
     await page.click("button", { text: "Save picture" });
     await page.until(() => files.length === 1);
 
@@ -70,7 +70,7 @@ test("a picture is dated by what it shows, whatever has moved the day since", ()
   withPage({ prepare: recordFilesAndCaptions }, async (page) => {
     await page.shows("100%");
     await page.click("canvas", {});
-    await page.shows("Verdigris, from stroke 1.");
+    await page.shows("Verdigris, from stroke 1, sown on day 0.");
     await page.run(stallWorker);
 
     const moves = [

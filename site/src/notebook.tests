@@ -1,5 +1,5 @@
 import test_tabs { BrowserTab, css }
-import ./helpers { move_to, open_page, paint, pick, slide_to }
+import ./helpers { land_on, move_to, open_page, paint, pick, press_button, slide_to }
 
 with test_tabs
 
@@ -31,11 +31,33 @@ test "pointing tells what's there on the day that's shown" {
   move_to(tab, 318, 318)
   expect finding(tab) == "A bruise, where mold will run twice as fast."
   paint(tab, [(200, 250)])
-  expect finding(tab) == "Verdigris, from stroke 1. Here since day 0, dawn."
+  expect finding(tab) == "Verdigris, from stroke 1, sown on day 0. Here since day 0, dawn."
   move_to(tab, 220, 250)
-  expect finding(tab).starts_with("Verdigris, from stroke 1. Here since day 2,")
+  expect finding(tab).starts_with("Verdigris, from stroke 1, sown on day 0. Here since day 2,")
   tab.focus("Day")
   tab.press("home")
   helpers.settle()
   expect finding(tab) == "Clean skin."
+}
+
+test "it gives the day on which a colony was sown, and numbers strokes in the order painted" {
+  set_time_limit(120s)
+  tab = open_page()
+  pick(tab, "Bishop’s Plush")
+  land_on(tab, day: 5)
+  paint(tab, [(250, 250)])
+  plush = "Bishop’s Plush, from stroke 1, sown on day 5. Here since day 5, dawn."
+  expect finding(tab) == plush
+
+  // This gets there first, so the Plush is judged afresh, and never grows.
+  pick(tab, "Verdigris")
+  land_on(tab, day: 0)
+  paint(tab, [(240, 250)])
+  slide_to(tab, day: 14)
+  move_to(tab, 250, 250)
+  expect finding(tab).starts_with("Verdigris, from stroke 2, sown on day 0.")
+  expect shares(tab)[2] == "0%" and not tab.has_text(css("body"), "Nothing took")
+  press_button(tab, "Undo")
+  move_to(tab, 250, 250)
+  expect finding(tab) == plush
 }

@@ -191,7 +191,7 @@ test "a broad tap on a line of salt grows beside it, until that spore is salted 
   paint_with(tab, "Verdigris", "Broad", [(240, 250)])
   expect times_said(tab) == 0
   move_to(tab, 236, 250)
-  expect tab.is_visible("Verdigris, from stroke 2. Here since day 0, dawn.")
+  expect tab.is_visible("Verdigris, from stroke 2, sown on day 0. Here since day 0, dawn.")
   grown = colors(tab, 200, 250, count: 50)
   tab.reload()
   settle()

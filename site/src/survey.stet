@@ -124,7 +124,8 @@ pub fn Finding.describe(self) -> Text {
     :mold(arrival) => {
       colony = arrival.colony
       since = calendar.describe(arrival.minute).lower_ascii()
-      "{colony.strain.title}, from stroke {colony.stroke + 1}. Here since {since}."
+      origin = "from stroke {colony.stroke + 1}, sown on day {colony.day}"
+      "{colony.strain.title}, {origin}. Here since {since}."
     }
   }
 }

@@ -34,7 +34,7 @@ test "each kind of patch is described" {
   expect inspect(ground, grown, 7, 809) == :sound
   expect inspect(ground, grown, 16, 809) == :air
   expect [6, 7, 13, 14, 15].map(patch => inspect(ground, grown, patch, 810).describe()) == [
-    "Widow’s Veil, from stroke 1. Here since day 0, evening.",
+    "Widow’s Veil, from stroke 1, sown on day 0. Here since day 0, evening.",
     "A bare seam between Midnight Felt and Widow’s Veil.",
     "Salt. Nothing will ever grow here.",
     "A bruise, where mold will run twice as fast.",
