@@ -116,6 +116,22 @@ export fn Easel.took_nothing(self, painting: Painting) -> Bool {
   true
 }
 
+// Whether the painting ends with a stroke of salt, and all the skin under it is held at its dawn.
+export fn Easel.found_no_bare_skin(self, painting: Painting) -> Bool {
+  spec arrivals = grown(painting.schedule(calendar.last_day), @fresh_skin).1.arrivals
+  claim result
+    == (painting.strokes.last() is some(last) and last.brush == :salt and every patch: Patch {
+      if last.covers(patch) and @fresh_skin.ground[patch] != :air {
+        laws.is_held(last.day, arrivals[patch])
+      }
+    })
+
+  stroke = painting.strokes.last() else return false
+  if stroke.brush != :salt { return false }
+  held = painting.schedule(calendar.last_day).race(@fresh_skin, stroke.day).arrivals
+  stroke.first_touch(patch => @fresh_skin.ground[patch] != :air and held[patch] is none) is none
+}
+
 spec fn has_colony(arrivals: laws.Arrivals, stroke: Int) -> Bool {
   any patch: Patch {
     arrivals[patch] is some(arrival) and arrival.colony.stroke == stroke

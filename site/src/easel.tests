@@ -185,3 +185,25 @@ test "a late colony has a ring for each of its own nights" {
     expect blue_at(scene, day * 1440 + 1200) > blue_at(scene, day * 1440 + 480) + 25
   }
 }
+
+test "salt finds no bare skin only if colonies hold all the skin under its brush" {
+  set_time_limit(120s)
+  easel = Easel()
+  earlier: List<Stroke> = [
+    tap(:mold(:verdigris), 240, 250), tap(:mold(:veil), 60, 250), tap(:salt, 380, 250),
+  ]
+  for (day, x, is_said) in [
+    (10, 240, true),
+    (0, 240, false),   // There's only a spore, which hasn't taken until the dawn is over.
+    (5, 280, false),   // The edge of the colony is under the brush.
+    (10, 40, true),    // Part of the brush is over the air.
+    (10, 380, false),  // It's salt already.
+  ] {
+    painting = Painting { strokes: earlier + [on_day(day, tap(:salt, x, 250))] }
+    expect (day, x, easel.found_no_bare_skin(painting)) == (day, x, is_said)
+  }
+
+  expect not easel.found_no_bare_skin(Painting {
+    strokes: earlier + [on_day(10, tap(:bruise, 240, 250))],
+  })
+}

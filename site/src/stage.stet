@@ -110,7 +110,9 @@ fn keep_drawing(canvas: HTMLCanvasElement) {
 
     while studio.next_unchecked() is some(painted) {
       if await easel.run(it => it.took_nothing(painted)) {
-        toasts.show("Nothing took, because the skin there is salted or already sown.")
+        toasts.show("Nothing took, because the skin there is salted, already sown or grown over.")
+      } else if await easel.run(it => it.found_no_bare_skin(painted)) {
+        toasts.show("The salt found no bare skin, because mold has grown over all of it there.")
       }
     }
 

@@ -1,6 +1,6 @@
 import test_tabs { BrowserTab, css, wait }
 import ./helpers {
-  colors, is_moldy, move_to, open_page, paint, pick, press_button, saved, settle, slide_to,
+  colors, is_moldy, land_on, move_to, open_page, paint, pick, press_button, saved, settle, slide_to,
 }
 
 with test_tabs
@@ -174,9 +174,11 @@ test "while a stroke is under way, no other pointer moves the brush or lifts it"
   }
 }
 
-const nothing_took = "Nothing took, because the skin there is salted or already sown."
+const nothing_took = "Nothing took, because the skin there is salted, already sown or grown over."
 
-fn times_said(tab: BrowserTab) -> Int { tab.screen().split_text(nothing_took).list().size - 1 }
+fn times_said(tab: BrowserTab, message: Str = nothing_took) -> Int {
+  tab.screen().split_text(message).list().size - 1
+}
 
 fn paint_with(tab: BrowserTab, brush: Str, width: Str, path: [(Int, Int)]) {
   pick(tab, brush)
@@ -313,4 +315,44 @@ test "the page never says that nothing took of any other stroke, or in another t
   other = open_page()
   paint(other, [(240, 240)])
   expect times_said(other) == 1 and times_said(tab) == 0
+}
+
+test "the page says when late mold finds the skin grown over, and only of the stroke just painted" {
+  set_time_limit(120s)
+  tab = open_page()
+  tab.set_frame_rate(2)
+  paint(tab, [(240, 250)])
+  land_on(tab, day: 5)
+  for brush in ["Bishop’s Plush", "Sulfur Moth"] {
+    paint_with(tab, brush, "Medium", [(250, 250)])
+    expect times_said(tab) == 1
+    tab.click("Dismiss")
+  }
+
+  // This one's spare takes, until the next stroke gets there first.
+  paint_with(tab, "Bishop’s Plush", "Broad", [(275, 250)])
+  land_on(tab, day: 1)
+  paint_with(tab, "Verdigris", "Medium", [(290, 250)])
+  slide_to(tab, day: 14)
+  expect tab.texts(css("aside dd"))[2] == "0%" and times_said(tab) == 0
+}
+
+const no_bare_skin = "The salt found no bare skin, because mold has grown over all of it there."
+
+test "salt that finds no bare skin is kept, and the page says so once" {
+  set_time_limit(120s)
+  tab = open_page()
+  tab.set_frame_rate(2)
+  paint(tab, [(240, 250)])
+  land_on(tab, day: 10)
+  paint_with(tab, "Salt", "Medium", [(240, 250)])
+  expect times_said(tab, no_bare_skin) == 1 and times_said(tab) == 0
+  expect saved(tab)?.strokes.size == 2 and tab.texts(css("aside dd"))[5] == "0%"
+  tab.click("Dismiss")
+  for button in ["Undo", "Redo"] { press_button(tab, button) }
+
+  // On day 0 there's only a spore there, which the salt kills.
+  land_on(tab, day: 0)
+  paint(tab, [(240, 250)])
+  expect times_said(tab, no_bare_skin) == 0 and tab.texts(css("aside dd"))[0] == "0%"
 }
