@@ -1,6 +1,6 @@
 // All of the heavy work: growing a painting, and turning it into pixels. The page keeps an Easel in
 // a worker, where it runs as Wasm.
-import ./calendar { Minute, day_of }
+import ./calendar { Minute, day_of, last_day }
 import ./grid { Patch }
 import ./growth { Growth }
 import ./laws
@@ -68,15 +68,23 @@ fn to_bytes(layer: Layer) -> List<u8> {
   bytes
 }
 
-pub unique type Easel { fresh_skin: Skin, portrait: Portrait, scene: Scene }
-  // The scene is only kept to save time. It's what working it out afresh would give.
+// For each day, a scene whose latest strokes land then, if one has been worked out.
+type Shelf = List<Scene?> where it.size == last_day
+
+pub unique type Easel { fresh_skin: Skin, portrait: Portrait, scene: Scene, shelf: Shelf }
+  // Scenes are only kept to save time. Each is what working it out afresh would give.
   claim identical(@scene, Scene(@scene.schedule, @fresh_skin, @portrait))
+  claim every found in @shelf {
+    if found is some(kept) {
+      identical(kept, Scene(kept.schedule, @fresh_skin, @portrait))
+    }
+  }
 
 export fn Easel.new() -> Easel {
   fresh_skin = peach.fresh_skin()
   portrait = Portrait()
   scene = Scene(Painting {}.schedule(0), fresh_skin, portrait)
-  Easel { fresh_skin, portrait, scene }
+  Easel { fresh_skin, portrait, scene, shelf: List.filled(last_day, none) }
 }
 
 export fn Easel.picture(edit self, painting: Painting, now: Minute) -> List<u8> {
@@ -91,13 +99,45 @@ export fn Easel.picture(edit self, painting: Painting, now: Minute) -> List<u8> 
   }
 
   schedule = painting.schedule(day_of(now))
-  if schedule != @scene.schedule { @scene = Scene(schedule, @fresh_skin, @portrait) }
+  if schedule != @scene.schedule {
+    next = if @shelf[schedule.latest_day()].take() is some(kept) and kept.schedule == schedule {
+      kept
+    } else {
+      Scene(schedule, @fresh_skin, @portrait)
+    }
+
+    day = @scene.schedule.latest_day()
+    @shelf[day] = replace(edit @scene, next)
+  }
+
   @scene.picture(@portrait.light, now)
+}
+
+// Works out one of the painting's scenes ahead of time, so that the slider needn't wait for it. It
+// returns false if they were all ready.
+export fn Easel.prepare(edit self, painting: Painting) -> Bool {
+  claim identical(@scene, old @scene)
+
+  landing_days = painting.landing_days()
+  for day in 0..last_day {
+    if day > 0 and not landing_days.has(day) {
+      @shelf[day] = none
+      continue
+    }
+
+    schedule = painting.schedule(day)
+    if schedule != @scene.schedule and @shelf[day]?.schedule != schedule {
+      @shelf[day] = Scene(schedule, @fresh_skin, @portrait)
+      return true
+    }
+  }
+
+  false
 }
 
 // Whether the painting ends with a stroke of mold from which nothing ever grows.
 export fn Easel.took_nothing(self, painting: Painting) -> Bool {
-  spec arrivals = grown(painting.schedule(calendar.last_day), @fresh_skin).1.arrivals
+  spec arrivals = grown(painting.schedule(last_day), @fresh_skin).1.arrivals
   claim result
     == (painting.strokes.last()?.brush is some(:mold(_))
       and not has_colony(arrivals, painting.strokes.size - 1))
@@ -118,7 +158,7 @@ export fn Easel.took_nothing(self, painting: Painting) -> Bool {
 
 // Whether the painting ends with a stroke of salt, and all the skin under it is held at its dawn.
 export fn Easel.found_no_bare_skin(self, painting: Painting) -> Bool {
-  spec arrivals = grown(painting.schedule(calendar.last_day), @fresh_skin).1.arrivals
+  spec arrivals = grown(painting.schedule(last_day), @fresh_skin).1.arrivals
   claim result
     == (painting.strokes.last() is some(last) and last.brush == :salt and every patch: Patch {
       if last.covers(patch) and @fresh_skin.ground[patch] != :air {
@@ -128,7 +168,7 @@ export fn Easel.found_no_bare_skin(self, painting: Painting) -> Bool {
 
   stroke = painting.strokes.last() else return false
   if stroke.brush != :salt { return false }
-  held = painting.schedule(calendar.last_day).race(@fresh_skin, stroke.day).arrivals
+  held = painting.schedule(last_day).race(@fresh_skin, stroke.day).arrivals
   stroke.first_touch(patch => @fresh_skin.ground[patch] != :air and held[patch] is none) is none
 }
 

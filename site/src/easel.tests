@@ -207,3 +207,26 @@ test "salt finds no bare skin only if colonies hold all the skin under its brush
     strokes: earlier + [on_day(10, tap(:bruise, 240, 250))],
   })
 }
+
+test "scenes that were got ready give the same pictures, even after the painting changes" {
+  set_time_limit(120s)
+  strokes = [0, 3, 3, 9].map(day => on_day(Day(day), tap(:mold(:ink), 150 + 20 * day, 250)))
+  var easel = Easel()
+  _ = easel.picture(Painting { strokes }, 20_160)
+
+  // Each has the day of a stroke that's added to those, and how many scenes then need working out.
+  for (added, expected) in [(none, 2), (some(Day(11)), 1), (some(Day(5)), 2), (some(Day(0)), 3)] {
+    extra: List<Stroke> = if added is some(day) { [on_day(day, tap(:salt, 180, 250))] } else { [] }
+    painting = Painting { strokes: strokes + extra }
+    var prepared = 0
+    while easel.prepare(painting) { prepared += 1 }
+    expect (added, prepared) == (added, expected)
+    for now in [0, 4319, 4320, 8000, 13_000, 20_160] {
+      afresh = Scene(painting.schedule(now / 1440), easel.fresh_skin, easel.portrait)
+      is_same = easel.picture(painting, now) == afresh.picture(easel.portrait.light, now)
+      expect is_same
+    }
+
+    expect not easel.prepare(painting)
+  }
+}

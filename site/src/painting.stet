@@ -15,7 +15,9 @@ Painting is Json
 
 // The days on which any stroke lands, from the earliest.
 pub fn Painting.landing_days(self) -> List<Day> {
-  claim every day: Day { result.has(day) == any stroke in @strokes { stroke.day == day } }
+  claim every day: Day {
+    result.has(day) == any stroke in @strokes { stroke.day == day }
+  }
 
   var days = List<Day>()
   for day in 0..last_day {
@@ -42,6 +44,11 @@ fn Painting.dawn(self, day: Day) -> Dawn {
   }
 
   Dawn { day, strokes }
+}
+
+// The last day that has strokes, or else day 0.
+pub fn Schedule.latest_day(self) -> Day {
+  @dawns.last_where(dawn => not dawn.strokes.is_empty())?.day else 0
 }
 
 // The race as it stands after this many days.

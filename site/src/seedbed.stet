@@ -29,13 +29,7 @@ pub fn Seedbed.new(day: Day, ground: Grounds, held: Arrivals) -> Seedbed {
   claim result.day == day and result.ground == ground and result.taken == held
   claim result.spores.is_empty()
 
-  Seedbed {
-    day,
-    ground,
-    spores: [],
-    taken: held,
-    fallen: List.filled(patch_count, List<Colony>()),
-  }
+  Seedbed { day, ground, spores: [], taken: held, fallen: List.filled(patch_count, List<Colony>()) }
 }
 
 // Drops a stroke's own spores, and a spare if none of them falls on a free patch. Strokes have to
@@ -160,9 +154,7 @@ fn Seedbed.drop(edit self, spore: Spore) {
     }
   }
 
-  if is_free(@ground, @taken, spore) {
-    @taken[spore.patch] = sowing(spore.colony)
-  }
+  if is_free(@ground, @taken, spore) { @taken[spore.patch] = sowing(spore.colony) }
 
   prove every colony in @fallen[spore.patch] { @spores.has(Spore { ..spore, colony }) }
   @spores.push(spore)
@@ -266,7 +258,14 @@ fn mark_stroke(edit ground: Grounds, stroke: Stroke, day: Day, taken: Arrivals) 
   salted
 }
 
-fn mark_dab(edit ground: Grounds, brush: Brush, dab: Point, radius: Radius, day: Day, taken: Arrivals) -> List<Patch> {
+fn mark_dab(
+  edit ground: Grounds,
+  brush: Brush,
+  dab: Point,
+  radius: Radius,
+  day: Day,
+  taken: Arrivals,
+) -> List<Patch> {
   claim every patch: Patch {
     before = (old ground)[patch]
     after = brushed(before, brush, is_held(day, taken[patch]))
@@ -327,7 +326,13 @@ spec fn is_in_order(day: Day, fallen: Fallen) -> Bool {
 }
 
 // Whether `laws.is_landing` holds at this one patch.
-spec fn is_settled(day: Day, taken: Arrivals, ground: Grounds, fallen: Fallen, patch: Patch) -> Bool {
+spec fn is_settled(
+  day: Day,
+  taken: Arrivals,
+  ground: Grounds,
+  fallen: Fallen,
+  patch: Patch,
+) -> Bool {
   every colony: Colony {
     spore = Spore { patch, colony }
     if colony.day == day {

@@ -99,7 +99,7 @@ fn point_of(event: PointerEvent) -> Point {
 fn keep_drawing(canvas: HTMLCanvasElement) {
   pen = canvas.get_context("2d") else return
   var easel = await worker.keep(() => Easel()) else return
-  var drawn: (Painting, Minute)? = none
+  var drawn: (Painting, Minute)? = none, prepared: Painting? = none
   loop {
     (painting, now, aim) = (copy studio.painting, timeline.now, studio.aim)
     if drawn != (painting, now) {
@@ -119,6 +119,13 @@ fn keep_drawing(canvas: HTMLCanvasElement) {
     patch = if aim is some(point) { patch_at(point.x, point.y) } else { none }
     (counts, finding) = await easel.run(it => (it.count(now), it.inspect(patch, now)))
     notebook.record(counts, finding)
+
+    // Other days' scenes are got ready one at a time, but not while they'd hold up the brush.
+    if prepared != painting and studio.wet_stroke is none {
+      if await easel.run((edit it) => it.prepare(painting)) { continue }
+      prepared = painting
+    }
+
     await until studio.has_unchecked
       or (studio.painting, timeline.now, studio.aim) != (painting, now, aim)
   }

@@ -77,7 +77,8 @@ fn Coat.add_whiskers(edit self, patch: Patch, arrival: Arrival, ground: [Ground]
   }
 
   look = look_of(arrival.colony.strain)
-  color = look.color(arrival.minute, arrival.minute - dawn_of(arrival.colony.day)).mix(fluff, 0.35) * 0.75
+  color =
+    look.color(arrival.minute, arrival.minute - dawn_of(arrival.colony.day)).mix(fluff, 0.35) * 0.75
   outward = (middle_of(patch) - peach.center).normalize_or_zero()
   for seed in 8 * patch..8 * patch + 4 {
     heading = outward.rotate(direction(1.3 * (random(seed) - 0.5)))
