@@ -1,6 +1,6 @@
 // All of the heavy work: growing a painting, and turning it into pixels. The page keeps an Easel in
 // a worker, where it runs as Wasm.
-import ./calendar { Minute, day_of, last_day }
+import ./calendar { Day, Minute, day_of, last_day }
 import ./grid { Patch }
 import ./growth { Growth }
 import ./laws
@@ -106,28 +106,27 @@ export fn Easel.picture(edit self, painting: Painting, now: Minute) -> List<u8> 
       Scene(schedule, @fresh_skin, @portrait)
     }
 
-    day = @scene.schedule.latest_day()
-    @shelf[day] = replace(edit @scene, next)
+    previous = replace(edit @scene, next)
+    day = previous.schedule.latest_day()
+    if previous.schedule == painting.schedule(day) { @shelf[day] = previous }
   }
 
   @scene.picture(@portrait.light, now)
 }
 
-// Works out one of the painting's scenes ahead of time, so that the slider needn't wait for it. It
-// returns false if they were all ready.
-export fn Easel.prepare(edit self, painting: Painting) -> Bool {
+// Works out the painting's scene for one of these days ahead of time, so that the slider needn't
+// wait for it. It returns false if they were all ready.
+export fn Easel.prepare(edit self, painting: Painting, days: List<Day>) -> Bool {
   claim identical(@scene, old @scene)
 
-  landing_days = painting.landing_days()
   for day in 0..last_day {
-    if day > 0 and not landing_days.has(day) {
-      @shelf[day] = none
-      continue
-    }
+    if @shelf[day] is some(kept) and kept.schedule != painting.schedule(day) { @shelf[day] = none }
+  }
 
+  for day in days {
     schedule = painting.schedule(day)
-    if schedule != @scene.schedule and @shelf[day]?.schedule != schedule {
-      @shelf[day] = Scene(schedule, @fresh_skin, @portrait)
+    if @shelf[schedule.latest_day()] is none and schedule != @scene.schedule {
+      @shelf[schedule.latest_day()] = Scene(schedule, @fresh_skin, @portrait)
       return true
     }
   }

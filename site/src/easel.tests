@@ -1,4 +1,3 @@
-import ./calendar { Day }
 import ./picture/pixels { patch_under, pixel_count }
 import ./stroke { Brush, Point, Stroke }
 import ./strains { Strain }
@@ -219,7 +218,7 @@ test "scenes that were got ready give the same pictures, even after the painting
     extra: List<Stroke> = if added is some(day) { [on_day(day, tap(:salt, 180, 250))] } else { [] }
     painting = Painting { strokes: strokes + extra }
     var prepared = 0
-    while easel.prepare(painting) { prepared += 1 }
+    while easel.prepare(painting, painting.landing_days()) { prepared += 1 }
     expect (added, prepared) == (added, expected)
     for now in [0, 4319, 4320, 8000, 13_000, 20_160] {
       afresh = Scene(painting.schedule(now / 1440), easel.fresh_skin, easel.portrait)
@@ -227,6 +226,17 @@ test "scenes that were got ready give the same pictures, even after the painting
       expect is_same
     }
 
-    expect not easel.prepare(painting)
+    expect not easel.prepare(painting, painting.landing_days())
   }
+}
+
+test "a scene that's ready isn't pushed off the shelf by one from before the last stroke" {
+  set_time_limit(120s)
+  var easel = Easel()
+  var painting = Painting { strokes: [on_day(4, tap(:salt, 200, 250))] }
+  _ = easel.picture(painting, 20_160)
+  painting.strokes.push(tap(:salt, 300, 250))
+  while easel.prepare(painting, [0, 4]) {}
+  _ = easel.picture(painting, 0)
+  expect not easel.prepare(painting, [0, 4])
 }

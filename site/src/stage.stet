@@ -1,8 +1,8 @@
 // The canvas, which shows the peach and takes the strokes.
 import browser
-import worker
+import worker { Kept }
 import widgets/toasts
-import ./calendar { Minute }
+import ./calendar { Day, Minute, day_of }
 import ./easel { Easel }
 import ./grid { patch_at, side }
 import ./notebook
@@ -20,6 +20,15 @@ var is_broken = false
 
 // The minute that the canvas shows, once it shows any. It can be behind the slider.
 pub var minute_shown: Minute? = none
+
+// The days on which the picture changes scene, and which of those the slider is in.
+live scene_days = [Day(0)] + studio.landing_days.filter(day => day > 0)
+live scene_due = @scene_days.count(day => day <= day_of(timeline.now)) - 1
+
+// Working out a scene takes as long as several pictures. So two easels take the scenes in turn, and
+// one gets the next ready while the other draws. The turn only passes between pictures.
+var turn = 0
+live turn_due = @scene_due % 2
 
 pub view Stage() {
   <div class="stage">
@@ -94,39 +103,77 @@ fn point_of(event: PointerEvent) -> Point {
   Point.nearest((event.x * scale).floor(), (event.y * scale).floor())
 }
 
-// The worker is asked for one picture at a time, and always for the latest, so a slow device skips
-// pictures and never falls behind. This only returns if the browser gives no canvas or no worker.
+// This only returns if the browser gives no canvas or no worker.
 fn keep_drawing(canvas: HTMLCanvasElement) {
   pen = canvas.get_context("2d") else return
+  _ = await race(() => await tend_easel(pen, 0), () => await tend_easel(pen, 1))
+}
+
+// An easel draws while it has the turn, and gets its scenes ready in between. It's asked for one
+// picture at a time, and always for the latest, so a slow device skips pictures and never falls
+// behind.
+fn tend_easel(pen: CanvasRenderingContext2D, easel_number: Int) {
+  // A painter who keeps to day 0 never needs the second.
+  await until @turn == easel_number or studio.lands_on > 0 or @scene_days.size > 1
   var easel = await worker.keep(() => Easel()) else return
-  var drawn: (Painting, Minute)? = none, prepared: Painting? = none
+  var drawn: (Painting, Minute)? = none, prepared: (Painting, List<Day>)? = none
   loop {
     (painting, now, aim) = (copy studio.painting, timeline.now, studio.aim)
-    if drawn != (painting, now) {
-      still_life.draw(pen, await easel.run((edit it) => it.picture(painting, now)))
-      drawn = (painting, now)
-      @minute_shown = now
+    if @turn == easel_number and @turn_due != easel_number {
+      @turn = @turn_due
+      drawn = none
     }
 
-    while studio.next_unchecked() is some(painted) {
-      if await easel.run(it => it.took_nothing(painted)) {
-        toasts.show("Nothing took, because the skin there is salted, already sown or grown over.")
-      } else if await easel.run(it => it.found_no_bare_skin(painted)) {
-        toasts.show("The salt found no bare skin, because mold has grown over all of it there.")
+    has_turn = @turn == easel_number
+    if has_turn {
+      if drawn != (painting, now) {
+        still_life.draw(pen, await easel.run((edit it) => it.picture(painting, now)))
+        drawn = (painting, now)
+        @minute_shown = now
       }
+
+      await report(edit easel, now, aim)
     }
 
-    patch = if aim is some(point) { patch_at(point.x, point.y) } else { none }
-    (counts, finding) = await easel.run(it => (it.count(now), it.inspect(patch, now)))
-    notebook.record(counts, finding)
-
-    // Other days' scenes are got ready one at a time, but not while they'd hold up the brush.
-    if prepared != painting and studio.wet_stroke is none {
-      if await easel.run((edit it) => it.prepare(painting)) { continue }
-      prepared = painting
+    wanted = days_to_prepare(easel_number)
+    if wanted is some(days) and prepared != (painting, days) {
+      if await easel.run((edit it) => it.prepare(painting, days)) { continue }
+      prepared = (painting, days)
     }
 
-    await until studio.has_unchecked
-      or (studio.painting, timeline.now, studio.aim) != (painting, now, aim)
+    await until has_turn != (@turn == easel_number)
+      or wanted != days_to_prepare(easel_number)
+      or studio.painting != painting
+      or (has_turn and (studio.has_unchecked or (timeline.now, studio.aim) != (now, aim)))
   }
+}
+
+// Nothing is got ready while that would hold up the brush or the playing.
+fn days_to_prepare(easel_number: Int) -> List<Day>? {
+  if studio.wet_stroke is not none or (timeline.is_playing and @turn == easel_number) {
+    return none
+  }
+
+  var days = List<Day>()
+  for scene, day in @scene_days {
+    is_soon = not timeline.is_playing or scene == @scene_due + 1
+    if scene % 2 == easel_number and is_soon { days.push(day) }
+  }
+
+  days
+}
+
+// Speaks up for any strokes that came to nothing, and fills in the notebook.
+fn report(edit easel: Kept<Easel>, now: Minute, aim: Point?) {
+  while studio.next_unchecked() is some(painted) {
+    if await easel.run(it => it.took_nothing(painted)) {
+      toasts.show("Nothing took, because the skin there is salted, already sown or grown over.")
+    } else if await easel.run(it => it.found_no_bare_skin(painted)) {
+      toasts.show("The salt found no bare skin, because mold has grown over all of it there.")
+    }
+  }
+
+  patch = if aim is some(point) { patch_at(point.x, point.y) } else { none }
+  (counts, finding) = await easel.run(it => (it.count(now), it.inspect(patch, now)))
+  notebook.record(counts, finding)
 }

@@ -9,7 +9,7 @@ const seconds_a_day = 1.0
 
 // The page opens a few days in, so that the very first stroke blooms under the brush.
 pub var now: Minute = 5 * minutes_a_day
-var is_playing = false
+pub var is_playing = false
 
 pub fn go_to(minute: Int) {
   @is_playing = false

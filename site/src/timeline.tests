@@ -120,3 +120,43 @@ test "Grow plays on from the dawn that a stroke takes it to" {
   wait(1.2s)
   expect date(tab).starts_with("Day 11,")
 }
+
+// What the canvas and the notebook show.
+fn sight(tab: BrowserTab) -> (List<(Int, Int, Int)>, List<Text>) {
+  (colors(tab, 236, 250, count: 8), tab.texts(css("aside dd")))
+}
+
+test "however fast the slider crosses dawns, and whatever is being got ready, it ends up right" {
+  set_time_limit(240s)
+  tab = open_page()
+  for (day, brush, x) in [
+    (0, "Verdigris", 190), (3, "Bruise", 240), (4, "Sulfur Moth", 242), (8, "Salt", 300),
+  ] {
+    land_on(tab, day)
+    pick(tab, brush)
+    paint(tab, [(x, 250)])
+  }
+
+  days = [2, 3, 4, 9]
+  var sights = List<(List<(Int, Int, Int)>, List<Text>)>()
+  for day in days {
+    slide_to(tab, day)
+    sights.push(sight(tab))
+  }
+
+  expect Set.of(sights).size == days.size
+
+  // After a reload both easels have all their work to do, and each call to one takes 10 ms.
+  for pause in [0ms, 4ms, 11ms, 23ms] {
+    tab.reload()
+    for last, day in days {
+      for passed in [9, 3, 4, 2, 3] {
+        tab.type("Day", "{passed * 1440}")
+        wait(pause)
+      }
+
+      slide_to(tab, day)
+      expect (pause, sight(tab)) == (pause, sights[last])
+    }
+  }
+}
