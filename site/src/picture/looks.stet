@@ -10,6 +10,8 @@ pub data Look {
   heart: u32,
   skirt: u32,
   rings: [u32; 3],
+  // The light that glows through it on the shaded side. A pale mold would go gray without any.
+  glow: u32 = 0,
   // A hair's usual length in pixels, and how far it may stray in radians.
   hair_length: F32,
   tousle: F32,
@@ -32,6 +34,7 @@ const veil = Look {
   heart: 0xd9d3dc,
   skirt: 0xf6f1ea,
   rings: [0x8d83a3, 0xb7a5c4, 0x625c78],
+  glow: 0xbd9fc9,
   hair_length: 16,
   tousle: 1.1,
   beads: Beads { color: 0x1d1826, radius: 0.7, chance: 0.035 },

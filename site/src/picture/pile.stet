@@ -6,12 +6,12 @@ import ../strains { Strain }
 import ./field { Field }
 import ./looks { darkness, look_of }
 import ./nap
-import ./pixels { Pixel, patch_under, place_of }
+import ./pixels { Pixel, hex, patch_under, place_of }
 import ./portrait { window }
 
 // One strain's color for each age and each night, and its share of each patch. Where friends meet,
 // their shares overlap, so their colors run together.
-type Dye { by_day: List<Rgb>, rings: List<Rgb>, shares: Field }
+type Dye { by_day: List<Rgb>, rings: List<Rgb>, glow: Rgb, shares: Field }
 
 pub type Pile {
   dyes: List<Dye>,
@@ -45,6 +45,7 @@ fn dye_of(strain: Strain, growth: Growth, is_grown: [Bool]) -> Dye {
   Dye {
     by_day: List.filled_by(last_minute + 1, age => look.by_day(age)),
     rings: List.filled_by(last_day + 1, night => look.ring(night)),
+    glow: hex(look.glow),
     shares: held.blurred(is_grown, 0.8),
   }
 }
@@ -70,18 +71,19 @@ pub fn Pile.color(self, pixel: Pixel, light: F32) -> Rgba {
   place = place_of(pixel)
   age = (F32(minute) - @births.values[patch]).to_int_clamped(0, last_minute)
   night = darkness(minute)
-  var color = black
+  var color = black, glow = black
   for dye in @dyes {
     share = dye.shares.values[patch]
-    if share > 0.002 {
-      color += dye.by_day[age].mix(dye.rings[day_of(minute)], night) * share
-    }
+    if share <= 0.002 { continue }
+    color += dye.by_day[age].mix(dye.rings[day_of(minute)], night) * share
+    glow += dye.glow * share
   }
 
   hair = @nap[pixel]
-  brightness = light * @relief(pixel, minute) * (0.92 + 0.15 * hair + 0.16 * noise(place / 2.6))
+  brightness = @relief(pixel, minute) * (0.92 + 0.15 * hair + 0.16 * noise(place / 2.6))
+  lighting = (white * light + glow * saturate(1 - light)) * brightness
   opacity = smoothstep(0.5, 0.85, @cover.at(place))
-  (color.mix(white, 0.03 + 0.17 * saturate(hair)) * brightness).with_alpha(opacity)
+  (color.mix(white, 0.03 + 0.17 * saturate(hair)) * lighting).with_alpha(opacity)
 }
 
 // A colony is a cushion, and each ring is a ridge on it. Slopes that face the window are brighter.

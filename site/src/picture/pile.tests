@@ -13,9 +13,12 @@ fn bands(held: [(Strain, Int, Int)]) -> Pile {
   Pile(Growth { arrivals })
 }
 
-fn column_color(pile: Pile, column: Int) -> Rgb {
+fn column_color(pile: Pile, column: Int, light: F32 = 1) -> Rgb {
   var total = black
-  for y in 300..500 { total += pile.color(y * pixels.width + 2 * column, 1).rgb() }
+  for y in 300..500 {
+    total += pile.color(y * pixels.width + 2 * column, light).rgb()
+  }
+
   total / 200
 }
 
@@ -74,4 +77,12 @@ test "an old colony's color runs into a young friend's" {
   greens = [125, 146, 149, 150, 153, 175].map(x => column_color(pile, x).g)
   expect greens[0] > greens[5] + 0.2 and greens[1] > greens[4]
   expect (greens[2] - greens[3]).abs() < 0.05
+}
+
+test "Widow’s Veil stays pale and pearly in the shade, where the other molds go dark" {
+  set_time_limit(120s)
+  pile = bands([(:veil, 100, 200), (:sulfur, 250, 350)])
+  veil = column_color(pile, 150, light: 0.4)
+  expect veil.g > 0.6 and min(veil.r, veil.b) > veil.g + 0.05
+  expect column_color(pile, 300, light: 0.4).g < 0.41 * column_color(pile, 300).g
 }
