@@ -3,7 +3,7 @@
   grid-area: timeline;
   display: grid;
   grid-template: "play days date" "play days lands" / 6.75rem minmax(0, 1fr) 10rem;
-  gap: 0.125rem 1.25rem;
+  gap: 0.25rem 1.25rem;
   align-items: center;
 }
 

@@ -34,7 +34,7 @@ const veil = Look {
   heart: 0xd9d3dc,
   skirt: 0xf6f1ea,
   rings: [0x8d83a3, 0xb7a5c4, 0x625c78],
-  glow: 0xbd9fc9,
+  glow: 0xab8bb8,
   hair_length: 16,
   tousle: 1.1,
   beads: Beads { color: 0x1d1826, radius: 0.7, chance: 0.035 },
