@@ -127,7 +127,7 @@ fn tend_easel(pen: CanvasRenderingContext2D, easel_number: Int) {
     has_turn = @turn == easel_number
     if has_turn {
       if drawn != (painting, now) {
-        still_life.draw(pen, await easel.run((edit it) => it.picture(painting, now)))
+        still_life.draw(pen, await easel.run((edit it) => it.picture(painting, now)), now)
         drawn = (painting, now)
         @minute_shown = now
       }

@@ -160,3 +160,19 @@ test "however fast the slider crosses dawns, and whatever is being got ready, it
     }
   }
 }
+
+test "the leaves turn from green to yellow to brown, and their tips curl away" {
+  tab = open_page()
+  leaf = [0, 7, 14].map(day => {
+    slide_to(tab, day)
+    (color(tab, 340, 36), color(tab, 436, 53))
+  })
+
+  (fresh, yellow, brown) = (leaf[0].0, leaf[1].0, leaf[2].0)
+  expect fresh.1 > fresh.0 + 20
+  expect yellow.1 > fresh.1 + 20 and yellow.0 > yellow.1 and yellow.1 > yellow.2 + 80
+  expect brown.0 > brown.1 + 30 and brown.1 < yellow.1 - 40
+
+  // By the last day, there's only the dark where the tip was.
+  expect leaf[0].1.1 > 60 and leaf[2].1.1 < 40
+}
