@@ -1,5 +1,6 @@
 // Finished paintings to watch and to paint over. They're made of ordinary strokes.
 import math { tau }
+import ./calendar { Day }
 import ./painting { Painting }
 import ./peach
 import ./strains { Strain }
@@ -10,6 +11,7 @@ pub table Study | title: Str | note: Str {
   mosaic        | "Mosaic"   | "rivals, packed close"
   keepsake      | "Keepsake" | "a heart fenced with salt"
   blossom       | "Blossom"  | "petals led by bruises"
+  eclipse       | "Eclipse"  | "tended from day to day"
 }
 
 pub fn Study.painting(self) -> Painting {
@@ -18,13 +20,14 @@ pub fn Study.painting(self) -> Painting {
     :mosaic => mosaic()
     :keepsake => keepsake()
     :blossom => blossom()
+    :eclipse => eclipse()
   }
 
   Painting { strokes }
 }
 
-fn spot(strain: Strain, point: Point) -> Stroke {
-  Stroke { brush: :mold(strain), radius: 10, path: [point] }
+fn spot(strain: Strain, point: Point, day: Day = 0) -> Stroke {
+  Stroke { brush: :mold(strain), radius: 10, path: [point], day }
 }
 
 fn smear(strain: Strain, path: [(Int, Int)]) -> Stroke {
@@ -79,6 +82,24 @@ fn blossom() -> List<Stroke> {
 
     strokes.push(spot(:bishop, around(turns, 56.0)))
     strokes.push(spot(:verdigris, around(turns + 0.1, 150.0)))
+  }
+
+  strokes
+}
+
+// The slowest mold has the peach to itself, until salt stops it at a circle. A quick one then
+// flares out along bruises, and the last to be sown have time only to be stars.
+fn eclipse() -> List<Stroke> {
+  var strokes: List<Stroke> = [spot(:ink, around(0.0, 0.0))]
+  for i in 0..6 { strokes.push(spot(:ink, around(F64(i) / 6.0, 34.0), day: 2)) }
+  rim = List.filled_by(49, i => around(F64(i) / 48.0, 60.0))
+  strokes.push(Stroke { brush: :salt, radius: 7, path: rim, day: 5 })
+  for ray in 0..9 {
+    turns = (F64(ray) + 0.5) / 9.0
+    strokes.push(spot(:sulfur, around(turns, 71.0), day: 8))
+    path: List<Point> = [around(turns, 92.0), around(turns, 165.0)]
+    strokes.push(Stroke { brush: :bruise, radius: 10, path, day: 9 })
+    strokes.push(spot(:veil, around(F64(ray) / 9.0, 160.0), day: 12))
   }
 
   strokes

@@ -1,5 +1,5 @@
 test "every stroke of mold in a study takes" {
-  painting = Study.all[each(0..4)].painting()
+  painting = Study.all[each(0..5)].painting()
   var skin = peach.fresh_skin()
   grown = Set.of(painting.grow(edit skin).arrivals.filter_map(arrival => arrival?.colony.stroke))
   expect grown.size == painting.strokes.count(stroke => stroke.brush is :mold(_))
@@ -19,4 +19,9 @@ fn fingerprint(study: Study) -> Int {
 test "the first four studies grow just as they did before strokes had days" {
   expect Study.all[..4].map(study => fingerprint(study))
     == [543_375_183, 187_687_854, 790_731_435, 308_407_975]
+}
+
+test "the fifth study has late mold, late salt and late bruises" {
+  late = Study.eclipse.painting().strokes.filter(made => made.day > 0).map(made => made.brush)
+  expect late.any(brush => brush is :mold(_)) and late.has(:salt) and late.has(:bruise)
 }
