@@ -84,7 +84,7 @@ aside {
 
 @media (width <= 52rem) {
   main {
-    grid-template: "header" "stage" "timeline" "brushes" "notebook" / minmax(0, 1fr);
+    grid-template: "header" "stage" "finding" "timeline" "brushes" / minmax(0, 1fr);
     align-content: start;
     gap: 0.75rem;
     max-width: 42rem;
@@ -92,4 +92,33 @@ aside {
   }
 
   h1 { font-size: 1.7rem }
+}
+
+/* A phone that's on its side. */
+@media (52rem < width <= 72rem) and (height <= 30rem) {
+  main {
+    grid-template:
+      "header  stage" auto
+      "finding stage" auto
+      "brushes timeline" auto
+      "brushes ." 1fr
+      / 17rem minmax(0, 1fr);
+  }
+}
+
+/* On a phone the notebook is out of sight, so "Under the brush" leaves it to sit by the peach. */
+@media (width <= 52rem), (width <= 72rem) and (height <= 30rem) {
+  aside { display: contents }
+
+  aside > section:not(.under-brush) {
+    grid-column: 1 / -1;
+    margin-top: 0.75rem;
+  }
+
+  .under-brush { grid-area: finding }
+
+  .under-brush h2 {
+    margin: 0;
+    font-size: 1rem;
+  }
 }

@@ -41,6 +41,26 @@ test "the page fits a phone, a tablet and a small laptop, with the peach and its
   }
 }
 
+test "on a phone, what's under the brush can be read with the whole peach in view" {
+  set_time_limit(120s)
+  tab = open_page()
+  for (width, height) in [(340, 700), (390, 800), (844, 390)] {
+    tab.resize(width, height)
+    slider = tab.bounding_box("Day")
+    paint(tab, [(240, 250)])
+    expect tab.texts(css(".finding"))[0].contains("sown on day 0")
+    for part in ["canvas", ".finding"] {
+      box = tab.bounding_box(css(part))
+      expect box.y >= 0.0 and box.y + box.height <= F64(height)
+    }
+
+    // The longer words haven't pushed the slider down.
+    expect tab.bounding_box("Day").y == slider.y
+    tab.hover("How it works")
+    settle()
+  }
+}
+
 test "clicking about at random breaks nothing" {
   set_time_limit(180s)
   tab = open_page()

@@ -26,7 +26,7 @@ pub view Notebook() {
       <Share title="Bare" patches={@counts.bare} color={0xf2a065}/>
     </dl>
   </section>
-  <section>
+  <section class="under-brush">
     <h2>"Under the brush"</h2>
     <p class="finding" role="status">{@under_brush.describe()}</p>
   </section>
