@@ -94,6 +94,18 @@ aside {
   h1 { font-size: 1.7rem }
 }
 
+/* Messages lie over the title, and keep to its column, which the timeline never enters. */
+.toasts { --toasts-inset: 1rem auto auto 1rem }
+
+@media (width > 52rem) {
+  .toasts { max-width: 18rem }
+}
+
+/* With one column, they go to the bottom while the timeline is scrolled up toward them. */
+@media (width <= 52rem) {
+  main:has(.timeline.high) .toasts { --toasts-inset: auto auto 1rem 1rem }
+}
+
 /* A phone that's on its side. */
 @media (52rem < width <= 72rem) and (height <= 30rem) {
   main {

@@ -1,5 +1,5 @@
-import test_tabs { becomes_true, css }
-import ./helpers { color, is_moldy, move_to, open_page, paint, settle, slide_to }
+import test_tabs { BrowserTab, becomes_true, css }
+import ./helpers { color, is_moldy, move_to, open_page, paint, pick, settle, slide_to }
 
 with test_tabs
 
@@ -59,6 +59,38 @@ test "on a phone, what's under the brush can be read with the whole peach in vie
     tab.hover("How it works")
     settle()
   }
+}
+
+// Whether the messages are on the screen, and clear of the date, the slider and Lands on.
+fn leaves_timeline_in_view(tab: BrowserTab, width: Int, height: Int) -> Bool {
+  (messages, timeline) = (tab.bounding_box(css(".toasts")), tab.bounding_box(css(".timeline")))
+  (right, bottom) = (messages.x + messages.width, messages.y + messages.height)
+  is_on_screen =
+    messages.x >= 0.0 and messages.y >= 0.0 and right <= F64(width) and bottom <= F64(height)
+  is_on_screen
+    and messages.height > 0.0
+    and (right <= timeline.x or bottom <= timeline.y or messages.y >= timeline.y + timeline.height)
+}
+
+test "messages leave the date, the slider and Lands on in view, on any screen" {
+  set_time_limit(120s)
+  tab = open_page()
+  pick(tab, "Salt")
+  paint(tab, [(240, 250)])
+  pick(tab, "Verdigris")
+  for _ in 0..3 { paint(tab, [(240, 250)]) }
+  for (width, height) in [(1400, 900), (1024, 768), (844, 390), (340, 700), (390, 800)] {
+    tab.resize(width, height)
+    expect (width, leaves_timeline_in_view(tab, width, height)) == (width, true)
+  }
+
+  for scrolled in 1..=10 {
+    tab.scroll_by(css("html"), 0.0, 60.0)
+    settle()
+    expect (scrolled, leaves_timeline_in_view(tab, 390, 800)) == (scrolled, true)
+  }
+
+  expect tab.bounding_box(css(".timeline")).y < 50.0
 }
 
 test "clicking about at random breaks nothing" {

@@ -1,4 +1,5 @@
 // The day slider, the button that plays through the two weeks, and the day on which strokes land.
+import browser
 import icons { Icon }
 import ./calendar { Minute, last_day, last_minute, minutes_a_day }
 import ./studio
@@ -47,7 +48,22 @@ task play {
 }
 
 pub view Timeline() {
-  <section class="timeline" aria-label="Two weeks of growth">
+  // Whether it's in the upper part of the screen, where messages would cover it.
+  var is_high = false
+
+  fn watch_height(section: HTMLElement) {
+    IntersectionObserver(
+      changes => @is_high = changes.last()?.is_intersecting == true,
+      root_margin: "0px 0px -55% 0px",
+    ).observe(section)
+  }
+
+  <section
+    class="timeline"
+    class.high={@is_high}
+    aria-label="Two weeks of growth"
+    on.mount={watch_height(element)}
+  >
     <button class="primary" on.click={play_or_pause()}>
       if @is_playing {
         <Icon name={icons.pause}/>
