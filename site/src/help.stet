@@ -18,17 +18,25 @@ pub view Help() {
       </div>
       <ul>
         <li>
-          "Every stroke lands on day 0, whichever day you’re looking at. A tap sows one spore, and a drag scatters many."
+          "A stroke lands at dawn of the day under "
+          <b>"Lands on"</b>
+          ", and changes nothing before then. The slider jumps to that dawn if it’s earlier, and rings the days that have strokes."
         </li>
         <li>
-          "If all of a stroke’s spores fall on salt, on other spores or beside a rival’s, it drops one more on the nearest free skin under the brush. If there’s none, the page says that nothing took. Salt that you add afterward still kills a spore."
+          "Strokes land by day, and within a day in the order painted, so painting on an early day can change what later strokes do. Undo takes back the one that you painted last."
+        </li>
+        <li>
+          "A tap sows one spore, and a drag scatters many. If they all fall on salt, on mold or other spores, or beside a rival, the stroke drops one more on the nearest free skin under the brush. If there’s none, the page says that nothing took. A spore that doesn’t take at its dawn never does."
         </li>
         <li>"Each patch of skin goes to the colony that reaches it first, for good."</li>
         <li>
           "Verdigris and Sulfur Moth are friends, and so are Bishop’s Plush and Midnight Felt. Widow’s Veil keeps to itself."
         </li>
         <li>
-          "Nothing grows on salt, and a closed loop of it keeps mold out. Bruises lead mold where you want it."
+          "Nothing grows on salt, and a closed loop of it keeps mold out. It kills a spore that lands on the same day, but settles only on bare skin, so older mold stays and spreads wherever it still can."
+        </li>
+        <li>
+          "Bruises lead mold where you want it. From their dawn on, each step onto one takes half as long, though a step that’s under way keeps its time."
         </li>
         <li>
           "The page keeps one painting, in this browser, and saves each stroke when the brush lifts."
