@@ -12,60 +12,113 @@ pub data Numbered { number: Size, stroke: Stroke }
 
 pub data Dawn { day: Day, strokes: List<Numbered> = [] }
 
-// Lands the strokes, and runs the day that follows.
-pub fn Dawn.run(self, edit race: Race) {
+// Lands the strokes, and runs the day that follows. `fresh` is the ground before any stroke.
+pub fn Dawn.run(self, edit race: Race, fresh: Grounds) {
+  require race.skin.past.size == @day
+  claim race.skin.efforts == old race.skin.efforts
+  claim race.skin.past == old race.skin.past + [race.skin.ground]
+  claim laws.agree_before(@day, old race.arrivals, race.arrivals)
+  claim @marks(old race.skin.ground, old race.arrivals, race.skin.ground)
+
+  // The spores that it drops are the seedbed's, and so are those that take.
+  claim if not @strokes.is_empty() {
+    bed = @seedbed(old race, fresh)
+    race.sown == old race.sown + bed.spores and every spore: Spore {
+      if spore.colony.day == @day {
+        laws.has_taken(race.arrivals, spore) == laws.has_taken(bed.taken, spore)
+      }
+    }
+  }
+
+  claim every spore: Spore {
+    if spore.colony.day != @day { race.sown.has(spore) == (old race.sown).has(spore) }
+  }
+
+  claim @was_sown_in(race, fresh)
+  claim if has_same_outline(fresh, old race.skin.ground) { @has_seeded_if_it_could(race) }
+
   // A seedbed takes a while to set up, and most dawns need none.
   if @strokes.is_empty() { return race.run_day(@day, copy race.skin.ground, []) }
-  bed = @seedbed(race)
+  bed = @seedbed(race, fresh)
   race.run_day(@day, bed.ground, bed.spores)
+  prove laws.is_landing(@day, bed.ground, bed.spores, race.arrivals)
+  prove every spore: Spore {
+    if spore.colony.day == @day {
+      laws.is_crowded_out(race.arrivals, spore) == laws.is_crowded_out(bed.taken, spore)
+    }
+  } by {
+    laws.landings_agree(@day, bed.ground, bed.spores, race.arrivals, bed.taken, spore.colony.stroke)
+  }
+
+  prove every spore: Spore {
+    if spore.colony.day == @day {
+      laws.has_taken(race.arrivals, spore) == laws.has_taken(bed.taken, spore)
+    }
+  }
 }
 
 // Makes the strokes in turn, so that each is judged against the painting as it then stood.
-pub fn Dawn.seedbed(self, race: Race) -> Seedbed {
+pub fn Dawn.seedbed(self, race: Race, fresh: Grounds) -> Seedbed {
   require race.skin.past.size == @day
-  spec ground = race.skin.ground
   claim result.day == @day and laws.agree_before(@day, race.arrivals, result.taken)
-  claim @marks(ground, race.arrivals, result.ground)
+  claim @marks(race.skin.ground, race.arrivals, result.ground)
   claim every spore: Spore {
-    if @drops(ground, spore) { result.spores.has(spore) }
+    if @drops(fresh, spore) { result.spores.has(spore) }
   }
 
   claim every spore in result.spores { @has_under_its_stroke(spore) }
 
   // The latest stroke drops a spore on a free patch, if there's any under its brush.
-  claim if @strokes.last() is some(last) and last.stroke.brush is :mold(strain) {
+  claim if has_same_outline(fresh, race.skin.ground)
+      and @strokes.last() is some(last)
+      and last.stroke.brush is :mold(strain) {
     result.has_seeded_if_it_could(last.stroke, Colony { stroke: last.number, strain, day: @day })
   }
 
-  var bed = Seedbed(@day, race.skin.ground, race.arrivals)
-  for made in @strokes {
-    if made.stroke.brush is :mold(strain) {
-      colony = Colony { stroke: made.number, strain, day: @day }
-      bed.sow(made.stroke, colony, made.stroke.spores(race.skin.ground))
-    } else {
-      bed.mark(made.stroke)
-    }
+  // This lets other claims name a stroke's spores.
+  claim every made in @strokes {
+    if made.stroke.brush is :mold(_) { made.stroke.spores(fresh) returns _ }
   }
+
+  var bed = Seedbed(race)
+  for made in @strokes { made.land(edit bed, fresh) }
 
   bed
 }
 
+fn Numbered.land(self, edit bed: Seedbed, fresh: Grounds) {
+  if @stroke.brush is :mold(strain) {
+    bed.sow(@stroke, Colony { stroke: @number, strain, day: bed.day }, @stroke.spores(fresh))
+  } else {
+    bed.mark(@stroke)
+  }
+}
+
 // All that one more stroke can do to the spores of its dawn.
-pub proof fn one_more_stroke(earlier: Dawn, made: Numbered, later: Dawn, race: Race) {
-  require later.day == earlier.day and later.strokes == earlier.strokes + [made]
-  claim if earlier.seedbed(race) returns before and later.seedbed(race) returns after {
+pub proof fn one_more_stroke(
+  earlier: Dawn,
+  made: Numbered,
+  later: Dawn,
+  race: Race,
+  fresh: Grounds,
+) {
+  require earlier.day == later.day == race.skin.past.size
+  require later.strokes == earlier.strokes + [made]
+  claim if earlier.seedbed(race, fresh) returns before
+      and later.seedbed(race, fresh) returns after {
     // Every earlier spore stays where it fell. The only new ones are the stroke's own, and its
     // spare if it needs one.
     every spore: Spore {
       is_new = made.sows(later.day, spore.colony)
-        and (made.stroke.spores(race.skin.ground).has(spore.patch)
-          or before.is_spare(made.stroke, made.stroke.spores(race.skin.ground), spore))
+        and (made.stroke.spores(fresh).has(spore.patch)
+          or before.is_spare(made.stroke, made.stroke.spores(fresh), spore))
       after.spores.has(spore) == (before.spores.has(spore) or is_new)
     }
   }
 
   // Only salt can stop a spore that had taken.
-  claim if earlier.seedbed(race) returns before and later.seedbed(race) returns after {
+  claim if earlier.seedbed(race, fresh) returns before
+      and later.seedbed(race, fresh) returns after {
     every spore: Spore {
       if made.stroke.brush != :salt and laws.has_taken(before.taken, spore) {
         laws.has_taken(after.taken, spore)
@@ -73,21 +126,62 @@ pub proof fn one_more_stroke(earlier: Dawn, made: Numbered, later: Dawn, race: R
     }
   }
 
-  runs_agree(earlier, later, race, earlier.strokes.size)
+  runs_agree(earlier, later, race, fresh, earlier.strokes.size)
+
+  // The later seedbed is the earlier one, with just that stroke landed on it.
+  prove if earlier.seedbed(race, fresh) returns before
+      and later.seedbed(race, fresh) returns after {
+    identical(before, Dawn.seedbed.given(later, race, fresh).after(earlier.strokes.size).bed)
+      and identical(
+        after,
+        Dawn.seedbed.given(later, race, fresh).after(earlier.strokes.size + 1).bed,
+      )
+  }
 }
 
 // Two dawns that begin with the same strokes pass through the same seedbeds.
-proof fn runs_agree(earlier: Dawn, later: Dawn, race: Race, made: Size) {
-  require later.day == earlier.day
+proof fn runs_agree(earlier: Dawn, later: Dawn, race: Race, fresh: Grounds, made: Size) {
+  require earlier.day == later.day == race.skin.past.size
   require later.strokes.starts_with(earlier.strokes) and made <= earlier.strokes.size
-  require Dawn.seedbed.given(earlier, race).reaches(made)
-  require Dawn.seedbed.given(later, race).reaches(made)
+  require Dawn.seedbed.given(earlier, race, fresh).reaches(made)
+  require Dawn.seedbed.given(later, race, fresh).reaches(made)
   claim identical(
-    Dawn.seedbed.given(earlier, race).after(made).bed,
-    Dawn.seedbed.given(later, race).after(made).bed,
+    Dawn.seedbed.given(earlier, race, fresh).after(made).bed,
+    Dawn.seedbed.given(later, race, fresh).after(made).bed,
   )
 
-  if made > 0 { runs_agree(earlier, later, race, made - 1) }
+  if made > 0 { runs_agree(earlier, later, race, fresh, made - 1) }
+}
+
+// Whether the race has each of these strokes' own spores, and no others of that day that aren't
+// under their brushes.
+pub spec fn Dawn.was_sown_in(self, race: Race, fresh: Grounds) -> Bool {
+  (every made in @strokes {
+    if made.stroke.brush is :mold(_) { made.stroke.spores(fresh) returns _ }
+  })
+    and every spore: Spore {
+      (if @drops(fresh, spore) { race.sown.has(spore) })
+        and (if race.sown.has(spore) and spore.colony.day == @day { @has_under_its_stroke(spore) })
+    }
+}
+
+// Whether the latest stroke, if it's mold and had a free patch under its brush, seeded a colony.
+pub spec fn Dawn.has_seeded_if_it_could(self, race: Race) -> Bool {
+  if @strokes.last() is some(last) and last.stroke.brush is :mold(strain) {
+    colony = Colony { stroke: last.number, strain, day: @day }
+    if any patch: Patch {
+      last.stroke.covers(patch)
+        and laws.is_free_at_dawn(race.skin, race.arrivals, Spore { patch, colony })
+    } {
+      any patch: Patch {
+        last.stroke.covers(patch) and laws.has_taken(race.arrivals, Spore { patch, colony })
+      }
+    }
+  }
+}
+
+pub spec fn has_same_outline(one: Grounds, other: Grounds) -> Bool {
+  every patch: Patch { (one[patch] == :air) == (other[patch] == :air) }
 }
 
 pub spec fn Dawn.marks(self, before: Grounds, held: Arrivals, after: Grounds) -> Bool {

@@ -4,12 +4,13 @@ import ./calendar { Day, Minute, day_of, last_day }
 import ./grid { Patch }
 import ./growth { Growth }
 import ./laws
-import ./painting { Painting, Schedule }
+import ./painting { Painting }
 import ./peach
 import ./picture/coat { Coat }
 import ./picture/marks
 import ./picture/pixels { Layer, Pixel, patch_under }
 import ./picture/portrait { Portrait }
+import ./schedule { Schedule, ground_rests, the_past_is_settled }
 import ./skin { Grounds, Skin }
 import ./survey { Finding, Survey }
 
@@ -25,7 +26,8 @@ type Scene { schedule: Schedule, ground: Grounds, growth: Growth, marked_skin: L
 
 fn Scene.new(schedule: Schedule, take skin: Skin, portrait: Portrait) -> Scene {
   claim result.schedule == schedule
-  claim (result.ground, result.growth) == grown(schedule, old skin)
+  claim result.ground == grown(schedule, old skin).0.ground
+  claim result.growth == grown(schedule, old skin).1
 
   // Specks lie only beside their spores, and never on skin that no colony will hold.
   claim every pixel: Pixel {
@@ -40,10 +42,15 @@ fn Scene.new(schedule: Schedule, take skin: Skin, portrait: Portrait) -> Scene {
   Scene { schedule, ground: skin.ground, growth, marked_skin, coat }
 }
 
-// A claim can't call `Schedule.grow` itself, since that edits the skin.
-fn grown(schedule: Schedule, take skin: Skin) -> (Grounds, Growth) {
+// A claim can't call `grow` itself, since that edits the skin.
+fn grown(schedule: Schedule, take skin: Skin) -> (Skin, Growth) {
   growth = schedule.grow(edit skin)
-  (skin.ground, growth)
+  (skin, growth)
+}
+
+fn fully_grown(painting: Painting, take skin: Skin) -> (Skin, Growth) {
+  growth = painting.grow(edit skin)
+  (skin, growth)
 }
 
 fn Scene.picture(self, light: [F32], now: Minute) -> List<u8> {
@@ -136,39 +143,54 @@ export fn Easel.prepare(edit self, painting: Painting, days: List<Day>) -> Bool 
 
 // Whether the painting ends with a stroke of mold from which nothing ever grows.
 export fn Easel.took_nothing(self, painting: Painting) -> Bool {
-  spec arrivals = grown(painting.schedule(last_day), @fresh_skin).1.arrivals
-  claim result
-    == (painting.strokes.last()?.brush is some(:mold(_))
-      and not has_colony(arrivals, painting.strokes.size - 1))
+  claim if fully_grown(painting, @fresh_skin) returns (_, growth) {
+    result
+      == (painting.strokes.last()?.brush is some(:mold(_))
+        and not has_colony(growth.arrivals, painting.strokes.size - 1))
+  }
 
   stroke = painting.strokes.last() else return false
   if stroke.brush is not :mold(_) { return false }
-  taken = painting.seedbed(@fresh_skin, stroke.day).taken
-  for patch, root in taken {
-    if root is some(arrival) and arrival.colony.stroke == painting.strokes.size - 1 {
-      prove laws.has_taken(arrivals, laws.Spore { patch, colony: arrival.colony })
-      prove has_colony(arrivals, painting.strokes.size - 1)
-      return false
-    }
-  }
-
-  true
+  whole = painting.schedule(last_day)
+  taken = whole.race(@fresh_skin, stroke.day + 1).arrivals
+  proof the_past_is_settled(whole, stroke.day + 1, whole, last_day, @fresh_skin, stroke.day + 1)
+  not taken.any(found => found?.colony.stroke == painting.strokes.size - 1)
 }
 
 // Whether the painting ends with a stroke of salt, and all the skin under it is held at its dawn.
 export fn Easel.found_no_bare_skin(self, painting: Painting) -> Bool {
-  spec arrivals = grown(painting.schedule(last_day), @fresh_skin).1.arrivals
-  claim result
-    == (painting.strokes.last() is some(last) and last.brush == :salt and every patch: Patch {
-      if last.covers(patch) and @fresh_skin.ground[patch] != :air {
-        laws.is_held(last.day, arrivals[patch])
-      }
-    })
+  claim if fully_grown(painting, @fresh_skin) returns (_, growth) {
+    result
+      == (painting.strokes.last() is some(last) and last.brush == :salt and every patch: Patch {
+        if last.covers(patch) and @fresh_skin.ground[patch] != :air {
+          laws.is_held(last.day, growth.arrivals[patch])
+        }
+      })
+  }
 
   stroke = painting.strokes.last() else return false
   if stroke.brush != :salt { return false }
-  held = painting.schedule(last_day).race(@fresh_skin, stroke.day).arrivals
+  whole = painting.schedule(last_day)
+  held = whole.race(@fresh_skin, stroke.day).arrivals
+  proof the_past_is_settled(whole, stroke.day, whole, last_day, @fresh_skin, stroke.day)
   stroke.first_touch(patch => @fresh_skin.ground[patch] != :air and held[patch] is none) is none
+}
+
+// Though a scene knows nothing of later strokes, it has the whole painting's borders and ground on
+// each of its days.
+pub proof fn scenes_join_up(painting: Painting, skin: Skin, now: Minute) {
+  claim if grown(painting.schedule(day_of(now)), skin) returns scene
+      and fully_grown(painting, skin) returns whole {
+    every patch: Patch {
+      scene.1.owner(patch, now) == whole.1.owner(patch, now)
+        and scene.0.ground[patch] == whole.0.ground_on(day_of(now), patch)
+    }
+  } by {
+    spec days = min(day_of(now) + 1, last_day)
+    spec landed = painting.schedule(day_of(now))
+    the_past_is_settled(landed, last_day, painting.schedule(last_day), last_day, skin, days)
+    ground_rests(landed, skin.ground, landed.race(skin, last_day), day_of(now))
+  }
 }
 
 spec fn has_colony(arrivals: laws.Arrivals, stroke: Int) -> Bool {

@@ -34,7 +34,6 @@ pub type Race {
   claim is_on_course(@agenda, @skin, @sown, @arrivals, first_minute(@skin.past.size))
   claim every spore in @sown { spore.colony.day < @skin.past.size }
   claim laws.is_all_before(first_minute(@skin.past.size), @arrivals)
-  claim laws.spores_take_on_free_patches(@skin, @sown, @arrivals)
 
 pub fn Race.new(take skin: Skin) -> Race {
   claim result.skin == Skin { ..old skin, past: [] } and result.sown.is_empty()
@@ -68,17 +67,8 @@ pub fn Race.run_day(edit self, day: Day, ground: Grounds, spores: [Spore]) {
   claim laws.agree_before(day, old @arrivals, @arrivals)
 
   @skin.ground = ground
-  for spore in spores {
-    @sown.push(spore)
-    settle(edit @agenda, @skin, edit @arrivals, spore, dawn_of(day))
-  }
-
-  for now in dawn_of(day)..first_minute(day + 1) {
-    while @agenda[now].pop() is some(spore) {
-      settle(edit @agenda, @skin, edit @arrivals, spore, now)
-    }
-  }
-
+  land(edit @agenda, @skin, edit @sown, edit @arrivals, day, spores)
+  creep(edit @agenda, @skin, @sown, edit @arrivals, day)
   @skin.past.push(ground)
 }
 
@@ -90,6 +80,66 @@ pub fn Race.finish(take self) -> (Skin, Growth) {
 
   Race { skin, arrivals, .. } = take self
   (skin, Growth { arrivals })
+}
+
+// A dawn's spores land in turn, ahead of any mold that's due in that minute.
+fn land(
+  edit agenda: Agenda,
+  skin: Skin,
+  edit sown: List<Spore>,
+  edit arrivals: Arrivals,
+  day: Day,
+  spores: [Spore],
+) {
+  proved require day == skin.past.size and is_on_course(agenda, skin, sown, arrivals, dawn_of(day))
+  proved require laws.is_all_before(dawn_of(day), arrivals)
+  proved require every spore in sown { spore.colony.day < day }
+  proved require laws.is_in_stroke_order(spores)
+  proved require every spore in spores { spore.colony.day == day }
+  claim sown == old sown + spores and laws.agree_before(day, old arrivals, arrivals)
+  claim is_on_course(agenda, skin, sown, arrivals, dawn_of(day))
+  claim laws.is_all_before(dawn_of(day) + 1, arrivals)
+
+  for done, spore in spores {
+    invariant sown == old sown + spores[..done] and laws.agree_before(day, old arrivals, arrivals)
+    invariant is_on_course(agenda, skin, sown, arrivals, dawn_of(day))
+    invariant every patch: Patch {
+      if arrivals[patch] is some(taken) and not laws.is_held(day, taken) {
+        laws.is_sown_on(day, taken) and every later in done..spores.size {
+          taken.colony == spores[later].colony or taken.colony.stroke < spores[later].colony.stroke
+        }
+      }
+    }
+
+    prove can_settle(skin, arrivals, spore)
+      == (laws.is_free_at_dawn(skin, arrivals, spore) and arrivals[spore.patch] is none)
+    sown.push(spore)
+    settle(edit agenda, skin, edit arrivals, spore, dawn_of(day))
+  }
+}
+
+// Takes all the steps that end on this day.
+fn creep(edit agenda: Agenda, skin: Skin, sown: [Spore], edit arrivals: Arrivals, day: Day) {
+  proved require day == skin.past.size and is_on_course(agenda, skin, sown, arrivals, dawn_of(day))
+  proved require laws.is_all_before(dawn_of(day) + 1, arrivals)
+  proved require every spore in sown { spore.colony.day <= day }
+  claim laws.agree_before(day, old arrivals, arrivals)
+  claim is_on_course(agenda, skin, sown, arrivals, first_minute(day + 1))
+  claim laws.is_all_before(first_minute(day + 1), arrivals)
+
+  for now in dawn_of(day)..first_minute(day + 1) {
+    invariant is_on_course(agenda, skin, sown, arrivals, now)
+    invariant laws.agree_before(day, old arrivals, arrivals)
+    invariant laws.is_all_before(max(now, dawn_of(day) + 1), arrivals)
+
+    while agenda[now].pop() is some(spore) {
+      invariant is_on_course(agenda, skin, sown, arrivals, now)
+      invariant laws.agree_before(day, old arrivals, arrivals)
+      invariant laws.is_all_before(now + 1, arrivals)
+
+      settle(edit agenda, skin, edit arrivals, spore, now)
+    }
+  }
 }
 
 fn settle(edit agenda: Agenda, skin: Skin, edit arrivals: Arrivals, spore: Spore, now: Minute) {
@@ -168,6 +218,7 @@ spec fn is_on_course(
     and laws.rivals_keep_apart(arrivals)
     and laws.every_patch_was_reached(skin, spores, arrivals)
     and laws.every_colony_was_sown(spores, arrivals)
+    and laws.spores_take_on_free_patches(skin, spores, arrivals)
     and is_genuine(agenda, skin, spores, arrivals)
     and is_complete(agenda, skin, spores, arrivals)
     and every minute: Minute {
@@ -179,7 +230,9 @@ spec fn is_on_course(
 spec fn is_genuine(agenda: Agenda, skin: Skin, spores: [Spore], arrivals: Arrivals) -> Bool {
   every minute: Minute {
     every spore: Spore {
-      if agenda[minute].has(spore) { laws.reaches(skin, spores, arrivals, spore, minute) }
+      if agenda[minute].has(spore) {
+        dawn_of(spore.colony.day) < minute and laws.reaches(skin, spores, arrivals, spore, minute)
+      }
     }
   }
 }

@@ -1,11 +1,11 @@
 // A painting is just its strokes. All that happens to the peach follows from them.
 import json { Json }
 import ./calendar { Day, last_day }
-import ./dawn { Dawn, Numbered }
+import ./dawn { Numbered }
 import ./grid { Patch }
-import ./growth { Growth, Race }
+import ./growth { Growth }
 import ./laws { Arrivals, Colony, Spore, is_held, sowing }
-import ./seedbed { Seedbed }
+import ./schedule { Schedule, marked }
 import ./skin { Grounds, Skin }
 import ./stroke { Brush, Stroke }
 
@@ -27,51 +27,9 @@ pub fn Painting.landing_days(self) -> List<Day> {
   days
 }
 
-// A painting's strokes in the order in which they land, with a dawn for each day.
-pub data Schedule { dawns: List<Dawn> where it.size == last_day }
-
-// The strokes that have landed by `today`. Each keeps its number in the whole painting.
-pub fn Painting.schedule(self, today: Int) -> Schedule {
-  Schedule {
-    dawns: List.filled_by(last_day, day => if day <= today { @dawn(day) } else { Dawn { day } }),
-  }
-}
-
-fn Painting.dawn(self, day: Day) -> Dawn {
-  var strokes = List<Numbered>()
-  for number, stroke in @strokes {
-    if stroke.day == day { strokes.push(Numbered { number, stroke }) }
-  }
-
-  Dawn { day, strokes }
-}
-
-// The last day that has strokes, or else day 0.
-pub fn Schedule.latest_day(self) -> Day {
-  @dawns.last_where(dawn => not dawn.strokes.is_empty())?.day else 0
-}
-
-// The race as it stands after this many days.
-pub fn Schedule.race(self, skin: Skin, days: Size) -> Race {
-  var race = Race(skin)
-  for day in 0..days { @dawns[day].run(edit race) }
-
-  race
-}
-
-// The skin and the spores that take, once this day's strokes have landed.
-pub fn Painting.seedbed(self, skin: Skin, day: Day) -> Seedbed {
-  schedule = @schedule(last_day)
-  schedule.dawns[day].seedbed(schedule.race(skin, day))
-}
+pub fn Painting.schedule(self, today: Int) -> Schedule { Schedule(@strokes, today) }
 
 // Lays the salt and the bruises on `skin`, and grows the spores there.
-pub fn Schedule.grow(self, edit skin: Skin) -> Growth {
-  (marked, grown) = @race(skin, last_day).finish()
-  skin = marked
-  grown
-}
-
 pub fn Painting.grow(self, edit skin: Skin) -> Growth {
   // Nothing grows under a stroke of salt, but for mold that was there before its dawn.
   claim every stroke in @strokes {
@@ -124,7 +82,81 @@ pub fn Painting.grow(self, edit skin: Skin) -> Growth {
 
   claim each_colony_was_painted(@strokes, result.arrivals)
 
-  @schedule(last_day).grow(edit skin)
+  // It's the race of the whole schedule, run to its end.
+  claim skin == @schedule(last_day).race(old skin, last_day).skin
+  claim result.arrivals == @schedule(last_day).race(old skin, last_day).arrivals
+
+  whole = @schedule(last_day)
+  spec race = whole.race(skin, last_day)
+  spec fresh = skin.ground
+  grown = whole.grow(edit skin)
+  prove every brush: Brush {
+    every today in 0..=last_day {
+      every patch: Patch {
+        whole.brushes(min(today + 1, last_day), brush, patch)
+          == is_brushed(@strokes, today, brush, patch)
+      }
+    }
+  }
+
+  prove every spore in race.sown { whole.dawns[spore.colony.day].has_under_its_stroke(spore) }
+
+  prove every spore in race.sown {
+    @strokes.get(spore.colony.stroke) is some(stroke)
+      and stroke.brush == :mold(spore.colony.strain)
+      and stroke.day == spore.colony.day
+      and stroke.covers(spore.patch)
+  }
+
+  prove every index, stroke in @strokes {
+    if stroke.brush is :mold(strain) {
+      stroke.spores(fresh) returns _ and every patch in stroke.spores(fresh) {
+        race.sown.has(Spore { patch, colony: Colony { stroke: index, strain, day: stroke.day } })
+      }
+    }
+  }
+
+  prove if @strokes.last() is some(stroke) {
+    whole.dawns[stroke.day].strokes.last() == Numbered { number: @strokes.size - 1, stroke }
+      and whole.dawns[stroke.day].has_seeded_if_it_could(race)
+  }
+
+  grown
+}
+
+// One more stroke goes last in its own dawn, and changes nothing before then.
+pub proof fn nothing_changes_before_its_dawn(
+  earlier: Painting,
+  stroke: Stroke,
+  later: Painting,
+  skin: Skin,
+) {
+  require later.strokes == earlier.strokes + [stroke]
+  claim every today in 0..stroke.day { identical(later.schedule(today), earlier.schedule(today)) }
+  claim later.schedule(last_day).dawns[stroke.day].strokes
+    == earlier.schedule(last_day).dawns[stroke.day].strokes
+      + [Numbered { number: earlier.strokes.size, stroke }]
+
+  claim if earlier.schedule(last_day).race(skin, last_day) returns before
+      and later.schedule(last_day).race(skin, last_day) returns after {
+    schedule.share_past(stroke.day, before, after)
+  } by {
+    schedule.the_past_is_settled(
+      earlier.schedule(last_day),
+      last_day,
+      later.schedule(last_day),
+      last_day,
+      skin,
+      stroke.day,
+    )
+  }
+
+  prove later.strokes[..earlier.strokes.size] == earlier.strokes
+  prove every day: Day {
+    if day != stroke.day {
+      schedule.landing_on(day, later.strokes) == schedule.landing_on(day, earlier.strokes)
+    }
+  }
 }
 
 spec fn is_marked_by(
@@ -135,15 +167,9 @@ spec fn is_marked_by(
   arrivals: Arrivals,
 ) -> Bool {
   every patch: Patch {
-    if fresh[patch] == :air {
-      skin.ground_on(day, patch) == :air
-    } else if is_brushed(strokes, day, :salt, patch) and arrivals[patch] is none {
-      skin.ground_on(day, patch) == :salted
-    } else if is_brushed(strokes, day, :bruise, patch) and fresh[patch] != :salted {
-      skin.ground_on(day, patch) == :bruised
-    } else {
-      skin.ground_on(day, patch) == fresh[patch]
-    }
+    is_salted = is_brushed(strokes, day, :salt, patch) and arrivals[patch] is none
+    is_bruised = is_brushed(strokes, day, :bruise, patch)
+    skin.ground_on(day, patch) == marked(fresh[patch], is_salted, is_bruised)
   }
 }
 

@@ -20,15 +20,18 @@ test "each stroke of mold is a colony of its own" {
     strokes: [tap(:mold(:ink), 1, 0), tap(:salt, 50, 50), tap(:mold(:ink), 9, 0)],
   }
 
-  expect painting.seedbed(Skin.flat(), 0).spores.map(spore => (spore.patch, spore.colony.stroke))
+  expect painting.schedule(0)
+      .race(Skin.flat(), 1).sown
+      .map(spore => (spore.patch, spore.colony.stroke))
     == [(1, 0), (9, 2)]
 }
 
 test "a dab marks a disc, and a later bruise doesn't wipe salt off" {
   painting = Painting { strokes: [tap(:salt, 50, 50, radius: 2), tap(:bruise, 50, 50)] }
-  bed = painting.seedbed(Skin.flat(), 0)
-  expect bed.ground.count(ground => ground == :salted) == 13
-  expect bed.ground.count(ground => ground == :bruised) == 81 - 13
+  var skin = Skin.flat()
+  _ = painting.grow(edit skin)
+  expect skin.ground.count(ground => ground == :salted) == 13
+  expect skin.ground.count(ground => ground == :bruised) == 81 - 13
 }
 
 test "salt kills a spore, whichever came first" {

@@ -1,6 +1,7 @@
 // One dawn, as it stands after each stroke: the salt and bruises, and which spores take.
 import ./calendar { Day, dawn_of }
 import ./grid { Patch, column, patch_count, row, side }
+import ./growth { Race }
 import ./laws { Arrivals, Colony, Spore, is_held, is_sown_on, seam_width, sowing }
 import ./skin { Ground, Grounds }
 import ./strains { are_rivals }
@@ -24,12 +25,18 @@ pub type Seedbed {
   claim is_dawn(@day, @taken)
   claim is_filed(@day, @fallen, @spores)
 
-pub fn Seedbed.new(day: Day, ground: Grounds, held: Arrivals) -> Seedbed {
-  proved require laws.is_all_before(dawn_of(day), held)
-  claim result.day == day and result.ground == ground and result.taken == held
-  claim result.spores.is_empty()
+pub fn Seedbed.new(race: Race) -> Seedbed {
+  claim result.day == race.skin.past.size and result.spores.is_empty()
+  claim result.ground == race.skin.ground and result.taken == race.arrivals
+  claim laws.is_all_before(dawn_of(result.day), result.taken)
 
-  Seedbed { day, ground, spores: [], taken: held, fallen: List.filled(patch_count, List<Colony>()) }
+  Seedbed {
+    day: Day(race.skin.past.size),
+    ground: race.skin.ground,
+    spores: [],
+    taken: race.arrivals,
+    fallen: List.filled(patch_count, List<Colony>()),
+  }
 }
 
 // Drops a stroke's own spores, and a spare if none of them falls on a free patch. Strokes have to
