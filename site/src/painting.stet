@@ -27,6 +27,7 @@ pub fn Painting.landing_days(self) -> List<Day> {
   days
 }
 
+// The strokes that have landed by `today`, in the order in which they do.
 pub fn Painting.schedule(self, today: Int) -> Schedule { Schedule(@strokes, today) }
 
 // Lays the salt and the bruises on `skin`, and grows the spores there.
@@ -90,6 +91,8 @@ pub fn Painting.grow(self, edit skin: Skin) -> Growth {
   spec race = whole.race(skin, last_day)
   spec fresh = skin.ground
   grown = whole.grow(edit skin)
+
+  // These steps put what the schedule says of its dawns in terms of the strokes.
   prove every brush: Brush {
     every today in 0..=last_day {
       every patch: Patch {
@@ -149,13 +152,6 @@ pub proof fn nothing_changes_before_its_dawn(
       skin,
       stroke.day,
     )
-  }
-
-  prove later.strokes[..earlier.strokes.size] == earlier.strokes
-  prove every day: Day {
-    if day != stroke.day {
-      schedule.landing_on(day, later.strokes) == schedule.landing_on(day, earlier.strokes)
-    }
   }
 }
 

@@ -35,8 +35,6 @@ fn dawn_on(day: Day, strokes: [Stroke]) -> Dawn {
 
   var landing = List<Numbered>()
   for number, stroke in strokes {
-    invariant landing == landing_on(day, strokes[..number])
-
     if stroke.day == day { landing.push(Numbered { number, stroke }) }
   }
 
@@ -141,13 +139,6 @@ pub proof fn ground_rests(schedule: Schedule, fresh: Grounds, race: Race, today:
   require schedule.has_marked(fresh, last_day, race)
   claim every patch: Patch {
     race.skin.ground_on(today, patch) == race.skin.ground_on(last_day, patch)
-  }
-
-  prove every patch: Patch {
-    every brush: Brush {
-      schedule.brushes(min(last_day + 1, last_day), brush, patch)
-        == schedule.brushes(min(today + 1, last_day), brush, patch)
-    }
   }
 }
 
