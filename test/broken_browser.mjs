@@ -25,6 +25,27 @@ for (const [what, fault] of Object.entries(drawingFaults)) {
     }));
 }
 
+// Its script is served only once, as if the connection had gone by the time of a late stroke.
+test("late strokes are still drawn if a second worker can't start", () => {
+  let requests = 0;
+  const missing = { test: (path) => /worker/.test(path) && ++requests > 1 };
+  return withPage({ missing }, async (page) => {
+    await page.shows("100%");
+    await page.run(() => {
+      const day = document.querySelector("select");
+      day.value = "9";
+      day.dispatchEvent(new Event("change", { bubbles: true }));
+    });
+    for (const [stroke, across] of [0.4, 0.6].entries()) {
+      await page.click("canvas", { across });
+      await page.shows(`Verdigris, from stroke ${stroke + 1}, sown on day 9.`);
+    }
+
+    assert.ok(requests > 1);
+    assert.ok(!(await page.run(() => document.body.innerText)).includes(cannotDraw));
+  });
+});
+
 const savingFaults = {
   "the PNG can't be encoded": () => {
     OffscreenCanvas.prototype.convertToBlob = () =>

@@ -27,8 +27,9 @@ live scene_due = @scene_days.count(day => day <= day_of(timeline.now)) - 1
 
 // Working out a scene takes as long as several pictures. So two easels take the scenes in turn, and
 // one gets the next ready while the other draws. The turn only passes between pictures.
+var easel_count = 1
 var turn = 0
-live turn_due = @scene_due % 2
+live turn_due = @scene_due % @easel_count
 
 pub view Stage() {
   <div class="stage">
@@ -106,16 +107,22 @@ fn point_of(event: PointerEvent) -> Point {
 // This only returns if the browser gives no canvas or no worker.
 fn keep_drawing(canvas: HTMLCanvasElement) {
   pen = canvas.get_context("2d") else return
-  _ = await race(() => await tend_easel(pen, 0), () => await tend_easel(pen, 1))
+  _ = await race(() => await tend_easel(pen, 0), () => await add_second_easel(pen))
+}
+
+// A painter who keeps to day 0 never needs it. If it can't start, the first easel carries on alone.
+fn add_second_easel(pen: CanvasRenderingContext2D) {
+  await until studio.lands_on > 0 or @scene_days.size > 1
+  await tend_easel(pen, 1)
+  await sleep(forever)
 }
 
 // An easel draws while it has the turn, and gets its scenes ready in between. It's asked for one
 // picture at a time, and always for the latest, so a slow device skips pictures and never falls
 // behind.
 fn tend_easel(pen: CanvasRenderingContext2D, easel_number: Int) {
-  // A painter who keeps to day 0 never needs the second.
-  await until @turn == easel_number or studio.lands_on > 0 or @scene_days.size > 1
   var easel = await worker.keep(() => Easel()) else return
+  @easel_count = max(@easel_count, easel_number + 1)
   var drawn: (Painting, Minute)? = none, prepared: (Painting, List<Day>)? = none
   loop {
     (painting, now, aim) = (copy studio.painting, timeline.now, studio.aim)
@@ -157,7 +164,7 @@ fn days_to_prepare(easel_number: Int) -> List<Day>? {
   var days = List<Day>()
   for scene, day in @scene_days {
     is_soon = not timeline.is_playing or scene == @scene_due + 1
-    if scene % 2 == easel_number and is_soon { days.push(day) }
+    if scene % @easel_count == easel_number and is_soon { days.push(day) }
   }
 
   days
