@@ -220,7 +220,8 @@ fn resettle(edit taken: Arrivals, day: Day, ground: Grounds, fallen: Fallen, sal
 fn is_free(ground: Grounds, taken: Arrivals, spore: Spore) -> Bool {
   claim result == laws.is_free(ground, taken, spore)
 
-  if not ground[spore.patch].is_fertile() { return false }
+  // A late stroke may search a lot of skin that's grown over, so the patch itself is tried first.
+  if not ground[spore.patch].is_fertile() or crowds_out(taken, spore.patch, spore) { return false }
   (across, down) = (column(spore.patch), row(spore.patch))
   for y in max(down - seam_width, 0)..min(down + seam_width + 1, side) {
     invariant every other: Patch {
