@@ -11,9 +11,9 @@ The page is written in Stet, whose pages are experimental. It has only been trie
 
 ## Using it
 
-Pick a mold, and tap or drag on the peach. Brush on **salt** to protect an area or fence it off, and **bruise** the skin to lead mold along. Then slide through the days, or press **Grow**. Point at the peach to see who reached that spot, and when.
+Pick a mold, and tap or drag on the peach. Brush on **salt** to protect an area or fence it off, and **bruise** the skin to lead mold along. Then slide through the days, or press **Grow**. Set **Lands on** to tend the peach on a later day. Point at the peach to see who reached that spot and when, and the day on which that colony was sown.
 
-There are four studies to watch or paint over. The page keeps one painting, so it asks before replacing one that a study is hiding. Your painting is kept in the browser, even through a crash, though its Undo history isn't, and **Save picture** downloads a PNG. **How it works** lists the keys, including those for painting without a pointer.
+There are five studies to watch or paint over. The page keeps one painting, so it asks before replacing one that a study is hiding. Your painting is kept in the browser, even through a crash, though its Undo history isn't, and **Save picture** downloads a PNG. **How it works** lists the keys, including those for painting without a pointer.
 
 ## Painting on any day
 
@@ -25,7 +25,9 @@ Strokes land by day, and within a day in the order painted. That's what "earlier
 - **Salt** settles only on patches that aren't held, and stops mold that was on its way there. Mold that's already there stays, and spreads wherever it still can. If all the skin under the brush is held, the stroke is kept, and the page says once that the salt found no bare skin.
 - **A bruise** halves the steps that begin at or after its dawn. A step begins when the colony takes the patch that it steps from, and one that's under way keeps its time.
 
-A stroke's day is saved with it. Paintings that were saved without days are all day 0, and a saved day outside 0 to 13 makes the painting unreadable.
+The picture, Save picture and the notebook show salt, bruises and specks only from their dawn.
+
+A stroke's day is saved with it. The first four studies, and paintings that were saved without days, are all day 0, and a saved day outside 0 to 13 makes the painting unreadable.
 
 ## Where the brief was silent
 
@@ -35,38 +37,59 @@ A stroke's day is saved with it. Paintings that were saved without days are all 
 - A stroke of mold is judged against the painting as it stood just before. A patch is **free** for it if it's unsalted skin, no colony or earlier spore had taken it, and no rival had taken one within two. Mold that only spreads there later doesn't count. If none of its spores falls on a free patch, it drops a **spare** on the free patch under its brush that's nearest to its first spore: among equals the highest, and then the leftmost. If no patch there is free, it grows nothing. Saved paintings and the studies follow the same rule. While the brush is still down, a spare shows only for as long as the stroke needs it.
 - If nothing took, or salt found no bare skin, the page says so once, when the brush lifts. Salt on salt gets no message. Nor is there one for a stroke that misses the peach, or that's dropped or undone before the brush lifts.
 - Later strokes never move a spare or bring another, so salt that's brushed on afterward for the same dawn still kills it. A spore that was crowded out stays where it fell, and takes if the one in its way is salted at that dawn. It may then crowd out a later stroke's.
+- A bruise can land under mold, though no step is left there to halve.
+- A late colony goes from its heart's color to its skirt's by its own age. Each night's ring has the same color in every colony of a strain, so rings join up where they merge.
+- At a stroke's dawn, the shading of nearby mold can shift a little, as its edges allow for the newcomer.
 - Friendship goes by family. Verdigris and Sulfur Moth are friends, so are Bishop’s Plush and Midnight Felt, and Widow’s Veil has only itself. If two rivals had a friend in common, it would creep up their seam and fill it.
 - Friends' colors run together where they meet, but each patch still belongs to one of them.
 - The seam outranks "first come": a colony doesn't get a patch that's within two of a rival, even if it's the first there.
 - If spores clash at one dawn, the earlier stroke wins. Other ties, within one minute, always fall the same way.
 - Pointing without painting takes a mouse or the keys. A touch always paints.
-- The peach comes with two small bruises.
+- The peach comes with two small bruises. Its leaves are yellow after a week, and brown and curled after two.
+- Messages lie over the title. On a phone they go to the bottom while the slider is scrolled up toward them.
 - Tabs share one painting. If another has changed it unnoticed, Undo, Redo and anything that would replace it leave it alone, and say so.
 - A stroke is saved when the brush lifts, so a reload in mid-stroke loses it.
 - A saved painting that can't be read gives way to a clean peach, or to one that an earlier version of the page saved. The page says so until that's dismissed or a stroke is kept, and again on each visit until something is saved. Its text stays in the browser's storage, under `painting.unread` if it has been saved over.
 
+## Limits
+
+These are from Chromium on a four-core desktop, with strokes that cross the peach.
+
+| Strokes | A regrow, if all land on day 0 | A regrow, if they land on all 14 days | Until every day is ready |
+|-|-|-|-|
+| 30 | 0.1 s | 0.1 s | 1 s |
+| 3,000 | 0.2 s | 0.9 s | 3 s |
+| 10,000 | 0.5 s | 3.5 s | 12 s |
+| 50,000, which about fills storage | 11 s | 20 s | over a minute |
+
+So a painting of tens of thousands of strokes is slow to regrow, and can take twice as long again when the page opens.
+
+Each day that has strokes needs a picture of its own, which takes about 20 MB. After a change, two workers get those ready in the background. On an ordinary painting Grow doesn't have to wait for them, but the slider can catch at a dawn if it's dragged before they're done.
+
 ## The rules, and what's proved
 
-The skin is a grid of patches. These rules are proved for any painting on any skin. They're stated in [laws.stet](site/src/laws.stet), and on `Painting.grow` and `one_more_stroke` in [painting.stet](site/src/painting.stet).
+The skin is a grid of patches. These rules are proved for any painting on any skin, whichever days its strokes land on. They're stated in [laws.stet](site/src/laws.stet), [painting.stet](site/src/painting.stet) and [dawn.stet](site/src/dawn.stet).
 
-- **A stroke of mold seeds a colony when it's made,** under its brush, if any patch there is free. Otherwise it seeds none then.
+- **One more stroke changes no border, salt or bruise before its dawn.** At that dawn it lands last.
+- **A stroke of mold seeds a colony when it's made,** under its brush and at its dawn, if any patch there is free. Otherwise it seeds none then.
 - **It drops its own spores, and at most one spare.** It has a spare just if none of its own is on a free patch and some patch under the brush is free. That falls on the one that's nearest to its first spore.
-- **Every spore on skin takes,** unless it's on salt, or an earlier stroke's spore has taken that very patch, or an earlier rival's has taken one within two. So the earlier stroke wins a clash on day 0.
-- **A later stroke never moves an earlier stroke's spores, or drops any more for it.** Only a stroke of salt can stop one that had taken.
+- **A spore takes just if its patch is free at its dawn.** It isn't if it's salt or air, if older mold or an earlier stroke's spore has taken it, or if a rival of either kind has taken one within two. Mold that's only due in that minute doesn't count.
+- **A stroke never moves the spores of earlier strokes at its dawn, or drops any more for them.** Only a stroke of salt can stop one that had taken.
 - **A patch belongs to at most one colony.** This one needs no proof, since a patch has room for only one.
-- **It goes to the colony that reaches it first,** unless it's salted or a rival is too near. Nothing else leaves a gap, so friends grow until they touch.
-- **Mold comes from somewhere.** Each colony began under its own stroke, and has that stroke's strain. Each patch was sown, or was reached from a touching patch of the same colony, in just the time that the step takes.
-- **Each strain has its own pace, and bruises speed it up.** A step takes the strain's pace times the effort of entering that patch from that side. Onto a bruise it takes half as long, rounded down to a minute.
-- **Salt and bruises lie just where they were brushed,** besides any that the skin came with. Salt wins where they overlap.
-- **Salted patches never grow anything,** whatever was painted before or after.
+- **It goes to the colony that reaches it first,** unless it's salted by then or a rival is too near. Nothing else leaves a gap, so friends grow until they touch.
+- **Mold comes from somewhere.** Each colony began under its own stroke, at that stroke's dawn, and has that stroke's strain. Each patch was sown, or was reached from a touching patch of the same colony, in just the time that the step takes.
+- **Each strain has its own pace, and bruises speed it up.** A step takes the strain's pace times the effort of entering that patch from that side. Onto a patch that's bruised when the step begins, it takes half as long, rounded down to a minute.
+- **On each day, salt and bruises lie just where they've been brushed by then,** besides any that the skin came with, except that salt spares held patches. Salt wins where they overlap.
+- **Salted patches never grow anything,** whatever was painted before or after. The only mold under a stroke of salt is what was there before its dawn.
 - **Rivals leave at least two patches between them,** and no third colony grows in their seam. The only friends are the two pairs named above.
 - **Borders never move.** A patch that a colony holds on one day is that colony's on every later day.
 
 These are proved of what the worker hands to the page, in [easel.stet](site/src/easel.stet) and [survey.stet](site/src/survey.stet).
 
-- **A painting and a day always give the same pixels,** whatever was shown in between.
+- **A painting and a day always give the same pixels,** whatever was shown or got ready in between.
+- **One more stroke changes no pixel and no figure before its dawn.** Each day is drawn and counted from just the strokes that have landed, and that gives the same borders and ground as the whole painting has on that day.
 - **Skin shows no mold until a colony holds it,** apart from a spore's speck, which reaches up to two patches from it. Salt and seams never show even a speck. Whiskers stand out over the air, which this rule leaves out.
-- **The worker reports that nothing took** just if the latest stroke is mold and nothing ever grows from it.
+- **The worker reports that nothing took** just if the latest stroke is mold and nothing ever grows from it, and **that salt found no bare skin** just if it's salt and all the skin under it is held at its dawn.
 - **The notebook finds a patch's true owner on that day,** and what it finds to be salt or a seam never grows over.
 - **Its counts are exact,** for each strain, the salt and the bare skin.
 
@@ -75,11 +98,15 @@ These are proved of what the worker hands to the page, in [easel.stet](site/src/
 They're about calls that return, so they don't rule out a panic or a hang. The picture's also suppose that drawing it afresh would return. These are only tested:
 
 - **What's under the brush.** To the proofs, that's a row of discs, with one at each point of the stroke. That the others follow the line between, and so that a closed loop of salt is a fence, is tested on generated strokes. So is that a stroke's own spores stay put as it goes on. Where the first falls is tested by examples, and how many follow on straight strokes of any width. That each scattered one is under the brush is checked at run time.
-- **What "nearest" means.** The claims and the code share one comparison of distances and ties. It's tested by examples, and against a slow model of day 0 on generated paintings.
+- **What "nearest" means.** The claims and the code share one comparison of distances and ties. It's tested by examples, and against a slow model of the two weeks on generated paintings.
+- **Which minute a dawn is, and what "held" means.** The claims and the code share these too. The same model tests them, and so do examples in which mold is due in the very minute of a dawn.
+- **That the first four studies grow as they did** before strokes had days.
 - **The peach itself:** its outline, its two bruises, and its efforts, which are compared with its curve at every patch. Which effort goes with which compass direction is tested against a slow model, on generated uneven skin.
-- **That mold is drawn at all, and how.** A blank coat would keep the picture's proofs. Tests check that nearly all skin that's been held for a day shows mold, that each strain has its color, that friends' colors run together, that each night leaves a ring, and that even the finest bruise or dab of salt shows. New growth starts out too thin to see, so the drawn edge runs up to a day behind the figures.
-- **The page:** turning a pointer or the keys into a stroke, showing the worker's answers, the notebook's percentages and wording, when it says that nothing took or that a painting couldn't be read, Undo, saving, asking before a painting is replaced, two tabs at once and the layout. A stroke that the browser cancels is dropped, and one that ends in another window is kept.
-- **The saved PNG, a browser that's killed or misses a button's release, and the messages for one that can't draw or save.** The scripts in test/ check these on the built site, with node and Chromium.
+- **That mold is drawn at all, and how.** A blank coat would keep the picture's proofs. Tests check that nearly all skin that's been held for a day shows mold, that each strain has its color, that friends' colors run together, that each night leaves a ring and a late colony has none from before its dawn, that Widow’s Veil stays pale in the shade, that the leaves wither, and that even the finest bruise or dab of salt shows. New growth starts out too thin to see, so the drawn edge runs up to a day behind the figures.
+- **The page:** turning a pointer or the keys into a stroke, giving it its day, the slider's jump and marks, asking the two workers for the right minute and showing their answers, the notebook's percentages and wording, when it says that nothing took, that salt found no bare skin or that a painting couldn't be read, Undo, saving, asking before a painting is replaced, two tabs at once and the layout. A stroke that the browser cancels is dropped, and one that ends in another window is kept.
+- **The saved PNG, a browser that's killed or misses a button's release or can't start a second worker, and the messages for one that can't draw or save.** The scripts in test/ check these on the built site, with node and Chromium.
+
+How smooth the slider and Grow are was only measured by hand.
 
 ## The code
 
@@ -87,10 +114,10 @@ All of it is in site/src.
 
 | Files | What they do |
 |-|-|
-| grid, calendar, strains, skin, stroke, seedbed, painting, laws, growth | The rules, with their claims |
-| peach, studies, survey | The peach's shape, the four studies, and the notebook's figures |
-| picture/, easel | Turn a painting into pixels. They run as Wasm, in a worker |
+| grid, calendar, strains, skin, stroke, seedbed, dawn, schedule, painting, laws, growth | The rules, with their claims |
+| peach, studies, survey | The peach's shape, the five studies, and the notebook's figures |
+| picture/, easel | Turn a painting into pixels. They run as Wasm, in one or two workers |
 | studio, timeline, keys | The page's state |
 | app, stage, still_life, brushes, toolbar, gallery, notebook, help, snapshot | What the page shows |
 
-It uses Stet's look, icons, dialog, toasts, shortcuts and extra/undo. It leaves out extra/data_table, since the shares are seven fixed bars with nothing to sort or search, and extra/zoomable, which would take the drags that paint. It needs no tooltips, since the controls show their labels.
+It uses Stet's look, icons, dialog, toasts, shortcuts and extra/undo. It leaves out extra/data_table, since the shares are seven fixed bars with nothing to sort or search, and extra/zoomable, which would take the drags that paint. Lands on is a plain select and not a combobox, since there's nothing to search among fourteen days. It needs no tooltips, since the controls show their labels.
