@@ -28,7 +28,8 @@ fn mold_command(strain: Strain, keys: shortcuts.Keys) -> Command<Action> {
 }
 
 pub fn press(event: KeyEvent) {
-  pressed = @listener.press(event, @commands) else return
+  // Lands on counts as a text field, but nothing is typed there, so the keys should go on working.
+  pressed = @listener.press(KeyEvent { ..event, in_text_field: false }, @commands) else return
   match pressed {
     :pick(brush) => studio.pick_brush(brush)
     :play => timeline.play_or_pause()

@@ -15,6 +15,14 @@ test "the keys pick the brushes in the palette's order" {
   expect tab.is_visible("Pause")
 }
 
+test "the keys still pick a brush just after a day is chosen" {
+  tab = open_page()
+  tab.focus("Lands on")
+  for key in ["down", "down", "1", "s"] { tab.press(key) }
+  expect tab.texts(css(".brush[aria-pressed=true] .title")) == ["Salt"]
+  expect tab.value("Lands on") == "2"
+}
+
 test "Escape or Undo in the middle of a stroke takes back that stroke alone" {
   set_time_limit(120s)
   tab = open_page()
