@@ -18,9 +18,9 @@ pub view Help() {
       </div>
       <ul>
         <li>
-          "A stroke lands at dawn of the day under "
+          "A stroke lands at dawn of the day chosen in "
           <b>"Lands on"</b>
-          ", and changes nothing before then. The slider jumps to that dawn if it’s earlier, and rings the days that have strokes."
+          ", and changes nothing before then. If the slider is before that dawn, it jumps there. The days that have strokes are circled."
         </li>
         <li>
           "Strokes land by day, and within a day in the order painted, so painting on an early day can change what later strokes do. Undo takes back the one that you painted last."
