@@ -9,9 +9,13 @@ A clean peach, five invented molds, and two weeks. Your strokes are spores. They
 
 The page is written in Stet, whose pages are experimental. It has only been tried in Chromium.
 
+## An open question
+
+**Should the cloth wipe salt from an earlier day?** For now it doesn't. That would let mold grow on a patch that has been salted, and SPEC.md says that salted patches never grow anything. So a gate has to land on the same day as its fence, and can't be opened partway through the two weeks. Allowing it would mean changing that rule, and saying when mold that has stopped at a fence sets off again.
+
 ## Using it
 
-Pick a mold, and tap or drag on the peach. Brush on **salt** to protect an area or fence it off, and **bruise** the skin to lead mold along. Then slide through the days, or press **Grow**. Set **Lands on** to tend the peach on a later day. Point at the peach to see who reached that spot and when, and the day on which that colony was sown.
+Pick a mold, and tap or drag on the peach. Brush on **salt** to protect an area or fence it off, wipe salt away with the **cloth**, and **bruise** the skin to lead mold along. Then slide through the days, or press **Grow**. Set **Lands on** to tend the peach on a later day. Point at the peach to see who reached that spot and when, and the day on which that colony was sown.
 
 There are five studies to watch or paint over. The page keeps one painting, so it asks before replacing one that a study is hiding. Your painting is kept in the browser, even through a crash, though its Undo history isn't, and **Save picture** downloads a PNG. **How it works** lists the keys, including those for painting without a pointer.
 
@@ -28,6 +32,16 @@ Strokes land by day, and within a day in the order painted. That's what "earlier
 The picture, Save picture and the notebook show salt, bruises and specks only from their dawn.
 
 A stroke's day is saved with it. The first four studies, and paintings that were saved without days, are all day 0, and a saved day outside 0 to 13 makes the painting unreadable.
+
+## The cloth
+
+The cloth wipes the salt under its brush that landed earlier at the same dawn. Salt from an earlier day has set, and stays. To wipe that, set **Lands on** to the salt's own day, which you can do at any time. In all else, a stroke of the cloth is like any other.
+
+- It takes away only salt, and only under the brush. It never rubs off mold or a bruise.
+- Wiped skin is clean, or bruised if it has a bruise, whether that was brushed on before the salt or after. Mold can grow there, and salt that's brushed on afterward settles as usual.
+- A spore of that dawn which the salt had stopped takes after all, if its patch is now free. It may then crowd out a later stroke's. No spare of that dawn moves or goes, and no new one falls. Later days' strokes are judged afresh, as always.
+- A stroke that touches the peach and wipes nothing is kept. When the brush lifts, the page says once that there was no salt to wipe on that day, or that the salt there has set. If it wipes some salt and leaves some that has set, there's no message.
+- A painting with no stroke of the cloth grows and looks just as it did before there was one.
 
 ## Where the brief was silent
 
