@@ -1,6 +1,7 @@
 import ./picture/pixels { patch_under, pixel_count }
 import ./stroke { Brush, Point, Stroke }
 import ./strains { Strain }
+import ./studies { Study }
 
 fn line(brush: Brush, from: (Int, Int), to: (Int, Int)) -> Stroke {
   Stroke { brush, radius: 10, path: [from, to].map(((x, y)) => Point { x, y }) }
@@ -239,4 +240,16 @@ test "a scene that's ready isn't pushed off the shelf by one from before the las
   while easel.prepare(painting, [0, 4]) {}
   _ = easel.picture(painting, 0)
   expect not easel.prepare(painting, [0, 4])
+}
+
+test "the studies, which have no cloth, look just as they did before there was one" {
+  set_time_limit(120s)
+  var easel = Easel()
+  checksums = Study.all.map(study => {
+    var sum = 0
+    for byte in easel.picture(study.painting(), 20_160) { sum = (31 * sum + byte) % 1_000_000_007 }
+    sum
+  })
+
+  expect checksums == [890_031_251, 499_076_528, 621_636_806, 508_108_169, 739_151_123]
 }

@@ -21,6 +21,10 @@ test "the first four studies grow just as they did before strokes had days" {
     == [543_375_183, 187_687_854, 790_731_435, 308_407_975]
 }
 
+test "the fifth study grows just as it did before there was a cloth" {
+  expect fingerprint(:eclipse) == 250_236_022
+}
+
 test "the fifth study has late mold, late salt and late bruises" {
   late = Study.eclipse.painting().strokes.filter(made => made.day > 0).map(made => made.brush)
   expect late.any(brush => brush is :mold(_)) and late.has(:salt) and late.has(:bruise)
