@@ -1,10 +1,10 @@
-// Strokes on late days, on the peach itself.
+// Strokes on late days, and strokes of the cloth, on the peach itself.
 import ./calendar { Minute, last_minute }
 import ./grid { side }
 import ./growth { Growth }
 import ./painting { Painting }
 import ./peach
-import ./skin { Skin }
+import ./skin { Ground, Skin }
 import ./strains { Strain }
 import ./stroke { Point, Radius }
 import ./survey
@@ -110,4 +110,88 @@ test "a spore that was crowded out takes if salt clears its way at that dawn, an
   expect at_once.held_by(:bishop, 3 * 1440) == [(241, 250), (243, 250)]
   too_late = grown(rivals + [tap(:salt, 237, 250, day: 4, radius: fine)])
   expect too_late.held_by(:bishop, 3 * 1440) == [(243, 250)] and too_late.reached(241, 250) is none
+}
+
+fn Grown.ground(self, x: Int, y: Int) -> Ground { @skin.ground[at(x, y)] }
+
+test "the cloth wipes the salt under its brush, where mold can then grow and salt can settle" {
+  salt = tap(:salt, 240, 250, day: 0, radius: broad)
+  cloth = tap(:cloth, 240, 250, day: 0)
+  wiped = grown([salt, cloth])
+  expect grown([salt]).salted() == 1793 and wiped.salted() == 1476
+  expect wiped.ground(240, 250) == :sound and wiped.ground(255, 250) == :salted
+  expect grown([salt, cloth, the_colony()]).held_by(:verdigris, last_minute).size == 317
+  expect grown([salt, cloth, salt]).salted() == 1793
+}
+
+fn fence() -> Stroke {
+  corners = [(200, 210), (280, 210), (280, 290), (200, 290), (200, 210)]
+  Stroke { brush: :salt, radius: fine, path: corners.map(((x, y)) => Point { x, y }) }
+}
+
+test "the cloth opens a gate in a fence" {
+  expect grown([the_colony(), fence()]).held_by(:verdigris, last_minute).size == 5329
+  opened = grown([the_colony(), fence(), tap(:cloth, 280, 250, day: 0)])
+  expect opened.reached(300, 250) == 9142
+  expect opened.held_by(:verdigris, last_minute).size == 27_518
+}
+
+test "a spore that the cloth uncovers takes after all, and crowds out a later stroke's" {
+  strokes: List<Stroke> = [
+    the_colony(),
+    tap(:salt, 237, 250, day: 0, radius: fine),
+    tap(:mold(:bishop), 242, 250, day: 0),
+  ]
+  salted = grown(strokes)
+  expect salted.held_by(:verdigris, last_minute) == []
+    and salted.held_by(:bishop, 0) == [(242, 250)]
+  wiped = grown(strokes + [tap(:cloth, 240, 250, day: 0)])
+  expect wiped.growth == grown([the_colony()]).growth
+  expect wiped.held_by(:verdigris, last_minute).size == 60_511
+}
+
+test "the cloth leaves a spare where it fell, and brings none for a stroke that had no room" {
+  salt = tap(:salt, 240, 250, day: 0)
+  cloth = tap(:cloth, 240, 250, day: 0)
+  plush = tap(:mold(:bishop), 240, 250, day: 0, radius: broad)
+  expect grown([salt, plush]).held_by(:bishop, 0) == [(239, 240)]
+  expect grown([salt, plush, cloth]).held_by(:bishop, 0) == [(239, 240), (240, 250)]
+
+  // This frees some skin under the colony's brush, but not the patch that its spore is on.
+  expect grown([salt, the_colony(), tap(:cloth, 246, 250, day: 0, radius: fine)])
+      .held_by(:verdigris, last_minute)
+    == []
+}
+
+test "the cloth uncovers a bruise, whether that came before the salt, after it or with the peach" {
+  bruise = tap(:bruise, 280, 250, day: 0, radius: broad)
+  (salt, cloth) = (Stroke { ..bruise, brush: :salt }, Stroke { ..bruise, brush: :cloth })
+  bruised = grown([the_colony(), bruise])
+  expect bruised.ground(280, 250) == :bruised and bruised.reached(300, 250) == 5705
+  expect grown([the_colony(), bruise, salt, cloth]) == bruised
+  expect grown([the_colony(), salt, bruise, cloth]) == bruised
+  expect grown([tap(:salt, 318, 318, day: 0), tap(:cloth, 318, 318, day: 0)]) == grown([])
+}
+
+test "the cloth wipes late salt at its dawn, and mold that was on its way keeps its time" {
+  salt = tap(:salt, 280, 250, day: 5, radius: broad)
+  wiped = grown([the_colony(), salt, tap(:cloth, 295, 250, day: 5)])
+  expect wiped.salted() == 304
+  expect wiped.reached(295, 250) == 8179 and wiped.reached(310, 250) == 10_346
+}
+
+test "a cloth that finds no salt changes nothing, and doesn't keep later salt off" {
+  cloth = tap(:cloth, 280, 250, day: 5, radius: broad)
+  expect grown([the_colony(), cloth]) == grown([the_colony()])
+  expect grown([the_colony(), cloth, tap(:salt, 280, 250, day: 5, radius: broad)]).salted() == 583
+}
+
+test "the cloth leaves salt from an earlier day, even if that's been salted again, and a later day's" {
+  fenced = grown([the_colony(), fence()])
+  cloth = tap(:cloth, 280, 250, day: 1)
+  expect grown([the_colony(), fence(), cloth]) == fenced
+  expect grown([the_colony(), fence(), tap(:salt, 280, 250, day: 1), cloth]) == fenced
+
+  late = tap(:salt, 280, 250, day: 2)
+  expect grown([late, cloth]) == grown([late])
 }

@@ -160,6 +160,8 @@ data Model {
   held: Map<Patch, (Colony, Int)> = Map(),
   salted: Set<Patch> = Set(),
   bruised: Set<Patch> = Set(),
+  // The salt of earlier days.
+  set: Set<Patch> = Set(),
   // The spores of the dawn that's landing, and the steps that are under way, with when they end.
   dropped: List<Spore> = [],
   steps: List<(Spore, Int)> = [],
@@ -201,6 +203,7 @@ fn Model.paint(edit self, index: Size, made: Stroke, ground: Grounds) {
   for patch in under_brush(made) {
     if made.brush == :salt and not @held.has(patch) { @salted.add(patch) }
     if made.brush == :bruise { @bruised.add(patch) }
+    if made.brush == :cloth and not @set.has(patch) { _ = @salted.swap_remove(patch) }
   }
 
   :mold(strain) = made.brush else return
@@ -238,6 +241,7 @@ fn Model.run_day(edit self, day: Int, strokes: [Stroke], land: Skin) {
   sown = @taken()[@held.size..].map(spore => spore)
   for spore in sown { @take_patch(spore, day * 1440, land) }
   @dropped.clear()
+  @set = @salted
 
   // Of the steps that end in one minute, the one that began last goes first.
   while @steps.map(step => step.1).min() is some(now) and now < min((day + 1) * 1440, 20_161) {
@@ -249,9 +253,11 @@ fn Model.run_day(edit self, day: Int, strokes: [Stroke], land: Skin) {
 }
 
 // Taps and short drags of every brush, some of which run off the plot.
-fn scribbles(seed: Int) -> List<Stroke> {
+fn scribbles(seed: Int, cloths: Size = 0) -> List<Stroke> {
   var rng = random.new(seed), strokes = List<Stroke>()
-  brushes = Strain.all.map(strain => Brush.mold(strain)) + [Brush.salt, :salt, :bruise]
+  brushes = Strain.all.map(strain => Brush.mold(strain))
+    + [Brush.salt, :salt, :bruise]
+    + List.filled(cloths, Brush.cloth)
   for _ in 0..=rng.below(40) {
     brush = brushes[rng.below(brushes.size)]
     (x, y) = (rng.below(plot + 4) - 2, rng.below(plot + 4) - 2)
@@ -307,5 +313,16 @@ test "strokes on any days grow just as the slow model says" (seed: Int) {
   var rng = random.new(seed)
   days = List.filled_by(1 + rng.below(14), _ => Day(rng.below(14)))
   strokes = scribbles(seed).map(made => Stroke { ..made, day: days[rng.below(days.size)] })
+  expect_what_the_model_says(Painting { strokes }, seed)
+}
+
+test "strokes of the cloth among the others do just what the slow model says" (seed: Int) {
+  set_time_limit(120s)
+
+  // With only a few dawns, the cloth often meets both salt of its own day and older salt.
+  var rng = random.new(seed)
+  days = List.filled_by(1 + rng.below(3), _ => Day(rng.below(14)))
+  strokes =
+    scribbles(seed, cloths: 2).map(made => Stroke { ..made, day: days[rng.below(days.size)] })
   expect_what_the_model_says(Painting { strokes }, seed)
 }

@@ -13,6 +13,9 @@ type Fallen = List<List<Colony>> where it.size == patch_count
 pub type Seedbed {
   pub readonly day: Day,
   pub readonly ground: Grounds,
+  // The ground without this dawn's salt, which is what the cloth uncovers. Older salt is still
+  // there, since a patch that has been salted on any day must never grow anything.
+  pub readonly beneath: Grounds,
   // All that have been dropped, whether they take or not.
   pub readonly spores: List<Spore>,
   // The mold that was there before the dawn, and the spores that take.
@@ -24,15 +27,20 @@ pub type Seedbed {
   claim every spore in @spores { spore.colony.day == @day }
   claim is_dawn(@day, @taken)
   claim is_filed(@day, @fallen, @spores)
+  claim every patch: Patch {
+    @ground[patch] == @beneath[patch]
+      or (@ground[patch] == :salted and @beneath[patch].is_fertile())
+  }
 
 pub fn Seedbed.new(race: Race) -> Seedbed {
   claim result.day == race.skin.past.size and result.spores.is_empty()
-  claim result.ground == race.skin.ground and result.taken == race.arrivals
+  claim result.ground == result.beneath == race.skin.ground and result.taken == race.arrivals
   claim laws.is_all_before(dawn_of(result.day), result.taken)
 
   Seedbed {
     day: Day(race.skin.past.size),
     ground: race.skin.ground,
+    beneath: race.skin.ground,
     spores: [],
     taken: race.arrivals,
     fallen: List.filled(patch_count, List<Colony>()),
@@ -44,7 +52,7 @@ pub fn Seedbed.new(race: Race) -> Seedbed {
 pub fn Seedbed.sow(edit self, stroke: Stroke, colony: Colony, own: [Patch]) {
   require @spores.is_empty() or @spores[@spores.size - 1].colony.stroke < colony.stroke
   require colony.day == @day
-  claim @day == old @day and @ground == old @ground
+  claim @day == old @day and @ground == old @ground and @beneath == old @beneath
   claim laws.agree_before(@day, old @taken, @taken)
   claim every spore: Spore {
     @spores.has(spore)
@@ -69,7 +77,7 @@ pub fn Seedbed.sow(edit self, stroke: Stroke, colony: Colony, own: [Patch]) {
   prove every spore in @spores { spore.colony.stroke < colony.stroke }
   spare = @spare(stroke, colony, own)
   for done, patch in own {
-    invariant @day == old @day and @ground == old @ground
+    invariant @day == old @day and @ground == old @ground and @beneath == old @beneath
     invariant laws.agree_before(@day, old @taken, @taken)
     invariant every spore: Spore {
       @spores.has(spore)
@@ -153,7 +161,7 @@ fn Seedbed.drop(edit self, spore: Spore) {
     earlier.colony == spore.colony or earlier.colony.stroke < spore.colony.stroke
   }
 
-  claim @day == old @day and @ground == old @ground and @spores == old @spores + [spore]
+  claim @day == old @day and @ground == old @ground and @beneath == old @beneath and @spores == old @spores + [spore]
   claim laws.agree_before(@day, old @taken, @taken)
   claim every other: Spore {
     if other != spore {
@@ -168,34 +176,35 @@ fn Seedbed.drop(edit self, spore: Spore) {
   @fallen[spore.patch].push(spore.colony)
 }
 
-// Lays a stroke of salt or bruise.
+// Lays a stroke of salt or bruise, or wipes with the cloth.
 pub fn Seedbed.mark(edit self, stroke: Stroke) {
   claim @day == old @day and @spores == old @spores
   claim laws.agree_before(@day, old @taken, @taken)
-  claim if stroke.brush != :salt { @taken == old @taken }
+  claim if stroke.brush is not (:salt | :cloth) { @taken == old @taken }
   claim every patch: Patch {
-    before = (old @ground)[patch]
-    after = brushed(before, stroke.brush, is_held(@day, (old @taken)[patch]))
-    @ground[patch] == if stroke.covers(patch) { after } else { before }
+    before = ((old @ground)[patch], (old @beneath)[patch])
+    after = brushed(before.0, before.1, stroke.brush, is_held(@day, (old @taken)[patch]))
+    (@ground[patch], @beneath[patch]) == if stroke.covers(patch) { after } else { before }
   }
 
-  salted = mark_stroke(edit @ground, stroke, @day, @taken)
-  resettle(edit @taken, @day, @ground, @fallen, salted)
+  changed = mark_stroke(edit @ground, edit @beneath, stroke, @day, @taken)
+  resettle(edit @taken, @day, @ground, @fallen, changed)
 }
 
 // A spore that's killed makes room for any that it crowded out, and those may crowd out later ones.
+// So may one that's uncovered.
 // Each change is followed outward, since landing every spore again after each stroke would be slow.
-fn resettle(edit taken: Arrivals, day: Day, ground: Grounds, fallen: Fallen, salted: List<Patch>) {
+fn resettle(edit taken: Arrivals, day: Day, ground: Grounds, fallen: Fallen, changed: List<Patch>) {
   proved require is_dawn(day, taken) and is_in_order(day, fallen)
   proved require every patch: Patch {
-    salted.has(patch) or is_settled(day, taken, ground, fallen, patch)
+    changed.has(patch) or is_settled(day, taken, ground, fallen, patch)
   }
 
   claim is_dawn(day, taken) and laws.agree_before(day, old taken, taken)
-  claim if salted.is_empty() { taken == old taken }
+  claim if changed.is_empty() { taken == old taken }
   claim every patch: Patch { is_settled(day, taken, ground, fallen, patch) }
 
-  var unsettled = Deque.of(salted)
+  var unsettled = Deque.of(changed)
   while unsettled.pop_front() is some(patch) {
     invariant is_dawn(day, taken) and laws.agree_before(day, old taken, taken)
     invariant every other: Patch {
@@ -246,28 +255,35 @@ fn crowds_out(taken: Arrivals, near: Patch, spore: Spore) -> Bool {
     and (near == spore.patch or are_rivals(winner.colony.strain, spore.colony.strain))
 }
 
-// Returns the patches that it newly salted.
-fn mark_stroke(edit ground: Grounds, stroke: Stroke, day: Day, taken: Arrivals) -> List<Patch> {
+// Returns the patches that it newly salted or wiped.
+fn mark_stroke(
+  edit ground: Grounds,
+  edit beneath: Grounds,
+  stroke: Stroke,
+  day: Day,
+  taken: Arrivals,
+) -> List<Patch> {
   claim every patch: Patch {
-    before = (old ground)[patch]
-    after = brushed(before, stroke.brush, is_held(day, taken[patch]))
-    ground[patch] == if stroke.covers(patch) { after } else { before }
+    before = ((old ground)[patch], (old beneath)[patch])
+    after = brushed(before.0, before.1, stroke.brush, is_held(day, taken[patch]))
+    (ground[patch], beneath[patch]) == if stroke.covers(patch) { after } else { before }
   }
 
   claim every patch: Patch {
-    result.has(patch) == ((old ground)[patch].is_fertile() and ground[patch] == :salted)
+    result.has(patch) == ((old ground)[patch].is_fertile() != ground[patch].is_fertile())
   }
 
-  var salted = List<Patch>()
+  var changed = List<Patch>()
   for dab in stroke.dabs() {
-    salted.append(mark_dab(edit ground, stroke.brush, dab, stroke.radius, day, taken))
+    changed.append(mark_dab(edit ground, edit beneath, stroke.brush, dab, stroke.radius, day, taken))
   }
 
-  salted
+  changed
 }
 
 fn mark_dab(
   edit ground: Grounds,
+  edit beneath: Grounds,
   brush: Brush,
   dab: Point,
   radius: Radius,
@@ -275,40 +291,44 @@ fn mark_dab(
   taken: Arrivals,
 ) -> List<Patch> {
   claim every patch: Patch {
-    before = (old ground)[patch]
-    after = brushed(before, brush, is_held(day, taken[patch]))
-    ground[patch] == if dab.is_within(radius, patch) { after } else { before }
+    before = ((old ground)[patch], (old beneath)[patch])
+    after = brushed(before.0, before.1, brush, is_held(day, taken[patch]))
+    (ground[patch], beneath[patch]) == if dab.is_within(radius, patch) { after } else { before }
   }
 
   claim every patch: Patch {
-    result.has(patch) == ((old ground)[patch].is_fertile() and ground[patch] == :salted)
+    result.has(patch) == ((old ground)[patch].is_fertile() != ground[patch].is_fertile())
   }
 
-  var salted = List<Patch>()
+  var changed = List<Patch>()
   square = dab.square(radius)
   for done, next in square {
     invariant every patch: Patch {
-      before = (old ground)[patch]
+      before = ((old ground)[patch], (old beneath)[patch])
       is_done = square[..done].has(patch) and dab.is_within(radius, patch)
-      after = brushed(before, brush, is_held(day, taken[patch]))
-      ground[patch] == if is_done { after } else { before }
+      after = brushed(before.0, before.1, brush, is_held(day, taken[patch]))
+      (ground[patch], beneath[patch]) == if is_done { after } else { before }
     }
 
     if not dab.is_within(radius, next) { continue }
-    marked = brushed(ground[next], brush, is_held(day, taken[next]))
-    if marked == :salted and ground[next].is_fertile() { salted.push(next) }
-    ground[next] = marked
+    (top, under) = brushed(ground[next], beneath[next], brush, is_held(day, taken[next]))
+    if top.is_fertile() != ground[next].is_fertile() { changed.push(next) }
+    ground[next] = top
+    beneath[next] = under
   }
 
-  salted
+  changed
 }
 
-// The order of the strokes doesn't matter: salt beats a bruise, and neither marks the air.
-table brushed(ground: Ground, brush: Brush, is_grown_over: Bool) -> Ground {
-  :air   | _       | _     => :air
-  _      | :salt   | false => :salted
-  :sound | :bruise | _     => :bruised
-  _      | _       | _     => ground
+// Gives the ground and what's beneath it. A bruise goes under salt, whichever came first, and
+// nothing marks the air.
+table brushed(ground: Ground, beneath: Ground, brush: Brush, is_grown_over: Bool) -> (Ground, Ground) {
+  :air    | _      | _       | _     => (:air, beneath)
+  _       | _      | :salt   | false => (:salted, beneath)
+  :salted | _      | :cloth  | _     => (beneath, beneath)
+  :salted | :sound | :bruise | _     => (:salted, :bruised)
+  :sound  | _      | :bruise | _     => (:bruised, :bruised)
+  _       | _      | _       | _     => (ground, beneath)
 }
 
 spec fn is_dawn(day: Day, taken: Arrivals) -> Bool {

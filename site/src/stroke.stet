@@ -11,7 +11,7 @@ import ./strains { Strain }
 pub type Coordinate = Int where -side <= it <= 2 * side
 pub data Point { x: Coordinate, y: Coordinate }
 
-pub type Brush = mold(Strain) | salt | bruise
+pub type Brush = mold(Strain) | salt | bruise | cloth
 pub type Radius = Int where 2 <= it <= 40
 
 // It lands at the dawn of `day`. Strokes that were saved before there was a choice have none.
