@@ -60,16 +60,19 @@ small {
 
 @media (width <= 52rem) {
   .molds { grid-template-columns: repeat(5, minmax(0, 1fr)) }
-  .treatments { grid-template-columns: 1fr 1fr }
+  .treatments { grid-template-columns: repeat(3, minmax(0, 1fr)) }
 
-  .molds .brush {
-    grid-template: "swatch" auto "title" 1fr "relation" 1rem / minmax(0, 1fr);
+  .brush {
     gap: 0.15rem;
     justify-items: center;
     padding-inline: 0.2rem;
     text-align: center;
   }
 
-  .molds .title { font-size: 0.9rem }
+  .molds .brush { grid-template: "swatch" auto "title" 1fr "relation" 1rem / minmax(0, 1fr) }
+  .treatments .brush { grid-template: "swatch" auto "title" auto "note" 1fr / minmax(0, 1fr) }
+
+  .title { font-size: 0.9rem }
+  small { max-width: 7em }
   .molds small { display: none }
 }

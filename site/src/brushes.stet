@@ -26,6 +26,9 @@ pub view Brushes() {
       <BrushButton brush={:bruise} title="Bruise" note="mold runs twice as fast">
         <Thumbprint/>
       </BrushButton>
+      <BrushButton brush={:cloth} title="Cloth" note="wipes off that day’s salt">
+        <Linen/>
+      </BrushButton>
     </div>
     <div class="segmented" role="group" aria-label="Brush width">
       for width in Width.all {
@@ -96,4 +99,19 @@ view Thumbprint() {
   for size in [7, 10, 13] {
     <ellipse rx={size - 2} ry={size} fill="#5e2c20" opacity="0.35" transform="rotate(30)"/>
   }
+}
+
+// A square of striped linen, with one corner turned back.
+view Linen() {
+  <circle r="18" fill="#e0a583"/>
+  <g transform="rotate(-12)">
+    <path d="M-11 -11 H11 V3 L3 11 H-11 Z" fill="#f6efe2"/>
+    <path
+      d="M-7.5 -11 V11 M-4.5 -11 V11 M-11 -7.5 H11 M-11 -4.5 H11"
+      stroke="#5f86ab"
+      stroke-width="1.3"
+      opacity="0.8"
+    />
+    <path d="M11 3 H3 V11 Z" fill="#cbbda6"/>
+  </g>
 }

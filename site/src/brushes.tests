@@ -1,5 +1,7 @@
 import test_tabs { BrowserTab, css }
-import ./helpers { color, colors, is_moldy, open_page, paint, pick, slide_to }
+import ./helpers {
+  color, colors, is_moldy, move_to, open_page, paint, pick, press_button, saved, settle, slide_to,
+}
 
 with test_tabs
 
@@ -68,4 +70,72 @@ test "even a fine tap leaves a bruise that can be seen" {
   tab.click("Fine")
   paint(tab, [(200, 150)])
   expect color(tab, 200, 150).0 < clean.0 - 20
+}
+
+test "the cloth wipes as wide as the brush, and wiped skin looks as it did before the salt" {
+  set_time_limit(120s)
+  tab = open_page()
+  pick(tab, "Bruise")
+  paint(tab, [(225, 250)])
+  unsalted = colors(tab, 220, 250, count: 41)
+  pick(tab, "Salt")
+  tab.click("Broad")
+  paint(tab, [(240, 250)])
+  expect colors(tab, 220, 250, count: 41) != unsalted
+  pick(tab, "Cloth")
+  for (width, radius) in [("Fine", 3), ("Medium", 10)] {
+    tab.click(width)
+    paint(tab, [(240, 250)])
+    move_to(tab, 240 + radius, 250)
+    expect tab.is_visible("Clean skin.")
+    move_to(tab, 241 + radius, 250)
+    expect tab.is_visible("Salt. Nothing will ever grow here.")
+  }
+
+  tab.click("Broad")
+  paint(tab, [(240, 250)])
+  expect colors(tab, 220, 250, count: 41) == unsalted
+  expect tab.texts(css("aside dd"))[5..] == ["0%", "100%"]
+  move_to(tab, 225, 250)
+  expect tab.is_visible("A bruise, where mold will run twice as fast.")
+}
+
+test "Undo shuts a gate that the cloth opened, Redo opens it, and it's open after a reload" {
+  set_time_limit(120s)
+  tab = open_page()
+  paint(tab, [(240, 250)])
+  pick(tab, "Salt")
+  tab.click("Fine")
+  paint(tab, [(200, 210), (280, 210), (280, 290), (200, 290), (200, 210)])
+  slide_to(tab, day: 14)
+  expect not is_moldy(tab, 300, 250)
+  pick(tab, "Cloth")
+  tab.click("Medium")
+  paint(tab, [(280, 250)])
+  expect is_moldy(tab, 300, 250) and saved(tab)?.strokes.last()?.brush == :cloth
+  press_button(tab, "Undo")
+  expect not is_moldy(tab, 300, 250)
+  press_button(tab, "Redo")
+  expect is_moldy(tab, 300, 250)
+  tab.reload()
+  settle()
+  slide_to(tab, day: 14)
+  expect is_moldy(tab, 300, 250) and tab.texts(css("aside dd"))[0] == "23%"
+
+  // The cloth's stroke was the third.
+  paint(tab, [(120, 330)])
+  expect tab.is_visible("Verdigris, from stroke 4, sown on day 0. Here since day 0, dawn.")
+}
+
+test "the palette fits a desktop's screen, and on a phone Salt, Bruise and Cloth share a row" {
+  tab = open_page()
+  tab.resize(1400, 900)
+  widths = tab.bounding_box("Broad")
+  expect widths.y + widths.height <= 900.0
+  for width in [340, 390] {
+    tab.resize(width, 800)
+    boxes = [1, 2, 3].map(place => tab.bounding_box(css(".treatments .brush:nth-child({place})")))
+    expect boxes.all(box => box.y == boxes[0].y and box.x + box.width <= F64(width))
+    expect not tab.overflows_horizontally(css(".treatments"))
+  }
 }

@@ -15,6 +15,7 @@ pub live commands: List<Command<Action>> = [
   mold_command(:veil, "5"),
   Command { id: :pick(:salt), label: "Salt", keys: "s" },
   Command { id: :pick(:bruise), label: "Bruise", keys: "b" },
+  Command { id: :pick(:cloth), label: "Cloth", keys: "c" },
   Command { id: :play, label: "Grow or pause", keys: "g" },
   Command { id: :undo, label: "Undo", keys: "mod+z" },
   Command { id: :redo, label: "Redo", keys: "mod+shift+z" },

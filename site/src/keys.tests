@@ -6,7 +6,7 @@ with test_tabs
 test "the keys pick the brushes in the palette's order" {
   tab = open_page()
   titles = tab.texts(css(".brush .title"))
-  for i, key in ["1", "2", "3", "4", "5", "s", "b"] {
+  for i, key in ["1", "2", "3", "4", "5", "s", "b", "c"] {
     tab.press(key)
     expect tab.texts(css(".brush[aria-pressed=true] .title")) == [titles[i]]
   }
