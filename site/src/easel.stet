@@ -176,6 +176,20 @@ export fn Easel.found_no_bare_skin(self, painting: Painting) -> Bool {
   stroke.first_touch(patch => @fresh_skin.ground[patch] != :air and held[patch] is none) is none
 }
 
+// What a cloth that wiped nothing found under it.
+pub type Unwiped = no_salt | older_salt
+
+// This is none unless the painting ends with a stroke of the cloth that wiped nothing.
+export fn Easel.why_nothing_was_wiped(self, painting: Painting) -> Unwiped? {
+  stroke = try painting.strokes.last()
+  if stroke.brush != :cloth { return none }
+  found = painting.without_last().schedule(last_day).race(@fresh_skin, stroke.day + 1).skin
+  if stroke.first_touch(patch => found.ground[patch] == :salted) is none { return :no_salt }
+  eve = if stroke.day == 0 { @fresh_skin.ground } else { found.past[stroke.day - 1] }
+  wiped = stroke.first_touch(patch => found.ground[patch] == :salted and eve[patch] != :salted)
+  if wiped is none { :older_salt } else { none }
+}
+
 // Though a scene knows nothing of later strokes, it has the whole painting's borders and ground on
 // each of its days.
 pub proof fn scenes_join_up(painting: Painting, skin: Skin, now: Minute) {

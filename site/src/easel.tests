@@ -208,6 +208,37 @@ test "salt finds no bare skin only if colonies hold all the skin under its brush
   })
 }
 
+test "the cloth wipes nothing just if none of its own dawn's salt is left under its brush" {
+  set_time_limit(120s)
+  easel = Easel()
+  earlier: List<Stroke> = [
+    tap(:mold(:verdigris), 240, 250),
+    tap(:salt, 380, 250),
+    on_day(5, tap(:salt, 360, 250)),
+    on_day(5, tap(:salt, 380, 250)),
+    on_day(5, tap(:salt, 240, 250)),
+    on_day(5, tap(:salt, 100, 250)),
+    on_day(5, tap(:cloth, 100, 250)),
+  ]
+
+  for (day, x, reason) in [
+    (0, 380, none),
+    (0, 400, none),  // The two brushes share one patch.
+    (0, 401, some(Unwiped.no_salt)),
+    (4, 350, some(:no_salt)),     // The salt hasn't landed yet.
+    (5, 370, none),               // Only some of the salt has set.
+    (5, 385, some(:older_salt)),  // Salting it again doesn't loosen it.
+    (6, 350, some(:older_salt)),
+    (5, 240, some(:no_salt)),  // The salt found no bare skin.
+    (5, 100, some(:no_salt)),  // It's been wiped already.
+  ] {
+    painting = Painting { strokes: earlier + [on_day(day, tap(:cloth, x, 250))] }
+    expect (day, x, easel.why_nothing_was_wiped(painting)) == (day, x, reason)
+  }
+
+  expect easel.why_nothing_was_wiped(Painting { strokes: earlier[..1] }) is none
+}
+
 test "scenes that were got ready give the same pictures, even after the painting changes" {
   set_time_limit(120s)
   strokes = [0, 3, 3, 9].map(day => on_day(Day(day), tap(:mold(:ink), 150 + 20 * day, 250)))

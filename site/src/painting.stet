@@ -27,6 +27,10 @@ pub fn Painting.landing_days(self) -> List<Day> {
   days
 }
 
+pub fn Painting.without_last(self) -> Painting {
+  Painting { strokes: @strokes[..max(@strokes.size - 1, 0)] }
+}
+
 // The strokes that have landed by `today`, in the order in which they do.
 pub fn Painting.schedule(self, today: Int) -> Schedule { Schedule(@strokes, today) }
 

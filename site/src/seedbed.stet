@@ -161,7 +161,10 @@ fn Seedbed.drop(edit self, spore: Spore) {
     earlier.colony == spore.colony or earlier.colony.stroke < spore.colony.stroke
   }
 
-  claim @day == old @day and @ground == old @ground and @beneath == old @beneath and @spores == old @spores + [spore]
+  claim @day == old @day
+    and @ground == old @ground
+    and @beneath == old @beneath
+    and @spores == old @spores + [spore]
   claim laws.agree_before(@day, old @taken, @taken)
   claim every other: Spore {
     if other != spore {
@@ -275,7 +278,9 @@ fn mark_stroke(
 
   var changed = List<Patch>()
   for dab in stroke.dabs() {
-    changed.append(mark_dab(edit ground, edit beneath, stroke.brush, dab, stroke.radius, day, taken))
+    changed.append(
+      mark_dab(edit ground, edit beneath, stroke.brush, dab, stroke.radius, day, taken)
+    )
   }
 
   changed
@@ -322,7 +327,12 @@ fn mark_dab(
 
 // Gives the ground and what's beneath it. A bruise goes under salt, whichever came first, and
 // nothing marks the air.
-table brushed(ground: Ground, beneath: Ground, brush: Brush, is_grown_over: Bool) -> (Ground, Ground) {
+table brushed(
+  ground: Ground,
+  beneath: Ground,
+  brush: Brush,
+  is_grown_over: Bool,
+) -> (Ground, Ground) {
   :air    | _      | _       | _     => (:air, beneath)
   _       | _      | :salt   | false => (:salted, beneath)
   :salted | _      | :cloth  | _     => (beneath, beneath)

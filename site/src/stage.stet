@@ -3,7 +3,7 @@ import browser
 import worker { Kept }
 import widgets/toasts
 import ./calendar { Day, Minute, day_of }
-import ./easel { Easel }
+import ./easel { Easel, Unwiped }
 import ./grid { patch_at, side }
 import ./notebook
 import ./painting { Painting }
@@ -177,10 +177,18 @@ fn report(edit easel: Kept<Easel>, now: Minute, aim: Point?) {
       toasts.show("Nothing took, because the skin there is salted, already sown or grown over.")
     } else if await easel.run(it => it.found_no_bare_skin(painted)) {
       toasts.show("The salt found no bare skin, because mold has grown over all of it there.")
+    } else if await easel.run(it => it.why_nothing_was_wiped(painted)) is some(reason) {
+      toasts.show(excuse(reason, painted.strokes[painted.strokes.size - 1].day))
     }
   }
 
   patch = if aim is some(point) { patch_at(point.x, point.y) } else { none }
   (counts, finding) = await easel.run(it => (it.count(now), it.inspect(patch, now)))
   notebook.record(counts, finding)
+}
+
+// These give the day, since the slider may be showing salt that lands on another.
+table excuse(reason: Unwiped, day: Day) -> Text {
+  :no_salt    | _ => "There was no salt to wipe there on day {day}."
+  :older_salt | _ => "That salt had set by day {day}. To wipe it, choose the salt’s own day in Lands on."
 }

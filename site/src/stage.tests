@@ -1,6 +1,7 @@
 import test_tabs { BrowserTab, css, wait }
 import ./helpers {
-  colors, is_moldy, land_on, move_to, open_page, paint, pick, press_button, saved, settle, slide_to,
+  colors, is_moldy, land_on, marked_days, move_to, open_page, paint, pick, press_button, saved,
+  settle, slide_to,
 }
 
 with test_tabs
@@ -355,4 +356,57 @@ test "salt that finds no bare skin is kept, and the page says so once" {
   land_on(tab, day: 0)
   paint(tab, [(240, 250)])
   expect times_said(tab, no_bare_skin) == 0 and tab.texts(css("aside dd"))[0] == "0%"
+}
+
+const no_salt = "There was no salt to wipe there on day 5."
+
+test "a cloth that finds no salt is kept, and the page says so once, when the brush lifts" {
+  set_time_limit(120s)
+  tab = open_page()
+  tab.set_frame_rate(2)
+  paint(tab, [(240, 250)])
+  grown = colors(tab, 250, 250, count: 50)
+  land_on(tab, day: 5)
+  paint_with(tab, "Cloth", "Broad", [(10, 60)])
+  move_to(tab, 280, 250)
+  tab.pointer_down()
+  settle()
+  expect times_said(tab, no_salt) == 0
+  tab.pointer_up()
+  settle()
+  expect times_said(tab, no_salt) == 1 and colors(tab, 250, 250, count: 50) == grown
+  expect saved(tab)?.strokes.size == 2 and marked_days(tab) == ["0", "5"]
+  tab.click("Dismiss")
+  for button in ["Undo", "Redo"] { press_button(tab, button) }
+  expect times_said(tab, no_salt) == 0
+}
+
+test "the page says that an earlier day's salt has set, and on its own day the cloth wipes it" {
+  set_time_limit(120s)
+  tab = open_page()
+  tab.set_frame_rate(2)
+  paint_with(tab, "Salt", "Medium", [(240, 250)])
+  land_on(tab, day: 5)
+  paint_with(tab, "Cloth", "Medium", [(240, 250)])
+  has_set = "That salt had set by day 5. To wipe it, choose the salt’s own day in Lands on."
+  expect times_said(tab, has_set) == 1 and times_said(tab, no_salt) == 0
+  expect tab.is_visible("Salt. Nothing will ever grow here.") and saved(tab)?.strokes.size == 2
+  expect tab.is_visible("Dismiss")
+  tab.click("Dismiss")
+  land_on(tab, day: 0)
+  paint(tab, [(240, 250)])
+  expect tab.is_visible("Clean skin.") and not tab.is_visible("Dismiss")
+}
+
+test "there's no message when the cloth uncovers a spore that crowds out a later one" {
+  set_time_limit(120s)
+  tab = open_page()
+  tab.set_frame_rate(2)
+  paint(tab, [(240, 250)])
+  paint_with(tab, "Salt", "Fine", [(237, 250)])
+  paint_with(tab, "Bishop’s Plush", "Medium", [(242, 250)])
+  slide_to(tab, day: 14)
+  expect tab.texts(css("aside dd"))[0] == "0%" and tab.texts(css("aside dd"))[2] != "0%"
+  paint_with(tab, "Cloth", "Medium", [(240, 250)])
+  expect tab.texts(css("aside dd"))[..3] == ["50%", "0%", "0%"] and not tab.is_visible("Dismiss")
 }
