@@ -36,6 +36,11 @@ pub view Help() {
           "Nothing grows on salt, and a closed loop of it keeps mold out. It kills a spore that lands on the same day, but settles only on bare skin, so older mold stays and spreads wherever it still can."
         </li>
         <li>
+          "The cloth wipes off salt that lands on the same day, and never mold or a bruise. Mold can grow on wiped skin, and a spore that the salt had stopped takes after all if there’s room. Salt from an earlier day has set, so to wipe that, choose its own day in "
+          <b>"Lands on"</b>
+          "."
+        </li>
+        <li>
           "Bruises lead mold where you want it. From their dawn on, each step onto one takes half as long, though a step that’s under way keeps its time."
         </li>
         <li>

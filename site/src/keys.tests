@@ -76,7 +76,7 @@ test "a stroke that's taken back leaves all as it was, wherever it began and wha
 test "the help lists the keys, and closes" {
   tab = open_page()
   tab.click("How it works")
-  expect tab.is_visible("Grow or pause")
+  expect tab.is_visible("Grow or pause") and tab.has_text(css("dialog"), "The cloth wipes off salt")
   tab.press("escape")
   expect not tab.is_visible("Grow or pause")
 }
