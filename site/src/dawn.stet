@@ -81,7 +81,23 @@ pub fn Dawn.seedbed(self, race: Race, fresh: Grounds) -> Seedbed {
   }
 
   var bed = Seedbed(race)
-  for made in @strokes { made.land(edit bed, fresh) }
+  for done, made in @strokes {
+    invariant bed.day == @day and laws.agree_before(@day, race.arrivals, bed.taken)
+    invariant every patch: Patch {
+      before = race.skin.ground[patch]
+      is_bruised = before == :sound and is_brushed(@strokes[..done], :bruise, patch)
+      bed.beneath[patch] == if is_bruised { :bruised } else { before }
+    }
+
+    invariant every patch: Patch {
+      (bed.ground[patch] != bed.beneath[patch])
+        == (race.skin.ground[patch].is_fertile()
+          and race.arrivals[patch] is none
+          and leaves_salt(@strokes[..done], patch))
+    }
+
+    made.land(edit bed, fresh)
+  }
 
   bed
 }
@@ -116,12 +132,14 @@ pub proof fn one_more_stroke(
     }
   }
 
-  // Only salt can stop a spore that had taken.
+  // Only salt can stop a spore that had taken, or else the cloth, by letting an earlier one take
+  // that crowds it out.
   claim if earlier.seedbed(race, fresh) returns before
       and later.seedbed(race, fresh) returns after {
     every spore: Spore {
       if made.stroke.brush != :salt and laws.has_taken(before.taken, spore) {
         laws.has_taken(after.taken, spore)
+          or (made.stroke.brush == :cloth and laws.is_crowded_out(after.taken, spore))
       }
     }
   }
@@ -188,9 +206,9 @@ pub spec fn Dawn.marks(self, before: Grounds, held: Arrivals, after: Grounds) ->
   every patch: Patch {
     if before[patch] == :air {
       after[patch] == :air
-    } else if @brushes(:salt, patch) and held[patch] is none {
+    } else if leaves_salt(@strokes, patch) and held[patch] is none {
       after[patch] == :salted
-    } else if @brushes(:bruise, patch) and before[patch] != :salted {
+    } else if is_brushed(@strokes, :bruise, patch) and before[patch] != :salted {
       after[patch] == :bruised
     } else {
       after[patch] == before[patch]
@@ -198,8 +216,19 @@ pub spec fn Dawn.marks(self, before: Grounds, held: Arrivals, after: Grounds) ->
   }
 }
 
-pub spec fn Dawn.brushes(self, brush: Brush, patch: Patch) -> Bool {
-  any made in @strokes { made.stroke.brush == brush and made.stroke.covers(patch) }
+pub spec fn is_brushed(strokes: [Numbered], brush: Brush, patch: Patch) -> Bool {
+  any made in strokes { made.stroke.brush == brush and made.stroke.covers(patch) }
+}
+
+// Whether one of a dawn's strokes brushes salt here, and no cloth follows it.
+pub spec fn leaves_salt(strokes: [Numbered], patch: Patch) -> Bool {
+  opaque
+
+  any index, made in strokes {
+    made.stroke.brush == :salt and made.stroke.covers(patch) and not any later, other in strokes {
+      later > index and other.stroke.brush == :cloth and other.stroke.covers(patch)
+    }
+  }
 }
 
 pub spec fn Dawn.drops(self, ground: Grounds, spore: Spore) -> Bool {

@@ -1,13 +1,13 @@
 // A painting is just its strokes. All that happens to the peach follows from them.
 import json { Json }
 import ./calendar { Day, last_day }
-import ./dawn { Numbered }
+import ./dawn { Numbered, leaves_salt }
 import ./grid { Patch }
-import ./growth { Growth }
+import ./growth { Growth, Race }
 import ./laws { Arrivals, Colony, Spore, is_held, sowing }
-import ./schedule { Schedule, marked }
+import ./schedule { Schedule, landing_on, marked }
 import ./skin { Grounds, Skin }
-import ./stroke { Brush, Stroke }
+import ./stroke { Stroke }
 
 // The strokes are in the order painted.
 pub data Painting { strokes: List<Stroke> = [] }
@@ -36,21 +36,11 @@ pub fn Painting.schedule(self, today: Int) -> Schedule { Schedule(@strokes, toda
 
 // Lays the salt and the bruises on `skin`, and grows the spores there.
 pub fn Painting.grow(self, edit skin: Skin) -> Growth {
-  // Nothing grows under a stroke of salt, but for mold that was there before its dawn.
-  claim every stroke in @strokes {
-    if stroke.brush == :salt {
-      every dab in stroke.dabs() {
-        every patch: Patch {
-          if dab.is_within(stroke.radius, patch) {
-            result.arrivals[patch] is none or is_held(stroke.day, result.arrivals[patch])
-          }
-        }
-      }
-    }
-  }
+  claim salt_is_for_good(skin, result.arrivals)
+  claim nothing_grows_under_salt(@strokes, result.arrivals)
 
-  // On each day, the skin is salted and bruised just where those brushes have gone by then, and
-  // nothing else about it changes.
+  // On each day, the skin is salted and bruised just where those brushes have gone by then, less
+  // the salt that was wiped, and nothing else about it changes.
   claim every day in 0..=last_day {
     is_marked_by(@strokes, day, old skin.ground, skin, result.arrivals)
   }
@@ -95,17 +85,11 @@ pub fn Painting.grow(self, edit skin: Skin) -> Growth {
   spec race = whole.race(skin, last_day)
   spec fresh = skin.ground
   grown = whole.grow(edit skin)
+  prove identical(skin, race.skin) and identical(grown.arrivals, race.arrivals)
+  proof marks_follow_the_strokes(@strokes, whole, fresh, race)
+  prove every day in 0..=last_day { is_marked_by(@strokes, day, fresh, skin, grown.arrivals) }
 
   // These steps put what the schedule says of its dawns in terms of the strokes.
-  prove every brush: Brush {
-    every today in 0..=last_day {
-      every patch: Patch {
-        whole.brushes(min(today + 1, last_day), brush, patch)
-          == is_brushed(@strokes, today, brush, patch)
-      }
-    }
-  }
-
   prove every spore in race.sown { whole.dawns[spore.colony.day].has_under_its_stroke(spore) }
 
   prove every spore in race.sown {
@@ -159,6 +143,112 @@ pub proof fn nothing_changes_before_its_dawn(
   }
 }
 
+// Puts what a schedule says of each dawn's salt and bruises in terms of the strokes.
+proof fn marks_follow_the_strokes(strokes: [Stroke], whole: Schedule, fresh: Grounds, race: Race) {
+  require strokes.size <= Size.largest()
+  require every day: Day { whole.dawns[day].strokes == landing_on(day, strokes) }
+  require every number, stroke in strokes {
+    whole.dawns[stroke.day].strokes.has(Numbered { number, stroke })
+  }
+
+  require whole.has_marked(fresh, last_day, race)
+  require laws.only_fertile_ground_grows(race.skin, race.arrivals)
+    and race.skin.past.size == last_day
+  claim every day in 0..=last_day { is_marked_by(strokes, day, fresh, race.skin, race.arrivals) }
+  claim salt_is_for_good(race.skin, race.arrivals)
+  claim nothing_grows_under_salt(strokes, race.arrivals)
+
+  prove every day: Day {
+    every patch: Patch {
+      leaves_salt(whole.dawns[day].strokes, patch) == is_salted_at(strokes, day, patch)
+    }
+  } by {
+    salt_follows_the_strokes(strokes, whole.dawns[day].strokes, day)
+  }
+
+  prove every day: Day {
+    every made in whole.dawns[day].strokes {
+      made.number < strokes.size
+        and identical(strokes[made.number], made.stroke)
+        and made.stroke.day == day
+    }
+  }
+
+  prove every index, stroke in strokes {
+    every patch: Patch {
+      if salts(strokes, index, patch) { leaves_salt(whole.dawns[stroke.day].strokes, patch) }
+    }
+  }
+
+  prove every today in 0..=last_day {
+    every patch: Patch {
+      if is_salted_by(strokes, today, patch) { whole.salts(min(today + 1, last_day), patch) }
+    }
+  }
+
+  prove every today in 0..=last_day {
+    every day: Day {
+      every patch: Patch {
+        if day <= today and is_salted_at(strokes, day, patch) {
+          is_salted_by(strokes, today, patch)
+        }
+      }
+    }
+  }
+
+  prove every today in 0..=last_day {
+    every patch: Patch {
+      whole.salts(min(today + 1, last_day), patch) == is_salted_by(strokes, today, patch)
+        and whole.bruises(min(today + 1, last_day), patch) == is_bruised_by(strokes, today, patch)
+    }
+  }
+}
+
+// A dawn's strokes are in the order painted, so the same cloths follow each stroke of salt.
+proof fn salt_follows_the_strokes(strokes: [Stroke], landing: [Numbered], day: Day) {
+  require strokes.size <= Size.largest() and landing == landing_on(day, strokes)
+  require every number, stroke in strokes {
+    if stroke.day == day { landing.has(Numbered { number, stroke }) }
+  }
+
+  claim every patch: Patch {
+    leaves_salt(landing, patch) == is_salted_at(strokes, day, patch)
+  }
+
+  prove every made in landing {
+    made.number < strokes.size
+      and identical(strokes[made.number], made.stroke)
+      and made.stroke.day == day
+  }
+
+  prove every index, made in landing {
+    every later, other in landing { (later > index) == (other.number > made.number) }
+  }
+}
+
+// A patch that's salted on any day stays salted, and never grows anything.
+spec fn salt_is_for_good(skin: Skin, arrivals: Arrivals) -> Bool {
+  every day in 0..=last_day {
+    every patch: Patch {
+      if skin.ground_on(day, patch) == :salted {
+        arrivals[patch] is none
+          and every later in day..=last_day { skin.ground_on(later, patch) == :salted }
+      }
+    }
+  }
+}
+
+// Where a stroke of salt isn't wiped, the only mold under it is what was there before its dawn.
+spec fn nothing_grows_under_salt(strokes: [Stroke], arrivals: Arrivals) -> Bool {
+  every index, stroke in strokes {
+    every patch: Patch {
+      if salts(strokes, index, patch) {
+        arrivals[patch] is none or is_held(stroke.day, arrivals[patch])
+      }
+    }
+  }
+}
+
 spec fn is_marked_by(
   strokes: [Stroke],
   day: Int,
@@ -166,17 +256,41 @@ spec fn is_marked_by(
   skin: Skin,
   arrivals: Arrivals,
 ) -> Bool {
+  opaque
+
   every patch: Patch {
-    is_salted = is_brushed(strokes, day, :salt, patch) and arrivals[patch] is none
-    is_bruised = is_brushed(strokes, day, :bruise, patch)
+    is_salted = is_salted_by(strokes, day, patch) and arrivals[patch] is none
+    is_bruised = is_bruised_by(strokes, day, patch)
     skin.ground_on(day, patch) == marked(fresh[patch], is_salted, is_bruised)
   }
 }
 
-spec fn is_brushed(strokes: [Stroke], day: Int, brush: Brush, patch: Patch) -> Bool {
+spec fn is_bruised_by(strokes: [Stroke], day: Int, patch: Patch) -> Bool {
   any stroke in strokes {
-    stroke.day <= day and stroke.brush == brush and stroke.covers(patch)
+    stroke.day <= day and stroke.brush == :bruise and stroke.covers(patch)
   }
+}
+
+spec fn is_salted_by(strokes: [Stroke], day: Int, patch: Patch) -> Bool {
+  any index, stroke in strokes { stroke.day <= day and salts(strokes, index, patch) }
+}
+
+spec fn is_salted_at(strokes: [Stroke], day: Int, patch: Patch) -> Bool {
+  opaque
+
+  any index, stroke in strokes { stroke.day == day and salts(strokes, index, patch) }
+}
+
+// Whether the stroke at `index` brushes salt here, and no cloth follows it at the same dawn.
+spec fn salts(strokes: [Stroke], index: Int, patch: Patch) -> Bool {
+  opaque
+
+  strokes.get(index) is some(salt)
+    and salt.brush == :salt
+    and salt.covers(patch)
+    and not any later, stroke in strokes {
+      later > index and stroke.day == salt.day and stroke.brush == :cloth and stroke.covers(patch)
+    }
 }
 
 // All mold is of the strain that its stroke was painted with, and began under that stroke, at that

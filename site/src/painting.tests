@@ -4,7 +4,7 @@ import ./calendar { last_minute }
 import ./peach
 import ./skin { Effort }
 import ./strains { Strain }
-import ./stroke { Point, Radius }
+import ./stroke { Brush, Point, Radius }
 
 fn tap(brush: Brush, x: Int, y: Int, radius: Radius = 5) -> Stroke {
   Stroke { brush, radius, path: [Point { x, y }] }

@@ -1,11 +1,11 @@
 // A painting's strokes in the order in which they land, and the two weeks that follow from them.
 import ./calendar { Day, last_day }
-import ./dawn { Dawn, Numbered, has_same_outline }
+import ./dawn { Dawn, Numbered, has_same_outline, is_brushed, leaves_salt }
 import ./grid { Patch }
 import ./growth { Growth, Race }
 import ./laws
 import ./skin { Ground, Grounds, Skin }
-import ./stroke { Brush, Stroke }
+import ./stroke { Stroke }
 
 pub type Schedule { pub readonly dawns: List<Dawn> where it.size == last_day }
   claim every day: Day { @dawns[day].day == day }
@@ -48,10 +48,14 @@ pub spec fn landing_on(day: Day, strokes: [Stroke]) -> [Numbered] {
     result.has(made) == (strokes.get(made.number) == made.stroke and made.stroke.day == day)
   }
 
+  claim every later in 0..result.size {
+    every earlier in 0..later { result[earlier].number < result[later].number }
+  }
+
   stroke = strokes.last() else return []
   number = Size(strokes.size - 1)
-  earlier = landing_on(day, strokes[..number])
-  if stroke.day == day { earlier + [Numbered { number, stroke }] } else { earlier }
+  before = landing_on(day, strokes[..number])
+  if stroke.day == day { before + [Numbered { number, stroke }] } else { before }
 }
 
 // The last day that has strokes, or else day 0.
@@ -87,18 +91,18 @@ pub fn Schedule.race(self, skin: Skin, days: Size) -> Race {
 }
 
 // Whether each day's ground shows just the salt and bruises of the first `days` that had landed by
-// then, and nothing has grown under salt since its dawn.
+// then, and nothing has grown under the salt that a dawn left since that dawn.
 pub spec fn Schedule.has_marked(self, fresh: Grounds, days: Int, race: Race) -> Bool {
   (every today in 0..=last_day {
     every patch: Patch {
-      is_salted = @brushes(min(today + 1, days), :salt, patch) and race.arrivals[patch] is none
-      is_bruised = @brushes(min(today + 1, days), :bruise, patch)
+      is_salted = @salts(min(today + 1, days), patch) and race.arrivals[patch] is none
+      is_bruised = @bruises(min(today + 1, days), patch)
       race.skin.ground_on(today, patch) == marked(fresh[patch], is_salted, is_bruised)
     }
   })
     and every day: Day {
       every patch: Patch {
-        if day < days and @dawns[day].brushes(:salt, patch) {
+        if day < days and leaves_salt(@dawns[day].strokes, patch) {
           race.arrivals[patch] is none or laws.is_held(day, race.arrivals[patch])
         }
       }
@@ -117,8 +121,14 @@ pub spec fn marked(fresh: Ground, is_salted: Bool, is_bruised: Bool) -> Ground {
   }
 }
 
-pub spec fn Schedule.brushes(self, days: Int, brush: Brush, patch: Patch) -> Bool {
-  any day: Day { day < days and @dawns[day].brushes(brush, patch) }
+pub spec fn Schedule.salts(self, days: Int, patch: Patch) -> Bool {
+  any day: Day { day < days and leaves_salt(@dawns[day].strokes, patch) }
+}
+
+pub spec fn Schedule.bruises(self, days: Int, patch: Patch) -> Bool {
+  any day: Day {
+    day < days and is_brushed(@dawns[day].strokes, :bruise, patch)
+  }
 }
 
 pub spec fn Schedule.has_sown(self, fresh: Grounds, days: Int, race: Race) -> Bool {
