@@ -4,7 +4,7 @@ import ./calendar { Day, Minute, day_of, last_day }
 import ./grid { Patch }
 import ./growth { Growth }
 import ./laws
-import ./painting { Painting }
+import ./painting { Painting, has_loose_salt }
 import ./peach
 import ./picture/coat { Coat }
 import ./picture/marks
@@ -181,12 +181,33 @@ pub type Unwiped = no_salt | older_salt
 
 // This is none unless the painting ends with a stroke of the cloth that wiped nothing.
 export fn Easel.why_nothing_was_wiped(self, painting: Painting) -> Unwiped? {
+  claim if painting.strokes.last()?.brush != :cloth { result is none }
+  claim if painting.strokes.last() is some(last)
+      and last.brush == :cloth
+      and fully_grown(painting.without_last(), @fresh_skin) returns (skin, _) {
+    finds_salt = any patch: Patch {
+      last.covers(patch) and skin.ground_on(last.day, patch) == :salted
+    }
+
+    wipes_salt = any patch: Patch {
+      last.covers(patch) and has_loose_salt(@fresh_skin.ground, skin, last.day, patch)
+    }
+
+    (result is none) == wipes_salt and (result == :no_salt) == not finds_salt
+  }
+
   stroke = try painting.strokes.last()
   if stroke.brush != :cloth { return none }
-  found = painting.without_last().schedule(last_day).race(@fresh_skin, stroke.day + 1).skin
-  if stroke.first_touch(patch => found.ground[patch] == :salted) is none { return :no_salt }
+  earlier = painting.without_last().schedule(last_day)
+  found = earlier.race(@fresh_skin, stroke.day + 1).skin
+  proof the_past_is_settled(earlier, stroke.day + 1, earlier, last_day, @fresh_skin, stroke.day + 1)
+  if stroke.first_touch(patch => found.past[stroke.day][patch] == :salted) is none {
+    return :no_salt
+  }
+
   eve = if stroke.day == 0 { @fresh_skin.ground } else { found.past[stroke.day - 1] }
-  wiped = stroke.first_touch(patch => found.ground[patch] == :salted and eve[patch] != :salted)
+  wiped =
+    stroke.first_touch(patch => found.past[stroke.day][patch] == :salted and eve[patch] != :salted)
   if wiped is none { :older_salt } else { none }
 }
 

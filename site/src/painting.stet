@@ -28,6 +28,8 @@ pub fn Painting.landing_days(self) -> List<Day> {
 }
 
 pub fn Painting.without_last(self) -> Painting {
+  claim if @strokes.last() is some(last) { @strokes == result.strokes + [last] }
+
   Painting { strokes: @strokes[..max(@strokes.size - 1, 0)] }
 }
 
@@ -140,6 +142,93 @@ pub proof fn nothing_changes_before_its_dawn(
       skin,
       stroke.day,
     )
+  }
+}
+
+// At its dawn, one more stroke of the cloth wipes the loose salt under its brush, down to any
+// bruise, and leaves all other ground as it was.
+pub proof fn the_cloth_takes_only_salt(
+  earlier: Painting,
+  cloth: Stroke,
+  later: Painting,
+  skin: Skin,
+) {
+  require later.strokes == earlier.strokes + [cloth] and cloth.brush == :cloth
+  claim if earlier.schedule(last_day).race(skin, last_day) returns before
+      and later.schedule(last_day).race(skin, last_day) returns after {
+    every patch: Patch {
+      is_wiped = cloth.covers(patch) and has_loose_salt(skin.ground, before.skin, cloth.day, patch)
+      is_bruised =
+        skin.ground[patch] == :bruised or is_bruised_by(earlier.strokes, cloth.day, patch)
+      after.skin.ground_on(cloth.day, patch)
+        == if not is_wiped {
+          before.skin.ground_on(cloth.day, patch)
+        } else if is_bruised {
+          :bruised
+        } else {
+          :sound
+        }
+    }
+  } by {
+    spec before = earlier.schedule(last_day).race(skin, last_day)
+    spec after = later.schedule(last_day).race(skin, last_day)
+    marks_follow_the_strokes(earlier.strokes, earlier.schedule(last_day), skin.ground, before)
+    marks_follow_the_strokes(later.strokes, later.schedule(last_day), skin.ground, after)
+    nothing_changes_before_its_dawn(earlier, cloth, later, skin)
+    prove every patch: Patch {
+      is_salted = is_salted_by(later.strokes, cloth.day, patch)
+      is_salted == is_salted_by(
+        earlier.strokes,
+        if cloth.covers(patch) { cloth.day - 1 } else { cloth.day },
+        patch,
+      )
+        and is_bruised_by(later.strokes, cloth.day, patch)
+          == is_bruised_by(earlier.strokes, cloth.day, patch)
+    } by {
+      one_more_cloth(earlier.strokes, cloth, later.strokes)
+    }
+
+    prove every patch: Patch {
+      if is_salted_by(later.strokes, cloth.day, patch) {
+        (before.arrivals[patch] is none) == (after.arrivals[patch] is none)
+      }
+    }
+
+    prove is_marked_by(earlier.strokes, cloth.day, skin.ground, before.skin, before.arrivals)
+    prove is_marked_by(later.strokes, cloth.day, skin.ground, after.skin, after.arrivals)
+    prove if cloth.day > 0 {
+      is_marked_by(earlier.strokes, cloth.day - 1, skin.ground, before.skin, before.arrivals)
+    }
+  }
+}
+
+// Whether the patch is salted on this day, and wasn't before its dawn.
+pub spec fn has_loose_salt(fresh: Grounds, skin: Skin, day: Day, patch: Patch) -> Bool {
+  eve = if day == 0 { fresh[patch] } else { skin.ground_on(day - 1, patch) }
+  skin.ground_on(day, patch) == :salted and eve != :salted
+}
+
+proof fn one_more_cloth(earlier: [Stroke], cloth: Stroke, later: [Stroke]) {
+  require later == earlier + [cloth] and cloth.brush == :cloth
+  claim every patch: Patch {
+    is_salted_by(later, cloth.day, patch)
+      == is_salted_by(earlier, if cloth.covers(patch) { cloth.day - 1 } else { cloth.day }, patch)
+  }
+
+  claim every patch: Patch {
+    is_bruised_by(later, cloth.day, patch) == is_bruised_by(earlier, cloth.day, patch)
+  }
+
+  prove every index, stroke in earlier { identical(later[index], stroke) }
+  prove every index, stroke in later {
+    if index < earlier.size { identical(earlier[index], stroke) } else { identical(stroke, cloth) }
+  }
+
+  prove every index, stroke in later {
+    every patch: Patch {
+      salts(later, index, patch)
+        == (salts(earlier, index, patch) and not (stroke.day == cloth.day and cloth.covers(patch)))
+    }
   }
 }
 
