@@ -175,6 +175,8 @@ pub proof fn the_cloth_takes_only_salt(
     marks_follow_the_strokes(earlier.strokes, earlier.schedule(last_day), skin.ground, before)
     marks_follow_the_strokes(later.strokes, later.schedule(last_day), skin.ground, after)
     nothing_changes_before_its_dawn(earlier, cloth, later, skin)
+
+    // Under the cloth, only earlier days' strokes of salt still count.
     prove every patch: Patch {
       is_salted = is_salted_by(later.strokes, cloth.day, patch)
       is_salted == is_salted_by(
@@ -188,6 +190,7 @@ pub proof fn the_cloth_takes_only_salt(
       one_more_cloth(earlier.strokes, cloth, later.strokes)
     }
 
+    // Whether those settled goes by who held the patch before their dawns, which hasn't changed.
     prove every patch: Patch {
       if is_salted_by(later.strokes, cloth.day, patch) {
         (before.arrivals[patch] is none) == (after.arrivals[patch] is none)
@@ -208,6 +211,7 @@ pub spec fn has_loose_salt(fresh: Grounds, skin: Skin, day: Day, patch: Patch) -
   skin.ground_on(day, patch) == :salted and eve != :salted
 }
 
+// The cloth cancels its own day's strokes of salt under its brush, and no other stroke.
 proof fn one_more_cloth(earlier: [Stroke], cloth: Stroke, later: [Stroke]) {
   require later == earlier + [cloth] and cloth.brush == :cloth
   claim every patch: Patch {
@@ -217,18 +221,6 @@ proof fn one_more_cloth(earlier: [Stroke], cloth: Stroke, later: [Stroke]) {
 
   claim every patch: Patch {
     is_bruised_by(later, cloth.day, patch) == is_bruised_by(earlier, cloth.day, patch)
-  }
-
-  prove every index, stroke in earlier { identical(later[index], stroke) }
-  prove every index, stroke in later {
-    if index < earlier.size { identical(earlier[index], stroke) } else { identical(stroke, cloth) }
-  }
-
-  prove every index, stroke in later {
-    every patch: Patch {
-      salts(later, index, patch)
-        == (salts(earlier, index, patch) and not (stroke.day == cloth.day and cloth.covers(patch)))
-    }
   }
 }
 
@@ -263,6 +255,7 @@ proof fn marks_follow_the_strokes(strokes: [Stroke], whole: Schedule, fresh: Gro
     }
   }
 
+  // The next three steps go from one dawn's salt to that of all the dawns so far.
   prove every index, stroke in strokes {
     every patch: Patch {
       if salts(strokes, index, patch) { leaves_salt(whole.dawns[stroke.day].strokes, patch) }
@@ -308,10 +301,6 @@ proof fn salt_follows_the_strokes(strokes: [Stroke], landing: [Numbered], day: D
     made.number < strokes.size
       and identical(strokes[made.number], made.stroke)
       and made.stroke.day == day
-  }
-
-  prove every index, made in landing {
-    every later, other in landing { (later > index) == (other.number > made.number) }
   }
 }
 
