@@ -49,7 +49,7 @@ The cloth wipes the salt under its brush that landed earlier at the same dawn. S
 - The slider jumps as the brush goes down, even if that stroke is then dropped or misses the peach. If Grow is playing, it plays on from there.
 - A stroke drops its first spore where the brush first touches skin. A tap has only that one of its own, however broad the brush, and a drag scatters more along its way. A stroke that touches no skin isn't kept.
 - A stroke of mold is judged against the painting as it stood just before. A patch is **free** for it if it's unsalted skin, no colony or earlier spore had taken it, and no rival had taken one within two. Mold that only spreads there later doesn't count. If none of its spores falls on a free patch, it drops a **spare** on the free patch under its brush that's nearest to its first spore: among equals the highest, and then the leftmost. If no patch there is free, it grows nothing. Saved paintings and the studies follow the same rule. While the brush is still down, a spare shows only for as long as the stroke needs it.
-- If nothing took, or salt found no bare skin, the page says so once, when the brush lifts. Salt on salt gets no message. Nor is there one for a stroke that misses the peach, or that's dropped or undone before the brush lifts.
+- If nothing took, salt found no bare skin or the cloth wiped nothing, the page says so once, when the brush lifts. Salt on salt gets no message. Nor is there one for a stroke that misses the peach, or that's dropped or undone before the brush lifts.
 - Later strokes never move a spare or bring another, so salt that's brushed on afterward for the same dawn still kills it. A spore that was crowded out stays where it fell, and takes if the one in its way is salted at that dawn. It may then crowd out a later stroke's.
 - A bruise can land under mold, though no step is left there to halve.
 - A late colony goes from its heart's color to its skirt's by its own age. Each night's ring has the same color in every colony of a strain, so rings join up where they merge.
@@ -78,6 +78,15 @@ These are from Chromium on a four-core desktop, with strokes that cross the peac
 
 So a painting of tens of thousands of strokes is slow to regrow, and can take twice as long again when the page opens.
 
+The cloth adds to that if thousands of strokes keep salting and wiping the same spores at one dawn. Here is how long the page takes to open on such a painting, with strokes of every brush and width that cross the peach on day 0.
+
+| Strokes | With no cloth | If an eighth are the cloth's |
+|-|-|-|
+| 3,000 | 4 s | 4 s |
+| 10,000 | 11 s | 22 s |
+| 20,000 | 34 s | 83 s |
+| 50,000 | 65 s | over 150 s |
+
 Each day that has strokes needs a picture of its own, which takes about 20 MB. After a change, two workers get those ready in the background. On an ordinary painting Grow doesn't have to wait for them, but the slider can catch at a dawn if it's dragged before they're done.
 
 ## The rules, and what's proved
@@ -88,13 +97,14 @@ The skin is a grid of patches. These rules are proved for any painting on any sk
 - **A stroke of mold seeds a colony when it's made,** under its brush and at its dawn, if any patch there is free. Otherwise it seeds none then.
 - **It drops its own spores, and at most one spare.** It has a spare just if none of its own is on a free patch and some patch under the brush is free. That falls on the one that's nearest to its first spore.
 - **A spore takes just if its patch is free at its dawn.** It isn't if it's salt or air, if older mold or an earlier stroke's spore has taken it, or if a rival of either kind has taken one within two. Mold that's only due in that minute doesn't count.
-- **A stroke never moves the spores of earlier strokes at its dawn, or drops any more for them.** Only a stroke of salt can stop one that had taken.
+- **A stroke never moves the spores of earlier strokes at its dawn, or drops any more for them.** Only salt can stop one that had taken, or the cloth, if earlier mold then crowds it out.
 - **A patch belongs to at most one colony.** This one needs no proof, since a patch has room for only one.
 - **It goes to the colony that reaches it first,** unless it's salted by then or a rival is too near. Nothing else leaves a gap, so friends grow until they touch.
 - **Mold comes from somewhere.** Each colony began under its own stroke, at that stroke's dawn, and has that stroke's strain. Each patch was sown, or was reached from a touching patch of the same colony, in just the time that the step takes.
 - **Each strain has its own pace, and bruises speed it up.** A step takes the strain's pace times the effort of entering that patch from that side. Onto a patch that's bruised when the step begins, it takes half as long, rounded down to a minute.
-- **On each day, salt and bruises lie just where they've been brushed by then,** besides any that the skin came with, except that salt spares held patches. Salt wins where they overlap.
-- **Salted patches never grow anything,** whatever was painted before or after. The only mold under a stroke of salt is what was there before its dawn.
+- **On each day, salt and bruises lie just where they've been brushed by then,** besides any that the skin came with, except that salt spares held patches, and is gone where the cloth followed it at the same dawn. Salt wins where they overlap.
+- **The cloth takes away only salt, and only under its brush.** At its dawn, it takes just the salt there that's new that day. That leaves a bruise if there's one, and otherwise clean skin. All other ground is as it was, and so is all mold from before that dawn.
+- **Salted patches never grow anything.** A patch that's salted on any day stays salted, and no colony ever holds it. Where a stroke of salt isn't wiped at its own dawn, the only mold under it is what was there before then.
 - **Rivals leave at least two patches between them,** and no third colony grows in their seam. The only friends are the two pairs named above.
 - **Borders never move.** A patch that a colony holds on one day is that colony's on every later day.
 
@@ -104,6 +114,7 @@ These are proved of what the worker hands to the page, in [easel.stet](site/src/
 - **One more stroke changes no pixel and no figure before its dawn.** Each day is drawn and counted from just the strokes that have landed, and that gives the same borders and ground as the whole painting has on that day.
 - **Skin shows no mold until a colony holds it,** apart from a spore's speck, which reaches up to two patches from it. Salt and seams never show even a speck. Whiskers stand out over the air, which this rule leaves out.
 - **The worker reports that nothing took** just if the latest stroke is mold and nothing ever grows from it, and **that salt found no bare skin** just if it's salt and all the skin under it is held at its dawn.
+- **It reports that the cloth wiped nothing** just if the latest stroke is the cloth and none of its own dawn's salt was under it. The reason is "no salt" just if there was no older salt there either.
 - **The notebook finds a patch's true owner on that day,** and what it finds to be salt or a seam never grows over.
 - **Its counts are exact,** for each strain, the salt and the bare skin.
 
@@ -114,10 +125,10 @@ They're about calls that return, so they don't rule out a panic or a hang. The p
 - **What's under the brush.** To the proofs, that's a row of discs, with one at each point of the stroke. That the others follow the line between, and so that a closed loop of salt is a fence, is tested on generated strokes. So is that a stroke's own spores stay put as it goes on. Where the first falls is tested by examples, and how many follow on straight strokes of any width. That each scattered one is under the brush is checked at run time.
 - **What "nearest" means.** The claims and the code share one comparison of distances and ties. It's tested by examples, and against a slow model of the two weeks on generated paintings.
 - **Which minute a dawn is, and what "held" means.** The claims and the code share these too. The same model tests them, and so do examples in which mold is due in the very minute of a dawn.
-- **That the first four studies grow as they did** before strokes had days.
+- **That paintings without the cloth grow and look as they did.** The five studies' borders and last pictures are compared with checksums from before there was a cloth. The first four's borders go back to before strokes had days.
 - **The peach itself:** its outline, its two bruises, and its efforts, which are compared with its curve at every patch. Which effort goes with which compass direction is tested against a slow model, on generated uneven skin.
-- **That mold is drawn at all, and how.** A blank coat would keep the picture's proofs. Tests check that nearly all skin that's been held for a day shows mold, that each strain has its color, that friends' colors run together, that each night leaves a ring and a late colony has none from before its dawn, that Widow’s Veil stays pale in the shade, that the leaves wither, and that even the finest bruise or dab of salt shows. New growth starts out too thin to see, so the drawn edge runs up to a day behind the figures.
-- **The page:** turning a pointer or the keys into a stroke, giving it its day, the slider's jump and marks, asking the two workers for the right minute and showing their answers, the notebook's percentages and wording, when it says that nothing took, that salt found no bare skin or that a painting couldn't be read, Undo, saving, asking before a painting is replaced, two tabs at once and the layout. A stroke that the browser cancels is dropped, and one that ends in another window is kept.
+- **That mold is drawn at all, and how.** A blank coat would keep the picture's proofs. Tests check that nearly all skin that's been held for a day shows mold, that each strain has its color, that friends' colors run together, that each night leaves a ring and a late colony has none from before its dawn, that Widow’s Veil stays pale in the shade, that the leaves wither, that wiped skin looks as it did before the salt, and that even the finest bruise or dab of salt shows. New growth starts out too thin to see, so the drawn edge runs up to a day behind the figures.
+- **The page:** turning a pointer or the keys into a stroke, giving it its day, the slider's jump and marks, asking the two workers for the right minute and showing their answers, the notebook's percentages and wording, when it says that nothing took, that salt found no bare skin, that the cloth wiped nothing or that a painting couldn't be read, Undo, saving, asking before a painting is replaced, two tabs at once and the layout. A stroke that the browser cancels is dropped, and one that ends in another window is kept.
 - **The saved PNG, a browser that's killed or misses a button's release or can't start a second worker, and the messages for one that can't draw or save.** The scripts in test/ check these on the built site, with node and Chromium.
 
 How smooth the slider and Grow are was only measured by hand.
