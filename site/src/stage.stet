@@ -190,5 +190,5 @@ fn report(edit easel: Kept<Easel>, now: Minute, aim: Point?) {
 // These give the day, since the slider may be showing salt that lands on another.
 table excuse(reason: Unwiped, day: Day) -> Text {
   :no_salt    | _ => "There was no salt to wipe there on day {day}."
-  :older_salt | _ => "That salt had set by day {day}. To wipe it, choose the salt’s own day in Lands on."
+  :older_salt | _ => "That salt had set by day {day}. To wipe it, choose the salt’s own day in “Lands on”."
 }

@@ -388,7 +388,7 @@ test "the page says that an earlier day's salt has set, and on its own day the c
   paint_with(tab, "Salt", "Medium", [(240, 250)])
   land_on(tab, day: 5)
   paint_with(tab, "Cloth", "Medium", [(240, 250)])
-  has_set = "That salt had set by day 5. To wipe it, choose the salt’s own day in Lands on."
+  has_set = "That salt had set by day 5. To wipe it, choose the salt’s own day in “Lands on”."
   expect times_said(tab, has_set) == 1 and times_said(tab, no_salt) == 0
   expect tab.is_visible("Salt. Nothing will ever grow here.") and saved(tab)?.strokes.size == 2
   expect tab.is_visible("Dismiss")
