@@ -93,41 +93,51 @@ Each day that has strokes needs a picture of its own, which takes about 20 MB. A
 
 The skin is a grid of patches. These rules are proved for any painting on any skin, whichever days its strokes land on. They're stated in [laws.stet](site/src/laws.stet), [painting.stet](site/src/painting.stet) and [dawn.stet](site/src/dawn.stet).
 
-- **One more stroke changes no border, salt or bruise before its dawn.** At that dawn it lands last.
-- **A stroke of mold seeds a colony when it's made,** under its brush and at its dawn, if any patch there is free. Otherwise it seeds none then.
-- **It drops its own spores, and at most one spare.** It has a spare just if none of its own is on a free patch and some patch under the brush is free. That falls on the one that's nearest to its first spore.
-- **A spore takes just if its patch is free at its dawn.** It isn't if it's salt or air, if older mold or an earlier stroke's spore has taken it, or if a rival of either kind has taken one within two. Mold that's only due in that minute doesn't count.
-- **A stroke never moves the spores of earlier strokes at its dawn, or drops any more for them.** Only salt can stop one that had taken, or the cloth, if earlier mold then crowds it out.
+"Never" means within one painting, as it stands. A new stroke regrows everything from its dawn on, so it can change later days' borders, spores and salt anywhere on the peach.
+
+How strokes land:
+
+- **A new stroke changes no border, salt or bruise before its dawn.** At that dawn it lands last.
+- **A spore takes just if its patch is free at its dawn.** A free patch is unsalted skin that older mold and earlier strokes' spores haven't taken, with no rival among them within two patches. Mold that's only due in that minute doesn't count.
+- **A new stroke of mold seeds a colony** under its brush, at its dawn, just if some patch there is free.
+- **It drops its own spores, and at most one spare.** It has a spare just if none of its own is on a free patch and some patch under the brush is free. The spare falls on the free patch that's nearest to its first spore.
+- **A new stroke never moves the other spores of its dawn, or adds to them.** Only salt or the cloth can stop one that had taken. The cloth does so only by letting an earlier spore take and crowd it out.
+- **Salt and bruises lie just where they've been brushed so far,** besides any that the skin came with. Salt doesn't settle on mold, and is gone where the cloth followed it at the same dawn. Where both lie, the patch counts as salted.
+- **At its dawn, the cloth takes away just that day's salt under its brush.** That leaves a bruise if there's one, and otherwise clean skin. The rest of that day's salt and bruises stay, and so does all mold from before that dawn.
+
+How mold grows:
+
 - **A patch belongs to at most one colony.** This one needs no proof, since a patch has room for only one.
 - **It goes to the colony that reaches it first,** unless it's salted by then or a rival is too near. Nothing else leaves a gap, so friends grow until they touch.
 - **Mold comes from somewhere.** Each colony began under its own stroke, at that stroke's dawn, and has that stroke's strain. Each patch was sown, or was reached from a touching patch of the same colony, in just the time that the step takes.
-- **Each strain has its own pace, and bruises speed it up.** A step takes the strain's pace times the effort of entering that patch from that side. Onto a patch that's bruised when the step begins, it takes half as long, rounded down to a minute.
-- **On each day, salt and bruises lie just where they've been brushed by then,** besides any that the skin came with, except that salt spares held patches, and is gone where the cloth followed it at the same dawn. Salt wins where they overlap.
-- **The cloth takes away only salt, and only under its brush.** At its dawn, it takes just the salt there that's new that day. That leaves a bruise if there's one, and otherwise clean skin. All other ground is as it was, and so is all mold from before that dawn.
-- **Salted patches never grow anything.** A patch that's salted on any day stays salted, and no colony ever holds it. Where a stroke of salt isn't wiped at its own dawn, the only mold under it is what was there before then.
+- **Each strain has its own pace, and bruises speed it up.** A step's time goes by the strain's pace and by how hard that patch is to enter from that side. If the patch is bruised when the step begins, it takes half as long, rounded down to a minute.
+- **Salted patches never grow anything.** A patch that's salted on any day stays salted, and no colony ever holds it. Salt that's wiped at its own dawn doesn't count. Under any other stroke of salt, the only mold is what was there before its dawn.
 - **Rivals leave at least two patches between them,** and no third colony grows in their seam. The only friends are the two pairs named above.
 - **Borders never move.** A patch that a colony holds on one day is that colony's on every later day.
 
-These are proved of what the worker hands to the page, in [easel.stet](site/src/easel.stet) and [survey.stet](site/src/survey.stet).
+A background worker draws the peach and fills in the notebook. These are proved of what it hands to the page, in [easel.stet](site/src/easel.stet) and [survey.stet](site/src/survey.stet).
 
-- **A painting and a day always give the same pixels,** whatever was shown or got ready in between.
-- **One more stroke changes no pixel and no figure before its dawn.** Each day is drawn and counted from just the strokes that have landed, and that gives the same borders and ground as the whole painting has on that day.
-- **Skin shows no mold until a colony holds it,** apart from a spore's speck, which reaches up to two patches from it. Salt and seams never show even a speck. Whiskers stand out over the air, which this rule leaves out.
-- **The worker reports that nothing took** just if the latest stroke is mold and nothing ever grows from it, and **that salt found no bare skin** just if it's salt and all the skin under it is held at its dawn.
-- **It reports that the cloth wiped nothing** just if the latest stroke is the cloth and none of its own dawn's salt was under it. The reason is "no salt" just if there was no older salt there either.
-- **The notebook finds a patch's true owner on that day,** and what it finds to be salt or a seam never grows over.
+- **A painting and a day always give the same pixels,** whatever was shown in between.
+- **A new stroke changes no pixel and no figure before its dawn.** Each day is drawn and counted from just the strokes that have landed, and that gives the same borders, salt and bruises as the whole painting has on that day.
+- **Skin shows no mold until a colony holds it,** apart from a spore's speck, which reaches up to two patches from it. Salt and seams never show even a speck. This rule leaves out the whiskers that stand out past the peach's edge.
+- **The worker reports that nothing took** just if the stroke painted last is mold and nothing ever grows from it.
+- **It reports that salt found no bare skin** just if that stroke is salt and mold holds all the skin under it at its dawn.
+- **It reports that the cloth wiped nothing** just if that stroke is the cloth and none of its own dawn's salt was under it. The reason is "no salt" just if there was no older salt there either.
+- **The notebook finds a patch's true owner on that day.** What it calls salt or a seam never grows over. For a seam, that's proved only when no strokes land on later days.
 - **Its counts are exact,** for each strain, the salt and the bare skin.
 
 ### Where the proofs stop
 
-They're about calls that return, so they don't rule out a panic or a hang. The picture's also suppose that drawing it afresh would return. These are only tested:
+The proofs are about work that finishes, so they don't rule out a crash or a hang. Those about the picture also assume that drawing it afresh would finish. These are only tested:
 
-- **What's under the brush.** To the proofs, that's a row of discs, with one at each point of the stroke. That the others follow the line between, and so that a closed loop of salt is a fence, is tested on generated strokes. So is that a stroke's own spores stay put as it goes on. Where the first falls is tested by examples, and how many follow on straight strokes of any width. That each scattered one is under the brush is checked at run time.
+- **What's under the brush.** The proofs treat a stroke as a row of discs, and know only that there's one at each point that the pointer reported. Tests on generated strokes check that the other discs follow the line between, and that a closed loop of salt is a fence.
+- **Where a stroke's own spores fall.** Tests check where the first falls, how many follow on straight strokes of any width, and that they stay put as the stroke goes on. That each scattered one is under the brush is checked at run time.
 - **What "nearest" means.** The claims and the code share one comparison of distances and ties. It's tested by examples, and against a slow model of the two weeks on generated paintings.
 - **Which minute a dawn is, and what "held" means.** The claims and the code share these too. The same model tests them, and so do examples in which mold is due in the very minute of a dawn.
 - **That paintings without the cloth grow and look as they did.** The five studies' borders and last pictures are compared with checksums from before there was a cloth. The first four's borders go back to before strokes had days.
 - **The peach itself:** its outline, its two bruises, and its efforts, which are compared with its curve at every patch. Which effort goes with which compass direction is tested against a slow model, on generated uneven skin.
-- **That mold is drawn at all, and how.** A blank coat would keep the picture's proofs. Tests check that nearly all skin that's been held for a day shows mold, that each strain has its color, that friends' colors run together, that each night leaves a ring and a late colony has none from before its dawn, that Widow’s Veil stays pale in the shade, that the leaves wither, that wiped skin looks as it did before the salt, and that even the finest bruise or dab of salt shows. New growth starts out too thin to see, so the drawn edge runs up to a day behind the figures.
+- **That mold, salt and bruises are drawn at all, and how.** A picture that left them out would still meet the proofs. Tests check that nearly all skin that's been held for a day shows mold, that each strain has its color, that friends' colors run together, that each night leaves a ring and a late colony has none from before its dawn, that Widow’s Veil stays pale in the shade, that the leaves wither, that wiped skin looks as it did before the salt, and that even the finest bruise or dab of salt shows. New growth starts out too thin to see, so the drawn edge runs up to a day behind the figures.
+- **That the notebook notices a seam,** names its two molds, and waits until both have got there. One example tests these.
 - **The page:** turning a pointer or the keys into a stroke, giving it its day, the slider's jump and marks, asking the two workers for the right minute and showing their answers, the notebook's percentages and wording, when it says that nothing took, that salt found no bare skin, that the cloth wiped nothing or that a painting couldn't be read, Undo, saving, asking before a painting is replaced, two tabs at once and the layout. A stroke that the browser cancels is dropped, and one that ends in another window is kept.
 - **The saved PNG, a browser that's killed or misses a button's release or can't start a second worker, and the messages for one that can't draw or save.** The scripts in test/ check these on the built site, with node and Chromium.
 
