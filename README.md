@@ -9,10 +9,6 @@ A clean peach, five invented molds, and two weeks. Your strokes are spores. They
 
 The page is written in Stet, whose pages are experimental. It has only been tried in Chromium.
 
-## An open question
-
-**Should the cloth wipe salt from an earlier day?** For now it doesn't. That would let mold grow on a patch that has been salted, and SPEC.md says that salted patches never grow anything. So a gate has to land on the same day as its fence, and can't be opened partway through the two weeks. Allowing it would mean changing that rule, and saying when mold that has stopped at a fence sets off again.
-
 ## Using it
 
 Pick a mold, and tap or drag on the peach. Brush on **salt** to protect an area or fence it off, wipe salt away with the **cloth**, and **bruise** the skin to lead mold along. Then slide through the days, or press **Grow**. Set **Lands on** to tend the peach on a later day. Point at the peach to see who reached that spot and when, and the day on which that colony was sown.
