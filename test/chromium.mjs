@@ -93,7 +93,7 @@ function pageOf(send) {
   }
 
   const shows = (text) => until((text) => document.body?.innerText.includes(text), text);
-  return { run, until, mouse, click, shows };
+  return { send, run, until, mouse, click, shows };
 }
 
 // `prepare` runs in the page before its own code. Files whose paths match `missing` aren't served.

@@ -1,0 +1,66 @@
+#!/usr/bin/env node
+// What's kept when storage runs out. In Stet's page tests it's all or nothing, but a real quota
+// takes a small painting and refuses a larger one.
+import assert from "node:assert/strict";
+import { test } from "node:test";
+import { withPage } from "./chromium.mjs";
+import {
+  beginWith, couldNotSave, drag, fillStorage, findsStroke, ownKey, press, reload, stored, tap,
+  verdigris,
+} from "./painter.mjs";
+
+const threeTaps = [[160, 250], [240, 250], [320, 250]];
+
+async function tapOnceTooOften(page) {
+  await page.shows("100%");
+  for (const place of threeTaps) await tap(page, ...place);
+  await findsStroke(page, 320, 250, 3);
+  await fillStorage(page);
+  await tap(page, 240, 340);
+  await page.shows(couldNotSave);
+}
+
+async function findsTaps(page, places) {
+  for (const [index, place] of places.entries()) await findsStroke(page, ...place, index + 1);
+}
+
+test("Fresh peach and Undo show every stroke, and keep those that had been saved", () =>
+  withPage({}, async (page) => {
+    await tapOnceTooOften(page);
+    for (const button of ["Fresh peach", "Undo"]) await press(page, button);
+    await findsTaps(page, [...threeTaps, [240, 340]]);
+    await page.shows(couldNotSave);
+    await reload(page);
+    assert.equal(JSON.parse(await stored(page, ownKey)).strokes.length, 3);
+    await findsTaps(page, threeTaps);
+  }));
+
+test("Fresh peach with no Undo leaves the peach clean", () =>
+  withPage({}, async (page) => {
+    await tapOnceTooOften(page);
+    await press(page, "Fresh peach");
+    await reload(page);
+    await page.shows("Tap or drag on the peach");
+  }));
+
+test("replacing the painting from a study, and undoing that, keeps what had been saved", () =>
+  withPage({}, async (page) => {
+    await tapOnceTooOften(page);
+    for (const button of ["Windfall", "Fresh peach", "Replace it", "Undo"]) await press(page, button);
+    await reload(page);
+    assert.equal(JSON.parse(await stored(page, ownKey)).strokes.length, 3);
+    await findsTaps(page, threeTaps);
+  }));
+
+test("a painting that fills storage by itself outlasts Fresh peach and Undo", () =>
+  withPage({}, async (page) => {
+    const path = Array.from({ length: 114 }, (_, step) => ({ x: 70 + 3 * step, y: 250 }));
+    const text = JSON.stringify({ strokes: Array(2494).fill(verdigris(path)) });
+    await beginWith(page, { [ownKey]: text });
+    await drag(page, path.slice(0, 30));
+    await page.shows(couldNotSave);
+    for (const button of ["Fresh peach", "Undo"]) await press(page, button);
+    await reload(page);
+    assert.ok((await stored(page, ownKey)) === text);
+    await findsStroke(page, 70, 250, 1);
+  }));
