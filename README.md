@@ -39,6 +39,12 @@ The cloth wipes the salt under its brush that landed earlier at the same dawn. S
 - A stroke that touches the peach and wipes nothing is kept. When the brush lifts, the page says once that there was no salt to wipe on that day, or that the salt there has set. If it wipes some salt and leaves some that has set, there's no message.
 - A painting with no stroke of the cloth grows and looks just as it did before there was one.
 
+## When storage is full
+
+A change that doesn't fit stays on the screen, and storage keeps what it had. The next save that fits has everything.
+
+- **Wiping or replacing the painting, and then undoing that, never costs a stroke that had been saved,** unless something else has taken its room meanwhile. If the painting that Undo brings back doesn't fit, storage gets back just what it held before. If even that no longer fits, it gets as many of the painting's first strokes as do.
+
 ## Where the brief was silent
 
 - A new stroke regrows the two weeks. The page opens on day 5, so that the first stroke blooms at once.
@@ -135,6 +141,7 @@ The proofs are about work that finishes, so they don't rule out a crash or a han
 - **That mold, salt and bruises are drawn at all, and how.** A picture that left them out would still meet the proofs. Tests check that nearly all skin that's been held for a day shows mold, that each strain has its color, that friends' colors run together, that each night leaves a ring and a late colony has none from before its dawn, that Widow’s Veil stays pale in the shade, that the leaves wither, that wiped skin looks as it did before the salt, and that even the finest bruise or dab of salt shows. New growth starts out too thin to see, so the drawn edge runs up to a day behind the figures.
 - **That the notebook notices a seam,** names its two molds, and waits until both have got there. One example tests these.
 - **The page:** turning a pointer or the keys into a stroke, giving it its day, the slider's jump and marks, asking the two workers for the right minute and showing their answers, the notebook's percentages and wording, when it says that nothing took, that salt found no bare skin, that the cloth wiped nothing or that a painting couldn't be read, Undo, saving, asking before a painting is replaced, two tabs at once and the layout. A stroke that the browser cancels is dropped, and one that ends in another window is kept.
+- **What's kept when storage is full.** Scripts in test/ fill Chromium's real storage, and try drawn sessions of wiping, replacing and undoing.
 - **The saved PNG, a browser that's killed or misses a button's release or can't start a second worker, and the messages for one that can't draw or save.** The scripts in test/ check these on the built site, with node and Chromium.
 
 How smooth the slider and Grow are was only measured by hand.

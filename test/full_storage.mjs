@@ -35,6 +35,20 @@ test("Fresh peach and Undo show every stroke, and keep those that had been saved
     await findsTaps(page, threeTaps);
   }));
 
+test("the strokes that didn't fit can still be redone and undone, and are saved once there's room", () =>
+  withPage({}, async (page) => {
+    await tapOnceTooOften(page);
+    for (const button of ["Fresh peach", "Undo"]) await press(page, button);
+    await findsStroke(page, 240, 340, 4);
+    await press(page, "Redo");
+    await page.shows("Tap or drag on the peach");
+    await press(page, "Undo");
+    await page.run(() => localStorage.removeItem("filler"));
+    await tap(page, 240, 160);
+    await reload(page);
+    await findsTaps(page, [...threeTaps, [240, 340], [240, 160]]);
+  }));
+
 test("Fresh peach with no Undo leaves the peach clean", () =>
   withPage({}, async (page) => {
     await tapOnceTooOften(page);
@@ -50,6 +64,21 @@ test("replacing the painting from a study, and undoing that, keeps what had been
     await reload(page);
     assert.equal(JSON.parse(await stored(page, ownKey)).strokes.length, 3);
     await findsTaps(page, threeTaps);
+  }));
+
+test("if something takes part of a wiped painting's room, Undo saves the strokes that still fit", () =>
+  withPage({}, async (page) => {
+    const strokes = Array.from({ length: 40 }, (_, i) => verdigris([{ x: 100 + 7 * i, y: 250 }]));
+    const first = (count) => JSON.stringify({ strokes: strokes.slice(0, count) });
+    await beginWith(page, { [ownKey]: first(40) });
+    for (const fitting of [39, 22, 1]) {
+      await press(page, "Fresh peach");
+      await fillStorage(page, first(fitting + 1).length - first(0).length - 1);
+      await press(page, "Undo");
+      await findsStroke(page, 373, 250, 40);
+      await page.shows(couldNotSave);
+      assert.equal(await stored(page, ownKey), first(fitting));
+    }
   }));
 
 test("a painting that fills storage by itself outlasts Fresh peach and Undo", () =>

@@ -19,6 +19,13 @@ pub table Width | title: Str | radius: Radius {
 // `pointer` is the browser's id for the mouse, pen or finger that's making the stroke.
 data Draft { pointer: Int, stroke: Stroke }
 
+// A painting to go back to. Storage may have been too full for all of it, or have held it in an
+// older and shorter form. So a step that could overwrite it also notes what was there.
+data Step { painting: Painting, saved: Saved = :not_noted }
+type Saved = not_noted | nothing | text(Text)
+
+const key = "painting"
+
 pub var brush = Brush.mold(:verdigris)
 pub var width = Width.medium
 pub var lands_on: Day = 0
@@ -26,18 +33,18 @@ pub var lands_on: Day = 0
 // Where the brush is, while it's over the canvas.
 pub var aim: Point? = none
 var draft: Draft? = none
-var history = History<Painting>.new(max_steps: 200)
+var history = History<Step>.new(max_steps: 200)
 
 // The painting as each stroke left it, until the easel has seen whether that stroke took.
 var unchecked = Deque<Painting>()
 
 // Earlier versions of the page saved here. Their painting stands in until this one has saved.
-live inherited = storage.slot("painting", Painting {})
+live inherited = storage.slot(key, Painting {})
 
 // `:unsent` is the one area that outlasts a killed browser. If another tab paints, this one forgets
 // its history, or Undo would erase that tab's strokes.
 live finished =
-  storage.slot("painting", @inherited.value, area: :unsent, on.outside_change: @history.clear())
+  storage.slot(key, @inherited.value, area: :unsent, on.outside_change: @history.clear())
 
 // `found` has a new stroke even if storage is too full to take it.
 live is_unreadable =
@@ -126,7 +133,7 @@ fn keep_stroke() -> Painting? {
     return painted
   }
 
-  @history.record(@finished.value)
+  @history.record(Step { painting: @finished.value })
   @finished.change(it => it.strokes.push(lifted.stroke))
   @finished.value
 }
@@ -139,7 +146,7 @@ action leave_study_for(next: Painting) {
   if not own.strokes.is_empty() and not await agrees_to_replace() { return }
   @study = none
   if next == own { return }
-  @history.record(own)
+  @history.record(noting_what_is_saved(own))
   save_over(own, next)
 }
 
@@ -153,17 +160,53 @@ fn agrees_to_replace() -> Bool {
   )
 }
 
+fn noting_what_is_saved(take left: Painting) -> Step {
+  match Storage.get(:unsent, key) {
+    some(text) if not @finished.is_unreadable => Step { painting: left, saved: :text(text) }
+    else => Step { painting: left, saved: :nothing }
+  }
+}
+
 // A tab that was frozen has missed the others' saves, so this looks before it replaces anything.
-fn save_over(take known: Painting, next: Painting) {
-  is_saved = @finished.change(it => {
+// Returns whether it went ahead, though storage may still have refused.
+fn save_over(take known: Painting, next: Painting) -> ignorable Bool {
+  is_replaced = @finished.change(it => {
     if it != known { return false }
     it = next
     true
   })
 
-  if not is_saved {
+  if not is_replaced {
     @history.clear()
     toasts.show("Another tab has changed your painting, so it was left as it is.")
+  }
+
+  is_replaced
+}
+
+// The painting that Undo has brought back doesn't fit, so storage gets back what it held then.
+fn put_back(step: Step) {
+  // Nothing has been saved over such text, so nothing is missing.
+  if @finished.is_unreadable { return }
+  is_back = match step.saved {
+    :not_noted => return
+    :nothing => Storage.set(:unsent, key, none)
+    :text(text) => Storage.set(:unsent, key, text)
+  }
+
+  if not is_back { save_first_strokes(step.painting.strokes) }
+
+  // This fails again, but has the page go on showing every stroke.
+  @finished.set(step.painting)
+}
+
+// Saves as many as fit, given that they don't all.
+fn save_first_strokes(strokes: [Stroke]) {
+  var fitting = 0, too_many = strokes.size
+  while too_many - fitting > 1 {
+    count = (fitting + too_many) / 2
+    @finished.set(Painting { strokes: copy strokes[..count] })
+    if @finished.has_failed { too_many = count } else { fitting = count }
   }
 }
 
@@ -185,7 +228,7 @@ pub fn start_over() {
   lift_brush()
   if @study is not none { return leave_study_for(Painting {}) }
   if @is_clean { return }
-  @history.record(@finished.value)
+  @history.record(noting_what_is_saved(@finished.value))
   save_over(@finished.value, Painting {})
 }
 
@@ -197,12 +240,13 @@ pub fn step_back() {
 
   _ = keep_stroke()  // It's about to go, so there's no need to say whether it took.
   if @study.take() is not none { return }
-  var restored = copy @finished.value
-  if @history.undo(edit restored) { save_over(@finished.value, restored) }
+  var restored = Step { painting: @finished.value }
+  if not @history.undo(edit restored) { return }
+  if save_over(@finished.value, restored.painting) and @finished.has_failed { put_back(restored) }
 }
 
 pub fn step_forward() {
   lift_brush()
-  var restored = copy @finished.value
-  if @can_redo and @history.redo(edit restored) { save_over(@finished.value, restored) }
+  var restored = noting_what_is_saved(@finished.value)
+  if @can_redo and @history.redo(edit restored) { save_over(@finished.value, restored.painting) }
 }
