@@ -93,6 +93,32 @@ test "messages leave the date, the slider and Lands on in view, on any screen" {
   expect tab.bounding_box(css(".timeline")).y < 50.0
 }
 
+test "the slider, Grow and Lands on can be clicked while the page says that it couldn't save" {
+  set_time_limit(120s)
+  (width, height) = [(1400, 900), (1280, 720), (1280, 560), (390, 800)][each(0..4)]
+  tab = open_page()
+  tab.set_frame_rate(2)
+  tab.resize(width, height)
+  paint(tab, [(160, 250)])
+  tab.set_storage_full(true)
+  paint(tab, [(240, 250)])
+  message = tab.bounding_box(css("[popover]", showing: "be saved"))
+  expect not message.overlaps(tab.bounding_box(css(".timeline")))
+
+  // The middle of the thumb stops 10 pixels short of each end.
+  slider = tab.bounding_box("Day")
+  for day in 0..=14 {
+    tab.point_at("Day", 10.0 + (slider.width - 20.0) * F64(day) / 14.0, slider.height / 2.0)
+    tab.pointer_down()
+    tab.pointer_up()
+    minute = tab.value("Day").to_int() else panic("a slider holds a number")
+    expect (minute - day * 1440).abs() <= 60
+  }
+
+  for control in ["Replay", "Lands on"] { tab.point_at(control, 20.0, 15.0) }
+  expect tab.has_text(css("body"), "Your changes couldn't be saved on this device.")
+}
+
 test "clicking about at random breaks nothing" {
   set_time_limit(180s)
   tab = open_page()
