@@ -1,4 +1,4 @@
-import test_tabs { BrowserTab, becomes_true, css }
+import test_tabs { BrowserTab, becomes_true, css, wait }
 import ./helpers { color, is_moldy, move_to, open_page, paint, pick, settle, slide_to }
 
 with test_tabs
@@ -91,6 +91,31 @@ test "messages leave the date, the slider and Lands on in view, on any screen" {
   }
 
   expect tab.bounding_box(css(".timeline")).y < 50.0
+}
+
+// This looks at all that floats over the page, whoever drew it.
+test "nothing that stays on the screen covers the timeline, in any window and however it's scrolled" {
+  set_time_limit(240s)
+  tab = open_page()
+  tab.set_frame_rate(2)
+  paint(tab, [(160, 250)])
+  tab.set_storage_full(true)
+  paint(tab, [(240, 250)])
+  var covered = List<(Int, Int)>()
+  for width in [340, 390, 600, 832, 833, 1024, 1153, 1400, 1920] {
+    for height in [390, 560, 720, 900] {
+      tab.resize(width, height)
+      for distance in [-2000.0, 150.0, 150.0, 150.0, 150.0] {
+        tab.scroll_by(css("html"), 0.0, distance)
+        wait(500ms)
+        timeline = tab.bounding_box(css(".timeline"))
+        floating = tab.bounding_boxes(css("[popover]"))
+        if floating.any(box => box.overlaps(timeline)) { covered.push((width, height)) }
+      }
+    }
+  }
+
+  expect covered == []
 }
 
 test "the slider, Grow and Lands on can be clicked while the page says that it couldn't save" {
