@@ -41,7 +41,7 @@ The cloth wipes the salt under its brush that landed earlier at the same dawn. S
 
 ## When storage is full
 
-A change that doesn't fit stays on the screen, and storage keeps what it had. The next save that fits has everything.
+A change that doesn't fit stays on the screen, and storage keeps what it had. The next save that fits has everything. The page says that the changes couldn't be saved, where its other messages lie, until that's dismissed or a save succeeds.
 
 - **Wiping or replacing the painting, and then undoing that, never costs a stroke that had been saved,** unless something else has taken its room meanwhile. If the painting that Undo brings back doesn't fit, storage gets back just what it held before. If even that no longer fits, it gets as many of the painting's first strokes as do.
 

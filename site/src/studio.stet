@@ -25,6 +25,7 @@ data Step { painting: Painting, saved: Saved = :not_noted }
 type Saved = not_noted | nothing | text(Text)
 
 const key = "painting"
+const could_not_save = "Your changes couldn't be saved on this device."
 
 pub var brush = Brush.mold(:verdigris)
 pub var width = Width.medium
@@ -43,8 +44,13 @@ live inherited = storage.slot(key, Painting {})
 
 // `:unsent` is the one area that outlasts a killed browser. If another tab paints, this one forgets
 // its history, or Undo would erase that tab's strokes.
-live finished =
-  storage.slot(key, @inherited.value, area: :unsent, on.outside_change: @history.clear())
+live finished = storage.slot(
+  key,
+  @inherited.value,
+  area: :unsent,
+  shows_notice: false,
+  on.outside_change: @history.clear(),
+)
 
 // `found` has a new stroke even if storage is too full to take it.
 live is_unreadable =
@@ -61,6 +67,13 @@ task report_unreadable {
     kind: :warning,
     duration: 0s,
   )
+}
+
+// The slot's own notice would lie over the slider.
+task report_unsaved {
+  run while @finished.has_failed
+
+  _ = await toasts.show_with_button(could_not_save, "OK", kind: :error, duration: 0s)
 }
 
 // A study is shown in place of the painter's own work, and only replaces it if they agree.

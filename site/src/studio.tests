@@ -161,6 +161,27 @@ test "strokes and Undo still work while storage is full, and are saved once ther
   expect saved(tab)?.strokes.map(made => made.path[0].x) == [150, 240, 230]
 }
 
+fn says_unsaved(tab: BrowserTab) -> Bool { tab.has_text(css("body"), could_not_save) }
+
+test "the page says once that it couldn't save, until that's dismissed or a save succeeds" {
+  set_time_limit(120s)
+  tab = open_page()
+  tab.set_frame_rate(2)
+  tab.set_storage_full(true)
+  for x in [150, 240] { paint(tab, [(x, 200)]) }
+  wait(10m)
+  expect says_unsaved(tab) and tab.count(css(".toast")) == 1
+  tab.set_storage_full(false)
+  paint(tab, [(230, 380)])
+  expect not says_unsaved(tab)
+  tab.set_storage_full(true)
+  paint(tab, [(330, 200)])
+  expect says_unsaved(tab)
+  press_button(tab, "Dismiss")
+  paint(tab, [(330, 300)])
+  expect not says_unsaved(tab)
+}
+
 const cut_short = `{"strokes":[{"brush":{"mold":"ink"},"radius":10,"path":[{"x":170,"y":2`
 
 const could_not_read =
