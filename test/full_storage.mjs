@@ -81,6 +81,21 @@ test("if something takes part of a wiped painting's room, Undo saves the strokes
     }
   }));
 
+test("Undo puts the painting back from behind a study that no longer fits either", () =>
+  withPage({}, async (page) => {
+    await tapOnceTooOften(page);
+    const before = await stored(page, ownKey);
+    await page.run(() => localStorage.removeItem("filler"));
+    await press(page, "Keepsake");
+    await tap(page, 240, 250);
+    await press(page, "Replace it");
+    await page.until((key, before) => localStorage[key] !== before, ownKey, before);
+    await press(page, "Fresh peach");
+    await fillStorage(page, before.length);
+    for (const button of ["Undo", "Undo"]) await press(page, button);
+    assert.equal(await stored(page, ownKey), before);
+  }));
+
 test("a painting that fills storage by itself outlasts Fresh peach and Undo", () =>
   withPage({}, async (page) => {
     const path = Array.from({ length: 114 }, (_, step) => ({ x: 70 + 3 * step, y: 250 }));

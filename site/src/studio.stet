@@ -36,6 +36,9 @@ pub var aim: Point? = none
 var draft: Draft? = none
 var history = History<Step>.new(max_steps: 200)
 
+// The text that this tab last left in storage, other than by a stroke.
+var own_text: Text? = none
+
 // The painting as each stroke left it, until the easel has seen whether that stroke took.
 var unchecked = Deque<Painting>()
 
@@ -192,6 +195,8 @@ fn save_over(take known: Painting, next: Painting) -> ignorable Bool {
   if not is_replaced {
     @history.clear()
     toasts.show("Another tab has changed your painting, so it was left as it is.")
+  } else if not @finished.has_failed {
+    @own_text = Storage.get(:unsent, key)
   }
 
   is_replaced
@@ -199,8 +204,8 @@ fn save_over(take known: Painting, next: Painting) -> ignorable Bool {
 
 // The painting that Undo has brought back doesn't fit, so storage gets back what it held then.
 fn put_back(step: Step) {
-  // Nothing has been saved over such text, so nothing is missing.
-  if @finished.is_unreadable { return }
+  // Only this tab's own save is taken back. One also fails so as not to erase another tab's.
+  if @finished.is_unreadable or Storage.get(:unsent, key) != @own_text { return }
   is_back = match step.saved {
     :not_noted => return
     :nothing => Storage.set(:unsent, key, none)
@@ -211,6 +216,7 @@ fn put_back(step: Step) {
 
   // This fails again, but has the page go on showing every stroke.
   @finished.set(step.painting)
+  @own_text = Storage.get(:unsent, key)
 }
 
 // Saves as many as fit, given that they don't all.

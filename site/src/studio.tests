@@ -161,6 +161,23 @@ test "strokes and Undo still work while storage is full, and are saved once ther
   expect saved(tab)?.strokes.map(made => made.path[0].x) == [150, 240, 230]
 }
 
+test "a tab whose saves have been failing doesn't undo its way over another tab's painting" {
+  set_time_limit(120s)
+  is_wiped_first = each(false, true)
+  tab = open_page()
+  tab.set_frame_rate(2)
+  paint(tab, [(170, 200)])
+  tab.set_storage_full(true)
+  paint(tab, [(310, 200)])
+  if is_wiped_first { press_button(tab, "Fresh peach") }
+  tab.set_storage_full(false)
+  theirs = paint_unheard(tab)
+  if not is_wiped_first { press_button(tab, "Fresh peach") }
+  press_button(tab, "Undo")
+  paint(tab, [(240, 250)])
+  expect saved(tab)?.strokes.last() == theirs
+}
+
 fn says_unsaved(tab: BrowserTab) -> Bool { tab.has_text(css("body"), could_not_save) }
 
 test "the page says once that it couldn't save, until that's dismissed or a save succeeds" {
