@@ -1,0 +1,52 @@
+import test_tabs { BrowserTab, TabStorageArea, css }
+import ./helpers { move_to, open_page, paint, press_button, saved, settle }
+
+with test_tabs
+
+const stroke = `{"brush":"salt","radius":10,"path":[{"x":170,"y":200}],"day":0},`
+
+fn cut_short_at(size: Size) -> Text {
+  (`{"strokes":[` + stroke.repeat(size / stroke.size + 1)).first_bytes(size)
+}
+
+fn reload(tab: BrowserTab) {
+  tab.reload()
+  settle()
+}
+
+fn open_with(texts: [(TabStorageArea, Text, Text)]) -> BrowserTab {
+  tab = open_page()
+  tab.set_frame_rate(2)
+  for (area, key, text) in texts { tab.store(area, key, text, is_heard: false) }
+  reload(tab)
+  tab
+}
+
+fn messages(tab: BrowserTab) -> Int { tab.count(css(".toast")) }
+fn offers(tab: BrowserTab) -> Bool { tab.has_text(css("body"), "taking up room") }
+
+test "a large unreadable painting that stops a save is discarded, but only once the painter agrees" {
+  set_time_limit(120s)
+  text = cut_short_at(3_300_000)
+  tab = open_with([(:unsent, "painting", text)])
+  paint(tab, [(240, 300)])
+  expect offers(tab)
+  reload(tab)
+  expect not offers(tab) and tab.stored(:unsent, "painting") == text
+
+  paint(tab, [(240, 300)])
+  press_button(tab, "Discard it")
+  expect messages(tab) == 0 and tab.is_enabled("Undo")
+  reload(tab)
+  move_to(tab, 240, 300)
+  expect tab.texts(css(".finding"))[0].starts_with("Verdigris, from stroke 1,")
+  expect messages(tab) == 0 and tab.stored_keys(:unsent) == ["painting"]
+}
+
+test "a small one is kept with no offer, since the stroke can be saved" {
+  set_time_limit(120s)
+  tab = open_with([(:unsent, "painting", cut_short_at(50))])
+  paint(tab, [(240, 300)])
+  expect saved(tab)?.strokes.size == 1 and messages(tab) == 0
+  expect tab.stored(:unsent, "painting.unread") == cut_short_at(50)
+}
