@@ -50,3 +50,42 @@ test "a small one is kept with no offer, since the stroke can be saved" {
   expect saved(tab)?.strokes.size == 1 and messages(tab) == 0
   expect tab.stored(:unsent, "painting.unread") == cut_short_at(50)
 }
+
+// Where each version of the page leaves such text, before and after it has been saved over.
+const places: List<(TabStorageArea, Text)> = [
+  (:unsent, "painting"),
+  (:unsent, "painting.unread"),
+  (:unsent, "painting.unread.2"),
+  (:local, "painting"),
+  (:local, "painting.unread"),
+]
+
+test "wherever such text is kept, a failed save brings the offer, and only a yes discards it" {
+  set_time_limit(300s)
+
+  // Each place is tried alone, and then all at once.
+  choice = each(0..=places.size)
+  chosen = if choice < places.size { places[choice..choice + 1] } else { places[..] }
+  var texts = List<(TabStorageArea, Text, Text)>()
+  for index, (area, key) in chosen { texts.push((area, key, cut_short_at(50 + index))) }
+  tab = open_with(texts + [(:local, "paintings of mine", "not the page's")])
+
+  tab.set_storage_full(true)
+  paint(tab, [(240, 300)])
+  expect offers(tab)
+  for button in ["Fresh peach", "Undo", "Redo", "Undo", "OK", "Dismiss"] {
+    press_button(tab, button)
+  }
+
+  expect messages(tab) == 0
+  reload(tab)
+  expect texts.all(((area, key, text)) => tab.stored(area, key) == text)
+
+  tab.set_storage_full(true)
+  paint(tab, [(240, 300)])
+  tab.set_storage_full(false)
+  press_button(tab, if chosen.size == 1 { "Discard it" } else { "Discard them" })
+  expect saved(tab)?.strokes.size == 1 and messages(tab) == 0
+  expect tab.stored_keys(:unsent) == ["painting"]
+  expect tab.stored_keys(:local) == ["paintings of mine"]
+}
