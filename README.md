@@ -44,6 +44,9 @@ The cloth wipes the salt under its brush that landed earlier at the same dawn. S
 A change that doesn't fit stays on the screen, and storage keeps what it had. The next save that fits has everything. The page says that the changes couldn't be saved, where its other messages lie, until that's dismissed or a save succeeds.
 
 - **Wiping or replacing the painting, and then undoing that, never costs a stroke that had been saved,** unless something else has taken its room meanwhile. If the painting that Undo brings back doesn't fit, storage gets back just what it held before. If even that no longer fits, it gets as many of the painting's first strokes as do.
+- **The text of a painting that couldn't be read is never discarded unless you agree.** If saves begin to fail while any is kept, the page says that it's taking up room, and offers to discard it. A yes discards all that was kept when the offer was made, and saves the painting at once if it now fits. Otherwise the text stays whole, and the offer comes again when a save fails on a later visit.
+- Once dismissed, neither message comes again in that visit until a save has succeeded.
+- A tab that has unsaved changes never saves over what another tab has saved meanwhile. It goes on saying that it can't save.
 
 ## Where the brief was silent
 
@@ -65,7 +68,7 @@ A change that doesn't fit stays on the screen, and storage keeps what it had. Th
 - Messages lie over the title. On a phone they go to the bottom while the slider is scrolled up toward them.
 - Tabs share one painting. If another has changed it unnoticed, Undo, Redo and anything that would replace it leave it alone, and say so.
 - A stroke is saved when the brush lifts, so a reload in mid-stroke loses it.
-- A saved painting that can't be read gives way to a clean peach, or to one that an earlier version of the page saved. The page says so until that's dismissed or a stroke is kept, and again on each visit until something is saved. Its text stays in the browser's storage, under `painting.unread` if it has been saved over.
+- A saved painting that can't be read gives way to a clean peach, or to one that an earlier version of the page saved. The page says so until that's dismissed or a stroke is kept, and again on each visit until something is saved. Its text stays in the browser's storage until you agree to discard it, under `painting.unread` if it has been saved over.
 
 ## Limits
 
@@ -140,7 +143,7 @@ The proofs are about work that finishes, so they don't rule out a crash or a han
 - **The peach itself:** its outline, its two bruises, and its efforts, which are compared with its curve at every patch. Which effort goes with which compass direction is tested against a slow model, on generated uneven skin.
 - **That mold, salt and bruises are drawn at all, and how.** A picture that left them out would still meet the proofs. Tests check that nearly all skin that's been held for a day shows mold, that each strain has its color, that friends' colors run together, that each night leaves a ring and a late colony has none from before its dawn, that Widow’s Veil stays pale in the shade, that the leaves wither, that wiped skin looks as it did before the salt, and that even the finest bruise or dab of salt shows. New growth starts out too thin to see, so the drawn edge runs up to a day behind the figures.
 - **That the notebook notices a seam,** names its two molds, and waits until both have got there. One example tests these.
-- **The page:** turning a pointer or the keys into a stroke, giving it its day, the slider's jump and marks, asking the two workers for the right minute and showing their answers, the notebook's percentages and wording, when it says that nothing took, that salt found no bare skin, that the cloth wiped nothing or that a painting couldn't be read, Undo, saving, asking before a painting is replaced, two tabs at once and the layout. A stroke that the browser cancels is dropped, and one that ends in another window is kept.
+- **The page:** turning a pointer or the keys into a stroke, giving it its day, the slider's jump and marks, asking the two workers for the right minute and showing their answers, the notebook's percentages and wording, when it says that nothing took, that salt found no bare skin, that the cloth wiped nothing or that a painting couldn't be read, Undo, saving, asking before a painting is replaced or an unreadable one discarded, two tabs at once and the layout. A stroke that the browser cancels is dropped, and one that ends in another window is kept.
 - **What's kept when storage is full.** Scripts in test/ fill Chromium's real storage, and try drawn sessions of wiping, replacing and undoing.
 - **The saved PNG, a browser that's killed or misses a button's release or can't start a second worker, and the messages for one that can't draw or save.** The scripts in test/ check these on the built site, with node and Chromium.
 
@@ -155,7 +158,7 @@ All of it is in site/src.
 | grid, calendar, strains, skin, stroke, seedbed, dawn, schedule, painting, laws, growth | The rules, with their claims |
 | peach, studies, survey | The peach's shape, the five studies, and the notebook's figures |
 | picture/, easel | Turn a painting into pixels. They run as Wasm, in one or two workers |
-| studio, timeline, keys | The page's state |
+| studio, unreadable, timeline, keys | The page's state, and what's saved |
 | app, stage, still_life, brushes, toolbar, gallery, notebook, help, snapshot | What the page shows |
 
 It uses Stet's look, icons, dialog, toasts, shortcuts and extra/undo. It leaves out extra/data_table, since the shares are seven fixed bars with nothing to sort or search, and extra/zoomable, which would take the drags that paint. Lands on is a plain select and not a combobox, since there's nothing to search among fourteen days. It needs no tooltips, since the controls show their labels.

@@ -95,7 +95,10 @@ aside {
 }
 
 /* Messages lie over the title, and keep to its column, which the timeline never enters. */
-.toasts { --toasts-inset: 1rem auto auto 1rem }
+.toasts {
+  --edge: 1rem;
+  --toasts-inset: var(--edge) auto auto 1rem;
+}
 
 @media (width > 52rem) {
   .toasts { max-width: 18rem }
@@ -103,7 +106,12 @@ aside {
 
 /* With one column, they go to the bottom while the timeline is scrolled up toward them. */
 @media (width <= 52rem) {
-  main:has(.timeline.high) .toasts { --toasts-inset: auto auto 1rem 1rem }
+  main:has(.timeline.high) .toasts { --toasts-inset: auto auto var(--edge) 1rem }
+}
+
+/* Here two of them only just fit above or below it. */
+@media (width <= 52rem) and (height <= 26rem) {
+  .toasts { --edge: 0.125rem }
 }
 
 /* A phone that's on its side. */

@@ -99,13 +99,18 @@ test "nothing that stays on the screen covers the timeline, in any window and ho
   tab = open_page()
   tab.set_frame_rate(2)
   paint(tab, [(160, 250)])
+  tab.store(:unsent, "painting.unread", "cut short")
   tab.set_storage_full(true)
   paint(tab, [(240, 250)])
+  expect tab.is_visible("Discard it")
   var covered = List<(Int, Int)>()
   for width in [340, 390, 600, 832, 833, 1024, 1153, 1400, 1920] {
-    for height in [390, 560, 720, 900] {
+    for height in [375, 560, 720, 900] {
       tab.resize(width, height)
-      for distance in [-2000.0, 150.0, 150.0, 150.0, 150.0] {
+
+      // With one column, the timeline scrolls right past the messages, so the steps are finer.
+      steps = if width <= 832 { List.filled(24, 35.0) } else { List.filled(4, 150.0) }
+      for distance in [-2000.0] + steps {
         tab.scroll_by(css("html"), 0.0, distance)
         wait(500ms)
         timeline = tab.bounding_box(css(".timeline"))

@@ -9,6 +9,7 @@ import ./peach
 import ./stroke { Brush, Point, Radius, Stroke }
 import ./studies { Study }
 import ./timeline
+import ./unreadable
 
 pub table Width | title: Str | radius: Radius {
   fine          | "Fine"     | 3
@@ -77,6 +78,19 @@ task report_unsaved {
   run while @finished.has_failed
 
   _ = await toasts.show_with_button(could_not_save, "OK", kind: :error, duration: 0s)
+}
+
+task offer_to_make_room {
+  run while @finished.has_failed
+
+  if not await unreadable.offer_to_discard(key) { return }
+
+  // `change` won't erase what another tab has saved, but takes an emptied key for such a save too.
+  if Storage.get(:unsent, key) is none {
+    @finished.set(@finished.value)
+  } else {
+    @finished.change(_ => {})
+  }
 }
 
 // A study is shown in place of the painter's own work, and only replaces it if they agree.

@@ -48,13 +48,14 @@ task play {
 }
 
 pub view Timeline() {
-  // Whether it's in the upper part of the screen, where messages would cover it.
+  // Whether it's on the screen and mostly in the upper half, which leaves more room below it.
   var is_high = false
 
   fn watch_height(section: HTMLElement) {
     IntersectionObserver(
-      changes => @is_high = changes.last()?.is_intersecting == true,
-      root_margin: "0px 0px -55% 0px",
+      changes => @is_high = changes.last().map(last => last.intersection_ratio >= 0.5) == true,
+      root_margin: "64px 0px -50% 0px",
+      threshold: 0.5,
     ).observe(section)
   }
 

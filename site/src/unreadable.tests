@@ -89,3 +89,52 @@ test "wherever such text is kept, a failed save brings the offer, and only a yes
   expect tab.stored_keys(:unsent) == ["painting"]
   expect tab.stored_keys(:local) == ["paintings of mine"]
 }
+
+test "text that was saved over long ago is discarded too, and the strokes that waited are saved" {
+  set_time_limit(120s)
+  tab = open_with([(:unsent, "painting.unread", cut_short_at(50))])
+  paint(tab, [(160, 250)])
+  tab.set_storage_full(true)
+  paint(tab, [(240, 300)])
+  tab.set_storage_full(false)
+  press_button(tab, "Discard it")
+  expect saved(tab)?.strokes.size == 2 and tab.stored_keys(:unsent) == ["painting"]
+  press_button(tab, "Undo")
+  expect saved(tab)?.strokes.size == 1
+}
+
+test "there's no offer if every painting can be read" {
+  set_time_limit(120s)
+  whole = `{"strokes":[]}`
+  tab = open_with([(:local, "painting", whole), (:unsent, "painting", whole)])
+  tab.set_storage_full(true)
+  paint(tab, [(240, 300)])
+  expect messages(tab) == 1 and not offers(tab)
+}
+
+test "if the painting still doesn't fit, the page goes on saying so, and saves it once it does" {
+  set_time_limit(120s)
+  tab = open_with([(:unsent, "painting", cut_short_at(50))])
+  tab.set_storage_full(true)
+  paint(tab, [(240, 300)])
+  press_button(tab, "Discard it")
+  expect tab.stored_keys(:unsent) == [] and not offers(tab)
+  expect tab.has_text(css("body"), "couldn't be saved")
+  tab.set_storage_full(false)
+  paint(tab, [(160, 250)])
+  expect saved(tab)?.strokes.size == 2 and messages(tab) == 0
+}
+
+test "a yes doesn't cover what another tab has saved since the offer" {
+  set_time_limit(120s)
+  first = open_with([(:unsent, "painting", cut_short_at(3_300_000))])
+  second = open_page()
+  paint(first, [(240, 300)])
+  paint(second, [(160, 250)])
+  press_button(second, "Discard it")
+  theirs = saved(second)
+  first.store(:unsent, "painting.unread", cut_short_at(50))
+  press_button(first, "Discard it")
+  expect theirs?.strokes.size == 1 and saved(first) == theirs
+  expect first.stored(:unsent, "painting.unread") == cut_short_at(50)
+}
