@@ -41,6 +41,28 @@ test "the page fits a phone, a tablet and a small laptop, with the peach and its
   }
 }
 
+// Which of the peach, the slider, Grow and Lands on aren't wholly in a window of this size.
+fn out_of_view(tab: BrowserTab, width: Int, height: Int) -> List<Text> {
+  tab.resize(width, height)
+  parts: List<Text> = [css("canvas"), "Day", css(".numbers"), "Grow", css(".lands")]
+  parts.filter(part => {
+    box = tab.bounding_box(part)
+    (right, bottom) = (box.x + box.width, box.y + box.height)
+    box.x < 0.0 or box.y < 0.0 or right > F64(width) or bottom > F64(height)
+  })
+}
+
+test "a short, wide window shows the peach and the timeline, and every brush can be reached" {
+  set_time_limit(120s)
+  (width, height) = [(1280, 560), (1366, 650), (1024, 600), (900, 500)][each(0..4)]
+  tab = open_page()
+  expect out_of_view(tab, width, height) == []
+  pick(tab, "Cloth")
+  tab.click("Broad")
+  expect tab.texts(css(".brush[aria-pressed=true] .title")) == ["Cloth"]
+  expect tab.attribute("Broad", "aria-pressed") == "true"
+}
+
 test "on a phone, what's under the brush can be read with the whole peach in view" {
   set_time_limit(120s)
   tab = open_page()
