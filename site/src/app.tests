@@ -1,4 +1,4 @@
-import test_tabs { BrowserTab, becomes_true, css, wait }
+import test_tabs { BrowserTab, becomes_true, css, open_blank_tab, wait }
 import ./helpers { color, is_moldy, move_to, open_page, paint, pick, settle, slide_to }
 
 with test_tabs
@@ -61,6 +61,22 @@ test "a short, wide window shows the peach and the timeline, and every brush can
   tab.click("Broad")
   expect tab.texts(css(".brush[aria-pressed=true] .title")) == ["Cloth"]
   expect tab.attribute("Broad", "aria-pressed") == "true"
+}
+
+// The layout changes at 960 and 1152 wide, so both sides of those are tried.
+test "the peach and the timeline are in view together in any window from 900 by 500 up" {
+  set_time_limit(240s)
+  tab = open_blank_tab()
+  if each(false, true) { tab.add_touch_screen() }
+  tab.visit("/")
+  var cut_off = List<(Int, Int)>()
+  for width in [900, 960, 961, 1060, 1152, 1153, 1280, 1400, 1680, 2560] {
+    for height in 500..=1100 by 50 {
+      if not out_of_view(tab, width, height).is_empty() { cut_off.push((width, height)) }
+    }
+  }
+
+  expect cut_off == []
 }
 
 test "on a phone, what's under the brush can be read with the whole peach in view" {
