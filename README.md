@@ -65,6 +65,7 @@ A change that doesn't fit stays on the screen, and storage keeps what it had. Th
 - If spores clash at one dawn, the earlier stroke wins. Other ties, within one minute, always fall the same way.
 - Pointing without painting takes a mouse or the keys. A touch always paints.
 - The peach comes with two small bruises. Its leaves are yellow after a week, and brown and curled after two.
+- In any window that's at least 900 by 500, the whole peach, the slider, Grow and Lands on are in view when the page opens. In a short one, the palette scrolls by itself.
 - Messages lie over the title. On a phone they go to the bottom while the slider is scrolled up toward them.
 - Tabs share one painting. If another has changed it unnoticed, Undo, Redo and anything that would replace it leave it alone, and say so.
 - A stroke is saved when the brush lifts, so a reload in mid-stroke loses it.

@@ -58,6 +58,16 @@ small {
 .segmented { display: flex }
 .segmented button { flex: 1 }
 
+/* In a short window the palette scrolls by itself, so that it can't push the slider out of sight. */
+@media (width > 52rem) and (30rem < height <= 46rem) {
+  .brushes {
+    contain: size;
+    overflow-y: auto;
+    margin: -0.25rem;
+    padding: 0.25rem;
+  }
+}
+
 @media (width <= 52rem) {
   .molds { grid-template-columns: repeat(5, minmax(0, 1fr)) }
   .treatments { grid-template-columns: repeat(3, minmax(0, 1fr)) }
