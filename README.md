@@ -66,6 +66,7 @@ A change that doesn't fit stays on the screen, and storage keeps what it had. Th
 - Pointing without painting takes a mouse or the keys. A touch always paints.
 - The peach comes with two small bruises. Its leaves are yellow after a week, and brown and curled after two.
 - In any window that's at least 900 by 500, the whole peach, the slider, Grow and Lands on are in view when the page opens. In a short one, the palette scrolls by itself.
+- With the browser's forced colors on, the slider, its marks, the bars and whatever is chosen are drawn in the system's colors. The peach and the brushes' swatches keep their own.
 - Messages lie over the title. On a phone they go to the bottom while the slider is scrolled up toward them.
 - Tabs share one painting. If another has changed it unnoticed, Undo, Redo and anything that would replace it leave it alone, and say so.
 - A stroke is saved when the brush lifts, so a reload in mid-stroke loses it.
@@ -146,6 +147,7 @@ The proofs are about work that finishes, so they don't rule out a crash or a han
 - **That the notebook notices a seam,** names its two molds, and waits until both have got there. One example tests these.
 - **The page:** turning a pointer or the keys into a stroke, giving it its day, the slider's jump and marks, asking the two workers for the right minute and showing their answers, the notebook's percentages and wording, when it says that nothing took, that salt found no bare skin, that the cloth wiped nothing or that a painting couldn't be read, Undo, saving, asking before a painting is replaced or an unreadable one discarded, two tabs at once and the layout. A stroke that the browser cancels is dropped, and one that ends in another window is kept.
 - **What's kept when storage is full.** Scripts in test/ fill Chromium's real storage, and try drawn sessions of wiping, replacing and undoing.
+- **High contrast.** A script reads Chromium's screenshots, with light and dark forced colors emulated.
 - **The saved PNG, a browser that's killed or misses a button's release or can't start a second worker, and the messages for one that can't draw or save.** The scripts in test/ check these on the built site, with node and Chromium.
 
 How smooth the slider and Grow are was only measured by hand.

@@ -86,3 +86,14 @@ small {
   small { max-width: 7em }
   .molds small { display: none }
 }
+
+/* With forced colors, the look lets a chosen button keep its own. */
+@media (forced-colors: active) {
+  .brush[aria-pressed="true"] {
+    border-color: Highlight;
+    background: Highlight;
+    color: HighlightText;
+  }
+
+  .brush[aria-pressed="true"] small { color: inherit }
+}

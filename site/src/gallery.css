@@ -18,3 +18,9 @@ small, p {
 }
 
 p { margin: 0.5rem 0 0 }
+
+/* With forced colors, the look lets a chosen button keep its own, and gives every button a border. */
+@media (forced-colors: active) {
+  button { padding-inline: 0.25rem }
+  button[aria-pressed="true"], button[aria-pressed="true"] small { color: HighlightText }
+}

@@ -27,3 +27,13 @@ dd {
   color: var(--muted-foreground);
   font-size: 0.875rem;
 }
+
+/* Forced colors would drop the gradient. */
+@media (forced-colors: active) {
+  dl > div {
+    forced-color-adjust: none;
+    background-image: linear-gradient(90deg, CanvasText var(--share), transparent 0);
+  }
+
+  dt, dd { forced-color-adjust: auto }
+}

@@ -90,3 +90,22 @@ input::-moz-range-thumb {
 @media (width <= 60rem) {
   .timeline { grid-template: "days days" "play date" "play lands" / 6.75rem minmax(0, 1fr) }
 }
+
+/* Forced colors drop gradients and shadows, so the slider keeps its own, in the system's colors. */
+@media (forced-colors: active) {
+  input {
+    forced-color-adjust: none;
+    --foreground: CanvasText;
+    --background: Canvas;
+    background-image: linear-gradient(CanvasText, CanvasText);
+    outline-color: CanvasText;
+  }
+
+  .landing {
+    outline: 2px solid;
+    outline-offset: -1px;
+  }
+
+  /* The browser draws its own arrow, inside the room that's left for the look's. */
+  .lands select { padding-inline-end: 0.25rem }
+}
