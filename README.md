@@ -94,6 +94,8 @@ The cloth adds to that if thousands of strokes keep salting and wiping the same 
 | 20,000 | 34 s | 83 s |
 | 50,000 | 65 s | over 150 s |
 
+If a painting fills storage by itself, an Undo that has to put it back holds up the page for under 2 s, or under 3 s if some of its room has been taken.
+
 Each day that has strokes needs a picture of its own, which takes about 20 MB. After a change, two workers get those ready in the background. On an ordinary painting Grow doesn't have to wait for them, but the slider can catch at a dawn if it's dragged before they're done.
 
 ## The rules, and what's proved

@@ -216,9 +216,9 @@ fn save_over(take known: Painting, next: Painting) -> ignorable Bool {
   is_replaced
 }
 
-// The painting that Undo has brought back doesn't fit, so storage gets back what it held then.
+// The painting that Undo has brought back doesn't fit, so storage gets back what the step noted.
 fn put_back(step: Step) {
-  // Only this tab's own save is taken back. One also fails so as not to erase another tab's.
+  // A save also fails if it would erase another tab's, so only this tab's own is taken back.
   if @finished.is_unreadable or Storage.get(:unsent, key) != @own_text { return }
   is_back = match step.saved {
     :not_noted => return
