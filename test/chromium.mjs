@@ -86,9 +86,9 @@ function pageOf(send) {
     await send("Input.dispatchMouseEvent", { ...event, x, y });
   }
 
-  async function click(selector, place) {
+  async function click(selector, place, button = "left") {
     for (const type of ["mousePressed", "mouseReleased"]) {
-      await mouse({ type, button: "left", clickCount: 1 }, selector, place);
+      await mouse({ type, button, clickCount: 1 }, selector, place);
     }
   }
 

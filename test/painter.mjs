@@ -8,7 +8,9 @@ export const couldNotSave = "Your changes couldn't be saved on this device.";
 
 const placeOf = (x, y) => ({ across: (x + 0.5) / 480, down: (y + 0.5) / 480 });
 
-export const tap = (page, x, y) => page.click("canvas", placeOf(x, y));
+export const tap = (page, x, y, button) => page.click("canvas", placeOf(x, y), button);
+
+export const pointAt = (page, x, y) => page.mouse({ type: "mouseMoved" }, "canvas", placeOf(x, y));
 
 export async function drag(page, path) {
   const [first, ...rest] = path.map(({ x, y }) => placeOf(x, y));
@@ -20,7 +22,7 @@ export async function drag(page, path) {
 
 // Waits until the notebook gives this place to that stroke.
 export async function findsStroke(page, x, y, stroke) {
-  await page.mouse({ type: "mouseMoved" }, "canvas", placeOf(x, y));
+  await pointAt(page, x, y);
   await page.shows(`Verdigris, from stroke ${stroke},`);
 }
 
@@ -33,6 +35,12 @@ export const press = (page, label) =>
     button?.click();
     return button !== undefined;
   }, label);
+
+export const isDisabled = (page, label) =>
+  page.run(
+    (label) => [...document.querySelectorAll("button:disabled")].some((it) => it.textContent === label),
+    label,
+  );
 
 export async function reload(page) {
   await page.run(() => (window.isStale = true));

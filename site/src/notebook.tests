@@ -61,3 +61,35 @@ test "it gives the day on which a colony was sown, and numbers strokes in the or
   move_to(tab, 250, 250)
   expect finding(tab) == plush
 }
+
+test "six strokes over five days give the figures and findings that they always have" {
+  set_time_limit(120s)
+  tab = open_page()
+  for (day, brush, width, place) in [
+    (0, "Verdigris", "Medium", (170, 250)),
+    (1, "Bruise", "Broad", (215, 250)),
+    (3, "Widow’s Veil", "Medium", (330, 220)),
+    (4, "Salt", "Broad", (240, 340)),
+    (4, "Cloth", "Medium", (240, 320)),
+    (4, "Midnight Felt", "Medium", (240, 320)),
+  ] {
+    land_on(tab, day)
+    pick(tab, brush)
+    tab.click(width)
+    paint(tab, [place])
+  }
+
+  expect tab.count(css(".toast")) == 0 and helpers.marked_days(tab) == ["0", "1", "3", "4"]
+  slide_to(tab, day: 14)
+  expect shares(tab) == ["37%", "0%", "0%", "2%", "34%", "1%", "26%"]
+  expect finding(tab) == "Midnight Felt, from stroke 6, sown on day 4. Here since day 4, dawn."
+  move_to(tab, 240, 345)
+  expect finding(tab) == "Salt. Nothing will ever grow here."
+
+  slide_to(tab, day: 3)
+  expect shares(tab) == ["2%", "0%", "0%", "0%", "<1%", "0%", "98%"]
+  for y in [320, 345] {
+    move_to(tab, 240, y)
+    expect finding(tab) == "Clean skin."
+  }
+}

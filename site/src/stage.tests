@@ -116,6 +116,20 @@ test "with Shift, each arrow moves the brush one patch, so the keys can reach th
   }
 }
 
+test "the keys stop at the canvas's edge, where Enter keeps no stroke and brings no message" {
+  set_time_limit(120s)
+  tab = open_page()
+  tab.focus(css("canvas"))
+  for key in ["left", "down"] {
+    for _ in 0..40 { tab.press(key) }
+  }
+
+  expect ring(tab) == (0, 479)
+  tab.press("enter")
+  settle()
+  expect saved(tab) is none and tab.is_disabled("Undo") and tab.count(css(".toast")) == 0
+}
+
 test "the keyboard paints while Enter is held" {
   tab = open_page()
   tab.focus(css("canvas"))

@@ -1,7 +1,7 @@
 import json
 import test_tabs { BrowserTab, TabStorageArea, css, wait }
 import ./helpers {
-  is_moldy, land_on, marked_days, move_to, open_page, paint, press_button, saved, settle,
+  is_moldy, land_on, marked_days, move_to, open_page, paint, pick, press_button, saved, settle,
 }
 
 with test_tabs
@@ -32,6 +32,46 @@ test "a fresh peach can be undone, and the painting outlasts a reload" {
   tab.reload()
   settle()
   expect is_moldy(tab, 240, 250)
+}
+
+test "Redo waits while a study is open, and Undo closes the study without taking back a stroke" {
+  set_time_limit(120s)
+  tab = open_page()
+  tab.set_frame_rate(2)
+  for x in [160, 320] { paint(tab, [(x, 250)]) }
+  press_button(tab, "Undo")
+  press_button(tab, "Mosaic")
+  expect tab.is_disabled("Redo")
+  tab.press("ctrl+shift+z")
+  expect saved(tab)?.strokes.size == 1 and tab.attribute("Mosaic", "aria-pressed") == "true"
+  press_button(tab, "Undo")
+  expect saved(tab)?.strokes.size == 1 and tab.attribute("Mosaic", "aria-pressed") == "false"
+  press_button(tab, "Redo")
+  move_to(tab, 320, 250)
+  expect tab.is_visible("Verdigris, from stroke 2, sown on day 0. Here since day 0, dawn.")
+}
+
+// The brush, its width, the day that it lands on, and the slider's date.
+fn choices(tab: BrowserTab) -> List<Text> {
+  tab.texts(css(".brush[aria-pressed=true] .title, .segmented [aria-pressed=true]"))
+    + [tab.value("Lands on")]
+    + tab.texts(css(".date"))
+}
+
+test "Fresh peach keeps the choices and the date, and a reload keeps only the painting" {
+  set_time_limit(120s)
+  tab = open_page()
+  pick(tab, "Midnight Felt")
+  tab.click("Broad")
+  land_on(tab, day: 9)
+  paint(tab, [(240, 250)])
+  press_button(tab, "Fresh peach")
+  expect tab.texts(css("aside dd")).last() == "100%" and marked_days(tab) == []
+  expect choices(tab) == ["Midnight Felt", "Broad", "9", "Day 9, dawn"]
+  press_button(tab, "Undo")
+  tab.reload()
+  settle()
+  expect marked_days(tab) == ["9"] and choices(tab) == ["Verdigris", "Medium", "0", "Day 5, dawn"]
 }
 
 test "two tabs that paint at once keep each other's strokes" {

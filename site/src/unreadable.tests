@@ -31,6 +31,7 @@ test "a large unreadable painting that stops a save is discarded, but only once 
   tab = open_with([(:unsent, "painting", text)])
   paint(tab, [(240, 300)])
   expect offers(tab)
+  expect tab.texts(css(".toast")).map(said => said.contains("taking up room")) == [true, false]
   reload(tab)
   expect not offers(tab) and tab.stored(:unsent, "painting") == text
 
