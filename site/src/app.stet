@@ -9,6 +9,7 @@ import ./notebook { Notebook }
 import ./stage { Stage }
 import ./timeline { Timeline }
 import ./toolbar { Toolbar }
+import ./unreadable { UnreadableNotices }
 
 const config = site.Config { base: "./", wasm: ["site/src/easel"] }
 
@@ -29,6 +30,7 @@ view Page() {
       <Gallery/>
       <Notebook/>
     </aside>
+    <UnreadableNotices/>
     <dialog.ConfirmDialog/>
     <toasts.ToastList/>
   </main>

@@ -1,7 +1,107 @@
-import test_tabs { BrowserTab, TabStorageArea, css }
-import ./helpers { move_to, open_page, paint, press_button, saved, settle }
+import test_tabs { BrowserTab, TabStorageArea, css, wait }
+import ./helpers { is_moldy, move_to, open_page, paint, press_button, saved, settle }
 
 with test_tabs
+
+test "a saved painting that's damaged gives a clean peach, which can be painted" {
+  set_time_limit(120s)
+  tab = open_page()
+  area = [TabStorageArea.local, :unsent][each(0, 1)]
+  tab.store(area, "painting", `{"strokes":[{"brush":"salt","radius":9999,"path":[]}]}`)
+  tab.reload()
+  expect tab.is_disabled("Fresh peach")
+  paint(tab, [(230, 250)])
+  expect is_moldy(tab, 240, 250)
+}
+
+const cut_short = `{"strokes":[{"brush":{"mold":"ink"},"radius":10,"path":[{"x":170,"y":2`
+
+fn says_unreadable(tab: BrowserTab) -> Bool { tab.has_text(css("body"), could_not_read) }
+
+test "the page says that it couldn't read a painting that was cut short, until it's painted on" {
+  set_time_limit(120s)
+  tab = open_page()
+  tab.set_frame_rate(2)
+  expect not says_unreadable(tab)
+  tab.store(:unsent, "painting", cut_short)
+  tab.reload()
+  wait(10m)
+  expect says_unreadable(tab) and tab.texts(css("aside dd")).last() == "100%"
+  paint(tab, [(200, 200)])
+  expect is_moldy(tab, 210, 200) and not says_unreadable(tab)
+  tab.reload()
+  settle()
+  expect is_moldy(tab, 210, 200) and not says_unreadable(tab)
+  expect tab.stored(:unsent, "painting.unread") == cut_short
+}
+
+const whole = cut_short + "00}]}]}"
+
+fn on_day(day: Str) -> Text { whole.replace(`"radius"`, `"day":` + day + `,"radius"`) }
+
+test "the page speaks up just when the painting that it would have opened can't be read" {
+  set_time_limit(240s)
+  tab = open_page()
+  tab.set_frame_rate(2)
+
+  // Each has what an earlier version saved, what this one did, and whether the page should say so.
+  // A text can be replaced but not removed, so those in which this version saved nothing go first.
+  visits: List<(Text, Text?, Bool)> = [
+    (whole, none, false),
+    (cut_short, none, true),
+    (cut_short, whole, false),
+    (cut_short, `{"strokes":[]}`, false),
+    (cut_short, cut_short, true),
+    (whole, cut_short, true),
+    (whole, "", true),
+    (whole, "null", true),
+    (whole, whole.replace("ink", "rust"), true),
+    (whole, whole.replace("10", "9999"), true),
+    (whole, on_day("14"), true),
+    (whole, on_day("-1"), true),
+    (whole, on_day("2.5"), true),
+    (whole, on_day("13"), false),
+    (whole, whole, false),
+  ]
+
+  var seen = List<(Text, Text?, Bool)>()
+  for (earlier, own, _) in visits {
+    tab.store(:local, "painting", earlier, is_heard: false)
+    if own is some(text) { tab.store(:unsent, "painting", text, is_heard: false) }
+    tab.reload()
+    settle()
+    seen.push((earlier, own, says_unreadable(tab)))
+  }
+
+  expect seen == visits
+}
+
+test "that notice stays until it's dismissed or a stroke is kept, and the text is kept too" {
+  set_time_limit(240s)
+  area = [TabStorageArea.local, :unsent][each(0, 1)]
+  tab = open_page()
+  tab.set_frame_rate(2)
+  tab.store(area, "painting", cut_short)
+  tab.reload()
+  paint(tab, [(15, 60)])
+  press_button(tab, "Windfall")
+  press_button(tab, "Undo")
+  expect says_unreadable(tab)
+  press_button(tab, "Dismiss")
+  paint(tab, [(15, 60)])
+  expect not says_unreadable(tab) and tab.stored(area, "painting") == cut_short
+
+  tab.reload()
+  settle()
+  expect says_unreadable(tab)
+  tab.set_storage_full(true)
+  paint(tab, [(200, 200)])
+  expect not says_unreadable(tab) and tab.stored(area, "painting") == cut_short
+  tab.set_storage_full(false)
+  paint(tab, [(300, 200)])
+  expect not says_unreadable(tab) and saved(tab)?.strokes.size == 2
+  expect tab.stored(area, if area == :local { "painting" } else { "painting.unread" }) == cut_short
+}
 
 const stroke = `{"brush":"salt","radius":10,"path":[{"x":170,"y":200}],"day":0},`
 
@@ -106,8 +206,8 @@ test "text that was saved over long ago is discarded too, and the strokes that w
 
 test "there's no offer if every painting can be read" {
   set_time_limit(120s)
-  whole = `{"strokes":[]}`
-  tab = open_with([(:local, "painting", whole), (:unsent, "painting", whole)])
+  clean = `{"strokes":[]}`
+  tab = open_with([(:local, "painting", clean), (:unsent, "painting", clean)])
   tab.set_storage_full(true)
   paint(tab, [(240, 300)])
   expect messages(tab) == 1 and not offers(tab)
