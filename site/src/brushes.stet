@@ -1,8 +1,18 @@
 // The palette, from which the painter picks a brush and its width.
 import ./picture/looks { look_of }
 import ./strains { Strain, are_rivals }
-import ./stroke { Brush }
-import ./studio { Width }
+import ./stroke { Brush, Radius }
+
+pub table Width | title: Str | radius: Radius {
+  fine          | "Fine"     | 3
+  medium        | "Medium"   | 10
+  broad         | "Broad"    | 24
+}
+
+pub var chosen = Brush.mold(:verdigris)
+pub var width = Width.medium
+
+pub fn choose(brush: Brush) { @chosen = brush }
 
 table character_of(strain: Strain) -> Str {
   :verdigris => "steady, beaded with dew"
@@ -31,25 +41,19 @@ pub view Brushes() {
       </BrushButton>
     </div>
     <div class="segmented" role="group" aria-label="Brush width">
-      for width in Width.all {
-        <button aria-pressed={studio.width == width} on.click={studio.pick_width(width)}>
-          {width.title}
-        </button>
+      for choice in Width.all {
+        <button aria-pressed={@width == choice} on.click={@width = choice}>{choice.title}</button>
       }
     </div>
   </section>
 }
 
 view BrushButton(brush: Brush, title: Str, note: Str, children: view()) {
-  <button
-    class="plain brush"
-    aria-pressed={studio.brush == brush}
-    on.click={studio.pick_brush(brush)}
-  >
+  <button class="plain brush" aria-pressed={@chosen == brush} on.click={choose(brush)}>
     <svg viewBox="-20 -20 40 40" aria-hidden="true">children()</svg>
     <span class="title">{title}</span>
     <small>{note}</small>
-    if (brush, studio.brush) is (:mold(strain), :mold(picked)) and strain != picked {
+    if (brush, @chosen) is (:mold(strain), :mold(picked)) and strain != picked {
       if are_rivals(strain, picked) {
         <span class="relation rival">"rival"</span>
       } else {

@@ -1,5 +1,7 @@
 // The keyboard shortcuts.
 import widgets/shortcuts { Command, Listener }
+import ./brushes
+import ./hand
 import ./strains { Strain }
 import ./stroke { Brush }
 import ./studio
@@ -32,10 +34,10 @@ pub fn press(event: KeyEvent) {
   // Lands on counts as a text field, but nothing is typed there, so the keys should go on working.
   pressed = @listener.press(KeyEvent { ..event, in_text_field: false }, @commands) else return
   match pressed {
-    :pick(brush) => studio.pick_brush(brush)
+    :pick(brush) => brushes.choose(brush)
     :play => timeline.play_or_pause()
     :undo => studio.step_back()
     :redo => studio.step_forward()
-    :drop_stroke => studio.drop_stroke()
+    :drop_stroke => hand.drop_stroke()
   }
 }

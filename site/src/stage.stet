@@ -2,9 +2,11 @@
 import browser
 import worker { Kept }
 import widgets/toasts
+import ./brushes
 import ./calendar { Day, Minute, day_of }
 import ./easel { Easel, Unwiped }
 import ./grid { patch_at, side }
+import ./hand
 import ./notebook
 import ./painting { Painting }
 import ./picture/pixels
@@ -44,12 +46,12 @@ pub view Stage() {
         await keep_drawing(element)
         @is_broken = true
       }
-      on.pointerdown={if event.button == 0 { studio.begin_stroke(event.id, point_of(event)) }}
-      on.pointermove={studio.move_brush(event.id, point_of(event))}
+      on.pointerdown={if event.button == 0 { hand.begin_stroke(event.id, point_of(event)) }}
+      on.pointermove={hand.move_brush(event.id, point_of(event))}
       on.pointerup={studio.end_stroke(event.id)}
       on.lostpointercapture={studio.end_stroke(event.id)}
-      on.pointercancel={studio.cancel_stroke(event.id)}
-      on.pointerleave={if not event.touch { studio.withdraw_brush() }}
+      on.pointercancel={hand.cancel_stroke(event.id)}
+      on.pointerleave={if not event.touch { hand.withdraw_brush() }}
       // A tap's click comes later, and would land on any question that its stroke had raised.
       on.touchend={event.prevent_default()}
       on.keydown={paint_by_key(event)}
@@ -68,14 +70,14 @@ pub view Stage() {
 // Regrowing takes a moment, so the brush and its trail are drawn over the canvas straight away.
 view BrushMarks() {
   <svg viewBox="-0.5 -0.5 {side} {side}" aria-hidden="true">
-    if studio.wet_stroke is some(wet) {
+    if hand.wet_stroke is some(wet) {
       <polyline
         points={wet.path.map(point => "{point.x},{point.y}").join(" ")}
         stroke-width={2 * wet.radius}
       />
     }
-    if studio.aim is some(aim) {
-      <circle cx={aim.x} cy={aim.y} r={studio.width.radius}/>
+    if hand.aim is some(aim) {
+      <circle cx={aim.x} cy={aim.y} r={brushes.width.radius}/>
     }
   </svg>
 }
@@ -83,11 +85,11 @@ view BrushMarks() {
 fn paint_by_key(event: KeyEvent) {
   step = if event.shift { 1 } else { 8 }
   match event.key {
-    "ArrowLeft" => studio.move_brush(keyboard, beside_brush(-step, 0))
-    "ArrowRight" => studio.move_brush(keyboard, beside_brush(step, 0))
-    "ArrowUp" => studio.move_brush(keyboard, beside_brush(0, -step))
-    "ArrowDown" => studio.move_brush(keyboard, beside_brush(0, step))
-    "Enter" if not event.repeat => studio.begin_stroke(keyboard, beside_brush(0, 0))
+    "ArrowLeft" => hand.move_brush(keyboard, beside_brush(-step, 0))
+    "ArrowRight" => hand.move_brush(keyboard, beside_brush(step, 0))
+    "ArrowUp" => hand.move_brush(keyboard, beside_brush(0, -step))
+    "ArrowDown" => hand.move_brush(keyboard, beside_brush(0, step))
+    "Enter" if not event.repeat => hand.begin_stroke(keyboard, beside_brush(0, 0))
     else => return
   }
 
@@ -95,7 +97,7 @@ fn paint_by_key(event: KeyEvent) {
 }
 
 fn beside_brush(across: Int, down: Int) -> Point {
-  from = studio.aim else Point { x: side / 2, y: side / 2 }
+  from = hand.aim else Point { x: side / 2, y: side / 2 }
   Point { x: (from.x + across).clamp(0, side - 1), y: (from.y + down).clamp(0, side - 1) }
 }
 
@@ -112,7 +114,7 @@ fn keep_drawing(canvas: HTMLCanvasElement) {
 
 // A painter who keeps to day 0 never needs it. If it can't start, the first easel carries on alone.
 fn add_second_easel(pen: CanvasRenderingContext2D) {
-  await until studio.lands_on > 0 or @scene_days.size > 1
+  await until timeline.lands_on > 0 or @scene_days.size > 1
   await tend_easel(pen, 1)
   await sleep(forever)
 }
@@ -125,7 +127,7 @@ fn tend_easel(pen: CanvasRenderingContext2D, easel_number: Int) {
   @easel_count = max(@easel_count, easel_number + 1)
   var drawn: (Painting, Minute)? = none, prepared: (Painting, List<Day>)? = none
   loop {
-    (painting, now, aim) = (copy studio.painting, timeline.now, studio.aim)
+    (painting, now, aim) = (copy studio.painting, timeline.now, hand.aim)
     if @turn == easel_number and @turn_due != easel_number {
       @turn = @turn_due
       drawn = none
@@ -151,15 +153,13 @@ fn tend_easel(pen: CanvasRenderingContext2D, easel_number: Int) {
     await until has_turn != (@turn == easel_number)
       or wanted != days_to_prepare(easel_number)
       or studio.painting != painting
-      or (has_turn and (studio.has_unchecked or (timeline.now, studio.aim) != (now, aim)))
+      or (has_turn and (studio.has_unchecked or (timeline.now, hand.aim) != (now, aim)))
   }
 }
 
 // Nothing is got ready while that would hold up the brush or the playing.
 fn days_to_prepare(easel_number: Int) -> List<Day>? {
-  if studio.wet_stroke is not none or (timeline.is_playing and @turn == easel_number) {
-    return none
-  }
+  if hand.wet_stroke is not none or (timeline.is_playing and @turn == easel_number) { return none }
 
   var days = List<Day>()
   for scene, day in @scene_days {

@@ -1,30 +1,11 @@
-// The painting, the brush, and the stroke that's under way.
+// The painting that's in view, and what lifting the brush, the toolbar and the studies do to it.
 import widgets/dialog
-import ./calendar { Day }
+import ./hand
 import ./history
 import ./painting { Painting }
 import ./peach
 import ./saving
-import ./stroke { Brush, Point, Radius, Stroke }
 import ./studies { Study }
-import ./timeline
-
-pub table Width | title: Str | radius: Radius {
-  fine          | "Fine"     | 3
-  medium        | "Medium"   | 10
-  broad         | "Broad"    | 24
-}
-
-// `pointer` is the browser's id for the mouse, pen or finger that's making the stroke.
-data Draft { pointer: Int, stroke: Stroke }
-
-pub var brush = Brush.mold(:verdigris)
-pub var width = Width.medium
-pub var lands_on: Day = 0
-
-// Where the brush is, while it's over the canvas.
-pub var aim: Point? = none
-var draft: Draft? = none
 
 // The painting as each stroke left it, until the easel has seen whether that stroke took.
 var unchecked = Deque<Painting>()
@@ -34,54 +15,20 @@ pub var study: Study? = none
 live underpainting = @study.map(shown => shown.painting()) else saving.own_painting
 
 // The stroke that's under way is included, so that mold follows the brush.
-pub live painting = match @draft {
-  some(draft) => Painting { strokes: @underpainting.strokes + [draft.stroke] }
+pub live painting = match hand.wet_stroke {
+  some(wet) => Painting { strokes: @underpainting.strokes + [wet] }
   none => @underpainting
 }
 
-pub live wet_stroke = @draft?.stroke
 pub live is_clean = @painting.strokes.is_empty()
 pub live landing_days = @painting.landing_days()
 pub live has_unchecked = not @unchecked.is_empty()
 pub live can_undo = @study is not none or history.can_undo
 pub live can_redo = @study is none and history.can_redo
 
-pub fn pick_brush(picked: Brush) { @brush = picked }
-pub fn pick_width(picked: Width) { @width = picked }
-pub fn pick_day(picked: Day) { @lands_on = picked }
-
-// A stroke that's under way keeps the brush, since it may be another pointer that has left.
-pub fn withdraw_brush() {
-  if @draft is none { @aim = none }
-}
-
-// A second finger is ignored while the first is painting.
-pub fn begin_stroke(pointer: Int, point: Point) {
-  if @draft is not none { return }
-  @aim = point
-  stroke = Stroke { brush: @brush, radius: @width.radius, path: [point], day: @lands_on }
-  @draft = Draft { pointer, stroke }
-  timeline.skip_ahead_to(calendar.dawn_of(@lands_on))
-}
-
-pub fn move_brush(pointer: Int, point: Point) {
-  if edit @draft is some(draft) {
-    if draft.pointer != pointer { return }
-    draft.stroke.extend(point)
-  }
-
-  @aim = point
-}
-
 pub fn end_stroke(pointer: Int) {
-  if @draft?.pointer == pointer { lift_brush() }
+  if hand.is_painting_with(pointer) { lift_brush() }
 }
-
-pub fn cancel_stroke(pointer: Int) {
-  if @draft?.pointer == pointer { drop_stroke() }
-}
-
-pub fn drop_stroke() { @draft = none }
 
 pub fn next_unchecked() -> Painting? { @unchecked.pop_front() }
 
@@ -91,15 +38,15 @@ fn lift_brush() {
 
 // Returns the painting that the stroke was added to, if it touched the peach.
 fn keep_stroke() -> Painting? {
-  lifted = try @draft.take()
-  if not peach.is_touched_by(lifted.stroke) { return none }
+  lifted = try hand.take_stroke()
+  if not peach.is_touched_by(lifted) { return none }
   if @study is some(shown) {
-    painted = Painting { strokes: shown.painting().strokes + [lifted.stroke] }
+    painted = Painting { strokes: shown.painting().strokes + [lifted] }
     leave_study_for(painted)
     return painted
   }
 
-  history.add(lifted.stroke)
+  history.add(lifted)
   saving.own_painting
 }
 
@@ -145,8 +92,8 @@ pub fn start_over() {
 
 // A stroke that's under way is all that's taken back. Redo has it if it was on the painter's peach.
 pub fn step_back() {
-  if @wet_stroke is some(wet) and (@study is not none or not peach.is_touched_by(wet)) {
-    return drop_stroke()
+  if hand.wet_stroke is some(wet) and (@study is not none or not peach.is_touched_by(wet)) {
+    return hand.drop_stroke()
   }
 
   _ = keep_stroke()  // It's about to go, so there's no need to say whether it took.

@@ -1,7 +1,7 @@
 // The day slider, the button that plays through the two weeks, and the day on which strokes land.
 import browser
 import icons { Icon }
-import ./calendar { Minute, last_day, last_minute, minutes_a_day }
+import ./calendar { Day, Minute, last_day, last_minute, minutes_a_day }
 import ./studio
 
 // The slider moves by this many minutes, which is fine enough for growth to look smooth.
@@ -11,6 +11,7 @@ const seconds_a_day = 1.0
 // The page opens a few days in, so that the very first stroke blooms under the brush.
 pub var now: Minute = 5 * minutes_a_day
 pub var is_playing = false
+pub var lands_on: Day = 0
 
 pub fn go_to(minute: Int) {
   @is_playing = false
@@ -106,7 +107,7 @@ pub view Timeline() {
     <p class="date">{calendar.describe(@now)}</p>
     <div class="lands">
       <label for="lands-on">"Lands on"</label>
-      <select id="lands-on" value={studio.lands_on} on.change={studio.pick_day(value)}>
+      <select id="lands-on" value={@lands_on} on.change={@lands_on = value}>
         for day in 0..last_day {
           <option value={day}>"Day {day}"</option>
         }
