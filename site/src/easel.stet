@@ -4,13 +4,14 @@ import ./calendar { Day, Minute, day_of, last_day }
 import ./grid { Patch }
 import ./growth { Growth }
 import ./laws
-import ./painting { Painting, has_loose_salt }
+import ./painting { Painting, fully_grown }
 import ./peach
 import ./picture/coat { Coat }
 import ./picture/marks
 import ./picture/pixels { Layer, Pixel, patch_under }
 import ./picture/portrait { Portrait }
 import ./schedule { Schedule, ground_rests, the_past_is_settled }
+import ./setback { Setback }
 import ./skin { Grounds, Skin }
 import ./survey { Finding, Survey }
 
@@ -45,11 +46,6 @@ fn Scene.new(schedule: Schedule, take skin: Skin, portrait: Portrait) -> Scene {
 // A claim can't call `grow` itself, since that edits the skin.
 fn grown(schedule: Schedule, take skin: Skin) -> (Skin, Growth) {
   growth = schedule.grow(edit skin)
-  (skin, growth)
-}
-
-fn fully_grown(painting: Painting, take skin: Skin) -> (Skin, Growth) {
-  growth = painting.grow(edit skin)
   (skin, growth)
 }
 
@@ -141,74 +137,10 @@ export fn Easel.prepare(edit self, painting: Painting, days: List<Day>) -> Bool 
   false
 }
 
-// Whether the painting ends with a stroke of mold from which nothing ever grows.
-export fn Easel.took_nothing(self, painting: Painting) -> Bool {
-  claim if fully_grown(painting, @fresh_skin) returns (_, growth) {
-    result
-      == (painting.strokes.last()?.brush is some(:mold(_))
-        and not has_colony(growth.arrivals, painting.strokes.size - 1))
-  }
+export fn Easel.setback(self, painting: Painting) -> Setback? {
+  claim result == setback.of_last_stroke(painting, @fresh_skin)
 
-  stroke = painting.strokes.last() else return false
-  if stroke.brush is not :mold(_) { return false }
-  whole = painting.schedule(last_day)
-  taken = whole.race(@fresh_skin, stroke.day + 1).arrivals
-  proof the_past_is_settled(whole, stroke.day + 1, whole, last_day, @fresh_skin, stroke.day + 1)
-  not taken.any(found => found?.colony.stroke == painting.strokes.size - 1)
-}
-
-// Whether the painting ends with a stroke of salt, and all the skin under it is held at its dawn.
-export fn Easel.found_no_bare_skin(self, painting: Painting) -> Bool {
-  claim if fully_grown(painting, @fresh_skin) returns (_, growth) {
-    result
-      == (painting.strokes.last() is some(last) and last.brush == :salt and every patch: Patch {
-        if last.covers(patch) and @fresh_skin.ground[patch] != :air {
-          laws.is_held(last.day, growth.arrivals[patch])
-        }
-      })
-  }
-
-  stroke = painting.strokes.last() else return false
-  if stroke.brush != :salt { return false }
-  whole = painting.schedule(last_day)
-  held = whole.race(@fresh_skin, stroke.day).arrivals
-  proof the_past_is_settled(whole, stroke.day, whole, last_day, @fresh_skin, stroke.day)
-  stroke.first_touch(patch => @fresh_skin.ground[patch] != :air and held[patch] is none) is none
-}
-
-// What a cloth that wiped nothing found under it.
-pub type Unwiped = no_salt | older_salt
-
-// This is none unless the painting ends with a stroke of the cloth that wiped nothing.
-export fn Easel.why_nothing_was_wiped(self, painting: Painting) -> Unwiped? {
-  claim if painting.strokes.last()?.brush != :cloth { result is none }
-  claim if painting.strokes.last() is some(last)
-      and last.brush == :cloth
-      and fully_grown(painting.without_last(), @fresh_skin) returns (skin, _) {
-    finds_salt = any patch: Patch {
-      last.covers(patch) and skin.ground_on(last.day, patch) == :salted
-    }
-
-    wipes_salt = any patch: Patch {
-      last.covers(patch) and has_loose_salt(@fresh_skin.ground, skin, last.day, patch)
-    }
-
-    (result is none) == wipes_salt and (result == :no_salt) == not finds_salt
-  }
-
-  stroke = try painting.strokes.last()
-  if stroke.brush != :cloth { return none }
-  earlier = painting.without_last().schedule(last_day)
-  found = earlier.race(@fresh_skin, stroke.day + 1).skin
-  proof the_past_is_settled(earlier, stroke.day + 1, earlier, last_day, @fresh_skin, stroke.day + 1)
-  if stroke.first_touch(patch => found.past[stroke.day][patch] == :salted) is none {
-    return :no_salt
-  }
-
-  eve = if stroke.day == 0 { @fresh_skin.ground } else { found.past[stroke.day - 1] }
-  wiped =
-    stroke.first_touch(patch => found.past[stroke.day][patch] == :salted and eve[patch] != :salted)
-  if wiped is none { :older_salt } else { none }
+  setback.of_last_stroke(painting, @fresh_skin)
 }
 
 // Though a scene knows nothing of later strokes, it has the whole painting's borders and ground on
@@ -225,12 +157,6 @@ pub proof fn scenes_join_up(painting: Painting, skin: Skin, now: Minute) {
     spec landed = painting.schedule(day_of(now))
     the_past_is_settled(landed, last_day, painting.schedule(last_day), last_day, skin, days)
     ground_rests(landed, skin.ground, landed.race(skin, last_day), day_of(now))
-  }
-}
-
-spec fn has_colony(arrivals: laws.Arrivals, stroke: Int) -> Bool {
-  any patch: Patch {
-    arrivals[patch] is some(arrival) and arrival.colony.stroke == stroke
   }
 }
 

@@ -192,20 +192,19 @@ test "salt finds no bare skin only if colonies hold all the skin under its brush
   earlier: List<Stroke> = [
     tap(:mold(:verdigris), 240, 250), tap(:mold(:veil), 60, 250), tap(:salt, 380, 250),
   ]
-  for (day, x, is_said) in [
-    (10, 240, true),
-    (0, 240, false),   // There's only a spore, which hasn't taken until the dawn is over.
-    (5, 280, false),   // The edge of the colony is under the brush.
-    (10, 40, true),    // Part of the brush is over the air.
-    (10, 380, false),  // It's salt already.
+  for (day, x, reason) in [
+    (10, 240, some(Setback.no_bare_skin)),
+    (0, 240, none),  // There's only a spore, which hasn't taken until the dawn is over.
+    (5, 280, none),  // The edge of the colony is under the brush.
+    (10, 40, some(:no_bare_skin)),  // Part of the brush is over the air.
+    (10, 380, none),  // It's salt already.
   ] {
     painting = Painting { strokes: earlier + [on_day(day, tap(:salt, x, 250))] }
-    expect (day, x, easel.found_no_bare_skin(painting)) == (day, x, is_said)
+    expect (day, x, easel.setback(painting)) == (day, x, reason)
   }
 
-  expect not easel.found_no_bare_skin(Painting {
-    strokes: earlier + [on_day(10, tap(:bruise, 240, 250))],
-  })
+  bruised = Painting { strokes: earlier + [on_day(10, tap(:bruise, 240, 250))] }
+  expect easel.setback(bruised) is none
 }
 
 test "the cloth wipes nothing just if none of its own dawn's salt is left under its brush" {
@@ -224,7 +223,7 @@ test "the cloth wipes nothing just if none of its own dawn's salt is left under 
   for (day, x, reason) in [
     (0, 380, none),
     (0, 400, none),  // The two brushes share one patch.
-    (0, 401, some(Unwiped.no_salt)),
+    (0, 401, some(Setback.no_salt)),
     (4, 350, some(:no_salt)),     // The salt hasn't landed yet.
     (5, 370, none),               // Only some of the salt has set.
     (5, 385, some(:older_salt)),  // Salting it again doesn't loosen it.
@@ -233,10 +232,10 @@ test "the cloth wipes nothing just if none of its own dawn's salt is left under 
     (5, 100, some(:no_salt)),  // It's been wiped already.
   ] {
     painting = Painting { strokes: earlier + [on_day(day, tap(:cloth, x, 250))] }
-    expect (day, x, easel.why_nothing_was_wiped(painting)) == (day, x, reason)
+    expect (day, x, easel.setback(painting)) == (day, x, reason)
   }
 
-  expect easel.why_nothing_was_wiped(Painting { strokes: earlier[..1] }) is none
+  expect easel.setback(Painting { strokes: earlier[..1] }) is none
 }
 
 test "scenes that were got ready give the same pictures, even after the painting changes" {

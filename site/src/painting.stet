@@ -117,6 +117,12 @@ pub fn Painting.grow(self, edit skin: Skin) -> Growth {
   grown
 }
 
+// A claim can't call `grow` itself, since that edits the skin.
+pub fn fully_grown(painting: Painting, take skin: Skin) -> (Skin, Growth) {
+  growth = painting.grow(edit skin)
+  (skin, growth)
+}
+
 // One more stroke goes last in its own dawn, and changes nothing before then.
 pub proof fn nothing_changes_before_its_dawn(
   earlier: Painting,

@@ -1,15 +1,15 @@
 // The canvas, which shows the peach and takes the strokes.
 import browser
 import worker { Kept }
-import widgets/toasts
 import ./brushes
 import ./calendar { Day, Minute, day_of }
-import ./easel { Easel, Unwiped }
+import ./easel { Easel }
 import ./grid { patch_at, side }
 import ./hand
 import ./notebook
 import ./painting { Painting }
 import ./picture/pixels
+import ./remarks
 import ./still_life
 import ./stroke { Point }
 import ./studio
@@ -141,7 +141,8 @@ fn tend_easel(pen: CanvasRenderingContext2D, easel_number: Int) {
         @minute_shown = now
       }
 
-      await report(edit easel, now, aim)
+      await remarks.check_strokes(edit easel)
+      await fill_in_notebook(edit easel, now, aim)
     }
 
     wanted = days_to_prepare(easel_number)
@@ -153,7 +154,7 @@ fn tend_easel(pen: CanvasRenderingContext2D, easel_number: Int) {
     await until has_turn != (@turn == easel_number)
       or wanted != days_to_prepare(easel_number)
       or studio.painting != painting
-      or (has_turn and (studio.has_unchecked or (timeline.now, hand.aim) != (now, aim)))
+      or (has_turn and (remarks.has_unchecked or (timeline.now, hand.aim) != (now, aim)))
   }
 }
 
@@ -170,25 +171,8 @@ fn days_to_prepare(easel_number: Int) -> List<Day>? {
   days
 }
 
-// Speaks up for any strokes that came to nothing, and fills in the notebook.
-fn report(edit easel: Kept<Easel>, now: Minute, aim: Point?) {
-  while studio.next_unchecked() is some(painted) {
-    if await easel.run(it => it.took_nothing(painted)) {
-      toasts.show("Nothing took, because the skin there is salted, already sown or grown over.")
-    } else if await easel.run(it => it.found_no_bare_skin(painted)) {
-      toasts.show("The salt found no bare skin, because mold has grown over all of it there.")
-    } else if await easel.run(it => it.why_nothing_was_wiped(painted)) is some(reason) {
-      toasts.show(excuse(reason, painted.strokes[painted.strokes.size - 1].day))
-    }
-  }
-
+fn fill_in_notebook(edit easel: Kept<Easel>, now: Minute, aim: Point?) {
   patch = if aim is some(point) { patch_at(point.x, point.y) } else { none }
   (counts, finding) = await easel.run(it => (it.count(now), it.inspect(patch, now)))
   notebook.record(counts, finding)
-}
-
-// These give the day, since the slider may be showing salt that lands on another.
-table excuse(reason: Unwiped, day: Day) -> Text {
-  :no_salt    | _ => "There was no salt to wipe there on day {day}."
-  :older_salt | _ => "That salt had set by day {day}. To wipe it, choose the salt’s own day in “Lands on”."
 }

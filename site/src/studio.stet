@@ -4,11 +4,9 @@ import ./hand
 import ./history
 import ./painting { Painting }
 import ./peach
+import ./remarks
 import ./saving
 import ./studies { Study }
-
-// The painting as each stroke left it, until the easel has seen whether that stroke took.
-var unchecked = Deque<Painting>()
 
 // A study is shown in place of the painter's own work, and only replaces it if they agree.
 pub var study: Study? = none
@@ -22,7 +20,6 @@ pub live painting = match hand.wet_stroke {
 
 pub live is_clean = @painting.strokes.is_empty()
 pub live landing_days = @painting.landing_days()
-pub live has_unchecked = not @unchecked.is_empty()
 pub live can_undo = @study is not none or history.can_undo
 pub live can_redo = @study is none and history.can_redo
 
@@ -30,10 +27,8 @@ pub fn end_stroke(pointer: Int) {
   if hand.is_painting_with(pointer) { lift_brush() }
 }
 
-pub fn next_unchecked() -> Painting? { @unchecked.pop_front() }
-
 fn lift_brush() {
-  if keep_stroke() is some(painted) { @unchecked.push_back(painted) }
+  if keep_stroke() is some(painted) { remarks.check_later(painted) }
 }
 
 // Returns the painting that the stroke was added to, if it touched the peach.
