@@ -3,12 +3,12 @@ import browser
 import widgets/toasts
 import ./calendar { Minute }
 import ./picture/pixels { width }
-import ./stage
+import ./workers
 
 const margin = 60
 
 pub fn save() {
-  now = stage.minute_shown else return toasts.show("There’s no picture to save yet.")
+  now = workers.minute_shown else return toasts.show("There’s no picture to save yet.")
   canvas = document.element("canvas#peach")
   sheet = mounted(canvas, now) else return report_failure()
   png = await sheet.convert_to_blob(type: "image/png") catch _ { return report_failure() }
