@@ -1,19 +1,16 @@
 import ./picture/pixels { patch_under, pixel_count }
-import ./stroke { Brush, Point, Stroke }
+import ./rule_helpers { broad, drag, tap }
+import ./stroke { Brush, Stroke }
 import ./strains { Strain }
 import ./studies { Study }
-
-fn line(brush: Brush, from: (Int, Int), to: (Int, Int)) -> Stroke {
-  Stroke { brush, radius: 10, path: [from, to].map(((x, y)) => Point { x, y }) }
-}
 
 fn crowded() -> Painting {
   Painting {
     strokes: [
-      line(:mold(:verdigris), (30, 250), (200, 200)),
-      line(:mold(:veil), (300, 150), (330, 300)),
-      line(:salt, (100, 150), (400, 260)),
-      line(:mold(:ink), (200, 330), (260, 470)),
+      drag(:mold(:verdigris), [(30, 250), (200, 200)]),
+      drag(:mold(:veil), [(300, 150), (330, 300)]),
+      drag(:salt, [(100, 150), (400, 260)]),
+      drag(:mold(:ink), [(200, 330), (260, 470)]),
     ],
   }
 }
@@ -50,18 +47,16 @@ test "mold is drawn only on patches that a colony holds, and on nearly all that 
 fn neighborly() -> Painting {
   Painting {
     strokes: [
-      line(:bruise, (120, 200), (330, 170)),
-      line(:salt, (240, 300), (240, 470)),
-      line(:mold(:verdigris), (130, 200), (160, 200)),
-      line(:mold(:sulfur), (220, 180), (250, 60)),
+      drag(:bruise, [(120, 200), (330, 170)]),
+      drag(:salt, [(240, 300), (240, 470)]),
+      drag(:mold(:verdigris), [(130, 200), (160, 200)]),
+      drag(:mold(:sulfur), [(220, 180), (250, 60)]),
       tap(:mold(:veil), 300, 200),
       tap(:mold(:ink), 303, 200),
       tap(:mold(:bishop), 251, 330),
     ],
   }
 }
-
-fn tap(brush: Brush, x: Int, y: Int) -> Stroke { line(brush, (x, y), (x, y)) }
 
 test "salt and seams look just as they would if no mold had been painted" {
   set_time_limit(120s)
@@ -99,7 +94,7 @@ test "a picture doesn't depend on what the easel showed before" {
 
 test "mold that grew at night is drawn as a ring" {
   set_time_limit(120s)
-  painting = Painting { strokes: [line(:mold(:ink), (240, 250), (240, 250))] }
+  painting = Painting { strokes: [tap(:mold(:ink), 240, 250)] }
 
   // The picture smooths out the peach's uneven arrival times, so only flat skin says just where a
   // ring should be.
@@ -125,15 +120,14 @@ fn blue_at(scene: Scene, minute: Int) -> Int {
 test "a peach that's scribbled on from edge to edge is still drawn and counted" {
   set_time_limit(120s)
   brushes = Strain.all.map(strain => Brush.mold(strain)) + [Brush.bruise]
-  strokes = List.filled_by(600, i => line(brushes[i % 6], (i * 37 % 500, -50), (i * 91 % 500, 530)))
+  strokes =
+    List.filled_by(600, i => drag(brushes[i % 6], [(i * 37 % 500, -50), (i * 91 % 500, 530)]))
   var easel = Easel()
   whole = easel.count(0).bare
   expect easel.picture(Painting { strokes }, 20_160).size == 4 * pixel_count
   expect easel.count(20_160).total() == whole
     and easel.count(20_160).held.all(patches => patches > 0)
 }
-
-fn on_day(day: Day, made: Stroke) -> Stroke { Stroke { ..made, day } }
 
 // All that the page shows at this minute. The findings are for a row across the peach.
 fn shown(
@@ -152,7 +146,7 @@ test "a stroke changes no pixel and no figure before its dawn, and shows from th
   // Each lands just ahead of the Felt, whose edge is then near (240, 250).
   felt: List<Stroke> = [tap(:mold(:ink), 200, 250)]
   brush = [Brush.mold(:veil), :mold(:bishop), :salt, :bruise][each(0..4)]
-  both = felt + [on_day(6, tap(brush, 247, 250))]
+  both = felt + [tap(brush, 247, 250, day: 6)]
   for now in [0, 4000, 8639, 8640] {
     is_same = shown(edit easel, both, now) == shown(edit easel, felt, now)
     expect (now, is_same) == (now, now < 8640)
@@ -165,7 +159,7 @@ test "a stroke changes no pixel and no figure before its dawn, and shows from th
 test "the notebook finds clean skin until late salt's dawn, and salt from then on" {
   set_time_limit(120s)
   var easel = Easel()
-  salt = Stroke { ..tap(:salt, 280, 250), radius: 24, day: 5 }
+  salt = tap(:salt, 280, 250, day: 5, radius: broad)
   for (now, salted, finding) in [
     (7199, 0, Finding.sound),
     (7200, 583, :salted),
@@ -178,7 +172,7 @@ test "the notebook finds clean skin until late salt's dawn, and salt from then o
 
 test "a late colony has a ring for each of its own nights" {
   set_time_limit(120s)
-  painting = Painting { strokes: [on_day(6, tap(:mold(:ink), 240, 250))] }
+  painting = Painting { strokes: [tap(:mold(:ink), 240, 250, day: 6)] }
   scene = Scene(painting.schedule(14), Skin.flat(), Portrait())
   expect blue_at(scene, 6 * 1440) < blue_at(scene, 6 * 1440 + 480) + 10
   for day in 6..14 {
@@ -199,11 +193,11 @@ test "salt finds no bare skin only if colonies hold all the skin under its brush
     (10, 40, some(:no_bare_skin)),  // Part of the brush is over the air.
     (10, 380, none),  // It's salt already.
   ] {
-    painting = Painting { strokes: earlier + [on_day(day, tap(:salt, x, 250))] }
+    painting = Painting { strokes: earlier + [tap(:salt, x, 250, day: day)] }
     expect (day, x, easel.setback(painting)) == (day, x, reason)
   }
 
-  bruised = Painting { strokes: earlier + [on_day(10, tap(:bruise, 240, 250))] }
+  bruised = Painting { strokes: earlier + [tap(:bruise, 240, 250, day: 10)] }
   expect easel.setback(bruised) is none
 }
 
@@ -213,11 +207,11 @@ test "the cloth wipes nothing just if none of its own dawn's salt is left under 
   earlier: List<Stroke> = [
     tap(:mold(:verdigris), 240, 250),
     tap(:salt, 380, 250),
-    on_day(5, tap(:salt, 360, 250)),
-    on_day(5, tap(:salt, 380, 250)),
-    on_day(5, tap(:salt, 240, 250)),
-    on_day(5, tap(:salt, 100, 250)),
-    on_day(5, tap(:cloth, 100, 250)),
+    tap(:salt, 360, 250, day: 5),
+    tap(:salt, 380, 250, day: 5),
+    tap(:salt, 240, 250, day: 5),
+    tap(:salt, 100, 250, day: 5),
+    tap(:cloth, 100, 250, day: 5),
   ]
 
   for (day, x, reason) in [
@@ -231,7 +225,7 @@ test "the cloth wipes nothing just if none of its own dawn's salt is left under 
     (5, 240, some(:no_salt)),  // The salt found no bare skin.
     (5, 100, some(:no_salt)),  // It's been wiped already.
   ] {
-    painting = Painting { strokes: earlier + [on_day(day, tap(:cloth, x, 250))] }
+    painting = Painting { strokes: earlier + [tap(:cloth, x, 250, day: day)] }
     expect (day, x, easel.setback(painting)) == (day, x, reason)
   }
 
@@ -240,13 +234,13 @@ test "the cloth wipes nothing just if none of its own dawn's salt is left under 
 
 test "scenes that were got ready give the same pictures, even after the painting changes" {
   set_time_limit(120s)
-  strokes = [0, 3, 3, 9].map(day => on_day(Day(day), tap(:mold(:ink), 150 + 20 * day, 250)))
+  strokes = [0, 3, 3, 9].map(day => tap(:mold(:ink), 150 + 20 * day, 250, day: Day(day)))
   var easel = Easel()
   _ = easel.picture(Painting { strokes }, 20_160)
 
   // Each has the day of a stroke that's added to those, and how many scenes then need working out.
   for (added, expected) in [(none, 2), (some(Day(11)), 1), (some(Day(5)), 2), (some(Day(0)), 3)] {
-    extra: List<Stroke> = if added is some(day) { [on_day(day, tap(:salt, 180, 250))] } else { [] }
+    extra: List<Stroke> = if added is some(day) { [tap(:salt, 180, 250, day: day)] } else { [] }
     painting = Painting { strokes: strokes + extra }
     var prepared = 0
     while easel.prepare(painting, painting.landing_days()) { prepared += 1 }
@@ -264,7 +258,7 @@ test "scenes that were got ready give the same pictures, even after the painting
 test "a scene that's ready isn't pushed off the shelf by one from before the last stroke" {
   set_time_limit(120s)
   var easel = Easel()
-  var painting = Painting { strokes: [on_day(4, tap(:salt, 200, 250))] }
+  var painting = Painting { strokes: [tap(:salt, 200, 250, day: 4)] }
   _ = easel.picture(painting, 20_160)
   painting.strokes.push(tap(:salt, 300, 250))
   while easel.prepare(painting, [0, 4]) {}

@@ -1,7 +1,6 @@
 import random
+import ./rule_helpers { at }
 import ./skin { Effort, Ground }
-
-fn at(x: Int, y: Int) -> Patch { y * side + x }
 
 // Flat skin in the grid's top left corner, with air all around.
 fn island(width: Int, height: Int) -> Skin {

@@ -2,22 +2,18 @@ import random
 import ./grid { side }
 import ./calendar { last_minute }
 import ./peach
+import ./rule_helpers { at, broad, drag, fine, on_flat_skin, on_peach, tap }
 import ./skin { Effort }
 import ./strains { Strain }
-import ./stroke { Brush, Point, Radius }
-
-fn tap(brush: Brush, x: Int, y: Int, radius: Radius = 5) -> Stroke {
-  Stroke { brush, radius, path: [Point { x, y }] }
-}
-
-fn grown(strokes: List<Stroke>) -> Growth {
-  var skin = Skin.flat()
-  Painting { strokes }.grow(edit skin)
-}
+import ./stroke { Brush }
 
 test "each stroke of mold is a colony of its own" {
   painting = Painting {
-    strokes: [tap(:mold(:ink), 1, 0), tap(:salt, 50, 50), tap(:mold(:ink), 9, 0)],
+    strokes: [
+      tap(:mold(:ink), 1, 0, radius: 5),
+      tap(:salt, 50, 50, radius: 5),
+      tap(:mold(:ink), 9, 0, radius: 5),
+    ],
   }
 
   expect painting.schedule(0)
@@ -27,30 +23,28 @@ test "each stroke of mold is a colony of its own" {
 }
 
 test "a dab marks a disc, and a later bruise doesn't wipe salt off" {
-  painting = Painting { strokes: [tap(:salt, 50, 50, radius: 2), tap(:bruise, 50, 50)] }
-  var skin = Skin.flat()
-  _ = painting.grow(edit skin)
+  skin = on_flat_skin([tap(:salt, 50, 50, radius: 2), tap(:bruise, 50, 50, radius: 5)]).skin
   expect skin.ground.count(ground => ground == :salted) == 13
   expect skin.ground.count(ground => ground == :bruised) == 81 - 13
 }
 
 test "salt kills a spore, whichever came first" {
-  salt = tap(:salt, 50, 50)
-  mold = tap(:mold(:veil), 52, 50)
-  expect grown([mold, salt]).arrivals.all(arrival => arrival is none)
+  salt = tap(:salt, 50, 50, radius: 5)
+  mold = tap(:mold(:veil), 52, 50, radius: 5)
+  expect on_flat_skin([mold, salt]).growth.arrivals.all(arrival => arrival is none)
 
   // If the salt came first, a spare takes just outside it.
-  growth = grown([salt, mold])
-  expect growth.arrivals[50 * side + 52] is none
+  growth = on_flat_skin([salt, mold]).growth
+  expect growth.arrivals[at(52, 50)] is none
   expect growth.arrivals.count(arrival => arrival?.minute == 0) == 1
-  expect growth.arrivals[49 * side + 55]?.minute == 0
+  expect growth.arrivals[at(55, 49)]?.minute == 0
 }
 
 test "the thinnest, most hurried loop of salt keeps mold out" {
-  path = [(100, 70), (130, 100), (100, 130), (70, 100), (100, 70)].map(((x, y)) => Point { x, y })
-  growth = grown([Stroke { brush: :salt, radius: 2, path }, tap(:mold(:veil), 60, 100)])
-  expect growth.owner(100 * side + 140, last_minute) is not none
-  expect growth.owner(100 * side + 100, last_minute) is none
+  fence = drag(:salt, [(100, 70), (130, 100), (100, 130), (70, 100), (100, 70)], radius: 2)
+  growth = on_flat_skin([fence, tap(:mold(:veil), 60, 100, radius: 5)]).growth
+  expect growth.owner(at(140, 100), last_minute) is not none
+  expect growth.owner(at(100, 100), last_minute) is none
 }
 
 type Offset = Int where 5 <= it <= 25
@@ -59,15 +53,14 @@ test "any thin loop of salt keeps mold in" (offsets: [(Offset, Offset); 4]) {
   set_time_limit(120s)
 
   // The loop has a corner in each quarter around the spore.
-  corners = List.filled_by(4, i => Point {
-    x: 100 + [1, -1, -1, 1][i] * offsets[i].0,
-    y: 100 + [1, 1, -1, -1][i] * offsets[i].1,
+  corners = List.filled_by(4, i => {
+    (100 + [1, -1, -1, 1][i] * offsets[i].0, 100 + [1, 1, -1, -1][i] * offsets[i].1)
   })
 
-  fence = Stroke { brush: :salt, radius: 2, path: corners + [corners[0]] }
-  growth = grown([tap(:mold(:veil), 100, 100), fence])
-  expect growth.owner(100 * side + 101, last_minute) is not none
-  expect growth.owner(100 * side + 130, last_minute) is none
+  fence = drag(:salt, corners + [corners[0]], radius: 2)
+  growth = on_flat_skin([tap(:mold(:veil), 100, 100, radius: 5), fence]).growth
+  expect growth.owner(at(101, 100), last_minute) is not none
+  expect growth.owner(at(130, 100), last_minute) is none
 }
 
 test "a stroke at the peach's edge is kept if it touches skin, and then it grows" {
@@ -75,8 +68,7 @@ test "a stroke at the peach's edge is kept if it touches skin, and then it grows
   var kept = 0, missed = 0
   for y in 150..380 by 10 {
     for x in 10..100 by 3 {
-      drag = Stroke { brush: :mold(:ink), radius: 24, path: [Point { x: 5, y }, Point { x, y }] }
-      for made in [drag, tap(:mold(:ink), x, y, radius: 10)] {
+      for made in [drag(:mold(:ink), [(5, y), (x, y)], radius: broad), tap(:mold(:ink), x, y)] {
         is_kept = peach.is_touched_by(made)
         expect made.spores(ground).any(patch => ground[patch].is_fertile()) == is_kept
         if is_kept { kept += 1 } else { missed += 1 }
@@ -89,21 +81,12 @@ test "a stroke at the peach's edge is kept if it touches skin, and then it grows
 
 const verdigris = Brush.mold(:verdigris)
 
-fn drag(brush: Brush, radius: Radius, from: (Int, Int), to: (Int, Int)) -> Stroke {
-  Stroke { brush, radius, path: [from, to].map(((x, y)) => Point { x, y }) }
-}
-
-fn salt_line() -> Stroke { drag(:salt, 3, (240, 150), (240, 350)) }
-
-fn grown_on_peach(strokes: List<Stroke>) -> Growth {
-  var skin = peach.fresh_skin()
-  Painting { strokes }.grow(edit skin)
-}
+fn salt_line() -> Stroke { drag(:salt, [(240, 150), (240, 350)], radius: fine) }
 
 // Where spores took on the peach, across and down, from the top.
 fn roots(strokes: List<Stroke>) -> List<(Int, Int)> {
   var places = List<(Int, Int)>()
-  for patch, arrival in grown_on_peach(strokes).arrivals {
+  for patch, arrival in on_peach(strokes).growth.arrivals {
     if arrival?.minute == 0 { places.push((patch % side, patch / side)) }
   }
 
@@ -111,44 +94,45 @@ fn roots(strokes: List<Stroke>) -> List<(Int, Int)> {
 }
 
 test "a stroke whose spores all fall on salt takes on the free patch nearest its first" {
-  expect roots([salt_line(), tap(verdigris, 240, 250, radius: 24)]) == [(236, 250)]
-  expect roots([salt_line(), drag(verdigris, 24, (241, 245), (241, 253))]) == [(244, 245)]
+  expect roots([salt_line(), tap(verdigris, 240, 250, radius: broad)]) == [(236, 250)]
+  expect roots([salt_line(), drag(verdigris, [(241, 245), (241, 253)], radius: broad)])
+    == [(244, 245)]
 }
 
 test "a tap on an earlier spore, or beside a rival's, takes on the nearest free patch" {
-  first = tap(verdigris, 240, 250, radius: 10)
-  expect roots([first, tap(:mold(:sulfur), 240, 250, radius: 10)]) == [(240, 249), (240, 250)]
+  first = tap(verdigris, 240, 250)
+  expect roots([first, tap(:mold(:sulfur), 240, 250)]) == [(240, 249), (240, 250)]
 
-  rivals = [first, tap(:mold(:bishop), 241, 250, radius: 10)]
+  rivals = [first, tap(:mold(:bishop), 241, 250)]
   expect roots(rivals) == [(240, 250), (243, 250)]
-  growth = grown_on_peach(rivals)
-  expect [230, 240, 241, 242, 243, 253].map(x => growth.owner(250 * side + x, last_minute)?.stroke)
+  growth = on_peach(rivals).growth
+  expect [230, 240, 241, 242, 243, 253].map(x => growth.owner(at(x, 250), last_minute)?.stroke)
     == [0, 0, none, none, 1, 1]
 }
 
 test "a stroke with a spore on a free patch drops no more" {
-  expect roots([salt_line(), drag(verdigris, 24, (240, 200), (240, 300))])
+  expect roots([salt_line(), drag(verdigris, [(240, 200), (240, 300)], radius: broad)])
     == [(231, 243), (225, 272)]
 }
 
 test "salt that comes afterward kills a spore, and brings no other" {
-  broad = tap(verdigris, 240, 250, radius: 24)
-  expect roots([broad, salt_line()]) == []
-  expect roots([salt_line(), broad, tap(:salt, 236, 250, radius: 3)]) == []
+  mold = tap(verdigris, 240, 250, radius: broad)
+  expect roots([mold, salt_line()]) == []
+  expect roots([salt_line(), mold, tap(:salt, 236, 250, radius: fine)]) == []
 }
 
 test "salting the spore that crowded another out lets that one take, and leaves its spare alone" {
-  rivals = [tap(verdigris, 240, 250, radius: 10), tap(:mold(:bishop), 241, 250, radius: 10)]
-  expect roots(rivals + [tap(:salt, 237, 250, radius: 3)]) == [(241, 250), (243, 250)]
+  rivals = [tap(verdigris, 240, 250), tap(:mold(:bishop), 241, 250)]
+  expect roots(rivals + [tap(:salt, 237, 250, radius: fine)]) == [(241, 250), (243, 250)]
 }
 
 test "a patch whose spore has been salted no longer crowds out a new stroke" {
-  dead = [tap(verdigris, 240, 250, radius: 10), tap(:salt, 237, 250, radius: 3)]
-  expect roots(dead + [tap(:mold(:bishop), 241, 250, radius: 10)]) == [(241, 250)]
+  dead = [tap(verdigris, 240, 250), tap(:salt, 237, 250, radius: fine)]
+  expect roots(dead + [tap(:mold(:bishop), 241, 250)]) == [(241, 250)]
 }
 
 test "a stroke with no free patch under its brush grows nothing" {
-  expect roots([tap(:salt, 240, 250, radius: 24), tap(verdigris, 240, 250, radius: 10)]) == []
+  expect roots([tap(:salt, 240, 250, radius: broad), tap(verdigris, 240, 250)]) == []
 }
 
 // The model's skin is a square this wide in the grid's corner, so that strokes keep clashing.
@@ -262,7 +246,8 @@ fn scribbles(seed: Int, cloths: Size = 0) -> List<Stroke> {
     brush = brushes[rng.below(brushes.size)]
     (x, y) = (rng.below(plot + 4) - 2, rng.below(plot + 4) - 2)
     to = if rng.below(2) == 0 { (x, y) } else { (x + rng.below(13) - 6, y + rng.below(13) - 6) }
-    strokes.push(drag(brush, if brush == :salt { 2 } else { 2 + rng.below(4) }, (x, y), to))
+    radius = if brush == :salt { 2 } else { 2 + rng.below(4) }
+    strokes.push(drag(brush, [(x, y), to], radius: radius))
   }
 
   strokes

@@ -1,9 +1,10 @@
+import ./rule_helpers { drag, tap }
 import ./skin { Ground }
 
 fn all_skin() -> Grounds { List.filled(grid.patch_count, Ground.sound) }
 
 fn level_line(radius: Radius, from: Coordinate, to: Coordinate) -> Stroke {
-  Stroke { brush: :salt, radius, path: [Point { x: from, y: 10 }, Point { x: to, y: 10 }] }
+  drag(:salt, [(from, 10), (to, 10)], radius: radius)
 }
 
 test "dabs fill the gap between two points, a third of the radius apart" {
@@ -11,8 +12,7 @@ test "dabs fill the gap between two points, a third of the radius apart" {
 }
 
 test "a tap drops one spore, right where it lands" {
-  expect Stroke { brush: :mold(:ink), radius: 20, path: [Point { x: 7, y: 2 }] }.spores(all_skin())
-    == [967]
+  expect tap(:mold(:ink), 7, 2, radius: 20).spores(all_skin()) == [967]
 }
 
 test "a stroke that starts in the air drops its first spore where the brush meets skin" {

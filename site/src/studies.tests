@@ -1,14 +1,16 @@
+import ./rule_helpers { on_peach }
+
 test "every stroke of mold in a study takes" {
   painting = Study.all[each(0..5)].painting()
-  var skin = peach.fresh_skin()
-  grown = Set.of(painting.grow(edit skin).arrivals.filter_map(arrival => arrival?.colony.stroke))
+  arrivals = on_peach(painting.strokes).growth.arrivals
+  grown = Set.of(arrivals.filter_map(arrival => arrival?.colony.stroke))
   expect grown.size == painting.strokes.count(stroke => stroke.brush is :mold(_))
 }
 
 // A checksum of who reaches each patch, and when.
 fn fingerprint(study: Study) -> Int {
-  var skin = peach.fresh_skin(), sum = 0
-  for arrival in study.painting().grow(edit skin).arrivals {
+  var sum = 0
+  for arrival in on_peach(study.painting().strokes).growth.arrivals {
     figure = arrival.map(found => 100 * found.minute + found.colony.stroke + 1) else 0
     sum = (31 * sum + figure) % 1_000_000_007
   }
