@@ -1,5 +1,7 @@
 import test_tabs { BrowserTab, becomes_true, css, open_blank_tab, wait }
-import ./helpers { color, is_moldy, move_to, open_page, paint, pick, settle, slide_to }
+import ./helpers {
+  chosen_brushes, color, finding, is_moldy, move_to, open_page, paint, pick, says, settle, slide_to,
+}
 
 with test_tabs
 
@@ -59,7 +61,7 @@ test "a short, wide window shows the peach and the timeline, and every brush can
   expect out_of_view(tab, width, height) == []
   pick(tab, "Cloth")
   tab.click("Broad")
-  expect tab.texts(css(".brush[aria-pressed=true] .title")) == ["Cloth"]
+  expect chosen_brushes(tab) == ["Cloth"]
   expect tab.attribute("Broad", "aria-pressed") == "true"
 }
 
@@ -86,7 +88,7 @@ test "on a phone, what's under the brush can be read with the whole peach in vie
     tab.resize(width, height)
     slider = tab.bounding_box("Day")
     paint(tab, [(240, 250)])
-    expect tab.texts(css(".finding"))[0].contains("sown on day 0")
+    expect finding(tab).contains("sown on day 0")
     for part in ["canvas", ".finding"] {
       box = tab.bounding_box(css(part))
       expect box.y >= 0.0 and box.y + box.height <= F64(height)
@@ -184,7 +186,7 @@ test "the slider, Grow and Lands on can be clicked while the page says that it c
   }
 
   for control in ["Replay", "Lands on"] { tab.point_at(control, 20.0, 15.0) }
-  expect tab.has_text(css("body"), "Your changes couldn't be saved on this device.")
+  expect says(tab, "Your changes couldn't be saved on this device.")
 }
 
 test "clicking about at random breaks nothing" {

@@ -1,6 +1,7 @@
 import test_tabs { BrowserTab, css }
 import ./helpers {
-  color, colors, is_moldy, move_to, open_page, paint, pick, press_button, saved, settle, slide_to,
+  chosen_brushes, color, colors, is_moldy, move_to, open_page, paint, paint_with, pick,
+  press_button, reload, saved, share, slide_to,
 }
 
 with test_tabs
@@ -9,7 +10,7 @@ test "the palette says who the picked mold's friends and rivals are" {
   tab = open_page()
   expect tab.texts(css(".brush:has(.friend) .title")) == ["Sulfur Moth"]
   pick(tab, "Midnight Felt")
-  expect tab.texts(css(".brush[aria-pressed=true] .title")) == ["Midnight Felt"]
+  expect chosen_brushes(tab) == ["Midnight Felt"]
   expect tab.texts(css(".brush:has(.rival) .title")) == ["Verdigris", "Sulfur Moth", "Widow’s Veil"]
   expect tab.texts(css(".brush:has(.friend) .title")) == ["Bishop’s Plush"]
 }
@@ -66,9 +67,7 @@ test "even a fine tap leaves a bruise that can be seen" {
   set_time_limit(120s)
   tab = open_page()
   clean = color(tab, 200, 150)
-  pick(tab, "Bruise")
-  tab.click("Fine")
-  paint(tab, [(200, 150)])
+  paint_with(tab, "Bruise", "Fine", [(200, 150)])
   expect color(tab, 200, 150).0 < clean.0 - 20
 }
 
@@ -78,9 +77,7 @@ test "the cloth wipes as wide as the brush, and wiped skin looks as it did befor
   pick(tab, "Bruise")
   paint(tab, [(225, 250)])
   unsalted = colors(tab, 220, 250, count: 41)
-  pick(tab, "Salt")
-  tab.click("Broad")
-  paint(tab, [(240, 250)])
+  paint_with(tab, "Salt", "Broad", [(240, 250)])
   expect colors(tab, 220, 250, count: 41) != unsalted
   pick(tab, "Cloth")
   for (width, radius) in [("Fine", 3), ("Medium", 10)] {
@@ -95,7 +92,7 @@ test "the cloth wipes as wide as the brush, and wiped skin looks as it did befor
   tab.click("Broad")
   paint(tab, [(240, 250)])
   expect colors(tab, 220, 250, count: 41) == unsalted
-  expect tab.texts(css("aside dd"))[5..] == ["0%", "100%"]
+  expect share(tab, "Salted") == "0%" and share(tab, "Bare") == "100%"
   move_to(tab, 225, 250)
   expect tab.is_visible("A bruise, where mold will run twice as fast.")
 }
@@ -104,23 +101,18 @@ test "Undo shuts a gate that the cloth opened, Redo opens it, and it's open afte
   set_time_limit(120s)
   tab = open_page()
   paint(tab, [(240, 250)])
-  pick(tab, "Salt")
-  tab.click("Fine")
-  paint(tab, [(200, 210), (280, 210), (280, 290), (200, 290), (200, 210)])
+  paint_with(tab, "Salt", "Fine", [(200, 210), (280, 210), (280, 290), (200, 290), (200, 210)])
   slide_to(tab, day: 14)
   expect not is_moldy(tab, 300, 250)
-  pick(tab, "Cloth")
-  tab.click("Medium")
-  paint(tab, [(280, 250)])
+  paint_with(tab, "Cloth", "Medium", [(280, 250)])
   expect is_moldy(tab, 300, 250) and saved(tab)?.strokes.last()?.brush == :cloth
   press_button(tab, "Undo")
   expect not is_moldy(tab, 300, 250)
   press_button(tab, "Redo")
   expect is_moldy(tab, 300, 250)
-  tab.reload()
-  settle()
+  reload(tab)
   slide_to(tab, day: 14)
-  expect is_moldy(tab, 300, 250) and tab.texts(css("aside dd"))[0] == "23%"
+  expect is_moldy(tab, 300, 250) and share(tab, "Verdigris") == "23%"
 
   // The cloth's stroke was the third.
   paint(tab, [(120, 330)])

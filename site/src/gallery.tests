@@ -1,6 +1,8 @@
 import json
 import test_tabs { css, wait }
-import ./helpers { is_moldy, move_to, open_page, paint, press_button, saved, settle, slide_to }
+import ./helpers {
+  date, is_moldy, move_to, open_page, paint, press_button, reload, saved, settle, slide_to,
+}
 import ./painting { Painting }
 import ./stroke { Point, Stroke }
 
@@ -13,7 +15,7 @@ test "a study plays from day 0, and one Undo brings the painting back, however m
   paint(tab, [(230, 250)])
   for study in ["Mosaic", "Mosaic", "Keepsake"] { press_button(tab, study) }
   wait(1.5s)
-  expect tab.texts(css(".date"))[0].starts_with("Day 1,")
+  expect date(tab).starts_with("Day 1,")
   slide_to(tab, day: 14)
   expect not is_moldy(tab, 240, 250)
   press_button(tab, "Undo")
@@ -98,8 +100,7 @@ test "a stray touch on a study doesn't cost the painter their own work" {
   own = saved(tab)
   press_button(tab, "Keepsake")
   tab.tap(css("canvas"))
-  tab.reload()
-  settle()
+  reload(tab)
   expect saved(tab) == own and is_moldy(tab, 105, 300)
 }
 

@@ -9,10 +9,15 @@ pub fn open_page() -> BrowserTab {
   tab
 }
 
+pub fn reload(tab: BrowserTab) {
+  tab.reload()
+  settle()
+}
+
 // Waits for the worker to catch up.
 pub fn settle() { wait(100ms) }
 
-fn patch_size(tab: BrowserTab) -> F64 { tab.bounding_box(css("canvas")).width / 480.0 }
+pub fn patch_size(tab: BrowserTab) -> F64 { tab.bounding_box(css("canvas")).width / 480.0 }
 
 pub fn move_to(tab: BrowserTab, x: Int, y: Int) {
   size = patch_size(tab)
@@ -52,15 +57,41 @@ pub fn slide_to(tab: BrowserTab, day: Int) {
 
 pub fn land_on(tab: BrowserTab, day: Int) { tab.type("Lands on", "Day {day}") }
 
+pub fn date(tab: BrowserTab) -> Text { tab.texts(css(".date"))[0] }
+
 // The days that the slider marks.
 pub fn marked_days(tab: BrowserTab) -> List<Text> { tab.texts(css(".numbers .landing")) }
 
 pub fn pick(tab: BrowserTab, brush: Str) { tab.click(css(".brush .title", text: brush)) }
 
+pub fn chosen_brushes(tab: BrowserTab) -> List<Text> {
+  tab.texts(css(".brush[aria-pressed=true] .title"))
+}
+
+pub fn paint_with(tab: BrowserTab, brush: Str, width: Str, path: [(Int, Int)]) {
+  pick(tab, brush)
+  tab.click(width)
+  paint(tab, path)
+}
+
 pub fn press_button(tab: BrowserTab, label: Str) {
   tab.click(label)
   settle()
 }
+
+// The notebook's percentages: the five molds in the palette's order, then Salted and Bare.
+pub fn shares(tab: BrowserTab) -> List<Text> { tab.texts(css("aside dd")) }
+
+pub fn share(tab: BrowserTab, title: Str) -> Text {
+  row = tab.texts(css("aside dt")).find(title) else panic("the notebook has no such row")
+  shares(tab)[row]
+}
+
+// What the notebook finds under the brush.
+pub fn finding(tab: BrowserTab) -> Text { tab.texts(css(".finding"))[0] }
+
+pub fn messages(tab: BrowserTab) -> List<Text> { tab.texts(css(".toast")) }
+pub fn says(tab: BrowserTab, words: Str) -> Bool { tab.has_text(css("body"), words) }
 
 pub fn saved(tab: BrowserTab) -> Painting? {
   text = try tab.stored(:unsent, "painting")

@@ -1,5 +1,7 @@
 import test_tabs { css }
-import ./helpers { is_moldy, move_to, open_page, paint, saved, settle, slide_to }
+import ./helpers {
+  chosen_brushes, is_moldy, move_to, open_page, paint, saved, settle, shares, slide_to,
+}
 
 with test_tabs
 
@@ -8,7 +10,7 @@ test "the keys pick the brushes in the palette's order" {
   titles = tab.texts(css(".brush .title"))
   for i, key in ["1", "2", "3", "4", "5", "s", "b", "c"] {
     tab.press(key)
-    expect tab.texts(css(".brush[aria-pressed=true] .title")) == [titles[i]]
+    expect chosen_brushes(tab) == [titles[i]]
   }
 
   tab.press("g")
@@ -19,7 +21,7 @@ test "the keys still pick a brush just after a day is chosen" {
   tab = open_page()
   tab.focus("Lands on")
   for key in ["down", "down", "1", "s"] { tab.press(key) }
-  expect tab.texts(css(".brush[aria-pressed=true] .title")) == ["Salt"]
+  expect chosen_brushes(tab) == ["Salt"]
   expect tab.value("Lands on") == "2"
 }
 
@@ -60,7 +62,7 @@ test "a stroke that's taken back leaves all as it was, wherever it began and wha
   paint(tab, [(170, 200)])
   if each(true, false) { tab.click("Keepsake") }
   slide_to(tab, day: 3)
-  before = (saved(tab), tab.texts(css("aside dd")))
+  before = (saved(tab), shares(tab))
   for key in ["escape", "ctrl+z"] {
     for (x, y) in [(240, 250), (15, 60)] {
       move_to(tab, x, y)
@@ -68,7 +70,7 @@ test "a stroke that's taken back leaves all as it was, wherever it began and wha
       tab.press(key)
       tab.pointer_up()
       settle()
-      expect (saved(tab), tab.texts(css("aside dd"))) == before
+      expect (saved(tab), shares(tab)) == before
     }
   }
 }

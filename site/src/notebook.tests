@@ -1,10 +1,10 @@
-import test_tabs { BrowserTab, css }
-import ./helpers { land_on, move_to, open_page, paint, pick, press_button, slide_to }
+import test_tabs { css }
+import ./helpers {
+  finding, land_on, marked_days, messages, move_to, open_page, paint, paint_with, pick,
+  press_button, says, settle, share, shares, slide_to,
+}
 
 with test_tabs
-
-fn shares(tab: BrowserTab) -> List<Text> { tab.texts(css("aside dd")) }
-fn finding(tab: BrowserTab) -> Text { tab.texts(css(".finding"))[0] }
 
 test "the shares follow the painting and the day" {
   set_time_limit(120s)
@@ -13,9 +13,7 @@ test "the shares follow the painting and the day" {
   expect shares(tab) == ["0%", "0%", "0%", "0%", "0%", "0%", "100%"]
 
   // This covers 200 × 49 + π × 24² = 11,600 patches, of a peach that has about 123,000.
-  pick(tab, "Salt")
-  tab.click("Broad")
-  paint(tab, [(140, 180), (340, 180)])
+  paint_with(tab, "Salt", "Broad", [(140, 180), (340, 180)])
   pick(tab, "Midnight Felt")
   paint(tab, [(220, 320)])
   slide_to(tab, day: 0)
@@ -36,7 +34,7 @@ test "pointing tells what's there on the day that's shown" {
   expect finding(tab).starts_with("Verdigris, from stroke 1, sown on day 0. Here since day 2,")
   tab.focus("Day")
   tab.press("home")
-  helpers.settle()
+  settle()
   expect finding(tab) == "Clean skin."
 }
 
@@ -56,7 +54,7 @@ test "it gives the day on which a colony was sown, and numbers strokes in the or
   slide_to(tab, day: 14)
   move_to(tab, 250, 250)
   expect finding(tab).starts_with("Verdigris, from stroke 2, sown on day 0.")
-  expect shares(tab)[2] == "0%" and not tab.has_text(css("body"), "Nothing took")
+  expect share(tab, "Bishop’s Plush") == "0%" and not says(tab, "Nothing took")
   press_button(tab, "Undo")
   move_to(tab, 250, 250)
   expect finding(tab) == plush
@@ -74,12 +72,10 @@ test "six strokes over five days give the figures and findings that they always 
     (4, "Midnight Felt", "Medium", (240, 320)),
   ] {
     land_on(tab, day)
-    pick(tab, brush)
-    tab.click(width)
-    paint(tab, [place])
+    paint_with(tab, brush, width, [place])
   }
 
-  expect tab.count(css(".toast")) == 0 and helpers.marked_days(tab) == ["0", "1", "3", "4"]
+  expect messages(tab) == [] and marked_days(tab) == ["0", "1", "3", "4"]
   slide_to(tab, day: 14)
   expect shares(tab) == ["37%", "0%", "0%", "2%", "34%", "1%", "26%"]
   expect finding(tab) == "Midnight Felt, from stroke 6, sown on day 4. Here since day 4, dawn."

@@ -1,7 +1,7 @@
 import test_tabs { BrowserTab, css, wait }
 import ./helpers {
-  colors, is_moldy, land_on, marked_days, move_to, open_page, paint, pick, press_button, saved,
-  settle, slide_to,
+  colors, is_moldy, land_on, marked_days, move_to, open_page, paint, paint_with, pick, press_button,
+  reload, saved, settle, share, slide_to,
 }
 
 with test_tabs
@@ -10,12 +10,6 @@ const nothing_took = "Nothing took, because the skin there is salted, already so
 
 fn times_said(tab: BrowserTab, message: Str = nothing_took) -> Int {
   tab.screen().split_text(message).list().size - 1
-}
-
-fn paint_with(tab: BrowserTab, brush: Str, width: Str, path: [(Int, Int)]) {
-  pick(tab, brush)
-  tab.click(width)
-  paint(tab, path)
 }
 
 test "a broad tap on a line of salt grows beside it, until that spore is salted too" {
@@ -27,13 +21,12 @@ test "a broad tap on a line of salt grows beside it, until that spore is salted 
   move_to(tab, 236, 250)
   expect tab.is_visible("Verdigris, from stroke 2, sown on day 0. Here since day 0, dawn.")
   grown = colors(tab, 200, 250, count: 50)
-  tab.reload()
-  settle()
+  reload(tab)
   expect is_moldy(tab, 226, 250) and colors(tab, 200, 250, count: 50) == grown
 
   paint_with(tab, "Salt", "Fine", [(236, 250)])
   slide_to(tab, day: 14)
-  expect tab.texts(css("aside dd"))[0] == "0%" and times_said(tab) == 0
+  expect share(tab, "Verdigris") == "0%" and times_said(tab) == 0
   press_button(tab, "Undo")
   expect is_moldy(tab, 226, 250)
 }
@@ -48,13 +41,12 @@ test "a stroke with no free patch says once that nothing took, and Undo takes it
   tab.click("Dismiss")
 
   slide_to(tab, day: 14)
-  expect tab.texts(css("aside dd"))[0] == "0%"
+  expect share(tab, "Verdigris") == "0%"
   press_button(tab, "Undo")
   expect saved(tab)?.strokes.size == 1
   press_button(tab, "Redo")
   expect times_said(tab) == 0 and saved(tab)?.strokes.size == 2
-  tab.reload()
-  settle()
+  reload(tab)
   expect times_said(tab) == 0
 }
 
@@ -166,7 +158,7 @@ test "the page says when late mold finds the skin grown over, and only of the st
   land_on(tab, day: 1)
   paint_with(tab, "Verdigris", "Medium", [(290, 250)])
   slide_to(tab, day: 14)
-  expect tab.texts(css("aside dd"))[2] == "0%" and times_said(tab) == 0
+  expect share(tab, "Bishop’s Plush") == "0%" and times_said(tab) == 0
 }
 
 const no_bare_skin = "The salt found no bare skin, because mold has grown over all of it there."
@@ -179,14 +171,14 @@ test "salt that finds no bare skin is kept, and the page says so once" {
   land_on(tab, day: 10)
   paint_with(tab, "Salt", "Medium", [(240, 250)])
   expect times_said(tab, no_bare_skin) == 1 and times_said(tab) == 0
-  expect saved(tab)?.strokes.size == 2 and tab.texts(css("aside dd"))[5] == "0%"
+  expect saved(tab)?.strokes.size == 2 and share(tab, "Salted") == "0%"
   tab.click("Dismiss")
   for button in ["Undo", "Redo"] { press_button(tab, button) }
 
   // On day 0 there's only a spore there, which the salt kills.
   land_on(tab, day: 0)
   paint(tab, [(240, 250)])
-  expect times_said(tab, no_bare_skin) == 0 and tab.texts(css("aside dd"))[0] == "0%"
+  expect times_said(tab, no_bare_skin) == 0 and share(tab, "Verdigris") == "0%"
 }
 
 const no_salt = "There was no salt to wipe there on day 5."
@@ -237,7 +229,9 @@ test "there's no message when the cloth uncovers a spore that crowds out a later
   paint_with(tab, "Salt", "Fine", [(237, 250)])
   paint_with(tab, "Bishop’s Plush", "Medium", [(242, 250)])
   slide_to(tab, day: 14)
-  expect tab.texts(css("aside dd"))[0] == "0%" and tab.texts(css("aside dd"))[2] != "0%"
+  expect share(tab, "Verdigris") == "0%" and share(tab, "Bishop’s Plush") != "0%"
   paint_with(tab, "Cloth", "Medium", [(240, 250)])
-  expect tab.texts(css("aside dd"))[..3] == ["50%", "0%", "0%"] and not tab.is_visible("Dismiss")
+  expect ["Verdigris", "Sulfur Moth", "Bishop’s Plush"].map(mold => share(tab, mold))
+    == ["50%", "0%", "0%"]
+  expect not tab.is_visible("Dismiss")
 }

@@ -1,4 +1,5 @@
-// Strokes and grown paintings that the rules' tests share. Places are patches, across and then down.
+// Strokes and grown paintings that the rules' tests share. Places are patches, across and then
+// down.
 import ./calendar { Day, Minute, last_minute }
 import ./grid { Patch, column, patch_at, patch_count, row }
 import ./growth { Growth }

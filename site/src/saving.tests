@@ -1,6 +1,8 @@
 import json
 import test_tabs { BrowserTab, css, wait }
-import ./helpers { is_moldy, move_to, open_page, paint, press_button, saved, settle }
+import ./helpers {
+  is_moldy, messages, move_to, open_page, paint, press_button, reload, saved, says, settle,
+}
 import ./stroke { Point }
 
 with test_tabs
@@ -79,12 +81,10 @@ test "a painting that an earlier version saved can be painted on, and stays gone
     "painting",
     `{"strokes":[{"brush":{"mold":"ink"},"radius":10,"path":[{"x":170,"y":200}]}]}`,
   )
-  tab.reload()
-  settle()
+  reload(tab)
   expect is_moldy(tab, 180, 200)
   paint(tab, [(310, 200)])
-  tab.reload()
-  settle()
+  reload(tab)
   expect is_moldy(tab, 180, 200) and is_moldy(tab, 320, 200)
   press_button(tab, "Fresh peach")
   tab.reload()
@@ -97,7 +97,7 @@ test "strokes and Undo still work while storage is full, and are saved once ther
   tab.set_storage_full(true)
   for x in [150, 240, 330] { paint(tab, [(x, 200)]) }
   press_button(tab, "Undo")
-  expect tab.has_text(css("body"), "couldn't be saved")
+  expect says(tab, "couldn't be saved")
   tab.set_storage_full(false)
   paint(tab, [(230, 380)])
   expect saved(tab)?.strokes.map(made => made.path[0].x) == [150, 240, 230]
@@ -120,7 +120,7 @@ test "a tab whose saves have been failing doesn't undo its way over another tab'
   expect saved(tab)?.strokes.last() == theirs
 }
 
-fn says_unsaved(tab: BrowserTab) -> Bool { tab.has_text(css("body"), could_not_save) }
+fn says_unsaved(tab: BrowserTab) -> Bool { says(tab, could_not_save) }
 
 test "the page says once that it couldn't save, until that's dismissed or a save succeeds" {
   set_time_limit(120s)
@@ -129,7 +129,7 @@ test "the page says once that it couldn't save, until that's dismissed or a save
   tab.set_storage_full(true)
   for x in [150, 240] { paint(tab, [(x, 200)]) }
   wait(10m)
-  expect says_unsaved(tab) and tab.count(css(".toast")) == 1
+  expect says_unsaved(tab) and messages(tab).size == 1
   tab.set_storage_full(false)
   paint(tab, [(230, 380)])
   expect not says_unsaved(tab)

@@ -1,5 +1,7 @@
 import test_tabs { BrowserTab, css }
-import ./helpers { is_moldy, move_to, open_page, paint, press_button, saved, settle, slide_to }
+import ./helpers {
+  is_moldy, messages, move_to, open_page, paint, patch_size, press_button, saved, settle, slide_to,
+}
 
 with test_tabs
 
@@ -45,7 +47,7 @@ test "the ring goes when a drag is let go outside the canvas" {
 test "a second finger neither paints nor ends the first one's stroke" {
   tab = open_page()
   canvas = css("canvas")
-  size = tab.bounding_box(canvas).width / 480.0
+  size = patch_size(tab)
   tab.finger_down(canvas, 150.0 * size, 180.0 * size)
   tab.finger_down(canvas, 240.0 * size, 380.0 * size, finger: 2)
   tab.finger_move(canvas, 250.0 * size, 380.0 * size, finger: 2)
@@ -60,7 +62,7 @@ test "a stroke that the browser cancels is dropped, and the next one paints" {
   set_time_limit(120s)
   tab = open_page()
   canvas = css("canvas")
-  size = tab.bounding_box(canvas).width / 480.0
+  size = patch_size(tab)
   tab.finger_down(canvas, 170.0 * size, 200.0 * size)
   settle()
   expect is_moldy(tab, 180, 200)
@@ -124,7 +126,7 @@ test "the keys stop at the canvas's edge, where Enter keeps no stroke and brings
   expect ring(tab) == (0, 479)
   tab.press("enter")
   settle()
-  expect saved(tab) is none and tab.is_disabled("Undo") and tab.count(css(".toast")) == 0
+  expect saved(tab) is none and tab.is_disabled("Undo") and messages(tab) == []
 }
 
 test "the keyboard paints while Enter is held" {

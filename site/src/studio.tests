@@ -1,6 +1,7 @@
 import test_tabs { BrowserTab, css }
 import ./helpers {
-  is_moldy, land_on, marked_days, move_to, open_page, paint, pick, press_button, saved, settle,
+  chosen_brushes, date, is_moldy, land_on, marked_days, move_to, open_page, paint, pick,
+  press_button, reload, saved, share,
 }
 
 with test_tabs
@@ -12,8 +13,7 @@ test "a fresh peach can be undone, and the painting outlasts a reload" {
   press_button(tab, "Fresh peach")
   expect not is_moldy(tab, 240, 250)
   press_button(tab, "Undo")
-  tab.reload()
-  settle()
+  reload(tab)
   expect is_moldy(tab, 240, 250)
 }
 
@@ -36,9 +36,8 @@ test "Redo waits while a study is open, and Undo closes the study without taking
 
 // The brush, its width, the day that it lands on, and the slider's date.
 fn choices(tab: BrowserTab) -> List<Text> {
-  tab.texts(css(".brush[aria-pressed=true] .title, .segmented [aria-pressed=true]"))
-    + [tab.value("Lands on")]
-    + tab.texts(css(".date"))
+  widths = tab.texts(css(".segmented [aria-pressed=true]"))
+  chosen_brushes(tab) + widths + [tab.value("Lands on"), date(tab)]
 }
 
 test "Fresh peach keeps the choices and the date, and a reload keeps only the painting" {
@@ -49,10 +48,9 @@ test "Fresh peach keeps the choices and the date, and a reload keeps only the pa
   land_on(tab, day: 9)
   paint(tab, [(240, 250)])
   press_button(tab, "Fresh peach")
-  expect tab.texts(css("aside dd")).last() == "100%" and marked_days(tab) == []
+  expect share(tab, "Bare") == "100%" and marked_days(tab) == []
   expect choices(tab) == ["Midnight Felt", "Broad", "9", "Day 9, dawn"]
   press_button(tab, "Undo")
-  tab.reload()
-  settle()
+  reload(tab)
   expect marked_days(tab) == ["9"] and choices(tab) == ["Verdigris", "Medium", "0", "Day 5, dawn"]
 }

@@ -1,12 +1,10 @@
 import test_tabs { BrowserTab, css, wait }
 import ./helpers {
-  color, colors, is_moldy, land_on, marked_days, move_to, open_page, paint, pick, saved, settle,
-  slide_to,
+  color, colors, date, is_moldy, land_on, marked_days, move_to, open_page, paint, pick, reload,
+  saved, shares, slide_to,
 }
 
 with test_tabs
-
-fn date(tab: BrowserTab) -> Text { tab.texts(css(".date"))[0] }
 
 // This stretch crosses the edge of the colony on day 5.
 fn across_the_edge(tab: BrowserTab) -> List<(Int, Int, Int)> { colors(tab, 260, 250, count: 30) }
@@ -66,8 +64,7 @@ test "a stroke on a later day takes the slider to its dawn, and keeps its day th
   grown = across_the_edge(tab)
   expect is_moldy(tab, 255, 250) and not is_moldy(tab, 310, 250)
 
-  tab.reload()
-  settle()
+  reload(tab)
   expect tab.value("Lands on") == "0" and date(tab) == "Day 5, dawn" and marked_days(tab) == ["9"]
   expect colors(tab, 230, 250, count: 20) == clean
   slide_to(tab, day: 14)
@@ -123,7 +120,7 @@ test "Grow plays on from the dawn that a stroke takes it to" {
 
 // What the canvas and the notebook show.
 fn sight(tab: BrowserTab) -> (List<(Int, Int, Int)>, List<Text>) {
-  (colors(tab, 236, 250, count: 8), tab.texts(css("aside dd")))
+  (colors(tab, 236, 250, count: 8), shares(tab))
 }
 
 test "however fast the slider crosses dawns, and whatever is being got ready, it ends up right" {

@@ -6,6 +6,9 @@ import widgets/toasts
 import ./painting { Painting }
 import ./saving
 
+const could_not_read =
+  "Your saved painting couldn’t be read. Its text is still kept in this browser."
+
 // This draws nothing itself. Each toast goes when its task stops, and only a toast with a button
 // can be taken away like that.
 pub view UnreadableNotices() {
@@ -21,9 +24,6 @@ pub view UnreadableNotices() {
     if await offer_to_discard() { saving.save_again() }
   }
 }
-
-const could_not_read =
-  "Your saved painting couldn’t be read. Its text is still kept in this browser."
 
 // Returns true if there were any, and the painter agreed.
 fn offer_to_discard() -> Bool {

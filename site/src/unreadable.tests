@@ -1,7 +1,34 @@
-import test_tabs { BrowserTab, TabStorageArea, css, wait }
-import ./helpers { is_moldy, move_to, open_page, paint, press_button, saved, settle }
+import test_tabs { BrowserTab, TabStorageArea, wait }
+import ./helpers {
+  finding, is_moldy, messages, move_to, open_page, paint, press_button, reload, saved, says, share,
+}
 
 with test_tabs
+
+const cut_short = `{"strokes":[{"brush":{"mold":"ink"},"radius":10,"path":[{"x":170,"y":2`
+const whole = cut_short + "00}]}]}"
+
+fn on_day(day: Str) -> Text { whole.replace(`"radius"`, `"day":` + day + `,"radius"`) }
+
+const stroke = `{"brush":"salt","radius":10,"path":[{"x":170,"y":200}],"day":0},`
+
+fn cut_short_at(size: Size) -> Text {
+  (`{"strokes":[` + stroke.repeat(size / stroke.size + 1)).first_bytes(size)
+}
+
+fn open_with(texts: [(TabStorageArea, Text, Text)]) -> BrowserTab {
+  tab = open_page()
+  tab.set_frame_rate(2)
+  for (area, key, text) in texts { tab.store(area, key, text, is_heard: false) }
+  reload(tab)
+  tab
+}
+
+fn offers(tab: BrowserTab) -> Bool { says(tab, "taking up room") }
+
+fn says_unreadable(tab: BrowserTab) -> Bool {
+  says(tab, "Your saved painting couldn’t be read. Its text is still kept in this browser.")
+}
 
 test "a saved painting that's damaged gives a clean peach, which can be painted" {
   set_time_limit(120s)
@@ -14,10 +41,6 @@ test "a saved painting that's damaged gives a clean peach, which can be painted"
   expect is_moldy(tab, 240, 250)
 }
 
-const cut_short = `{"strokes":[{"brush":{"mold":"ink"},"radius":10,"path":[{"x":170,"y":2`
-
-fn says_unreadable(tab: BrowserTab) -> Bool { tab.has_text(css("body"), could_not_read) }
-
 test "the page says that it couldn't read a painting that was cut short, until it's painted on" {
   set_time_limit(120s)
   tab = open_page()
@@ -26,18 +49,13 @@ test "the page says that it couldn't read a painting that was cut short, until i
   tab.store(:unsent, "painting", cut_short)
   tab.reload()
   wait(10m)
-  expect says_unreadable(tab) and tab.texts(css("aside dd")).last() == "100%"
+  expect says_unreadable(tab) and share(tab, "Bare") == "100%"
   paint(tab, [(200, 200)])
   expect is_moldy(tab, 210, 200) and not says_unreadable(tab)
-  tab.reload()
-  settle()
+  reload(tab)
   expect is_moldy(tab, 210, 200) and not says_unreadable(tab)
   expect tab.stored(:unsent, "painting.unread") == cut_short
 }
-
-const whole = cut_short + "00}]}]}"
-
-fn on_day(day: Str) -> Text { whole.replace(`"radius"`, `"day":` + day + `,"radius"`) }
 
 test "the page speaks up just when the painting that it would have opened can't be read" {
   set_time_limit(240s)
@@ -68,8 +86,7 @@ test "the page speaks up just when the painting that it would have opened can't 
   for (earlier, own, _) in visits {
     tab.store(:local, "painting", earlier, is_heard: false)
     if own is some(text) { tab.store(:unsent, "painting", text, is_heard: false) }
-    tab.reload()
-    settle()
+    reload(tab)
     seen.push((earlier, own, says_unreadable(tab)))
   }
 
@@ -91,8 +108,7 @@ test "that notice stays until it's dismissed or a stroke is kept, and the text i
   paint(tab, [(15, 60)])
   expect not says_unreadable(tab) and tab.stored(area, "painting") == cut_short
 
-  tab.reload()
-  settle()
+  reload(tab)
   expect says_unreadable(tab)
   tab.set_storage_full(true)
   paint(tab, [(200, 200)])
@@ -103,52 +119,30 @@ test "that notice stays until it's dismissed or a stroke is kept, and the text i
   expect tab.stored(area, if area == :local { "painting" } else { "painting.unread" }) == cut_short
 }
 
-const stroke = `{"brush":"salt","radius":10,"path":[{"x":170,"y":200}],"day":0},`
-
-fn cut_short_at(size: Size) -> Text {
-  (`{"strokes":[` + stroke.repeat(size / stroke.size + 1)).first_bytes(size)
-}
-
-fn reload(tab: BrowserTab) {
-  tab.reload()
-  settle()
-}
-
-fn open_with(texts: [(TabStorageArea, Text, Text)]) -> BrowserTab {
-  tab = open_page()
-  tab.set_frame_rate(2)
-  for (area, key, text) in texts { tab.store(area, key, text, is_heard: false) }
-  reload(tab)
-  tab
-}
-
-fn messages(tab: BrowserTab) -> Int { tab.count(css(".toast")) }
-fn offers(tab: BrowserTab) -> Bool { tab.has_text(css("body"), "taking up room") }
-
 test "a large unreadable painting that stops a save is discarded, but only once the painter agrees" {
   set_time_limit(120s)
   text = cut_short_at(3_300_000)
   tab = open_with([(:unsent, "painting", text)])
   paint(tab, [(240, 300)])
   expect offers(tab)
-  expect tab.texts(css(".toast")).map(said => said.contains("taking up room")) == [true, false]
+  expect messages(tab).map(said => said.contains("taking up room")) == [true, false]
   reload(tab)
   expect not offers(tab) and tab.stored(:unsent, "painting") == text
 
   paint(tab, [(240, 300)])
   press_button(tab, "Discard it")
-  expect messages(tab) == 0 and tab.is_enabled("Undo")
+  expect messages(tab) == [] and tab.is_enabled("Undo")
   reload(tab)
   move_to(tab, 240, 300)
-  expect tab.texts(css(".finding"))[0].starts_with("Verdigris, from stroke 1,")
-  expect messages(tab) == 0 and tab.stored_keys(:unsent) == ["painting"]
+  expect finding(tab).starts_with("Verdigris, from stroke 1,")
+  expect messages(tab) == [] and tab.stored_keys(:unsent) == ["painting"]
 }
 
 test "a small one is kept with no offer, since the stroke can be saved" {
   set_time_limit(120s)
   tab = open_with([(:unsent, "painting", cut_short_at(50))])
   paint(tab, [(240, 300)])
-  expect saved(tab)?.strokes.size == 1 and messages(tab) == 0
+  expect saved(tab)?.strokes.size == 1 and messages(tab) == []
   expect tab.stored(:unsent, "painting.unread") == cut_short_at(50)
 }
 
@@ -178,7 +172,7 @@ test "wherever such text is kept, a failed save brings the offer, and only a yes
     press_button(tab, button)
   }
 
-  expect messages(tab) == 0
+  expect messages(tab) == []
   reload(tab)
   expect texts.all(((area, key, text)) => tab.stored(area, key) == text)
 
@@ -186,7 +180,7 @@ test "wherever such text is kept, a failed save brings the offer, and only a yes
   paint(tab, [(240, 300)])
   tab.set_storage_full(false)
   press_button(tab, if chosen.size == 1 { "Discard it" } else { "Discard them" })
-  expect saved(tab)?.strokes.size == 1 and messages(tab) == 0
+  expect saved(tab)?.strokes.size == 1 and messages(tab) == []
   expect tab.stored_keys(:unsent) == ["painting"]
   expect tab.stored_keys(:local) == ["paintings of mine"]
 }
@@ -210,7 +204,7 @@ test "there's no offer if every painting can be read" {
   tab = open_with([(:local, "painting", clean), (:unsent, "painting", clean)])
   tab.set_storage_full(true)
   paint(tab, [(240, 300)])
-  expect messages(tab) == 1 and not offers(tab)
+  expect messages(tab).size == 1 and not offers(tab)
 }
 
 test "if the painting still doesn't fit, the page goes on saying so, and saves it once it does" {
@@ -220,10 +214,10 @@ test "if the painting still doesn't fit, the page goes on saying so, and saves i
   paint(tab, [(240, 300)])
   press_button(tab, "Discard it")
   expect tab.stored_keys(:unsent) == [] and not offers(tab)
-  expect tab.has_text(css("body"), "couldn't be saved")
+  expect says(tab, "couldn't be saved")
   tab.set_storage_full(false)
   paint(tab, [(160, 250)])
-  expect saved(tab)?.strokes.size == 2 and messages(tab) == 0
+  expect saved(tab)?.strokes.size == 2 and messages(tab) == []
 }
 
 test "a yes doesn't cover what another tab has saved since the offer" {
