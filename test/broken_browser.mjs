@@ -3,6 +3,9 @@
 import assert from "node:assert/strict";
 import { test } from "node:test";
 import { withPage } from "./chromium.mjs";
+import {
+  clickButton, holdAlong, landOn, pointAt, showsCleanPeach, showsStroke, tap,
+} from "./painter.mjs";
 
 const cannotDraw = "The peach couldn’t be drawn. Try reloading the page.";
 const cannotSave = "This browser couldn’t make the picture.";
@@ -20,7 +23,7 @@ for (const [what, fault] of Object.entries(drawingFaults)) {
   test(`the page says that it can't draw if ${what}, and saves no empty picture`, () =>
     withPage(fault, async (page) => {
       await page.shows(cannotDraw);
-      await page.click("button", { text: "Save picture" });
+      await clickButton(page, "Save picture");
       await page.shows(nothingToSave);
     }));
 }
@@ -30,15 +33,11 @@ test("late strokes are still drawn if a second worker can't start", () => {
   let requests = 0;
   const missing = { test: (path) => /worker/.test(path) && ++requests > 1 };
   return withPage({ missing }, async (page) => {
-    await page.shows("100%");
-    await page.run(() => {
-      const day = document.querySelector("select");
-      day.value = "9";
-      day.dispatchEvent(new Event("change", { bubbles: true }));
-    });
-    for (const [stroke, across] of [0.4, 0.6].entries()) {
-      await page.click("canvas", { across });
-      await page.shows(`Verdigris, from stroke ${stroke + 1}, sown on day 9.`);
+    await showsCleanPeach(page);
+    await landOn(page, 9);
+    for (const [index, x] of [192, 288].entries()) {
+      await tap(page, x, 240);
+      await showsStroke(page, index + 1, 9);
     }
 
     assert.ok(requests > 1);
@@ -57,11 +56,11 @@ const savingFaults = {
 for (const [what, prepare] of Object.entries(savingFaults)) {
   test(`the page says that it can't save if ${what}, and can still be painted on`, () =>
     withPage({ prepare }, async (page) => {
-      await page.shows("100%");
-      await page.click("button", { text: "Save picture" });
+      await showsCleanPeach(page);
+      await clickButton(page, "Save picture");
       await page.shows(cannotSave);
-      await page.click("canvas", {});
-      await page.shows("Verdigris, from stroke 1, sown on day 0.");
+      await tap(page, 240, 240);
+      await showsStroke(page, 1);
       assert.ok(!(await page.run(() => document.body.innerText)).includes(cannotDraw));
     }));
 }
@@ -69,13 +68,11 @@ for (const [what, prepare] of Object.entries(savingFaults)) {
 // A context menu that opens during a stroke takes the button's release for itself.
 test("a stroke ends if its button turns out to be up, though no release was reported", () =>
   withPage({}, async (page) => {
-    await page.shows("100%");
-    const held = { button: "left", buttons: 1 };
-    await page.mouse({ type: "mousePressed", clickCount: 1, ...held }, "canvas", { across: 0.3 });
-    await page.mouse({ type: "mouseMoved", ...held }, "canvas", { across: 0.35 });
-    await page.shows("Verdigris, from stroke 1, sown on day 0.");
-    await page.mouse({ type: "mouseMoved" }, "canvas", { across: 0.7 });
+    await showsCleanPeach(page);
+    await holdAlong(page, [{ x: 144, y: 240 }, { x: 168, y: 240 }]);
+    await showsStroke(page, 1);
+    await pointAt(page, 336, 240);
     await page.shows("Clean skin.");
-    await page.click("canvas", { across: 0.7 });
-    await page.shows("Verdigris, from stroke 2, sown on day 0.");
+    await tap(page, 336, 240);
+    await showsStroke(page, 2);
   }));

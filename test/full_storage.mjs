@@ -5,24 +5,9 @@ import assert from "node:assert/strict";
 import { test } from "node:test";
 import { withPage } from "./chromium.mjs";
 import {
-  beginWith, couldNotSave, drag, fillStorage, findsStroke, ownKey, press, reload, stored, tap,
-  verdigris,
+  beginWith, couldNotSave, drag, fillStorage, findsStroke, findsTaps, ownKey, press, reload, stored,
+  tap, tapOnceTooOften, threeTaps, verdigris,
 } from "./painter.mjs";
-
-const threeTaps = [[160, 250], [240, 250], [320, 250]];
-
-async function tapOnceTooOften(page) {
-  await page.shows("100%");
-  for (const place of threeTaps) await tap(page, ...place);
-  await findsStroke(page, 320, 250, 3);
-  await fillStorage(page);
-  await tap(page, 240, 340);
-  await page.shows(couldNotSave);
-}
-
-async function findsTaps(page, places) {
-  for (const [index, place] of places.entries()) await findsStroke(page, ...place, index + 1);
-}
 
 test("Fresh peach and Undo show every stroke, and keep those that had been saved", () =>
   withPage({}, async (page) => {

@@ -4,7 +4,7 @@
 import assert from "node:assert/strict";
 import { test } from "node:test";
 import { withPage } from "./chromium.mjs";
-import { findsStroke, tap } from "./painter.mjs";
+import { findsStroke, landOn, showsCleanPeach, slideTo, tap, verdigris } from "./painter.mjs";
 
 // These two are WCAG's least contrasts.
 const forText = 4.5;
@@ -21,7 +21,7 @@ function inForcedColors(title, steps) {
         const features = Object.entries(media).map(([name, value]) => ({ name, value }));
         await page.send("Emulation.setDeviceMetricsOverride", size);
         await page.send("Emulation.setEmulatedMedia", { features });
-        await page.shows("100%");
+        await showsCleanPeach(page);
         await steps(page);
       }));
   }
@@ -65,17 +65,10 @@ const inked = (part, row) =>
     (x) => contrast(part.pixels.at(row * part.width + x), groundOf(part)) >= forShapes,
   );
 
-const choose = (page, selector, value) =>
-  page.run((selector, value) => {
-    const field = document.querySelector(selector);
-    field.value = value;
-    for (const type of ["input", "change"]) field.dispatchEvent(new Event(type, { bubbles: true }));
-  }, selector, value);
-
 inForcedColors("the timeline, the chosen brush and the bars can be seen", async (page) => {
-  await choose(page, "select", 10);
+  await landOn(page, 10);
   await tap(page, 240, 250);
-  await findsStroke(page, 240, 250, 1);
+  await findsStroke(page, 240, 250, 1, 10);
 
   // The track runs along row 16, and only the thumb reaches row 9.
   const [slider] = await look(page, "input");
@@ -83,7 +76,7 @@ inForcedColors("the timeline, the chosen brush and the bars can be seen", async 
   const thumb = inked(slider, 9);
   const days = await look(page, ".numbers span");
   const [landsOnTen] = await look(page, "select");
-  await choose(page, "select", 11);
+  await landOn(page, 11);
   const [landsOnEleven] = await look(page, "select");
   const [name] = await look(page, ".brush .title");
   const [verdigris, sulfur] = await look(page, ".brush");
@@ -130,7 +123,7 @@ inForcedColors("whatever is chosen stands out, and every word can be read", asyn
     // A brush's words change with the brush that's chosen.
     const text = await page.run((i) => document.querySelectorAll("[aria-pressed]")[i].textContent, index);
     await page.click("[aria-pressed]", { text });
-    await choose(page, "input", 0);
+    await slideTo(page, 0);
     await page.run(markWords);
     for (const words of await look(page, "[data-words]")) {
       if (!isLegible(words)) faults.add(`can't read ${words.text}`);
@@ -148,7 +141,7 @@ inForcedColors("whatever is chosen stands out, and every word can be read", asyn
 
 inForcedColors("every bar is as long as its figure says", async (page) => {
   await page.click("[aria-label=Mosaic]", { text: "Mosaicrivals, packed close" });
-  await choose(page, "input", 8 * 1440);
+  await slideTo(page, 8);
   await page.until(() => /Bare\s+1?\d%/.test(document.body.innerText));
   for (const bar of await look(page, "dl > div")) {
     const drawn = (100 * inked(bar, -3).length) / bar.width;

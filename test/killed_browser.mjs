@@ -5,7 +5,8 @@ import { test } from "node:test";
 import { setTimeout as sleep } from "node:timers/promises";
 import { withPage } from "./chromium.mjs";
 import {
-  beginWith, couldNotSave, fillStorage, findsStroke, ownKey, pointAt, press, tap, verdigris,
+  beginWith, findsStroke, findsTaps, ownKey, pointAt, press, showsCleanPeach, showsStroke, tap,
+  tapOnceTooOften, threeTaps, verdigris,
 } from "./painter.mjs";
 
 // A read waits for the writes that began before it, however slow the machine is.
@@ -19,36 +20,33 @@ async function finishWrites() {
   }
 }
 
+// Gives the page as it opens again, once it has drawn some mold.
+async function killAfter(milliseconds, page, killAndReopen) {
+  await sleep(milliseconds);
+  await page.run(finishWrites);
+  const reopened = await killAndReopen();
+  await reopened.until(() => /Verdigris\s+[1-9]\d*%/.test(document.body?.innerText));
+  return reopened;
+}
+
 test("strokes that were made a second before the browser was killed are still there", () =>
   withPage({}, async (page, killAndReopen) => {
-    await page.shows("100%");
-    for (const across of [0.3, 0.5, 0.7]) await page.click("canvas", { across });
-    await page.shows("Verdigris, from stroke 3, sown on day 0.");
-    await sleep(1000);
-    await page.run(finishWrites);
+    await showsCleanPeach(page);
+    for (const x of [144, 240, 336]) await tap(page, x, 240);
+    await showsStroke(page, 3);
 
-    const reopened = await killAndReopen();
-    await reopened.until(() => /Verdigris\s+[1-9]\d*%/.test(document.body?.innerText));
-    await reopened.click("canvas", { down: 0.8 });
-    await reopened.shows("Verdigris, from stroke 4, sown on day 0.");
+    const reopened = await killAfter(1000, page, killAndReopen);
+    await tap(reopened, 240, 384);
+    await showsStroke(reopened, 4);
   }));
 
 test("with storage full, the strokes that Undo put back are still there, and no others", () =>
   withPage({}, async (page, killAndReopen) => {
-    const columns = [160, 240, 320];
-    await page.shows("100%");
-    for (const x of columns) await tap(page, x, 250);
-    await findsStroke(page, 320, 250, 3);
-    await fillStorage(page);
-    await tap(page, 240, 340);
-    await page.shows(couldNotSave);
+    await tapOnceTooOften(page);
     for (const button of ["Fresh peach", "Undo"]) await press(page, button);
-    await sleep(2000);
-    await page.run(finishWrites);
 
-    const reopened = await killAndReopen();
-    await reopened.until(() => /Verdigris\s+[1-9]\d*%/.test(document.body?.innerText));
-    for (const [index, x] of columns.entries()) await findsStroke(reopened, x, 250, index + 1);
+    const reopened = await killAfter(2000, page, killAndReopen);
+    await findsTaps(reopened, threeTaps);
     await pointAt(reopened, 240, 340);
     await reopened.shows("Clean skin.");
   }));
@@ -59,11 +57,8 @@ test("an unreadable painting that was discarded doesn't come back", () =>
     await beginWith(page, { [ownKey]: whole.slice(0, 3_300_000) });
     await tap(page, 240, 300);
     await press(page, "Discard it");
-    await sleep(2000);
-    await page.run(finishWrites);
 
-    const reopened = await killAndReopen();
-    await reopened.until(() => /Verdigris\s+[1-9]\d*%/.test(document.body?.innerText));
+    const reopened = await killAfter(2000, page, killAndReopen);
     await findsStroke(reopened, 240, 300, 1);
     const left = await reopened.run(() => ({
       messages: document.querySelectorAll(".toast").length,

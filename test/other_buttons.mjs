@@ -3,11 +3,11 @@
 import assert from "node:assert/strict";
 import { test } from "node:test";
 import { withPage } from "./chromium.mjs";
-import { isDisabled, ownKey, pointAt, stored, tap } from "./painter.mjs";
+import { isDisabled, ownKey, pointAt, showsCleanPeach, stored, tap } from "./painter.mjs";
 
 test("the middle and right buttons paint nothing", () =>
   withPage({}, async (page) => {
-    await page.shows("100%");
+    await showsCleanPeach(page);
     for (const button of ["middle", "right"]) await tap(page, 240, 250, button);
     await pointAt(page, 240, 250);
     await page.shows("Clean skin.");

@@ -7,24 +7,53 @@ export const inheritedKey = "painting";
 export const couldNotSave = "Your changes couldn't be saved on this device.";
 
 const placeOf = (x, y) => ({ across: (x + 0.5) / 480, down: (y + 0.5) / 480 });
+const held = { button: "left", buttons: 1, clickCount: 1 };
 
 export const tap = (page, x, y, button) => page.click("canvas", placeOf(x, y), button);
 
 export const pointAt = (page, x, y) => page.mouse({ type: "mouseMoved" }, "canvas", placeOf(x, y));
 
 export async function drag(page, path) {
-  const [first, ...rest] = path.map(({ x, y }) => placeOf(x, y));
-  const held = { button: "left", buttons: 1, clickCount: 1 };
-  await page.mouse({ type: "mousePressed", ...held }, "canvas", first);
-  for (const place of rest) await page.mouse({ type: "mouseMoved", ...held }, "canvas", place);
-  await page.mouse({ type: "mouseReleased", ...held, buttons: 0 }, "canvas", rest.at(-1));
+  await holdAlong(page, path);
+  const { x, y } = path.at(-1);
+  await page.mouse({ type: "mouseReleased", ...held, buttons: 0 }, "canvas", placeOf(x, y));
 }
 
-// Waits until the notebook gives this place to that stroke.
-export async function findsStroke(page, x, y, stroke) {
-  await pointAt(page, x, y);
-  await page.shows(`Verdigris, from stroke ${stroke},`);
+// A drag whose button isn't let go.
+export async function holdAlong(page, path) {
+  const [first, ...rest] = path.map(({ x, y }) => placeOf(x, y));
+  await page.mouse({ type: "mousePressed", ...held }, "canvas", first);
+  for (const place of rest) await page.mouse({ type: "mouseMoved", ...held }, "canvas", place);
 }
+
+// Waits until the notebook gives what's under the brush to that stroke.
+export const showsStroke = (page, stroke, day = 0) =>
+  page.shows(`Verdigris, from stroke ${stroke}, sown on day ${day}.`);
+
+export async function findsStroke(page, x, y, stroke, day) {
+  await pointAt(page, x, y);
+  await showsStroke(page, stroke, day);
+}
+
+// Waits until the notebook gives these places to strokes 1, 2 and so on.
+export async function findsTaps(page, places) {
+  for (const [index, place] of places.entries()) await findsStroke(page, ...place, index + 1);
+}
+
+export const showsCleanPeach = (page) => page.shows("100%");
+
+const setField = (page, selector, value) =>
+  page.run((selector, value) => {
+    const field = document.querySelector(selector);
+    field.value = value;
+    for (const type of ["input", "change"]) field.dispatchEvent(new Event(type, { bubbles: true }));
+  }, selector, value);
+
+export const slideTo = (page, day) => setField(page, "[aria-label=Day]", day * 1440);
+export const landOn = (page, day) => setField(page, "#lands-on", day);
+
+// This takes the mouse there, as `press` doesn't.
+export const clickButton = (page, text) => page.click("button", { text });
 
 // Waits until there's an enabled button with this label, and presses it.
 export const press = (page, label) =>
@@ -60,6 +89,18 @@ export const fillStorage = (page, spare = 0) =>
     }
     localStorage.filler = "x".repeat(Math.max(size - spare, 0));
   }, spare);
+
+export const threeTaps = [[160, 250], [240, 250], [320, 250]];
+
+// Saves those three, fills storage, and taps at (240, 340), which doesn't fit.
+export async function tapOnceTooOften(page) {
+  await showsCleanPeach(page);
+  for (const place of threeTaps) await tap(page, ...place);
+  await findsStroke(page, 320, 250, 3);
+  await fillStorage(page);
+  await tap(page, 240, 340);
+  await page.shows(couldNotSave);
+}
 
 export const stored = (page, key) => page.run((key) => localStorage.getItem(key), key);
 

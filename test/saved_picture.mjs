@@ -3,6 +3,7 @@
 import assert from "node:assert/strict";
 import { test } from "node:test";
 import { withPage } from "./chromium.mjs";
+import { clickButton, showsCleanPeach, showsStroke, slideTo, tap } from "./painter.mjs";
 
 function recordFilesAndCaptions() {
   Object.assign(window, { files: [], captions: [] });
@@ -17,12 +18,6 @@ function recordFilesAndCaptions() {
     captions.push(text);
     fillText.call(this, text, x, y);
   };
-}
-
-function slideTo(day) {
-  const slider = document.querySelector("[aria-label=Day]");
-  slider.value = day * 1440;
-  slider.dispatchEvent(new Event("input", { bubbles: true }));
 }
 
 // The canvas should lie in the PNG with 60 pixels to its left, 30 above and the caption below.
@@ -45,11 +40,11 @@ async function compareWithCanvas() {
 
 test("the saved picture is the canvas, pixel for pixel, on a solid ground and with its date", () =>
   withPage({ prepare: recordFilesAndCaptions }, async (page) => {
-    await page.shows("100%");
-    await page.run(slideTo, 9);
-    await page.click("canvas", { across: 240 / 480, down: 250 / 480 });
-    await page.shows("Verdigris, from stroke 1, sown on day 0.");
-    await page.click("button", { text: "Save picture" });
+    await showsCleanPeach(page);
+    await slideTo(page, 9);
+    await tap(page, 240, 250);
+    await showsStroke(page, 1);
+    await clickButton(page, "Save picture");
     await page.until(() => files.length === 1);
 
     const { moldy, lettered, ...exact } = await page.run(compareWithCanvas);
@@ -68,19 +63,19 @@ function stallWorker() {
 
 test("a picture is dated by what it shows, whatever has moved the day since", () =>
   withPage({ prepare: recordFilesAndCaptions }, async (page) => {
-    await page.shows("100%");
-    await page.click("canvas", {});
-    await page.shows("Verdigris, from stroke 1, sown on day 0.");
+    await showsCleanPeach(page);
+    await tap(page, 240, 240);
+    await showsStroke(page, 1);
     await page.run(stallWorker);
 
     const moves = [
-      () => page.run(slideTo, 0),
-      () => page.click("button", { text: "Grow" }),
+      () => slideTo(page, 0),
+      () => clickButton(page, "Grow"),
       () => page.click("small", { text: "rivals, packed close" }),
     ];
     for (const [done, move] of moves.entries()) {
       await move();
-      await page.click("button", { text: "Save picture" });
+      await clickButton(page, "Save picture");
       await page.until((done) => files.length > done, done);
     }
 
