@@ -93,7 +93,7 @@ pub fn Dawn.seedbed(self, race: Race, fresh: Grounds) -> Seedbed {
       (bed.ground[patch] != bed.beneath[patch])
         == (race.skin.ground[patch].is_fertile()
           and race.arrivals[patch] is none
-          and leaves_salt(@strokes[..done], patch))
+          and dawn_leaves_salt(@strokes[..done], patch))
     }
 
     made.land(edit bed, fresh)
@@ -144,7 +144,7 @@ pub proof fn one_more_stroke(
     }
   }
 
-  runs_agree(earlier, later, race, fresh, earlier.strokes.size)
+  seedbeds_agree(earlier, later, race, fresh, earlier.strokes.size)
 
   // The later seedbed is the earlier one, with just that stroke landed on it.
   prove if earlier.seedbed(race, fresh) returns before
@@ -158,7 +158,7 @@ pub proof fn one_more_stroke(
 }
 
 // Two dawns that begin with the same strokes pass through the same seedbeds.
-proof fn runs_agree(earlier: Dawn, later: Dawn, race: Race, fresh: Grounds, made: Size) {
+proof fn seedbeds_agree(earlier: Dawn, later: Dawn, race: Race, fresh: Grounds, made: Size) {
   require earlier.day == later.day == race.skin.past.size
   require later.strokes.starts_with(earlier.strokes) and made <= earlier.strokes.size
   require Dawn.seedbed.given(earlier, race, fresh).reaches(made)
@@ -168,7 +168,7 @@ proof fn runs_agree(earlier: Dawn, later: Dawn, race: Race, fresh: Grounds, made
     Dawn.seedbed.given(later, race, fresh).after(made).bed,
   )
 
-  if made > 0 { runs_agree(earlier, later, race, fresh, made - 1) }
+  if made > 0 { seedbeds_agree(earlier, later, race, fresh, made - 1) }
 }
 
 // Whether the race has each of these strokes' own spores, and no others of that day that aren't
@@ -206,7 +206,7 @@ pub spec fn Dawn.marks(self, before: Grounds, held: Arrivals, after: Grounds) ->
   every patch: Patch {
     if before[patch] == :air {
       after[patch] == :air
-    } else if leaves_salt(@strokes, patch) and held[patch] is none {
+    } else if dawn_leaves_salt(@strokes, patch) and held[patch] is none {
       after[patch] == :salted
     } else if is_brushed(@strokes, :bruise, patch) and before[patch] != :salted {
       after[patch] == :bruised
@@ -221,7 +221,7 @@ pub spec fn is_brushed(strokes: [Numbered], brush: Brush, patch: Patch) -> Bool 
 }
 
 // Whether one of a dawn's strokes brushes salt here, and no cloth follows it.
-pub spec fn leaves_salt(strokes: [Numbered], patch: Patch) -> Bool {
+pub spec fn dawn_leaves_salt(strokes: [Numbered], patch: Patch) -> Bool {
   opaque
 
   any index, made in strokes {

@@ -4,13 +4,13 @@ import ./calendar { Day, Minute, day_of, last_day }
 import ./grid { Patch }
 import ./growth { Growth }
 import ./laws
-import ./painting { Painting, fully_grown }
+import ./painting { Painting, grown_from_whole_painting }
 import ./peach
 import ./picture/coat { Coat }
 import ./picture/marks
 import ./picture/pixels { Layer, Pixel, patch_under }
 import ./picture/portrait { Portrait }
-import ./schedule { Schedule, ground_rests, the_past_is_settled }
+import ./schedule { Schedule, ground_rests, grown_from_schedule, the_past_is_settled }
 import ./setback { Setback }
 import ./skin { Grounds, Skin }
 import ./survey { Finding, Survey }
@@ -27,8 +27,8 @@ type Scene { schedule: Schedule, ground: Grounds, growth: Growth, marked_skin: L
 
 fn Scene.new(schedule: Schedule, take skin: Skin, portrait: Portrait) -> Scene {
   claim result.schedule == schedule
-  claim result.ground == grown(schedule, old skin).0.ground
-  claim result.growth == grown(schedule, old skin).1
+  claim result.ground == grown_from_schedule(schedule, old skin).0.ground
+  claim result.growth == grown_from_schedule(schedule, old skin).1
 
   // Specks lie only beside their spores, and never on skin that no colony will hold.
   claim every pixel: Pixel {
@@ -41,12 +41,6 @@ fn Scene.new(schedule: Schedule, take skin: Skin, portrait: Portrait) -> Scene {
   marked_skin = marks.marked(portrait, skin.ground, growth)
   coat = Coat.of(growth, skin.ground, portrait.light)
   Scene { schedule, ground: skin.ground, growth, marked_skin, coat }
-}
-
-// A claim can't call `grow` itself, since that edits the skin.
-fn grown(schedule: Schedule, take skin: Skin) -> (Skin, Growth) {
-  growth = schedule.grow(edit skin)
-  (skin, growth)
 }
 
 fn Scene.picture(self, light: [F32], now: Minute) -> List<u8> {
@@ -146,8 +140,8 @@ export fn Easel.setback(self, painting: Painting) -> Setback? {
 // Though a scene knows nothing of later strokes, it has the whole painting's borders and ground on
 // each of its days.
 pub proof fn scenes_join_up(painting: Painting, skin: Skin, now: Minute) {
-  claim if grown(painting.schedule(day_of(now)), skin) returns scene
-      and fully_grown(painting, skin) returns whole {
+  claim if grown_from_schedule(painting.schedule(day_of(now)), skin) returns scene
+      and grown_from_whole_painting(painting, skin) returns whole {
     every patch: Patch {
       scene.1.owner(patch, now) == whole.1.owner(patch, now)
         and scene.0.ground[patch] == whole.0.ground_on(day_of(now), patch)

@@ -1,7 +1,7 @@
 // A painting is just its strokes. All that happens to the peach follows from them.
 import json { Json }
 import ./calendar { Day, last_day }
-import ./dawn { Numbered, leaves_salt }
+import ./dawn { Numbered, dawn_leaves_salt }
 import ./grid { Patch }
 import ./growth { Growth, Race }
 import ./laws { Arrivals, Colony, Spore, is_held, sowing }
@@ -118,7 +118,7 @@ pub fn Painting.grow(self, edit skin: Skin) -> Growth {
 }
 
 // A claim can't call `grow` itself, since that edits the skin.
-pub fn fully_grown(painting: Painting, take skin: Skin) -> (Skin, Growth) {
+pub fn grown_from_whole_painting(painting: Painting, take skin: Skin) -> (Skin, Growth) {
   growth = painting.grow(edit skin)
   (skin, growth)
 }
@@ -164,8 +164,8 @@ pub proof fn the_cloth_takes_only_salt(
       and later.schedule(last_day).race(skin, last_day) returns after {
     every patch: Patch {
       is_wiped = cloth.covers(patch) and has_loose_salt(skin.ground, before.skin, cloth.day, patch)
-      is_bruised =
-        skin.ground[patch] == :bruised or is_bruised_by(earlier.strokes, cloth.day, patch)
+      is_bruised = skin.ground[patch] == :bruised
+        or strokes_up_to_day_bruise(earlier.strokes, cloth.day, patch)
       after.skin.ground_on(cloth.day, patch)
         == if not is_wiped {
           before.skin.ground_on(cloth.day, patch)
@@ -184,21 +184,21 @@ pub proof fn the_cloth_takes_only_salt(
 
     // Under the cloth, only earlier days' strokes of salt still count.
     prove every patch: Patch {
-      is_salted = is_salted_by(later.strokes, cloth.day, patch)
-      is_salted == is_salted_by(
+      is_salted = strokes_up_to_day_leave_salt(later.strokes, cloth.day, patch)
+      is_salted == strokes_up_to_day_leave_salt(
         earlier.strokes,
         if cloth.covers(patch) { cloth.day - 1 } else { cloth.day },
         patch,
       )
-        and is_bruised_by(later.strokes, cloth.day, patch)
-          == is_bruised_by(earlier.strokes, cloth.day, patch)
+        and strokes_up_to_day_bruise(later.strokes, cloth.day, patch)
+          == strokes_up_to_day_bruise(earlier.strokes, cloth.day, patch)
     } by {
       one_more_cloth(earlier.strokes, cloth, later.strokes)
     }
 
     // Whether those settled goes by who held the patch before their dawns, which hasn't changed.
     prove every patch: Patch {
-      if is_salted_by(later.strokes, cloth.day, patch) {
+      if strokes_up_to_day_leave_salt(later.strokes, cloth.day, patch) {
         (before.arrivals[patch] is none) == (after.arrivals[patch] is none)
       }
     }
@@ -221,12 +221,16 @@ pub spec fn has_loose_salt(fresh: Grounds, skin: Skin, day: Day, patch: Patch) -
 proof fn one_more_cloth(earlier: [Stroke], cloth: Stroke, later: [Stroke]) {
   require later == earlier + [cloth] and cloth.brush == :cloth
   claim every patch: Patch {
-    is_salted_by(later, cloth.day, patch)
-      == is_salted_by(earlier, if cloth.covers(patch) { cloth.day - 1 } else { cloth.day }, patch)
+    strokes_up_to_day_leave_salt(later, cloth.day, patch) == strokes_up_to_day_leave_salt(
+      earlier,
+      if cloth.covers(patch) { cloth.day - 1 } else { cloth.day },
+      patch,
+    )
   }
 
   claim every patch: Patch {
-    is_bruised_by(later, cloth.day, patch) == is_bruised_by(earlier, cloth.day, patch)
+    strokes_up_to_day_bruise(later, cloth.day, patch)
+      == strokes_up_to_day_bruise(earlier, cloth.day, patch)
   }
 }
 
@@ -247,7 +251,8 @@ proof fn marks_follow_the_strokes(strokes: [Stroke], whole: Schedule, fresh: Gro
 
   prove every day: Day {
     every patch: Patch {
-      leaves_salt(whole.dawns[day].strokes, patch) == is_salted_at(strokes, day, patch)
+      dawn_leaves_salt(whole.dawns[day].strokes, patch)
+        == strokes_on_day_leave_salt(strokes, day, patch)
     }
   } by {
     salt_follows_the_strokes(strokes, whole.dawns[day].strokes, day)
@@ -264,21 +269,25 @@ proof fn marks_follow_the_strokes(strokes: [Stroke], whole: Schedule, fresh: Gro
   // The next three steps go from one dawn's salt to that of all the dawns so far.
   prove every index, stroke in strokes {
     every patch: Patch {
-      if salts(strokes, index, patch) { leaves_salt(whole.dawns[stroke.day].strokes, patch) }
+      if stroke_leaves_salt(strokes, index, patch) {
+        dawn_leaves_salt(whole.dawns[stroke.day].strokes, patch)
+      }
     }
   }
 
   prove every today in 0..=last_day {
     every patch: Patch {
-      if is_salted_by(strokes, today, patch) { whole.salts(min(today + 1, last_day), patch) }
+      if strokes_up_to_day_leave_salt(strokes, today, patch) {
+        whole.first_dawns_leave_salt(min(today + 1, last_day), patch)
+      }
     }
   }
 
   prove every today in 0..=last_day {
     every day: Day {
       every patch: Patch {
-        if day <= today and is_salted_at(strokes, day, patch) {
-          is_salted_by(strokes, today, patch)
+        if day <= today and strokes_on_day_leave_salt(strokes, day, patch) {
+          strokes_up_to_day_leave_salt(strokes, today, patch)
         }
       }
     }
@@ -286,8 +295,10 @@ proof fn marks_follow_the_strokes(strokes: [Stroke], whole: Schedule, fresh: Gro
 
   prove every today in 0..=last_day {
     every patch: Patch {
-      whole.salts(min(today + 1, last_day), patch) == is_salted_by(strokes, today, patch)
-        and whole.bruises(min(today + 1, last_day), patch) == is_bruised_by(strokes, today, patch)
+      whole.first_dawns_leave_salt(min(today + 1, last_day), patch)
+          == strokes_up_to_day_leave_salt(strokes, today, patch)
+        and whole.first_dawns_bruise(min(today + 1, last_day), patch)
+          == strokes_up_to_day_bruise(strokes, today, patch)
     }
   }
 }
@@ -300,7 +311,7 @@ proof fn salt_follows_the_strokes(strokes: [Stroke], landing: [Numbered], day: D
   }
 
   claim every patch: Patch {
-    leaves_salt(landing, patch) == is_salted_at(strokes, day, patch)
+    dawn_leaves_salt(landing, patch) == strokes_on_day_leave_salt(strokes, day, patch)
   }
 
   prove every made in landing {
@@ -326,7 +337,7 @@ spec fn salt_is_for_good(skin: Skin, arrivals: Arrivals) -> Bool {
 spec fn nothing_grows_under_salt(strokes: [Stroke], arrivals: Arrivals) -> Bool {
   every index, stroke in strokes {
     every patch: Patch {
-      if salts(strokes, index, patch) {
+      if stroke_leaves_salt(strokes, index, patch) {
         arrivals[patch] is none or is_held(stroke.day, arrivals[patch])
       }
     }
@@ -343,30 +354,34 @@ spec fn is_marked_by(
   opaque
 
   every patch: Patch {
-    is_salted = is_salted_by(strokes, day, patch) and arrivals[patch] is none
-    is_bruised = is_bruised_by(strokes, day, patch)
+    is_salted = strokes_up_to_day_leave_salt(strokes, day, patch) and arrivals[patch] is none
+    is_bruised = strokes_up_to_day_bruise(strokes, day, patch)
     skin.ground_on(day, patch) == marked(fresh[patch], is_salted, is_bruised)
   }
 }
 
-spec fn is_bruised_by(strokes: [Stroke], day: Int, patch: Patch) -> Bool {
+spec fn strokes_up_to_day_bruise(strokes: [Stroke], day: Int, patch: Patch) -> Bool {
   any stroke in strokes {
     stroke.day <= day and stroke.brush == :bruise and stroke.covers(patch)
   }
 }
 
-spec fn is_salted_by(strokes: [Stroke], day: Int, patch: Patch) -> Bool {
-  any index, stroke in strokes { stroke.day <= day and salts(strokes, index, patch) }
+spec fn strokes_up_to_day_leave_salt(strokes: [Stroke], day: Int, patch: Patch) -> Bool {
+  any index, stroke in strokes {
+    stroke.day <= day and stroke_leaves_salt(strokes, index, patch)
+  }
 }
 
-spec fn is_salted_at(strokes: [Stroke], day: Int, patch: Patch) -> Bool {
+spec fn strokes_on_day_leave_salt(strokes: [Stroke], day: Int, patch: Patch) -> Bool {
   opaque
 
-  any index, stroke in strokes { stroke.day == day and salts(strokes, index, patch) }
+  any index, stroke in strokes {
+    stroke.day == day and stroke_leaves_salt(strokes, index, patch)
+  }
 }
 
 // Whether the stroke at `index` brushes salt here, and no cloth follows it at the same dawn.
-spec fn salts(strokes: [Stroke], index: Int, patch: Patch) -> Bool {
+spec fn stroke_leaves_salt(strokes: [Stroke], index: Int, patch: Patch) -> Bool {
   opaque
 
   strokes.get(index) is some(salt)

@@ -1,6 +1,6 @@
 // A painting's strokes in the order in which they land, and the two weeks that follow from them.
 import ./calendar { Day, last_day }
-import ./dawn { Dawn, Numbered, has_same_outline, is_brushed, leaves_salt }
+import ./dawn { Dawn, Numbered, has_same_outline, is_brushed, dawn_leaves_salt }
 import ./grid { Patch }
 import ./growth { Growth, Race }
 import ./laws
@@ -70,6 +70,12 @@ pub fn Schedule.grow(self, edit skin: Skin) -> Growth {
   grown
 }
 
+// A claim can't call `grow` itself, since that edits the skin.
+pub fn grown_from_schedule(schedule: Schedule, take skin: Skin) -> (Skin, Growth) {
+  growth = schedule.grow(edit skin)
+  (skin, growth)
+}
+
 // The race as it stands after this many days.
 pub fn Schedule.race(self, skin: Skin, days: Size) -> Race {
   require days <= last_day
@@ -95,14 +101,14 @@ pub fn Schedule.race(self, skin: Skin, days: Size) -> Race {
 pub spec fn Schedule.has_marked(self, fresh: Grounds, days: Int, race: Race) -> Bool {
   (every today in 0..=last_day {
     every patch: Patch {
-      is_salted = @salts(min(today + 1, days), patch) and race.arrivals[patch] is none
-      is_bruised = @bruises(min(today + 1, days), patch)
+      is_salted = @first_dawns_leave_salt(min(today + 1, days), patch) and race.arrivals[patch] is none
+      is_bruised = @first_dawns_bruise(min(today + 1, days), patch)
       race.skin.ground_on(today, patch) == marked(fresh[patch], is_salted, is_bruised)
     }
   })
     and every day: Day {
       every patch: Patch {
-        if day < days and leaves_salt(@dawns[day].strokes, patch) {
+        if day < days and dawn_leaves_salt(@dawns[day].strokes, patch) {
           race.arrivals[patch] is none or laws.is_held(day, race.arrivals[patch])
         }
       }
@@ -121,11 +127,12 @@ pub spec fn marked(fresh: Ground, is_salted: Bool, is_bruised: Bool) -> Ground {
   }
 }
 
-pub spec fn Schedule.salts(self, days: Int, patch: Patch) -> Bool {
-  any day: Day { day < days and leaves_salt(@dawns[day].strokes, patch) }
+// These two ask about the first `days` dawns.
+pub spec fn Schedule.first_dawns_leave_salt(self, days: Int, patch: Patch) -> Bool {
+  any day: Day { day < days and dawn_leaves_salt(@dawns[day].strokes, patch) }
 }
 
-pub spec fn Schedule.bruises(self, days: Int, patch: Patch) -> Bool {
+pub spec fn Schedule.first_dawns_bruise(self, days: Int, patch: Patch) -> Bool {
   any day: Day {
     day < days and is_brushed(@dawns[day].strokes, :bruise, patch)
   }
@@ -181,13 +188,14 @@ pub proof fn the_past_is_settled(
   claim if one.race(skin, one_days) returns first and other.race(skin, other_days) returns second {
     share_past(days, first, second)
   } by {
-    runs_agree(one, one_days, other, other_days, skin, days)
+    races_agree(one, one_days, other, other_days, skin, days)
     run_keeps_its_past(one, one_days, skin, days, one_days)
     run_keeps_its_past(other, other_days, skin, days, other_days)
   }
 }
 
-proof fn runs_agree(
+// Two schedules that begin with the same dawns pass through the same races.
+proof fn races_agree(
   one: Schedule,
   one_days: Size,
   other: Schedule,
@@ -204,7 +212,7 @@ proof fn runs_agree(
     Schedule.race.given(other, skin, other_days).after(days).race,
   )
 
-  if days > 0 { runs_agree(one, one_days, other, other_days, skin, days - 1) }
+  if days > 0 { races_agree(one, one_days, other, other_days, skin, days - 1) }
 }
 
 proof fn run_keeps_its_past(

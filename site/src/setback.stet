@@ -2,7 +2,7 @@
 import ./calendar { last_day }
 import ./grid { Patch }
 import ./laws
-import ./painting { Painting, fully_grown, has_loose_salt }
+import ./painting { Painting, grown_from_whole_painting, has_loose_salt }
 import ./schedule { the_past_is_settled }
 import ./skin { Skin }
 import ./stroke { Stroke }
@@ -20,13 +20,13 @@ pub fn of_last_stroke(painting: Painting, fresh: Skin) -> Setback? {
   }
 
   // Nothing took just if it's mold from which nothing ever grows.
-  claim if fully_grown(painting, fresh) returns (_, growth) {
+  claim if grown_from_whole_painting(painting, fresh) returns (_, growth) {
     (result == :nothing_took)
       == (brush is some(:mold(_)) and not has_colony(growth.arrivals, painting.strokes.size - 1))
   }
 
   // It found no bare skin just if it's salt, and all the skin under it is held at its dawn.
-  claim if fully_grown(painting, fresh) returns (_, growth) {
+  claim if grown_from_whole_painting(painting, fresh) returns (_, growth) {
     (result == :no_bare_skin)
       == (painting.strokes.last() is some(last) and last.brush == :salt and every patch: Patch {
         if last.covers(patch) and fresh.ground[patch] != :air {
@@ -38,7 +38,7 @@ pub fn of_last_stroke(painting: Painting, fresh: Skin) -> Setback? {
   // The cloth has a setback just if it wipes no salt. That's `:no_salt` just if it finds none.
   claim if painting.strokes.last() is some(last)
       and last.brush == :cloth
-      and fully_grown(painting.without_last(), fresh) returns (skin, _) {
+      and grown_from_whole_painting(painting.without_last(), fresh) returns (skin, _) {
     finds_salt = any patch: Patch {
       last.covers(patch) and skin.ground_on(last.day, patch) == :salted
     }
