@@ -4,20 +4,21 @@ import ./calendar { Day, Minute, day_of, last_day }
 import ./grid { Patch }
 import ./growth { Growth }
 import ./laws
-import ./painting { Painting, grown_from_whole_painting }
+import ./painting { Painting }
 import ./peach
 import ./picture/coat { Coat }
 import ./picture/marks
 import ./picture/pixels { Layer, Pixel, patch_under }
 import ./picture/portrait { Portrait }
-import ./schedule { Schedule, ground_rests, grown_from_schedule, the_past_is_settled }
+import ./schedule { Schedule, grown_from_schedule }
 import ./setback { Setback }
 import ./skin { Grounds, Skin }
 import ./survey { Finding, Survey }
 
 // The strokes that have landed by some day, and all that would follow if no more came. Mold is
 // blurred and shaded with an eye to what grows next, so a scene that knew of a later stroke would
-// give it away. The picture changes scene at each dawn that has strokes.
+// give it away. The picture changes scene at each dawn that has strokes, and
+// `painting.scenes_join_up` proves that the scenes agree with the whole painting.
 type Scene { schedule: Schedule, ground: Grounds, growth: Growth, marked_skin: Layer, coat: Coat }
   claim @coat.waits_for(@growth, @ground)
   claim laws.seams_stay_bare(@growth.arrivals)
@@ -132,26 +133,10 @@ export fn Easel.prepare(edit self, painting: Painting, days: List<Day>) -> Bool 
 }
 
 export fn Easel.setback(self, painting: Painting) -> Setback? {
+  // So all that's claimed in setback.stet holds of what the page is told.
   claim result == setback.of_last_stroke(painting, @fresh_skin)
 
   setback.of_last_stroke(painting, @fresh_skin)
-}
-
-// Though a scene knows nothing of later strokes, it has the whole painting's borders and ground on
-// each of its days.
-pub proof fn scenes_join_up(painting: Painting, skin: Skin, now: Minute) {
-  claim if grown_from_schedule(painting.schedule(day_of(now)), skin) returns scene
-      and grown_from_whole_painting(painting, skin) returns whole {
-    every patch: Patch {
-      scene.1.owner(patch, now) == whole.1.owner(patch, now)
-        and scene.0.ground[patch] == whole.0.ground_on(day_of(now), patch)
-    }
-  } by {
-    spec days = min(day_of(now) + 1, last_day)
-    spec landed = painting.schedule(day_of(now))
-    the_past_is_settled(landed, last_day, painting.schedule(last_day), last_day, skin, days)
-    ground_rests(landed, skin.ground, landed.race(skin, last_day), day_of(now))
-  }
 }
 
 // These two describe the last picture, so they take the same minute that it did.

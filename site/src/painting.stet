@@ -1,13 +1,20 @@
 // A painting is just its strokes. All that happens to the peach follows from them.
+//
+// The promises to the painter are the claims of `Painting.grow` and of the three proofs after it.
+// The terms that they use come last, and the lemmas that prove them are in painting_lemmas.stet.
 import json { Json }
-import ./calendar { Day, last_day }
+import ./calendar { Day, Minute, day_of, last_day }
 import ./dawn { Numbered, dawn_leaves_salt }
 import ./grid { Patch }
 import ./growth { Growth, Race }
 import ./laws { Arrivals, Colony, Spore, is_held, sowing }
-import ./schedule { Schedule, landing_on, marked }
+import ./schedule {
+  Schedule, ground_rests, grown_from_schedule, landing_on, marked, the_past_is_settled,
+}
 import ./skin { Grounds, Skin }
 import ./stroke { Stroke }
+
+part painting_lemmas
 
 // The strokes are in the order painted.
 pub data Painting { strokes: List<Stroke> = [] }
@@ -36,7 +43,8 @@ pub fn Painting.without_last(self) -> Painting {
 // The strokes that have landed by `today`, in the order in which they do.
 pub fn Painting.schedule(self, today: Int) -> Schedule { Schedule(@strokes, today) }
 
-// Lays the salt and the bruises on `skin`, and grows the spores there.
+// Lays the salt and the bruises on `skin`, and grows the spores there. The page never calls this,
+// since it draws a day at a time, but `scenes_join_up` proves that it shows the same.
 pub fn Painting.grow(self, edit skin: Skin) -> Growth {
   claim salt_is_for_good(skin, result.arrivals)
   claim nothing_grows_under_salt(@strokes, result.arrivals)
@@ -89,31 +97,8 @@ pub fn Painting.grow(self, edit skin: Skin) -> Growth {
   grown = whole.grow(edit skin)
   prove identical(skin, race.skin) and identical(grown.arrivals, race.arrivals)
   proof marks_follow_the_strokes(@strokes, whole, fresh, race)
+  proof spores_follow_the_strokes(@strokes, whole, fresh, race)
   prove every day in 0..=last_day { is_marked_by(@strokes, day, fresh, skin, grown.arrivals) }
-
-  // These steps put what the schedule says of its dawns in terms of the strokes.
-  prove every spore in race.sown { whole.dawns[spore.colony.day].has_under_its_stroke(spore) }
-
-  prove every spore in race.sown {
-    @strokes.get(spore.colony.stroke) is some(stroke)
-      and stroke.brush == :mold(spore.colony.strain)
-      and stroke.day == spore.colony.day
-      and stroke.covers(spore.patch)
-  }
-
-  prove every index, stroke in @strokes {
-    if stroke.brush is :mold(strain) {
-      stroke.spores(fresh) returns _ and every patch in stroke.spores(fresh) {
-        race.sown.has(Spore { patch, colony: Colony { stroke: index, strain, day: stroke.day } })
-      }
-    }
-  }
-
-  prove if @strokes.last() is some(stroke) {
-    whole.dawns[stroke.day].strokes.last() == Numbered { number: @strokes.size - 1, stroke }
-      and whole.dawns[stroke.day].has_seeded_if_it_could(race)
-  }
-
   grown
 }
 
@@ -121,6 +106,24 @@ pub fn Painting.grow(self, edit skin: Skin) -> Growth {
 pub fn grown_from_whole_painting(painting: Painting, take skin: Skin) -> (Skin, Growth) {
   growth = painting.grow(edit skin)
   (skin, growth)
+}
+
+// This ties `Painting.grow` to what's drawn. The easel draws each day from a scene, which grows
+// just the strokes that have landed by then. That has the whole painting's borders and ground on
+// that day.
+pub proof fn scenes_join_up(painting: Painting, skin: Skin, now: Minute) {
+  claim if grown_from_schedule(painting.schedule(day_of(now)), skin) returns scene
+      and grown_from_whole_painting(painting, skin) returns whole {
+    every patch: Patch {
+      scene.1.owner(patch, now) == whole.1.owner(patch, now)
+        and scene.0.ground[patch] == whole.0.ground_on(day_of(now), patch)
+    }
+  } by {
+    spec days = min(day_of(now) + 1, last_day)
+    spec landed = painting.schedule(day_of(now))
+    the_past_is_settled(landed, last_day, painting.schedule(last_day), last_day, skin, days)
+    ground_rests(landed, skin.ground, landed.race(skin, last_day), day_of(now))
+  }
 }
 
 // One more stroke goes last in its own dawn, and changes nothing before then.
@@ -140,7 +143,7 @@ pub proof fn nothing_changes_before_its_dawn(
       and later.schedule(last_day).race(skin, last_day) returns after {
     schedule.share_past(stroke.day, before, after)
   } by {
-    schedule.the_past_is_settled(
+    the_past_is_settled(
       earlier.schedule(last_day),
       last_day,
       later.schedule(last_day),
@@ -176,38 +179,8 @@ pub proof fn the_cloth_takes_only_salt(
         }
     }
   } by {
-    spec before = earlier.schedule(last_day).race(skin, last_day)
-    spec after = later.schedule(last_day).race(skin, last_day)
-    marks_follow_the_strokes(earlier.strokes, earlier.schedule(last_day), skin.ground, before)
-    marks_follow_the_strokes(later.strokes, later.schedule(last_day), skin.ground, after)
-    nothing_changes_before_its_dawn(earlier, cloth, later, skin)
-
-    // Under the cloth, only earlier days' strokes of salt still count.
-    prove every patch: Patch {
-      is_salted = strokes_up_to_day_leave_salt(later.strokes, cloth.day, patch)
-      is_salted == strokes_up_to_day_leave_salt(
-        earlier.strokes,
-        if cloth.covers(patch) { cloth.day - 1 } else { cloth.day },
-        patch,
-      )
-        and strokes_up_to_day_bruise(later.strokes, cloth.day, patch)
-          == strokes_up_to_day_bruise(earlier.strokes, cloth.day, patch)
-    } by {
-      one_more_cloth(earlier.strokes, cloth, later.strokes)
-    }
-
-    // Whether those settled goes by who held the patch before their dawns, which hasn't changed.
-    prove every patch: Patch {
-      if strokes_up_to_day_leave_salt(later.strokes, cloth.day, patch) {
-        (before.arrivals[patch] is none) == (after.arrivals[patch] is none)
-      }
-    }
-
-    prove is_marked_by(earlier.strokes, cloth.day, skin.ground, before.skin, before.arrivals)
-    prove is_marked_by(later.strokes, cloth.day, skin.ground, after.skin, after.arrivals)
-    prove if cloth.day > 0 {
-      is_marked_by(earlier.strokes, cloth.day - 1, skin.ground, before.skin, before.arrivals)
-    }
+    marks_around_a_cloth(earlier, cloth, later, skin)
+    one_more_cloth(earlier.strokes, cloth, later.strokes)
   }
 }
 
@@ -215,110 +188,6 @@ pub proof fn the_cloth_takes_only_salt(
 pub spec fn has_loose_salt(fresh: Grounds, skin: Skin, day: Day, patch: Patch) -> Bool {
   eve = if day == 0 { fresh[patch] } else { skin.ground_on(day - 1, patch) }
   skin.ground_on(day, patch) == :salted and eve != :salted
-}
-
-// The cloth cancels its own day's strokes of salt under its brush, and no other stroke.
-proof fn one_more_cloth(earlier: [Stroke], cloth: Stroke, later: [Stroke]) {
-  require later == earlier + [cloth] and cloth.brush == :cloth
-  claim every patch: Patch {
-    strokes_up_to_day_leave_salt(later, cloth.day, patch) == strokes_up_to_day_leave_salt(
-      earlier,
-      if cloth.covers(patch) { cloth.day - 1 } else { cloth.day },
-      patch,
-    )
-  }
-
-  claim every patch: Patch {
-    strokes_up_to_day_bruise(later, cloth.day, patch)
-      == strokes_up_to_day_bruise(earlier, cloth.day, patch)
-  }
-}
-
-// Puts what a schedule says of each dawn's salt and bruises in terms of the strokes.
-proof fn marks_follow_the_strokes(strokes: [Stroke], whole: Schedule, fresh: Grounds, race: Race) {
-  require strokes.size <= Size.largest()
-  require every day: Day { whole.dawns[day].strokes == landing_on(day, strokes) }
-  require every number, stroke in strokes {
-    whole.dawns[stroke.day].strokes.has(Numbered { number, stroke })
-  }
-
-  require whole.has_marked(fresh, last_day, race)
-  require laws.only_fertile_ground_grows(race.skin, race.arrivals)
-    and race.skin.past.size == last_day
-  claim every day in 0..=last_day { is_marked_by(strokes, day, fresh, race.skin, race.arrivals) }
-  claim salt_is_for_good(race.skin, race.arrivals)
-  claim nothing_grows_under_salt(strokes, race.arrivals)
-
-  prove every day: Day {
-    every patch: Patch {
-      dawn_leaves_salt(whole.dawns[day].strokes, patch)
-        == strokes_on_day_leave_salt(strokes, day, patch)
-    }
-  } by {
-    salt_follows_the_strokes(strokes, whole.dawns[day].strokes, day)
-  }
-
-  prove every day: Day {
-    every made in whole.dawns[day].strokes {
-      made.number < strokes.size
-        and identical(strokes[made.number], made.stroke)
-        and made.stroke.day == day
-    }
-  }
-
-  // The next three steps go from one dawn's salt to that of all the dawns so far.
-  prove every index, stroke in strokes {
-    every patch: Patch {
-      if stroke_leaves_salt(strokes, index, patch) {
-        dawn_leaves_salt(whole.dawns[stroke.day].strokes, patch)
-      }
-    }
-  }
-
-  prove every today in 0..=last_day {
-    every patch: Patch {
-      if strokes_up_to_day_leave_salt(strokes, today, patch) {
-        whole.first_dawns_leave_salt(min(today + 1, last_day), patch)
-      }
-    }
-  }
-
-  prove every today in 0..=last_day {
-    every day: Day {
-      every patch: Patch {
-        if day <= today and strokes_on_day_leave_salt(strokes, day, patch) {
-          strokes_up_to_day_leave_salt(strokes, today, patch)
-        }
-      }
-    }
-  }
-
-  prove every today in 0..=last_day {
-    every patch: Patch {
-      whole.first_dawns_leave_salt(min(today + 1, last_day), patch)
-          == strokes_up_to_day_leave_salt(strokes, today, patch)
-        and whole.first_dawns_bruise(min(today + 1, last_day), patch)
-          == strokes_up_to_day_bruise(strokes, today, patch)
-    }
-  }
-}
-
-// A dawn's strokes are in the order painted, so the same cloths follow each stroke of salt.
-proof fn salt_follows_the_strokes(strokes: [Stroke], landing: [Numbered], day: Day) {
-  require strokes.size <= Size.largest() and landing == landing_on(day, strokes)
-  require every number, stroke in strokes {
-    if stroke.day == day { landing.has(Numbered { number, stroke }) }
-  }
-
-  claim every patch: Patch {
-    dawn_leaves_salt(landing, patch) == strokes_on_day_leave_salt(strokes, day, patch)
-  }
-
-  prove every made in landing {
-    made.number < strokes.size
-      and identical(strokes[made.number], made.stroke)
-      and made.stroke.day == day
-  }
 }
 
 // A patch that's salted on any day stays salted, and never grows anything.
@@ -344,6 +213,7 @@ spec fn nothing_grows_under_salt(strokes: [Stroke], arrivals: Arrivals) -> Bool 
   }
 }
 
+// Whether that day's ground is the fresh skin, with the salt and bruises that have landed by then.
 spec fn is_marked_by(
   strokes: [Stroke],
   day: Int,

@@ -101,7 +101,8 @@ pub fn Schedule.race(self, skin: Skin, days: Size) -> Race {
 pub spec fn Schedule.has_marked(self, fresh: Grounds, days: Int, race: Race) -> Bool {
   (every today in 0..=last_day {
     every patch: Patch {
-      is_salted = @first_dawns_leave_salt(min(today + 1, days), patch) and race.arrivals[patch] is none
+      is_salted =
+        @first_dawns_leave_salt(min(today + 1, days), patch) and race.arrivals[patch] is none
       is_bruised = @first_dawns_bruise(min(today + 1, days), patch)
       race.skin.ground_on(today, patch) == marked(fresh[patch], is_salted, is_bruised)
     }
@@ -212,7 +213,9 @@ proof fn races_agree(
     Schedule.race.given(other, skin, other_days).after(days).race,
   )
 
-  if days > 0 { races_agree(one, one_days, other, other_days, skin, days - 1) }
+  if days > 0 {
+    races_agree(one, one_days, other, other_days, skin, days - 1)
+  }
 }
 
 proof fn run_keeps_its_past(
