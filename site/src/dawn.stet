@@ -40,14 +40,16 @@ pub fn Dawn.run(self, edit race: Race, fresh: Grounds) {
   // A seedbed takes a while to set up, and most dawns need none.
   if @strokes.is_empty() { return race.run_day(@day, copy race.skin.ground, []) }
   bed = @seedbed(race, fresh)
-  race.run_day(@day, bed.ground, bed.spores)
-  prove laws.is_landing(@day, bed.ground, bed.spores, race.arrivals)
+  race.run_day(@day, bed.surface.top, bed.spores)
+  prove laws.is_landing(@day, bed.surface.top, bed.spores, race.arrivals)
   prove every spore: Spore {
     if spore.colony.day == @day {
       laws.is_crowded_out(race.arrivals, spore) == laws.is_crowded_out(bed.taken, spore)
     }
   } by {
-    laws.landings_agree(@day, bed.ground, bed.spores, race.arrivals, bed.taken, spore.colony.stroke)
+    laws.landings_agree(
+      @day, bed.surface.top, bed.spores, race.arrivals, bed.taken, spore.colony.stroke,
+    )
   }
 
   prove every spore: Spore {
@@ -61,7 +63,7 @@ pub fn Dawn.run(self, edit race: Race, fresh: Grounds) {
 pub fn Dawn.seedbed(self, race: Race, fresh: Grounds) -> Seedbed {
   require race.skin.past.size == @day
   claim result.day == @day and laws.agree_before(@day, race.arrivals, result.taken)
-  claim @marks(race.skin.ground, race.arrivals, result.ground)
+  claim @marks(race.skin.ground, race.arrivals, result.surface.top)
   claim every spore: Spore {
     if @drops(fresh, spore) { result.spores.has(spore) }
   }
@@ -86,11 +88,11 @@ pub fn Dawn.seedbed(self, race: Race, fresh: Grounds) -> Seedbed {
     invariant every patch: Patch {
       before = race.skin.ground[patch]
       is_bruised = before == :sound and is_brushed(@strokes[..done], :bruise, patch)
-      bed.beneath[patch] == if is_bruised { :bruised } else { before }
+      bed.surface.beneath[patch] == if is_bruised { :bruised } else { before }
     }
 
     invariant every patch: Patch {
-      (bed.ground[patch] != bed.beneath[patch])
+      (bed.surface.top[patch] != bed.surface.beneath[patch])
         == (race.skin.ground[patch].is_fertile()
           and race.arrivals[patch] is none
           and dawn_leaves_salt(@strokes[..done], patch))

@@ -3,44 +3,38 @@ import ./calendar { Day, dawn_of }
 import ./grid { Patch, column, patch_count, row, side }
 import ./growth { Race }
 import ./laws { Arrivals, Colony, Spore, is_held, is_sown_on, seam_width, sowing }
-import ./skin { Ground, Grounds }
+import ./skin { Grounds }
 import ./strains { are_rivals }
-import ./stroke { Brush, Point, Radius, Stroke, is_nearer }
+import ./stroke { Point, Stroke, is_nearer }
+import ./surface { Surface }
 
 // For each patch, the colonies that have dropped a spore there, from the earliest.
 type Fallen = List<List<Colony>> where it.size == patch_count
 
 pub type Seedbed {
   pub readonly day: Day,
-  pub readonly ground: Grounds,
-  // The ground without this dawn's salt, which is what the cloth uncovers. Older salt is still
-  // there, since a patch that has been salted on any day must never grow anything.
-  pub readonly beneath: Grounds,
+  pub readonly surface: Surface,
   // All that have been dropped, whether they take or not.
   pub readonly spores: List<Spore>,
   // The mold that was there before the dawn, and the spores that take.
   pub readonly taken: Arrivals,
   fallen: Fallen,
 }
-  claim laws.is_landing(@day, @ground, @spores, @taken)
+  claim laws.is_landing(@day, @surface.top, @spores, @taken)
   claim laws.is_in_stroke_order(@spores)
   claim every spore in @spores { spore.colony.day == @day }
   claim is_dawn(@day, @taken)
   claim is_filed(@day, @fallen, @spores)
-  claim every patch: Patch {
-    @ground[patch] == @beneath[patch]
-      or (@ground[patch] == :salted and @beneath[patch].is_fertile())
-  }
 
 pub fn Seedbed.new(race: Race) -> Seedbed {
   claim result.day == race.skin.past.size and result.spores.is_empty()
-  claim result.ground == result.beneath == race.skin.ground and result.taken == race.arrivals
+  claim result.surface.top == result.surface.beneath == race.skin.ground
+  claim result.taken == race.arrivals
   claim laws.is_all_before(dawn_of(result.day), result.taken)
 
   Seedbed {
     day: Day(race.skin.past.size),
-    ground: race.skin.ground,
-    beneath: race.skin.ground,
+    surface: Surface(race.skin.ground),
     spores: [],
     taken: race.arrivals,
     fallen: List.filled(patch_count, List<Colony>()),
@@ -52,7 +46,7 @@ pub fn Seedbed.new(race: Race) -> Seedbed {
 pub fn Seedbed.sow(edit self, stroke: Stroke, colony: Colony, own: [Patch]) {
   require @spores.is_empty() or @spores[@spores.size - 1].colony.stroke < colony.stroke
   require colony.day == @day
-  claim @day == old @day and @ground == old @ground and @beneath == old @beneath
+  claim @day == old @day and @surface == old @surface
   claim laws.agree_before(@day, old @taken, @taken)
   claim every spore: Spore {
     @spores.has(spore)
@@ -63,7 +57,7 @@ pub fn Seedbed.sow(edit self, stroke: Stroke, colony: Colony, own: [Patch]) {
 
   // It seeds a colony if there's room, given spores such as `Stroke.spores` returns.
   claim if (every patch in own { stroke.covers(patch) })
-      and not (own.is_empty() and stroke.touches_skin(@ground)) {
+      and not (own.is_empty() and stroke.touches_skin(@surface.top)) {
     @has_seeded_if_it_could(stroke, colony)
   }
 
@@ -77,7 +71,7 @@ pub fn Seedbed.sow(edit self, stroke: Stroke, colony: Colony, own: [Patch]) {
   prove every spore in @spores { spore.colony.stroke < colony.stroke }
   spare = @spare(stroke, colony, own)
   for done, patch in own {
-    invariant @day == old @day and @ground == old @ground and @beneath == old @beneath
+    invariant @day == old @day and @surface == old @surface
     invariant laws.agree_before(@day, old @taken, @taken)
     invariant every spore: Spore {
       @spores.has(spore)
@@ -103,12 +97,12 @@ pub fn Seedbed.sow(edit self, stroke: Stroke, colony: Colony, own: [Patch]) {
   }
 
   prove every patch: Patch {
-    laws.is_free(@ground, @taken, Spore { patch, colony })
-      == laws.is_free(old @ground, old @taken, Spore { patch, colony })
+    laws.is_free(@surface.top, @taken, Spore { patch, colony })
+      == laws.is_free(old @surface.top, old @taken, Spore { patch, colony })
   }
 
   prove every patch in own {
-    if laws.is_free(@ground, @taken, Spore { patch, colony }) {
+    if laws.is_free(@surface.top, @taken, Spore { patch, colony }) {
       laws.has_taken(@taken, Spore { patch, colony })
     }
   }
@@ -118,7 +112,7 @@ pub fn Seedbed.sow(edit self, stroke: Stroke, colony: Colony, own: [Patch]) {
 
 pub spec fn Seedbed.has_seeded_if_it_could(self, stroke: Stroke, colony: Colony) -> Bool {
   if any patch: Patch {
-    stroke.covers(patch) and laws.is_free(@ground, @taken, Spore { patch, colony })
+    stroke.covers(patch) and laws.is_free(@surface.top, @taken, Spore { patch, colony })
   } {
     any root: Patch {
       stroke.covers(root) and laws.has_taken(@taken, Spore { patch: root, colony })
@@ -129,11 +123,13 @@ pub spec fn Seedbed.has_seeded_if_it_could(self, stroke: Stroke, colony: Colony)
 // If none of a stroke's own spores is on a free patch, its spare is the one nearest to its first.
 pub spec fn Seedbed.is_spare(self, stroke: Stroke, own: [Patch], spare: Spore) -> Bool {
   own.first() is some(first)
-    and (every patch in own { not laws.is_free(@ground, @taken, Spore { ..spare, patch }) })
+    and (every patch in own {
+      not laws.is_free(@surface.top, @taken, Spore { ..spare, patch })
+    })
     and stroke.covers(spare.patch)
-    and laws.is_free(@ground, @taken, spare)
+    and laws.is_free(@surface.top, @taken, spare)
     and every patch: Patch {
-      if stroke.covers(patch) and laws.is_free(@ground, @taken, Spore { ..spare, patch }) {
+      if stroke.covers(patch) and laws.is_free(@surface.top, @taken, Spore { ..spare, patch }) {
         not is_nearer(first, patch, spare.patch)
       }
     }
@@ -141,9 +137,9 @@ pub spec fn Seedbed.is_spare(self, stroke: Stroke, own: [Patch], spare: Spore) -
 
 fn Seedbed.spare(self, stroke: Stroke, colony: Colony, own: [Patch]) -> Patch? {
   claim if result is none and not own.is_empty() {
-    (any patch in own { laws.is_free(@ground, @taken, Spore { patch, colony }) })
+    (any patch in own { laws.is_free(@surface.top, @taken, Spore { patch, colony }) })
       or every patch: Patch {
-        not (stroke.covers(patch) and laws.is_free(@ground, @taken, Spore { patch, colony }))
+        not (stroke.covers(patch) and laws.is_free(@surface.top, @taken, Spore { patch, colony }))
       }
   }
 
@@ -151,8 +147,11 @@ fn Seedbed.spare(self, stroke: Stroke, colony: Colony, own: [Patch]) -> Patch? {
     (result == patch) == @is_spare(stroke, own, Spore { patch, colony })
   }
 
-  if own.any(patch => is_free(@ground, @taken, Spore { patch, colony })) { return none }
-  stroke.nearest_to(try own.first(), patch => is_free(@ground, @taken, Spore { patch, colony }))
+  if own.any(patch => is_free(@surface.top, @taken, Spore { patch, colony })) { return none }
+  stroke.nearest_to(try own.first(), patch => is_free(@surface.top, @taken, Spore {
+    patch,
+    colony,
+  }))
 }
 
 fn Seedbed.drop(edit self, spore: Spore) {
@@ -161,10 +160,7 @@ fn Seedbed.drop(edit self, spore: Spore) {
     earlier.colony == spore.colony or earlier.colony.stroke < spore.colony.stroke
   }
 
-  claim @day == old @day
-    and @ground == old @ground
-    and @beneath == old @beneath
-    and @spores == old @spores + [spore]
+  claim @day == old @day and @surface == old @surface and @spores == old @spores + [spore]
   claim laws.agree_before(@day, old @taken, @taken)
   claim every other: Spore {
     if other != spore {
@@ -172,7 +168,7 @@ fn Seedbed.drop(edit self, spore: Spore) {
     }
   }
 
-  if is_free(@ground, @taken, spore) { @taken[spore.patch] = sowing(spore.colony) }
+  if is_free(@surface.top, @taken, spore) { @taken[spore.patch] = sowing(spore.colony) }
 
   prove every colony in @fallen[spore.patch] { @spores.has(Spore { ..spore, colony }) }
   @spores.push(spore)
@@ -184,14 +180,16 @@ pub fn Seedbed.mark(edit self, stroke: Stroke) {
   claim @day == old @day and @spores == old @spores
   claim laws.agree_before(@day, old @taken, @taken)
   claim if stroke.brush is not (:salt | :cloth) { @taken == old @taken }
-  claim every patch: Patch {
-    before = ((old @ground)[patch], (old @beneath)[patch])
-    after = brushed(before.0, before.1, stroke.brush, is_held(@day, (old @taken)[patch]))
-    (@ground[patch], @beneath[patch]) == if stroke.covers(patch) { after } else { before }
-  }
+  claim @surface.is_brushed_from(
+    old @surface,
+    stroke.brush,
+    @day,
+    old @taken,
+    patch => stroke.covers(patch),
+  )
 
-  changed = mark_stroke(edit @ground, edit @beneath, stroke, @day, @taken)
-  resettle(edit @taken, @day, @ground, @fallen, changed)
+  changed = @surface.mark(stroke, @day, @taken)
+  resettle(edit @taken, @day, @surface.top, @fallen, changed)
 }
 
 // A spore that's killed makes room for any that it crowded out, and those may crowd out later ones.
@@ -256,89 +254,6 @@ fn crowds_out(taken: Arrivals, near: Patch, spore: Spore) -> Bool {
     and (is_held(day, winner)
       or (is_sown_on(day, winner) and winner.colony.stroke < spore.colony.stroke))
     and (near == spore.patch or are_rivals(winner.colony.strain, spore.colony.strain))
-}
-
-// Returns the patches that it newly salted or wiped.
-fn mark_stroke(
-  edit ground: Grounds,
-  edit beneath: Grounds,
-  stroke: Stroke,
-  day: Day,
-  taken: Arrivals,
-) -> List<Patch> {
-  claim every patch: Patch {
-    before = ((old ground)[patch], (old beneath)[patch])
-    after = brushed(before.0, before.1, stroke.brush, is_held(day, taken[patch]))
-    (ground[patch], beneath[patch]) == if stroke.covers(patch) { after } else { before }
-  }
-
-  claim every patch: Patch {
-    result.has(patch) == ((old ground)[patch].is_fertile() != ground[patch].is_fertile())
-  }
-
-  var changed = List<Patch>()
-  for dab in stroke.dabs() {
-    changed.append(
-      mark_dab(edit ground, edit beneath, stroke.brush, dab, stroke.radius, day, taken)
-    )
-  }
-
-  changed
-}
-
-fn mark_dab(
-  edit ground: Grounds,
-  edit beneath: Grounds,
-  brush: Brush,
-  dab: Point,
-  radius: Radius,
-  day: Day,
-  taken: Arrivals,
-) -> List<Patch> {
-  claim every patch: Patch {
-    before = ((old ground)[patch], (old beneath)[patch])
-    after = brushed(before.0, before.1, brush, is_held(day, taken[patch]))
-    (ground[patch], beneath[patch]) == if dab.is_within(radius, patch) { after } else { before }
-  }
-
-  claim every patch: Patch {
-    result.has(patch) == ((old ground)[patch].is_fertile() != ground[patch].is_fertile())
-  }
-
-  var changed = List<Patch>()
-  square = dab.square(radius)
-  for done, next in square {
-    invariant every patch: Patch {
-      before = ((old ground)[patch], (old beneath)[patch])
-      is_done = square[..done].has(patch) and dab.is_within(radius, patch)
-      after = brushed(before.0, before.1, brush, is_held(day, taken[patch]))
-      (ground[patch], beneath[patch]) == if is_done { after } else { before }
-    }
-
-    if not dab.is_within(radius, next) { continue }
-    (top, under) = brushed(ground[next], beneath[next], brush, is_held(day, taken[next]))
-    if top.is_fertile() != ground[next].is_fertile() { changed.push(next) }
-    ground[next] = top
-    beneath[next] = under
-  }
-
-  changed
-}
-
-// Gives the ground and what's beneath it. A bruise goes under salt, whichever came first, and
-// nothing marks the air.
-table brushed(
-  ground: Ground,
-  beneath: Ground,
-  brush: Brush,
-  is_grown_over: Bool,
-) -> (Ground, Ground) {
-  :air    | _      | _       | _     => (:air, beneath)
-  _       | _      | :salt   | false => (:salted, beneath)
-  :salted | _      | :cloth  | _     => (beneath, beneath)
-  :salted | :sound | :bruise | _     => (:salted, :bruised)
-  :sound  | _      | :bruise | _     => (:bruised, :bruised)
-  _       | _      | _       | _     => (ground, beneath)
 }
 
 spec fn is_dawn(day: Day, taken: Arrivals) -> Bool {
