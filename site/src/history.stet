@@ -27,8 +27,8 @@ pub fn undo() {
 
 // The step that's redone may be a replacement, so it leaves a backup as that did.
 pub fn redo() {
-  var version = saving.backed_up(saving.own_painting)
-  if @steps.redo(edit version) { saving.replace(saving.own_painting, version.painting) }
+  var version = saving.backed_up(saving.own_painting())
+  if @steps.redo(edit version) { saving.replace(saving.own_painting(), version.painting) }
 }
 
 pub fn forget() { @steps.clear() }

@@ -22,8 +22,10 @@ live slot = storage.slot(
   on.outside_change: history.forget(),
 )
 
-// This has every change, even those that storage was too full to take.
-pub live own_painting = @slot.value
+// This has every change, even those that storage was too full to take. As a live value, it
+// would make each change to a large painting slower.
+pub fn own_painting() -> Painting { @slot.value }
+
 pub live has_failed = @slot.has_failed
 
 // `found` has a new stroke even if storage is too full to take it.
@@ -65,7 +67,7 @@ pub fn save_again() {
   // A `change` saves even if it changes nothing, and won't erase what another tab has saved. But it
   // takes an emptied key for such a save too.
   if stored_text() is none {
-    @slot.set(@own_painting)
+    @slot.set(@slot.value)
   } else {
     @slot.change(_ => {})
   }
@@ -81,7 +83,7 @@ data Backup { text: Text? }
 // What this tab last left in storage, other than by a stroke.
 var replacement_text: Text? = none
 
-pub fn current_version() -> Version { Version { painting: @own_painting, backup: none } }
+pub fn current_version() -> Version { Version { painting: @slot.value, backup: none } }
 
 pub fn backed_up(take left: Painting) -> Version {
   text = if @slot.is_unreadable { none } else { stored_text() }
@@ -89,7 +91,7 @@ pub fn backed_up(take left: Painting) -> Version {
 }
 
 pub fn go_back_to(version: Version) {
-  is_replaced = replace(@own_painting, version.painting)
+  is_replaced = replace(@slot.value, version.painting)
   if is_replaced and @has_failed and version.backup is some(backup) {
     put_back(backup, version.painting)
   }

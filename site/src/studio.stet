@@ -10,7 +10,7 @@ import ./studies { Study }
 
 // A study is shown in place of the painter's own work, and only replaces it if they agree.
 pub var study: Study? = none
-live underpainting = @study.map(shown => shown.painting()) else saving.own_painting
+live underpainting = @study.map(shown => shown.painting()) else saving.own_painting()
 
 // The stroke that's under way is included, so that mold follows the brush.
 pub live painting = match hand.wet_stroke {
@@ -42,14 +42,14 @@ fn keep_stroke() -> Painting? {
   }
 
   history.add(lifted)
-  saving.own_painting
+  saving.own_painting()
 }
 
 // The painter can't see what this would replace, and Undo only has it until the page is closed.
 action leave_study_for(next: Painting) {
   skip if running
 
-  own = copy saving.own_painting
+  own = copy saving.own_painting()
   if not own.strokes.is_empty() and not await agrees_to_replace() { return }
   @study = none
   if next != own { history.replace(own, next) }
@@ -82,7 +82,7 @@ pub fn show_study(picked: Study) {
 pub fn start_over() {
   lift_brush()
   if @study is not none { return leave_study_for(Painting {}) }
-  if not @is_clean { history.replace(saving.own_painting, Painting {}) }
+  if not @is_clean { history.replace(saving.own_painting(), Painting {}) }
 }
 
 // A stroke that's under way is all that's taken back. Redo has it if it was on the painter's peach.
