@@ -58,35 +58,6 @@ small {
 .segmented { display: flex }
 .segmented button { flex: 1 }
 
-/* In a short window the palette scrolls by itself, so that it can't push the slider out of sight. */
-@media (width > 52rem) and (30rem < height <= 46rem) {
-  .brushes {
-    contain: size;
-    overflow-y: auto;
-    margin: -0.25rem;
-    padding: 0.25rem;
-  }
-}
-
-@media (width <= 52rem) {
-  .molds { grid-template-columns: repeat(5, minmax(0, 1fr)) }
-  .treatments { grid-template-columns: repeat(3, minmax(0, 1fr)) }
-
-  .brush {
-    gap: 0.15rem;
-    justify-items: center;
-    padding-inline: 0.2rem;
-    text-align: center;
-  }
-
-  .molds .brush { grid-template: "swatch" auto "title" 1fr "relation" 1rem / minmax(0, 1fr) }
-  .treatments .brush { grid-template: "swatch" auto "title" auto "note" 1fr / minmax(0, 1fr) }
-
-  .title { font-size: 0.9rem }
-  small { max-width: 7em }
-  .molds small { display: none }
-}
-
 /* With forced colors, the look lets a chosen button keep its own. */
 @media (forced-colors: active) {
   .brush[aria-pressed="true"] {

@@ -1,16 +1,11 @@
+/* layout.css works out --peach-room. */
 .stage {
-  --rest-of-height: 7.5rem;
   grid-area: stage;
   position: relative;
   place-self: center;
-  width: min(100%, max(100dvh - var(--rest-of-height), 18rem));
+  width: min(100%, max(var(--peach-room), 18rem));
   aspect-ratio: 1;
   background: radial-gradient(closest-side, #3d2c21 30%, transparent);
-}
-
-/* Here the timeline has wrapped, and is taller. */
-@media (52rem < width <= 60rem) and (height > 30rem) {
-  .stage { --rest-of-height: 10.75rem }
 }
 
 canvas {

@@ -87,10 +87,6 @@ input::-moz-range-thumb {
   font-weight: 700;
 }
 
-@media (width <= 60rem) {
-  .timeline { grid-template: "days days" "play date" "play lands" / 6.75rem minmax(0, 1fr) }
-}
-
 /* Forced colors drop gradients and shadows, so the slider keeps its own, in the system's colors. */
 @media (forced-colors: active) {
   input {

@@ -8,6 +8,9 @@ import ./studio
 const notch = 30
 const seconds_a_day = 1.0
 
+// In pixels, just over half of the timeline's greatest height, which is 124 on a phone.
+const half_height = 64
+
 // The page opens a few days in, so that the very first stroke blooms under the brush.
 pub var now: Minute = 5 * minutes_a_day
 pub var is_playing = false
@@ -50,12 +53,15 @@ task play {
 
 pub view Timeline() {
   // Whether it's on the screen and mostly in the upper half, which leaves more room below it.
+  // layout.css then moves the messages there.
   var is_high = false
 
+  // The area that's watched reaches above the screen, so that half of the timeline is still in it
+  // until the last of it has scrolled off.
   fn watch_height(section: HTMLElement) {
     IntersectionObserver(
       changes => @is_high = changes.last().map(last => last.intersection_ratio >= 0.5) == true,
-      root_margin: "64px 0px -50% 0px",
+      root_margin: "{half_height}px 0px -50% 0px",
       threshold: 0.5,
     ).observe(section)
   }
