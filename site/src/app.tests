@@ -1,6 +1,6 @@
-import test_tabs { BrowserTab, becomes_true, css, open_blank_tab, wait }
+import test_tabs { BrowserTab, becomes_true, css, open_blank_tab }
 import ./helpers {
-  chosen_brushes, color, finding, is_moldy, move_to, open_page, paint, pick, says, settle, slide_to,
+  color, finding, is_moldy, move_to, open_page, paint, pick, says, settle, slide_to,
 }
 
 with test_tabs
@@ -33,49 +33,32 @@ test "Save picture downloads a PNG, named for the day" {
   expect file.body[1..4] == "PNG".bytes and file.body.be32(16) == 1080
 }
 
-test "the page fits a phone, a tablet and a small laptop, with the peach and its slider in view" {
-  tab = open_page()
-  for (width, height) in [(340, 700), (1024, 768), (1280, 680)] {
-    tab.resize(width, height)
-    expect not tab.overflows_horizontally(css("html"))
-    slider = tab.bounding_box("Day")
-    expect slider.y + slider.height <= F64(height)
-  }
+// The windows of a phone, two tablets and three small laptops.
+const small_screens = [(340, 700), (1024, 600), (1024, 768), (1280, 560), (1280, 680), (1366, 650)]
+
+fn grid_of_sizes(widths: [Int], heights: [Int]) -> List<(Int, Int)> {
+  widths.flat_map(width => heights.map(height => (width, height)))
 }
 
-// Which of the peach, the slider, Grow and Lands on aren't wholly in a window of this size.
-fn out_of_view(tab: BrowserTab, width: Int, height: Int) -> List<Text> {
-  tab.resize(width, height)
-  parts: List<Text> = [css("canvas"), "Day", css(".numbers"), "Grow", css(".lands")]
-  parts.filter(part => {
-    box = tab.bounding_box(part)
-    (right, bottom) = (box.x + box.width, box.y + box.height)
-    box.x < 0.0 or box.y < 0.0 or right > F64(width) or bottom > F64(height)
-  })
+fn is_in_window(tab: BrowserTab, target: Str, size: (Int, Int)) -> Bool {
+  box = tab.bounding_box(target)
+  (right, bottom) = (box.x + box.width, box.y + box.height)
+  box.x >= 0.0 and box.y >= 0.0 and right <= F64(size.0) and bottom <= F64(size.1)
 }
 
-test "a short, wide window shows the peach and the timeline, and every brush can be reached" {
-  set_time_limit(120s)
-  (width, height) = [(1280, 560), (1366, 650), (1024, 600), (900, 500)][each(0..4)]
-  tab = open_page()
-  expect out_of_view(tab, width, height) == []
-  pick(tab, "Cloth")
-  tab.click("Broad")
-  expect chosen_brushes(tab) == ["Cloth"]
-  expect tab.attribute("Broad", "aria-pressed") == "true"
-}
-
-// The layout changes at 960 and 1152 wide, so both sides of those are tried.
-test "the peach and the timeline are in view together in any window from 900 by 500 up" {
+// layout.css changes the layout at 960 and 1152 wide, so both sides of those are tried.
+test "the page fits a phone and any window from 900 by 500 up, with the peach and timeline in view" {
   set_time_limit(240s)
   tab = open_blank_tab()
   if each(false, true) { tab.add_touch_screen() }
   tab.visit("/")
+  widths = [900, 960, 961, 1060, 1152, 1153, 1280, 1400, 1680, 2560]
+  parts: List<Text> = [css("canvas"), "Day", css(".numbers"), "Grow", css(".lands")]
   var cut_off = List<(Int, Int)>()
-  for width in [900, 960, 961, 1060, 1152, 1153, 1280, 1400, 1680, 2560] {
-    for height in 500..=1100 by 50 {
-      if not out_of_view(tab, width, height).is_empty() { cut_off.push((width, height)) }
-    }
+  for size in small_screens + grid_of_sizes(widths, List.filled_by(13, i => 500 + 50 * i)) {
+    tab.resize(size.0, size.1)
+    is_in_view = parts.all(part => is_in_window(tab, part, size))
+    if not is_in_view or tab.overflows_horizontally(css("html")) { cut_off.push(size) }
   }
 
   expect cut_off == []
@@ -89,10 +72,7 @@ test "on a phone, what's under the brush can be read with the whole peach in vie
     slider = tab.bounding_box("Day")
     paint(tab, [(240, 250)])
     expect finding(tab).contains("sown on day 0")
-    for part in ["canvas", ".finding"] {
-      box = tab.bounding_box(css(part))
-      expect box.y >= 0.0 and box.y + box.height <= F64(height)
-    }
+    expect ["canvas", ".finding"].all(part => is_in_window(tab, css(part), (width, height)))
 
     // The longer words haven't pushed the slider down.
     expect tab.bounding_box("Day").y == slider.y
@@ -101,63 +81,52 @@ test "on a phone, what's under the brush can be read with the whole peach in vie
   }
 }
 
-// Whether the messages are on the screen, and clear of the date, the slider and Lands on.
-fn leaves_timeline_in_view(tab: BrowserTab, width: Int, height: Int) -> Bool {
-  (messages, timeline) = (tab.bounding_box(css(".toasts")), tab.bounding_box(css(".timeline")))
-  (right, bottom) = (messages.x + messages.width, messages.y + messages.height)
-  is_on_screen =
-    messages.x >= 0.0 and messages.y >= 0.0 and right <= F64(width) and bottom <= F64(height)
-  is_on_screen
-    and messages.height > 0.0
-    and (right <= timeline.x or bottom <= timeline.y or messages.y >= timeline.y + timeline.height)
+// Whether there are messages, wholly on the screen, and the timeline is clear of them and of
+// anything else that floats over the page, whoever drew it.
+fn is_timeline_clear(tab: BrowserTab, size: (Int, Int)) -> Bool {
+  (shown, timeline) = (tab.bounding_box(css(".toasts")), tab.bounding_box(css(".timeline")))
+  is_beside = shown.x + shown.width <= timeline.x
+  is_above = shown.y + shown.height <= timeline.y
+  is_below = shown.y >= timeline.y + timeline.height
+  shown.height > 0.0
+    and is_in_window(tab, css(".toasts"), size)
+    and (is_beside or is_above or is_below)
+    and not tab.bounding_boxes(css("[popover]")).any(box => box.overlaps(timeline))
 }
 
-test "messages leave the date, the slider and Lands on in view, on any screen" {
-  set_time_limit(120s)
+test "no message covers the timeline, in any window and however it's scrolled" {
+  set_time_limit(300s)
   tab = open_page()
+  tab.set_frame_rate(10)
   pick(tab, "Salt")
   paint(tab, [(240, 250)])
   pick(tab, "Verdigris")
-  for _ in 0..3 { paint(tab, [(240, 250)]) }
-  for (width, height) in [(1400, 900), (1024, 768), (844, 390), (340, 700), (390, 800)] {
-    tab.resize(width, height)
-    expect (width, leaves_timeline_in_view(tab, width, height)) == (width, true)
+  var sizes: List<(Int, Int)> = [(1400, 900), (1024, 768), (844, 390), (340, 700), (390, 800)]
+
+  // A failed save brings two messages that stay. Mold on the salt brings one that soon goes.
+  has_failed = each(true, false)
+  if has_failed {
+    tab.store(:unsent, "painting.unread", "cut short")
+    tab.set_storage_full(true)
+    paint(tab, [(160, 250)])
+    expect tab.is_visible("Discard it")
+    sizes += grid_of_sizes([340, 390, 600, 832, 833, 1024, 1153, 1400, 1920], [375, 560, 720, 900])
   }
 
-  for scrolled in 1..=10 {
-    tab.scroll_by(css("html"), 0.0, 60.0)
-    settle()
-    expect (scrolled, leaves_timeline_in_view(tab, 390, 800)) == (scrolled, true)
-  }
-
-  expect tab.bounding_box(css(".timeline")).y < 50.0
-}
-
-// This looks at all that floats over the page, whoever drew it.
-test "nothing that stays on the screen covers the timeline, in any window and however it's scrolled" {
-  set_time_limit(240s)
-  tab = open_page()
-  tab.set_frame_rate(2)
-  paint(tab, [(160, 250)])
-  tab.store(:unsent, "painting.unread", "cut short")
-  tab.set_storage_full(true)
-  paint(tab, [(240, 250)])
-  expect tab.is_visible("Discard it")
   var covered = List<(Int, Int)>()
-  for width in [340, 390, 600, 832, 833, 1024, 1153, 1400, 1920] {
-    for height in [375, 560, 720, 900] {
-      tab.resize(width, height)
+  for size in sizes {
+    tab.resize(size.0, size.1)
+    if not has_failed { paint(tab, [(240, 250)]) }
 
-      // With one column, the timeline scrolls right past the messages, so the steps are finer.
-      steps = if width <= 832 { List.filled(24, 35.0) } else { List.filled(4, 150.0) }
-      for distance in [-2000.0] + steps {
-        tab.scroll_by(css("html"), 0.0, distance)
-        wait(500ms)
-        timeline = tab.bounding_box(css(".timeline"))
-        floating = tab.bounding_boxes(css("[popover]"))
-        if floating.any(box => box.overlaps(timeline)) { covered.push((width, height)) }
-      }
+    // With one column, the timeline scrolls right past the messages, so the steps are finer.
+    steps = if size.0 <= 832 { List.filled(24, 35.0) } else { List.filled(4, 150.0) }
+    for distance in [-2000.0] + steps {
+      tab.scroll_by(css("html"), 0.0, distance)
+      settle()
+      if not is_timeline_clear(tab, size) { covered.push(size) }
     }
+
+    if size == (390, 800) { expect tab.bounding_box(css(".timeline")).y < 50.0 }
   }
 
   expect covered == []
@@ -172,8 +141,7 @@ test "the slider, Grow and Lands on can be clicked while the page says that it c
   paint(tab, [(160, 250)])
   tab.set_storage_full(true)
   paint(tab, [(240, 250)])
-  message = tab.bounding_box(css("[popover]", showing: "be saved"))
-  expect not message.overlaps(tab.bounding_box(css(".timeline")))
+  expect is_timeline_clear(tab, (width, height))
 
   // The middle of the thumb stops 10 pixels short of each end.
   slider = tab.bounding_box("Day")

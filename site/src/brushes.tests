@@ -131,3 +131,13 @@ test "the palette fits a desktop's screen, and on a phone Salt, Bruise and Cloth
     expect not tab.overflows_horizontally(css(".treatments"))
   }
 }
+
+test "in a short, wide window every brush can be reached" {
+  set_time_limit(120s)
+  (across, down) = [(1280, 560), (1366, 650), (1024, 600), (900, 500)][each(0..4)]
+  tab = open_page()
+  tab.resize(across, down)
+  pick(tab, "Cloth")
+  tab.click("Broad")
+  expect chosen_brushes(tab) == ["Cloth"] and tab.attribute("Broad", "aria-pressed") == "true"
+}
