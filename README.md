@@ -74,14 +74,22 @@ A change that doesn't fit stays on the screen, and storage keeps what it had. Th
 
 ## Limits
 
-These are from Chromium on a four-core desktop, with strokes that cross the peach.
+- **Storage holds a few thousand strokes that are drawn by hand.** It was filled by 2,494 drags across the peach, with a point every three patches. It holds about 50,000 strokes only if each has just a point or two.
+- **Undo keeps 200 steps.** Its history goes on a reload, and when another tab paints. A painting that Fresh peach has wiped is then gone for good.
+- **A late fence can leak where the skin looked bare.** New growth starts out too thin to see, so the drawn edge runs up to a day behind the figures. Salt at the very tips of the hairs can come out thin, with no message, so leave a few patches of room.
+- **The notebook doesn't say on which day salt landed,** though the cloth needs that day. The slider's marks show which days to try.
+- **The cloth can cost a later day's salt that it never touched,** with no message, if it lets out mold that gets there first.
+- **The letter keys go by the letter.** On a Russian keyboard layout, for instance, the C key doesn't pick the cloth, though Ctrl+Z works.
+- **A long session takes a lot of memory.** With 400 strokes on all 14 days, the tab leveled off at 700 to 800 MB.
+
+These times are from Chromium on a four-core desktop, with strokes that cross the peach.
 
 | Strokes | A regrow, if all land on day 0 | A regrow, if they land on all 14 days | Until every day is ready |
 |-|-|-|-|
 | 30 | 0.1 s | 0.1 s | 1 s |
 | 3,000 | 0.2 s | 0.9 s | 3 s |
 | 10,000 | 0.5 s | 3.5 s | 12 s |
-| 50,000, which about fills storage | 11 s | 20 s | over a minute |
+| 50,000 | 11 s | 20 s | over a minute |
 
 So a painting of tens of thousands of strokes is slow to regrow, and can take twice as long again when the page opens.
 
