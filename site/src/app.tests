@@ -10,6 +10,24 @@ test "the page opens on a clean peach" {
   expect red > 200 and red > green > blue
 }
 
+test "the first painting in README.md turns out as it says" {
+  set_time_limit(120s)
+  tab = open_page()
+  tab.set_frame_rate(2)
+  paint(tab, [(140, 258)])
+  expect finding(tab) == "Verdigris, from stroke 1, sown on day 0. Here since day 0, dawn."
+  pick(tab, "Widow’s Veil")
+  paint(tab, [(340, 258)])
+  pick(tab, "Salt")
+  paint(tab, [(270, 360), (330, 360), (330, 410), (270, 410), (270, 360)])
+  tab.click("Grow")
+  expect becomes_true(30s, () => tab.is_visible("Replay"))
+  move_to(tab, 300, 385)
+  expect finding(tab) == "Clean skin."
+  move_to(tab, 221, 258)
+  expect finding(tab) == "A bare seam between Verdigris and Widow’s Veil."
+}
+
 test "mold follows the brush while it's down, and only then" {
   tab = open_page()
   move_to(tab, 150, 200)
